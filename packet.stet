@@ -1,0 +1,116 @@
+// The packets, and how they're written. Numbers are little-endian.
+//
+//     kind u8 | caller u32 | call number u64 | server boot u32 | body | CRC-32C of the rest u32
+
+must not panic
+
+import crc
+import ./pieces { Piece, PieceSize, Progress, Shape }
+
+const header_size = 17
+const checksum_size = 4
+
+// A piece begins with its message's size (u32), the piece size (u16) and its index (u32).
+const piece_header_size = 10
+
+// How many bytes a packet adds to the piece that it carries.
+pub const overhead = header_size + piece_header_size + checksum_size
+
+// A caller's numbers only go up, even across its own restarts.
+pub data CallId { caller: u32, number: u64 }
+
+// `server_boot` is the run of the server that the caller meant, or 0 if it doesn't know one yet. A
+// response repeats the header that it responds to.
+pub data Header { call: CallId, server_boot: u32 }
+
+// Why a server didn't run a call, and never will. A case's position is its byte in a packet.
+pub type Refusal = no_room | too_many_callers | too_large
+
+pub type Body =
+  // From a caller. A probe asks how the call is going, and says how much of the answer has come.
+  | request(Piece)
+  | probe(Progress)
+  // From a server. `received` says how much of the request has come.
+  | answer(Piece)
+  | received(Progress)
+  | working
+  | refused(Refusal)
+  | forgotten
+  | other_boot(u32)
+
+pub data Packet { header: Header, body: Body }
+
+table kind_of(body: Body) -> u8 {
+  :request(_)    => 0x01
+  :probe(_)      => 0x02
+  :answer(_)     => 0x81
+  :received(_)   => 0x82
+  :working       => 0x83
+  :refused(_)    => 0x84
+  :forgotten     => 0x85
+  :other_boot(_) => 0x86
+}
+
+// Replaces what's in `out` with a packet.
+pub fn encode(header: Header, body: Body, edit out: List<u8>) {
+  var start = [kind_of(body); header_size]
+  start.store_le32(1, header.call.caller)
+  start.store_le64(5, header.call.number)
+  start.store_le32(13, header.server_boot)
+  out.clear()
+  out.extend(start)
+
+  match body {
+    :request(piece) | :answer(piece) => {
+      out.put_le32(piece.shape.size)
+      out.put_le16(piece.shape.piece_size)
+      out.put_le32(piece.index)
+      out.extend(piece.bytes)
+    }
+    :probe(progress) | :received(progress) => {
+      out.put_le32(progress.batch)
+      out.put_le32(progress.mask)
+    }
+    :refused(refusal) => out.push(u8(Int(refusal)))
+    :other_boot(boot) => out.put_le32(boot)
+    :working | :forgotten => {}
+  }
+
+  out.put_le32(crc.crc32c(0, out))
+}
+
+// Returns none for a packet that's damaged, or isn't one of ours.
+pub fn decode(bytes: [u8]) -> Packet? {
+  if bytes.size < header_size + checksum_size { return none }
+  end = bytes.size - checksum_size
+  if crc.crc32c(0, bytes[..end]) != bytes.load_le32(end) { return none }
+
+  call = CallId { caller: bytes.load_le32(1), number: bytes.load_le64(5) }
+  header = Header { call, server_boot: bytes.load_le32(13) }
+  Packet { header, body: try decode_body(bytes[0], bytes[header_size..end]) }
+}
+
+fn decode_body(kind: u8, bytes: [u8]) -> Body? {
+  match (kind, bytes.size) {
+    (0x01, _) => :request(try decode_piece(bytes))
+    (0x02, 8) => :probe(try decode_progress(bytes))
+    (0x81, _) => :answer(try decode_piece(bytes))
+    (0x82, 8) => :received(try decode_progress(bytes))
+    (0x83, 0) => :working
+    (0x84, 1) => :refused(try Refusal.all.get(try bytes.first()))
+    (0x85, 0) => :forgotten
+    (0x86, 4) => :other_boot(try bytes.le32(0))
+    else => none
+  }
+}
+
+fn decode_piece(bytes: [u8]) -> Piece? {
+  if bytes.size < piece_header_size { return none }
+  shape = Shape { size: bytes.load_le32(0), piece_size: try PieceSize.of(bytes.load_le16(4)) }
+  piece = Piece { shape, index: bytes.load_le32(6), bytes: bytes[piece_header_size..] }
+  if piece.fits() { piece } else { none }
+}
+
+fn decode_progress(bytes: [u8]) -> Progress? {
+  Progress { batch: try bytes.le32(0), mask: try bytes.le32(4) }
+}

@@ -1,0 +1,64 @@
+import codec
+
+const sample_header = Header { call: CallId { caller: 7, number: 0x1_0000_0002 }, server_boot: 3 }
+
+fn encoded(header: Header, body: Body) -> List<u8> {
+  var out: List<u8> = [9, 9]
+  encode(header, body, edit out)
+  out
+}
+
+fn with_checksum(bytes: [u8]) -> List<u8> { concat([bytes, crc.crc32c(0, bytes).le_bytes()]) }
+
+fn sample_request() -> List<u8> {
+  encoded(sample_header, :request(Piece.of("hello", Shape { size: 5, piece_size: 3 }, 1)))
+}
+
+test "a request's bytes are as the format says" {
+  start = try codec.from_hex("0107000000020000000100000003000000050000000300010000006c6f")
+  expect sample_request() == with_checksum(start)
+  expect sample_request().size == overhead + 2
+}
+
+test "every kind of packet reads back" (header: Header, progress: Progress, message: List<u8>) {
+  shape = Shape { size: u32(message.size), piece_size: 3 }
+  piece = Piece.of(message, shape, shape.count() - 1)
+  bodies: List<Body> = [
+    :request(piece),
+    :probe(progress),
+    :answer(piece),
+    :received(progress),
+    :working,
+    :refused(each(Refusal.all)),
+    :forgotten,
+    :other_boot(progress.mask),
+  ]
+
+  for body in bodies {
+    expect decode(encoded(header, body)) == Packet { header, body }
+  }
+}
+
+test "a packet that's cut short or has a changed byte is dropped" {
+  good = sample_request()
+  for at in 0..good.size {
+    expect decode(good[..at]) is none
+    for change in 1..=255 {
+      var bad = copy good
+      bad[at] ^= u8(change)
+      expect decode(bad) is none
+    }
+  }
+}
+
+test "a piece that doesn't fit its message is dropped" {
+  shape = Shape { size: 6, piece_size: 3 }
+  (index, bytes) = each((0, "ab"), (1, "abcd"), (2, ""), (0xffff_ffff, ""))
+  expect decode(encoded(sample_header, :request(Piece { shape, index: u32(index), bytes }))) is none
+}
+
+test "whatever is accepted is written back the same" (rest: List<u8>) {
+  kind = each(0, 1, 2, 3, 4, 5, 0x81, 0x82, 0x83, 0x84, 0x85, 0x86, 0x87, 0x88, 0x89, 0x8a)
+  bytes = with_checksum(concat([[u8(kind)], [u8(0); 16], rest]))
+  expect decode(bytes).map(packet => encoded(packet.header, packet.body) == bytes) != false
+}
