@@ -51,6 +51,8 @@ table kind_of(body: Body) -> u8 {
   :other_boot(_) => 0x86
 }
 
+pub fn Body.is_from_caller(self) -> Bool { kind_of(self) < 0x80 }
+
 // Replaces what's in `out` with a packet.
 pub fn encode(header: Header, body: Body, edit out: List<u8>) {
   var start = [kind_of(body); header_size]

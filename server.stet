@@ -1,0 +1,188 @@
+// The side that answers calls. It never resends by itself: a caller asks for whatever it lacks.
+
+import ./ledger { Ledger }
+import ./packet { Body, CallId, Header, Refusal, decode, encode }
+import ./pieces { Piece, Progress, Shape }
+import ./store { Store }
+
+// Tells one run of a server from all its others. No two runs may have the same one.
+pub type ServerBoot = u32 where it >= 1
+
+pub data Limits {
+  // How many calls the store can hold. Each slot has room for the largest request or answer.
+  slots: u32 = 256,
+  max_request: u32 = 4096,
+  max_answer: u32 = 4096,
+  // How many different callers one run of the server can remember.
+  max_callers: u32 = 4096,
+}
+
+// A call whose handler has been started. It holds a slot until it's answered.
+pub type Job { pub readonly caller: u32, number: u64, server_boot: u32, slot: u32 }
+
+pub Job is Equal
+
+pub type JobError = not_running | answer_too_large
+
+pub JobError is Shown {
+  fn text(self) -> Text {
+    match self {
+      :not_running => "the job has ended, or is from another run of the server"
+      :answer_too_large => "the answer is longer than the server's max_answer"
+    }
+  }
+}
+
+type State = arriving(Progress) | running | answered
+
+// The slot's buffer holds the request, and later the answer. `shape` describes whichever it holds.
+type Record<Address: Copy + Owned> { call: CallId, peer: Address, shape: Shape, state: State }
+
+// An Address is whatever your network needs to send a packet back. It's only kept during a call.
+// A server can't be copied, since both copies could run the same call.
+pub unique type Server<Address: Copy + Owned> {
+  pub readonly boot: ServerBoot,
+  pub readonly limits: Limits,
+  ledger: Ledger,
+  store: Store<Record<Address>>,
+  outgoing: List<u8> = [],
+}
+
+pub fn Server.new(boot: ServerBoot, limits: Limits = Limits {}) -> Server<Address> {
+  store = Store<Record<Address>>.new(limits.slots, max(limits.max_request, limits.max_answer))
+  Server { boot, limits, ledger: Ledger.new(limits.max_callers), store }
+}
+
+pub fn Server.free_slots(self) -> Size { @store.free() }
+
+// Takes in a packet. If that completes a new request, it returns the job for you to run.
+pub fn Server.receive(edit self, source: Address, bytes: [u8], send: fn(Address, [u8])) -> Job? {
+  packet = try decode(bytes)
+  call = packet.header.call
+  if not packet.body.is_from_caller() { return none }
+  if packet.header.server_boot != @boot {
+    encode(packet.header, :other_boot(@boot), edit @outgoing)
+    send(source, @outgoing)
+    return none
+  }
+
+  match packet.body {
+    :request(piece) => return @take_piece(call, piece, source, send)
+    :probe(have) => @report(call, have, source, send)
+    else => {}
+  }
+
+  none
+}
+
+// Returns a running job's request.
+pub fn Server.request(self, job: Job) -> [u8] fails JobError {
+  if not @is_running(job) { fail :not_running }
+  @store.bytes(job.slot, @store.at(job.slot).shape.size)
+}
+
+// Ends a job, and sends its answer. If the answer is too large, the job stays as it was.
+pub fn Server.answer(edit self, job: Job, answer: [u8], send: fn(Address, [u8])) fails JobError {
+  if not @is_running(job) { fail :not_running }
+  if answer.size > @limits.max_answer { fail :answer_too_large }
+  if @ledger.stage(job.call()) != :started(job.slot) {
+    @store.remove(job.slot)  // The caller has moved on.
+    return
+  }
+
+  @store.bytes(job.slot, u32(answer.size)).copy_from(answer)
+  edit record = @store.at(job.slot)
+  record.shape.size = u32(answer.size)
+  record.state = :answered
+  @send_answer(job.slot, Progress {}, send)
+}
+
+fn Job.call(self) -> CallId { CallId { caller: @caller, number: @number } }
+
+fn Server.is_running(self, job: Job) -> Bool {
+  record = @store.get(job.slot) else return false
+  job.server_boot == @boot and record.call == job.call() and record.state is :running
+}
+
+fn Server.take_piece(
+  edit self,
+  call: CallId,
+  piece: Piece,
+  source: Address,
+  send: fn(Address, [u8]),
+) -> Job? {
+  if @ledger.stage(call) is :unseen { @admit(call, piece.shape, source) }
+  :arriving(slot) = @ledger.stage(call) else {
+    // Each repeated piece brings back only the first piece of an answer, and not a whole batch.
+    @report(call, Progress { mask: ~u32(1) }, source, send)
+    return none
+  }
+
+  edit record = @store.at(slot)
+  if piece.shape != record.shape { return none }
+  :arriving(so_far) = record.state else panic("the store agrees with the ledger")
+  var have = so_far
+  arrival = have.add(piece.shape, piece.index)
+  if arrival is :unwanted { return none }
+
+  record.peer = source
+  record.state = if arrival is :ends_message { :running } else { :arriving(have) }
+  piece.copy_to(edit @store.bytes(slot, piece.shape.size))
+  if arrival is :ends_batch { @tell(call, :received(have), source, send) }
+  if arrival is not :ends_message { return none }
+
+  @ledger.record(call, :started(slot))
+  Job { caller: call.caller, number: call.number, server_boot: @boot, slot }
+}
+
+// Gives a new call its slot, or refuses it. A refusal is recorded too, or a late copy of the
+// request could run after its caller was told that it hadn't.
+fn Server.admit(edit self, call: CallId, shape: Shape, peer: Address) {
+  @release(call.caller)
+  if shape.size > @limits.max_request {
+    @ledger.record(call, :refused(:too_large))
+  } else if @store.insert(Record { call, peer, shape, state: :arriving(Progress {}) })
+      is some(slot) {
+    @ledger.record(call, :arriving(slot))
+  } else {
+    @ledger.record(call, :refused(:no_room))
+  }
+}
+
+// Frees the slot of a caller's latest call, which it has finished with. A running handler keeps it.
+fn Server.release(edit self, caller: u32) {
+  slot = @ledger.slot_of(caller) else return
+  if @store.at(slot).state is not :running { @store.remove(slot) }
+}
+
+// Tells a caller how its call stands. `have` is how much it has of the answer.
+fn Server.report(edit self, call: CallId, have: Progress, to: Address, send: fn(Address, [u8])) {
+  match @ledger.stage(call) {
+    :unseen => @tell(call, :received(Progress {}), to, send)
+    :refused(refusal) => @tell(call, :refused(refusal), to, send)
+    :forgotten => @tell(call, :forgotten, to, send)
+    :arriving(slot) | :started(slot) => {
+      @store.at(slot).peer = to
+      match @store.at(slot).state {
+        :arriving(progress) => @tell(call, :received(progress), to, send)
+        :running => @tell(call, :working, to, send)
+        :answered => @send_answer(slot, have, send)
+      }
+    }
+  }
+}
+
+fn Server.send_answer(edit self, slot: u32, have: Progress, send: fn(Address, [u8])) {
+  record = @store.at(slot)
+  header = Header { call: record.call, server_boot: @boot }
+  answer = @store.bytes(slot, record.shape.size)
+  have.each_missing(record.shape, index => {
+    encode(header, :answer(Piece.of(answer, record.shape, index)), edit @outgoing)
+    send(record.peer, @outgoing)
+  })
+}
+
+fn Server.tell(edit self, call: CallId, body: Body, to: Address, send: fn(Address, [u8])) {
+  encode(Header { call, server_boot: @boot }, body, edit @outgoing)
+  send(to, @outgoing)
+}

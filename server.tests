@@ -1,0 +1,110 @@
+// A server, and a line for each packet that it has sent.
+unique type Rig { server: Server<Int>, said: List<Text> = [] }
+
+fn Rig.new(limits: Limits = Limits {}) -> Rig { Rig { server: Server<Int>.new(1, limits) } }
+
+fn describe(bytes: [u8]) -> Text {
+  match (decode(bytes) else panic("a server sends sound packets")).body {
+    :answer(piece) => "answer {piece.bytes.utf8_lossy()}"
+    :received(have) => "received {have.batch} {have.mask}"
+    :working => "working"
+    :refused(refusal) => refusal.name
+    :forgotten => "forgotten"
+    :other_boot(boot) => "boot {boot}"
+    else => panic("only a caller sends that")
+  }
+}
+
+fn Rig.hear(edit self, caller: u32, number: u64, body: Body, server_boot: u32 = 1) -> Job? {
+  var bytes = List<u8>()
+  encode(Header { call: CallId { caller, number }, server_boot }, body, edit bytes)
+  @server.receive(caller, bytes, (_, packet) => @said.push(describe(packet)))
+}
+
+fn Rig.answer(edit self, job: Job, answer: Str) {
+  @server.answer(job, answer, (_, packet) => @said.push(describe(packet)))
+}
+
+// One piece of a request that's cut into fours.
+fn piece(request: Str, index: u32 = 0) -> Body {
+  :request(Piece.of(request, Shape { size: u32(request.size), piece_size: 4 }, index))
+}
+
+test "a repeated request starts one job, and gets the same answer again" {
+  var rig = Rig()
+  job = try rig.hear(7, 1, piece("ping"))
+  expect rig.server.request(job) == "ping" and job.caller == 7 and rig.said.is_empty()
+  expect rig.hear(7, 1, piece("ping")) is none
+  rig.answer(job, "pong")
+  expect rig.hear(7, 1, piece("ping")) is none
+  expect rig.said == ["working", "answer pong", "answer pong"]
+}
+
+test "the next call acknowledges an answer, and takes over its slot" {
+  var rig = Rig(Limits { slots: 1 })
+  rig.answer(try rig.hear(7, 1, piece("a")), "A")
+  rig.answer(try rig.hear(7, 2, piece("b")), "B")
+  expect rig.hear(7, 1, piece("a")) is none
+  expect rig.said == ["answer A", "answer B", "forgotten"]
+}
+
+test "a call that found no room stays refused once there is room" {
+  var rig = Rig(Limits { slots: 1, max_request: 4 })
+  rig.answer(try rig.hear(7, 1, piece("a")), "A")
+  expect rig.hear(8, 1, piece("b")) is none
+  expect rig.hear(7, 2, piece("large")) is none and rig.server.free_slots() == 1
+  expect rig.hear(8, 1, piece("b")) is none
+  expect rig.said == ["answer A", "no_room", "too_large", "no_room"]
+  expect rig.hear(8, 2, piece("b")) is not none
+}
+
+test "a caller that can't be remembered is refused" {
+  var rig = Rig(Limits { max_callers: 1 })
+  expect rig.hear(7, 1, piece("a")) is not none and rig.hear(8, 1, piece("b")) is none
+  expect rig.said == ["too_many_callers"]
+}
+
+test "a request for another run of the server isn't run" {
+  var rig = Rig()
+  expect rig.hear(7, 1, piece("a"), server_boot: u32(each(0, 2))) is none
+  expect rig.said == ["boot 1"]
+}
+
+test "pieces come in any order, and a probe gets what's missing" {
+  var rig = Rig()
+  expect rig.hear(7, 1, piece("abcdefghi", 2)) is none
+  expect rig.hear(7, 1, piece("another shape", 1)) is none
+  expect rig.hear(7, 1, piece("abcdefghi", 0)) is none
+  _ = rig.hear(7, 1, :probe(Progress {}))
+  job = try rig.hear(7, 1, piece("abcdefghi", 1))
+  expect rig.server.request(job) == "abcdefghi"
+  rig.answer(job, "ABCDE")
+  _ = rig.hear(7, 1, :probe(Progress { mask: 1 }))
+  expect rig.said == ["received 0 5", "answer ABCD", "answer E", "answer E"]
+}
+
+test "a job is answered once, within the limit, by the server that started it" {
+  var rig = Rig(Limits { max_answer: 2 })
+  job = try rig.hear(7, 1, piece("a"))
+  expect rig.answer(Job { ..job, server_boot: 2 }, "A") fails :not_running
+  expect rig.answer(job, "ABC") fails :answer_too_large
+  rig.answer(job, "AB")
+  expect rig.answer(job, "A") fails :not_running
+  expect rig.hear(7, 2, piece("b")) is not none
+  expect rig.server.request(job) fails :not_running
+  expect rig.said == ["answer AB"]
+}
+
+test "a job whose caller has moved on keeps its slot until it ends" {
+  var rig = Rig(Limits { slots: 2 })
+  first = try rig.hear(7, 1, piece("a"))
+  expect rig.hear(7, 2, piece("b")) is not none
+  expect rig.server.request(first) == "a" and rig.server.free_slots() == 0
+  rig.answer(first, "A")
+  expect rig.said.is_empty() and rig.server.free_slots() == 1
+}
+
+test "a server doesn't respond to another server's packets" {
+  var rig = Rig()
+  expect rig.hear(7, 1, :other_boot(5), server_boot: 2) is none and rig.said.is_empty()
+}
