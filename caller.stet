@@ -1,0 +1,226 @@
+// The side that makes calls, one at a time, to one server. All resending is driven from here.
+
+import ./packet { Body, CallId, Header, Refusal, decode, encode }
+import ./pieces { Piece, PieceSize, Progress, Shape }
+
+// Stands for the server's boot number until the caller has learned it.
+const unknown_boot: u32 = 0
+
+// A call's number has the caller's boot number in its high half, and a count in its low half.
+const last_count: u64 = 0xffff_ffff
+
+pub data Settings {
+  // The most bytes of a request or an answer that go in one packet.
+  piece_size: PieceSize = 1024,
+  // The wait before the first retry or probe. It doubles each time, up to `max_wait`.
+  retry_after: Duration = 200ms,
+  max_wait: Duration = 2s,
+  // How long to go on trying with no sign of progress. A slow handler counts as progress.
+  give_up_after: Duration = 30s,
+} where retry_after > 0s and max_wait > 0s and give_up_after > 0s
+
+pub type Outcome =
+  // The handler ran once.
+  | answered(List<u8>)
+  // In these two, the handler hasn't run and never will, so it's safe to call again.
+  | refused(Refusal)
+  | unreachable
+  // The handler may have run, or may yet run, but not twice.
+  | unknown(Doubt)
+
+pub type Doubt = server_restarted | timed_out | forgotten
+
+pub type StartError = call_in_progress | request_too_large | out_of_numbers
+
+pub StartError is Shown {
+  fn text(self) -> Text {
+    match self {
+      :call_in_progress => "the caller's last call hasn't ended"
+      :request_too_large => "a request has to be shorter than 4 GiB"
+      :out_of_numbers => "the caller has made 2^32 - 1 calls, and needs a new boot number"
+    }
+  }
+}
+
+// A caller can't be copied, since both copies would give their next call the same number.
+pub unique type Caller {
+  pub readonly id: u32,
+  server_boot: u32,
+  number: u64,
+  call: Box<Call>? = none,
+}
+
+// `id` is this caller's alone. `boot` has to be higher each time that a caller with this id is
+// made. If you know the server's boot number, pass it, and the first call won't have to ask for it.
+pub fn Caller.new(id: u32, boot: u32, server_boot: u32 = unknown_boot) -> Caller {
+  Caller { id, server_boot, number: u64(boot) << 32 }
+}
+
+// Starts a call. Its outcome will come from `receive` or `tick`.
+pub fn Caller.start(
+  edit self,
+  request: [u8],
+  now: MonotonicTime,
+  send: fn([u8]),
+  settings: Settings = Settings {},
+) fails StartError {
+  if @call is not none { fail :call_in_progress }
+  size = u32.of(request.size) else fail :request_too_large
+  if (@number & last_count) == last_count { fail :out_of_numbers }
+
+  @number += 1
+  var call = Call {
+    header: Header { call: CallId { caller: @id, number: @number }, server_boot: @server_boot },
+    settings,
+    request: copy request,
+    shape: Shape { size, piece_size: settings.piece_size },
+    timer: Timer(settings, now),
+  }
+
+  if call.is_greeting() { call.probe(send) } else { call.send_missing(send) }
+  @call = Box.of(call)
+}
+
+// Takes in a packet, and returns the call's outcome if that ends it.
+pub fn Caller.receive(edit self, bytes: [u8], now: MonotonicTime, send: fn([u8])) -> Outcome? {
+  packet = try decode(bytes)
+  edit call = try @call
+  if packet.header != call.header { return none }
+  outcome = try call.receive(packet.body, now, send)
+  @end_call()
+  outcome
+}
+
+// Retries or probes if it's time to, and returns the call's outcome if it's time to give up.
+pub fn Caller.tick(edit self, now: MonotonicTime, send: fn([u8])) -> Outcome? {
+  edit call = try @call
+  outcome = try call.tick(now, send)
+  @end_call()
+  outcome
+}
+
+// When `tick` is next needed. It's none for an idle caller, which has no timers.
+pub fn Caller.deadline(self) -> MonotonicTime? { @call?.timer.due }
+
+fn Caller.end_call(edit self) {
+  if @call.take() is some(call) { @server_boot = call.header.server_boot }
+}
+
+// Patience is spent by whole waits and not by the clock, so a caller that was asleep tries again
+// before it gives up.
+type Timer { due: MonotonicTime, wait: Duration, patience: Duration }
+
+fn Timer.new(settings: Settings, now: MonotonicTime) -> Timer {
+  wait = min(settings.retry_after, settings.give_up_after)
+  Timer { due: now + wait, wait, patience: settings.give_up_after - wait }
+}
+
+fn Timer.back_off(edit self, max_wait: Duration, now: MonotonicTime) {
+  @wait = min(min(@wait * 2, max_wait), @patience)
+  @patience -= @wait
+  @due = now + @wait
+}
+
+// Whether a call is still sending its request, has heard that it's all there, or has part of an
+// answer of this size.
+type Phase = sending | waiting | receiving(u32)
+
+type Call {
+  header: Header,
+  settings: Settings,
+  timer: Timer,
+  phase: Phase = :sending,
+  request: List<u8>,
+  shape: Shape,
+  delivered: Progress = Progress {},
+  // Set until a probe gets a report, so that a repeated report doesn't repeat the resending.
+  is_probing: Bool = false,
+  answer: List<u8> = [],
+  have: Progress = Progress {},
+  outgoing: List<u8> = [],
+}
+
+// Until a call knows the server's boot number, it only sends probes, so it can't have run.
+fn Call.is_greeting(self) -> Bool { @header.server_boot == unknown_boot }
+
+fn Call.receive(edit self, body: Body, now: MonotonicTime, send: fn([u8])) -> Outcome? {
+  match body {
+    :answer(piece) => return @take_piece(piece, now, send)
+    :refused(refusal) => return :refused(refusal)
+    :forgotten => return :unknown(:forgotten)
+    :other_boot(boot) => return @meet(boot, now, send)
+    :received(report) => if @phase is :sending { @take_report(report, now, send) }
+    :working => if @phase is not :receiving(_) {
+      @phase = :waiting
+      @timer.patience = @settings.give_up_after
+    }
+    :request(_) | :probe(_) => {}
+  }
+
+  none
+}
+
+fn Call.tick(edit self, now: MonotonicTime, send: fn([u8])) -> Outcome? {
+  if now < @timer.due { return none }
+  if @timer.patience <= 0s { return @silent_outcome(:timed_out) }
+
+  @timer.back_off(@settings.max_wait, now)
+
+  // A short request is its own probe, which saves a round trip if it was lost.
+  is_short = @phase is :sending and @shape.count() == 1 and not @is_greeting()
+  if is_short { @send_missing(send) } else { @probe(send) }
+  none
+}
+
+fn Call.silent_outcome(self, doubt: Doubt) -> Outcome {
+  if @is_greeting() { :unreachable } else { :unknown(doubt) }
+}
+
+// Learns the server's boot number. A request that was sent to one run of the server is never sent
+// to another, which couldn't know whether the first had run it.
+fn Call.meet(edit self, boot: u32, now: MonotonicTime, send: fn([u8])) -> Outcome? {
+  may_have_run = not @is_greeting()
+  @header.server_boot = boot
+  if may_have_run { return :unknown(:server_restarted) }
+
+  @timer = Timer(@settings, now)
+  @send_missing(send)
+  none
+}
+
+fn Call.take_report(edit self, report: Progress, now: MonotonicTime, send: fn([u8])) {
+  is_news = @delivered.merge(report)
+  if is_news { @timer = Timer(@settings, now) }
+  if is_news or @is_probing { @send_missing(send) }
+}
+
+fn Call.take_piece(edit self, piece: Piece, now: MonotonicTime, send: fn([u8])) -> Outcome? {
+  if piece.shape.piece_size != @shape.piece_size { return none }
+  if @phase is :receiving(size) and size != piece.shape.size { return none }
+  arrival = @have.add(piece.shape, piece.index)
+  if arrival is :unwanted { return none }
+
+  // The answer grows as its pieces come, so a false size can't make it take much memory.
+  @answer.grow_to(piece.shape.span(piece.index).1, 0)
+  piece.copy_to(edit @answer)
+  if arrival is :ends_message { return :answered(@answer.take()) }
+
+  @phase = :receiving(piece.shape.size)
+  @timer = Timer(@settings, now)
+  if arrival is :ends_batch { @probe(send) }
+  none
+}
+
+fn Call.send_missing(edit self, send: fn([u8])) {
+  @is_probing = false
+  @delivered.each_missing(@shape, index => {
+    encode(@header, :request(Piece.of(@request, @shape, index)), edit @outgoing)
+    send(@outgoing)
+  })
+}
+
+fn Call.probe(edit self, send: fn([u8])) {
+  @is_probing = true
+  encode(@header, :probe(@have), edit @outgoing)
+  send(@outgoing)
+}
