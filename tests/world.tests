@@ -1,0 +1,134 @@
+// Callers and a server on a simulated wire, using only what the package makes public. It notes each
+// time that the handler runs and each outcome, by request, so a test gives every call its own.
+
+import once { Caller, Job, Limits, Outcome, Server, Settings }
+import random
+import once/wire { Datagram, Faults, Wire }
+
+// A caller's station, and its id, is its position in `callers`.
+const server_station = -1
+
+// A wire that keeps a copy of everything sent, and loses the packets whose numbers are in `lose`.
+pub type TappedWire { pub wire: Wire, pub tape: List<Datagram> = [], pub lose: List<Int> = [] }
+
+fn TappedWire.send(edit self, source: Int, target: Int, bytes: [u8]) {
+  if not @lose.has(@tape.size) { @wire.send(source, target, bytes) }
+  @tape.push(Datagram { source, target, bytes: copy bytes })
+}
+
+type Task { job: Job, due: MonotonicTime }
+
+pub unique type World {
+  pub net: TappedWire,
+  pub server: Server<Int>,
+  pub callers: List<Caller>,
+  pub settings: Settings = Settings { piece_size: 16 },
+  pub work_time: Duration = 0s,
+  pub answer_size: Size = 8,
+  pub runs: Map<List<u8>, Int> = Map(),
+  pub answers: Map<List<u8>, List<u8>> = Map(),
+  pub outcomes: Map<List<u8>, Outcome> = Map(),
+  latest_requests: Map<Int, List<u8>> = Map(),
+  tasks: List<Task> = [],
+  rng: random.Rng,
+}
+
+// The callers start out knowing the server's boot number.
+pub fn World.new(
+  callers: Size = 1,
+  limits: Limits = Limits {},
+  faults: Faults = Faults {},
+  seed: Int = 1,
+) -> World {
+  World {
+    net: TappedWire { wire: Wire.new(seed, faults) },
+    server: Server<Int>.new(1, limits),
+    callers: List.filled_by(callers, id => Caller.new(u32(id), 0, server_boot: 1)),
+    rng: random.new(seed),
+  }
+}
+
+pub fn World.now(self) -> MonotonicTime { @net.wire.now }
+pub fn World.packets(self) -> Size { @net.tape.size }
+pub fn World.run_count(self, request: [u8]) -> Int { @runs.get(request) else 0 }
+
+// Whether the handler ran once for this request, and its caller got what it answered.
+pub fn World.was_answered(self, request: [u8]) -> Bool {
+  :answered(answer) = (@outcomes.get(request) else return false) else return false
+  @run_count(request) == 1 and @answers.get(request) == answer
+}
+
+pub fn World.start(edit self, id: Int, request: [u8]) {
+  now = @now()
+  @callers[id].start(request, now, packet => @net.send(id, server_station, packet), @settings)
+  @latest_requests[id] = copy request
+}
+
+// Makes a call, and runs until it ends.
+pub fn World.call(edit self, id: Int, request: [u8]) -> Outcome {
+  @start(id, request)
+  while @callers[id].deadline() is some(deadline) { @step(deadline) }
+  @outcomes[request]
+}
+
+pub fn World.run_for(edit self, time: Duration) {
+  end = @now() + time
+  while @now() < end { @step(end) }
+}
+
+pub fn World.restart_server(edit self) {
+  @server = Server<Int>.new(@server.boot + 1, @server.limits)
+  @tasks.clear()
+}
+
+// Puts a copy of an earlier packet on the wire.
+pub fn World.replay(edit self, number: Int) {
+  datagram = @net.tape[number]
+  @net.wire.send(datagram.source, datagram.target, datagram.bytes)
+}
+
+// Runs up to the next arrival or timer, but not past `limit`.
+fn World.step(edit self, limit: MonotonicTime) {
+  var deadline = limit
+  for task in @tasks { deadline = min(deadline, task.due) }
+  for caller in @callers { deadline = min(deadline, caller.deadline() else limit) }
+  if @net.wire.receive(deadline) is some(datagram) { @deliver(datagram) }
+
+  now = @now()
+  while @tasks.find_where(task => task.due <= now) is some(at) { @finish(@tasks.remove(at).job) }
+  for id in 0..@callers.size {
+    outcome = @callers[id].tick(now, packet => @net.send(id, server_station, packet))
+    @note(id, outcome)
+  }
+}
+
+fn World.deliver(edit self, datagram: Datagram) {
+  now = @now()
+  id = datagram.target
+  if id != server_station {
+    outcome =
+      @callers[id].receive(datagram.bytes, now, packet => { @net.send(id, server_station, packet) })
+
+    @note(id, outcome)
+    return
+  }
+
+  started = @server.receive(datagram.source, datagram.bytes, (to, packet) => {
+    @net.send(server_station, to, packet)
+  })
+
+  if started is some(job) {
+    @runs.increment(@server.request(job))
+    @tasks.push(Task { job, due: now + @work_time })
+  }
+}
+
+fn World.finish(edit self, job: Job) {
+  answer = @rng.bytes(@answer_size)
+  @answers[@server.request(job)] = answer
+  @server.answer(job, answer, (to, packet) => @net.send(server_station, to, packet))
+}
+
+fn World.note(edit self, id: Int, outcome: Outcome?) {
+  if outcome is some(ended) { @outcomes[@latest_requests[id]] = ended }
+}
