@@ -25,6 +25,8 @@ pub type Outcome =
   // In these two, the handler hasn't run and never will, so it's safe to call again.
   | refused(Refusal)
   | unreachable
+  // The handler started, and then stopped without an answer, as it may when it's canceled.
+  | stopped
   // The handler may have run, or may yet run, but not twice.
   | unknown(Doubt)
 
@@ -99,6 +101,15 @@ pub fn Caller.tick(edit self, now: MonotonicTime, send: fn([u8])) -> Outcome? {
   outcome
 }
 
+// Asks the server to drop the call. The outcome says whether that came before the handler started,
+// stopped it, or was too late. It's returned here if the request hadn't been sent yet.
+pub fn Caller.cancel(edit self, now: MonotonicTime, send: fn([u8])) -> Outcome? {
+  edit call = try @call
+  outcome = try call.cancel(now, send)
+  @end_call()
+  outcome
+}
+
 // When `tick` is next needed. It's none for an idle caller, which has no timers.
 pub fn Caller.deadline(self) -> MonotonicTime? { @call?.timer.due }
 
@@ -121,6 +132,12 @@ fn Timer.back_off(edit self, max_wait: Duration, now: MonotonicTime) {
   @due = now + @wait
 }
 
+// Goes back to the shortest wait, without renewing the patience.
+fn Timer.hurry(edit self, retry_after: Duration, now: MonotonicTime) {
+  @wait = min(@wait, retry_after)
+  @due = min(@due, now + @wait)
+}
+
 // Whether a call is still sending its request, has heard that it's all there, or has part of an
 // answer of this size.
 type Phase = sending | waiting | receiving(u32)
@@ -135,6 +152,7 @@ type Call {
   delivered: Progress = Progress {},
   // Set until a probe gets a report, so that a repeated report doesn't repeat the resending.
   is_probing: Bool = false,
+  is_canceled: Bool = false,
   answer: List<u8> = [],
   have: Progress = Progress {},
   outgoing: List<u8> = [],
@@ -143,18 +161,23 @@ type Call {
 // Until a call knows the server's boot number, it only sends probes, so it can't have run.
 fn Call.is_greeting(self) -> Bool { @header.server_boot == unknown_boot }
 
+fn Call.is_sending(self) -> Bool {
+  @phase is :sending and not @is_greeting() and not @is_canceled
+}
+
 fn Call.receive(edit self, body: Body, now: MonotonicTime, send: fn([u8])) -> Outcome? {
   match body {
     :answer(piece) => return @take_piece(piece, now, send)
     :refused(refusal) => return :refused(refusal)
+    :stopped => return :stopped
     :forgotten => return :unknown(:forgotten)
     :other_boot(boot) => return @meet(boot, now, send)
-    :received(report) => if @phase is :sending { @take_report(report, now, send) }
+    :received(report) => if @is_sending() { @take_report(report, now, send) }
     :working => if @phase is not :receiving(_) {
       @phase = :waiting
       @timer.patience = @settings.give_up_after
     }
-    :request(_) | :probe(_) => {}
+    :request(_) | :probe(_) | :cancel(_) => {}
   }
 
   none
@@ -167,8 +190,17 @@ fn Call.tick(edit self, now: MonotonicTime, send: fn([u8])) -> Outcome? {
   @timer.back_off(@settings.max_wait, now)
 
   // A short request is its own probe, which saves a round trip if it was lost.
-  is_short = @phase is :sending and @shape.count() == 1 and not @is_greeting()
-  if is_short { @send_missing(send) } else { @probe(send) }
+  if @is_sending() and @shape.count() == 1 { @send_missing(send) } else { @probe(send) }
+  none
+}
+
+fn Call.cancel(edit self, now: MonotonicTime, send: fn([u8])) -> Outcome? {
+  if @is_greeting() { return :refused(:canceled) }
+  if @is_canceled { return none }
+
+  @is_canceled = true
+  @timer.hurry(@settings.retry_after, now)
+  @probe(send)
   none
 }
 
@@ -221,6 +253,6 @@ fn Call.send_missing(edit self, send: fn([u8])) {
 
 fn Call.probe(edit self, send: fn([u8])) {
   @is_probing = true
-  encode(@header, :probe(@have), edit @outgoing)
+  encode(@header, if @is_canceled { :cancel(@have) } else { :probe(@have) }, edit @outgoing)
   send(@outgoing)
 }

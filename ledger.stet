@@ -4,7 +4,7 @@
 import ./packet { CallId, Refusal }
 
 // A call that's arriving or started holds a slot of the store.
-pub type Stage = unseen | arriving(u32) | started(u32) | refused(Refusal) | forgotten
+pub type Stage = unseen | arriving(u32) | started(u32) | refused(Refusal) | stopped | forgotten
 
 type Entry { number: u64, stage: Stage }
 
@@ -30,7 +30,7 @@ pub fn Ledger.stage(self, call: CallId) -> Stage {
 pub fn Ledger.slot_of(self, caller: u32) -> u32? {
   match (try @entries.get(caller)).stage {
     :arriving(slot) | :started(slot) => slot
-    :unseen | :refused(_) | :forgotten => none
+    :unseen | :refused(_) | :stopped | :forgotten => none
   }
 }
 

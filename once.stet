@@ -21,6 +21,7 @@ pub type StartError = caller.StartError
 pub type Server<Address: Copy + Owned> = server.Server<Address>
 pub type ServerBoot = server.ServerBoot
 pub type Limits = server.Limits
+pub type Work = server.Work
 pub type Job = server.Job
 pub type JobError = server.JobError
 

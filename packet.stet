@@ -24,12 +24,14 @@ pub data CallId { caller: u32, number: u64 }
 pub data Header { call: CallId, server_boot: u32 }
 
 // Why a server didn't run a call, and never will. A case's position is its byte in a packet.
-pub type Refusal = no_room | too_many_callers | too_large
+pub type Refusal = no_room | too_many_callers | too_large | canceled
 
 pub type Body =
   // From a caller. A probe asks how the call is going, and says how much of the answer has come.
   | request(Piece)
   | probe(Progress)
+  // A probe for a call that's no longer wanted.
+  | cancel(Progress)
   // From a server. `received` says how much of the request has come.
   | answer(Piece)
   | received(Progress)
@@ -37,18 +39,21 @@ pub type Body =
   | refused(Refusal)
   | forgotten
   | other_boot(u32)
+  | stopped
 
 pub data Packet { header: Header, body: Body }
 
 table kind_of(body: Body) -> u8 {
   :request(_)    => 0x01
   :probe(_)      => 0x02
+  :cancel(_)     => 0x03
   :answer(_)     => 0x81
   :received(_)   => 0x82
   :working       => 0x83
   :refused(_)    => 0x84
   :forgotten     => 0x85
   :other_boot(_) => 0x86
+  :stopped       => 0x87
 }
 
 pub fn Body.is_from_caller(self) -> Bool { kind_of(self) < 0x80 }
@@ -69,13 +74,13 @@ pub fn encode(header: Header, body: Body, edit out: List<u8>) {
       out.put_le32(piece.index)
       out.extend(piece.bytes)
     }
-    :probe(progress) | :received(progress) => {
+    :probe(progress) | :cancel(progress) | :received(progress) => {
       out.put_le32(progress.batch)
       out.put_le32(progress.mask)
     }
     :refused(refusal) => out.push(u8(Int(refusal)))
     :other_boot(boot) => out.put_le32(boot)
-    :working | :forgotten => {}
+    :working | :forgotten | :stopped => {}
   }
 
   out.put_le32(crc.crc32c(0, out))
@@ -96,12 +101,14 @@ fn decode_body(kind: u8, bytes: [u8]) -> Body? {
   match (kind, bytes.size) {
     (0x01, _) => :request(try decode_piece(bytes))
     (0x02, 8) => :probe(try decode_progress(bytes))
+    (0x03, 8) => :cancel(try decode_progress(bytes))
     (0x81, _) => :answer(try decode_piece(bytes))
     (0x82, 8) => :received(try decode_progress(bytes))
     (0x83, 0) => :working
     (0x84, 1) => :refused(try Refusal.all.get(try bytes.first()))
     (0x85, 0) => :forgotten
     (0x86, 4) => :other_boot(try bytes.le32(0))
+    (0x87, 0) => :stopped
     else => none
   }
 }

@@ -26,11 +26,13 @@ test "every kind of packet reads back" (header: Header, progress: Progress, mess
   bodies: List<Body> = [
     :request(piece),
     :probe(progress),
+    :cancel(progress),
     :answer(piece),
     :received(progress),
     :working,
     :refused(each(Refusal.all)),
     :forgotten,
+    :stopped,
     :other_boot(progress.mask),
   ]
 

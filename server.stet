@@ -17,10 +17,14 @@ pub data Limits {
   max_callers: u32 = 4096,
 }
 
-// A call whose handler has been started. It holds a slot until it's answered.
+// A call whose handler has been started. It holds a slot until it's answered or stopped.
 pub type Job { pub readonly caller: u32, number: u64, server_boot: u32, slot: u32 }
 
 pub Job is Equal
+
+// What a packet gives you to do: a job to run, and a job that its caller no longer wants. Each is
+// reported once. A packet can bring both, if a caller moves on from a call that's still running.
+pub data Work { run: Job? = none, cancel: Job? = none }
 
 pub type JobError = not_running | answer_too_large
 
@@ -33,7 +37,7 @@ pub JobError is Shown {
   }
 }
 
-type State = arriving(Progress) | running | answered
+type State = arriving(Progress) | running | canceled | answered
 
 // The slot's buffer holds the request, and later the answer. `shape` describes whichever it holds.
 type Record<Address: Copy + Owned> { call: CallId, peer: Address, shape: Shape, state: State }
@@ -55,24 +59,36 @@ pub fn Server.new(boot: ServerBoot, limits: Limits = Limits {}) -> Server<Addres
 
 pub fn Server.free_slots(self) -> Size { @store.free() }
 
-// Takes in a packet. If that completes a new request, it returns the job for you to run.
-pub fn Server.receive(edit self, source: Address, bytes: [u8], send: fn(Address, [u8])) -> Job? {
-  packet = try decode(bytes)
+// Takes in a packet, and returns what it gives you to do.
+pub fn Server.receive(edit self, source: Address, bytes: [u8], send: fn(Address, [u8])) -> Work {
+  packet = decode(bytes) else return Work {}
   call = packet.header.call
-  if not packet.body.is_from_caller() { return none }
+  if not packet.body.is_from_caller() { return Work {} }
   if packet.header.server_boot != @boot {
     encode(packet.header, :other_boot(@boot), edit @outgoing)
     send(source, @outgoing)
-    return none
+    return Work {}
   }
 
+  var work = Work {}
   match packet.body {
-    :request(piece) => return @take_piece(call, piece, source, send)
+    :request(piece) => {
+      if @ledger.stage(call) is :unseen {
+        work.cancel = @release(call.caller)
+        @admit(call, piece.shape, source)
+      }
+
+      work.run = @take_piece(call, piece, source, send)
+    }
     :probe(have) => @report(call, have, source, send)
+    :cancel(have) => {
+      work.cancel = @cancel(call)
+      @report(call, have, source, send)
+    }
     else => {}
   }
 
-  none
+  work
 }
 
 // Returns a running job's request.
@@ -81,12 +97,18 @@ pub fn Server.request(self, job: Job) -> [u8] fails JobError {
   @store.bytes(job.slot, @store.at(job.slot).shape.size)
 }
 
+// Whether a running job's caller no longer wants it. You may stop it, or answer it anyway.
+pub fn Server.is_canceled(self, job: Job) -> Bool fails JobError {
+  if not @is_running(job) { fail :not_running }
+  @store.at(job.slot).state is :canceled
+}
+
 // Ends a job, and sends its answer. If the answer is too large, the job stays as it was.
 pub fn Server.answer(edit self, job: Job, answer: [u8], send: fn(Address, [u8])) fails JobError {
   if not @is_running(job) { fail :not_running }
   if answer.size > @limits.max_answer { fail :answer_too_large }
-  if @ledger.stage(job.call()) != :started(job.slot) {
-    @store.remove(job.slot)  // The caller has moved on.
+  if not @is_awaited(job) {
+    @store.remove(job.slot)
     return
   }
 
@@ -97,11 +119,30 @@ pub fn Server.answer(edit self, job: Job, answer: [u8], send: fn(Address, [u8]))
   @send_answer(job.slot, Progress {}, send)
 }
 
+// Ends a job without an answer. Its caller is told that the handler started and then stopped.
+pub fn Server.stop(edit self, job: Job, send: fn(Address, [u8])) fails JobError {
+  if not @is_running(job) { fail :not_running }
+  peer = @store.at(job.slot).peer
+  @store.remove(job.slot)
+  if @is_awaited(job) {
+    @ledger.record(job.call(), :stopped)
+    @tell(job.call(), :stopped, peer, send)
+  }
+}
+
 fn Job.call(self) -> CallId { CallId { caller: @caller, number: @number } }
 
 fn Server.is_running(self, job: Job) -> Bool {
   record = @store.get(job.slot) else return false
-  job.server_boot == @boot and record.call == job.call() and record.state is :running
+  job.server_boot == @boot and record.call == job.call() and record.state is :running | :canceled
+}
+
+// A job that isn't awaited has a caller that has moved on.
+fn Server.is_awaited(self, job: Job) -> Bool { @ledger.stage(job.call()) is :started(_) }
+
+fn Server.job_in(self, slot: u32) -> Job {
+  call = @store.at(slot).call
+  Job { caller: call.caller, number: call.number, server_boot: @boot, slot }
 }
 
 fn Server.take_piece(
@@ -111,7 +152,6 @@ fn Server.take_piece(
   source: Address,
   send: fn(Address, [u8]),
 ) -> Job? {
-  if @ledger.stage(call) is :unseen { @admit(call, piece.shape, source) }
   :arriving(slot) = @ledger.stage(call) else {
     // Each repeated piece brings back only the first piece of an answer, and not a whole batch.
     @report(call, Progress { mask: ~u32(1) }, source, send)
@@ -138,7 +178,6 @@ fn Server.take_piece(
 // Gives a new call its slot, or refuses it. A refusal is recorded too, or a late copy of the
 // request could run after its caller was told that it hadn't.
 fn Server.admit(edit self, call: CallId, shape: Shape, peer: Address) {
-  @release(call.caller)
   if shape.size > @limits.max_request {
     @ledger.record(call, :refused(:too_large))
   } else if @store.insert(Record { call, peer, shape, state: :arriving(Progress {}) })
@@ -149,10 +188,33 @@ fn Server.admit(edit self, call: CallId, shape: Shape, peer: Address) {
   }
 }
 
-// Frees the slot of a caller's latest call, which it has finished with. A running handler keeps it.
-fn Server.release(edit self, caller: u32) {
-  slot = @ledger.slot_of(caller) else return
-  if @store.at(slot).state is not :running { @store.remove(slot) }
+// Frees the slot of a caller's latest call, which it has finished with. A running job keeps its
+// slot, and is canceled instead.
+fn Server.release(edit self, caller: u32) -> Job? {
+  slot = try @ledger.slot_of(caller)
+  if @store.at(slot).state is :running | :canceled { return @cancel_job(slot) }
+  @store.remove(slot)
+  none
+}
+
+// A cancellation may overtake its request, so one for an unseen call is recorded as a refusal.
+fn Server.cancel(edit self, call: CallId) -> Job? {
+  match @ledger.stage(call) {
+    :unseen | :arriving(_) => {
+      earlier = @release(call.caller)
+      @ledger.record(call, :refused(:canceled))
+      earlier
+    }
+    :started(slot) => @cancel_job(slot)
+    :refused(_) | :stopped | :forgotten => none
+  }
+}
+
+// Returns the slot's job, unless it has been canceled or answered already.
+fn Server.cancel_job(edit self, slot: u32) -> Job? {
+  if @store.at(slot).state is not :running { return none }
+  @store.at(slot).state = :canceled
+  @job_in(slot)
 }
 
 // Tells a caller how its call stands. `have` is how much it has of the answer.
@@ -160,12 +222,13 @@ fn Server.report(edit self, call: CallId, have: Progress, to: Address, send: fn(
   match @ledger.stage(call) {
     :unseen => @tell(call, :received(Progress {}), to, send)
     :refused(refusal) => @tell(call, :refused(refusal), to, send)
+    :stopped => @tell(call, :stopped, to, send)
     :forgotten => @tell(call, :forgotten, to, send)
     :arriving(slot) | :started(slot) => {
       @store.at(slot).peer = to
       match @store.at(slot).state {
         :arriving(progress) => @tell(call, :received(progress), to, send)
-        :running => @tell(call, :working, to, send)
+        :running | :canceled => @tell(call, :working, to, send)
         :answered => @send_answer(slot, have, send)
       }
     }

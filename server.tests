@@ -18,7 +18,7 @@ fn describe(bytes: [u8]) -> Text {
 fn Rig.hear(edit self, caller: u32, number: u64, body: Body, server_boot: u32 = 1) -> Job? {
   var bytes = List<u8>()
   encode(Header { call: CallId { caller, number }, server_boot }, body, edit bytes)
-  @server.receive(caller, bytes, (_, packet) => @said.push(describe(packet)))
+  @server.receive(caller, bytes, (_, packet) => @said.push(describe(packet))).run
 }
 
 fn Rig.answer(edit self, job: Job, answer: Str) {

@@ -25,6 +25,8 @@ pub unique type World {
   pub settings: Settings = Settings { piece_size: 16 },
   pub work_time: Duration = 0s,
   pub answer_size: Size = 8,
+  pub obeys_cancel: Bool = true,
+  pub cancels: Map<List<u8>, Int> = Map(),
   pub runs: Map<List<u8>, Int> = Map(),
   pub answers: Map<List<u8>, List<u8>> = Map(),
   pub outcomes: Map<List<u8>, Outcome> = Map(),
@@ -62,6 +64,12 @@ pub fn World.start(edit self, id: Int, request: [u8]) {
   now = @now()
   @callers[id].start(request, now, packet => @net.send(id, server_station, packet), @settings)
   @latest_requests[id] = copy request
+}
+
+pub fn World.cancel(edit self, id: Int) {
+  now = @now()
+  outcome = @callers[id].cancel(now, packet => @net.send(id, server_station, packet))
+  @note(id, outcome)
 }
 
 // Makes a call, and runs until it ends.
@@ -113,14 +121,25 @@ fn World.deliver(edit self, datagram: Datagram) {
     return
   }
 
-  started = @server.receive(datagram.source, datagram.bytes, (to, packet) => {
+  work = @server.receive(datagram.source, datagram.bytes, (to, packet) => {
     @net.send(server_station, to, packet)
   })
 
-  if started is some(job) {
+  if work.cancel is some(job) { @take_cancel(job) }
+  if work.run is some(job) {
+    expect not @server.is_canceled(job)
     @runs.increment(@server.request(job))
     @tasks.push(Task { job, due: now + @work_time })
   }
+}
+
+fn World.take_cancel(edit self, job: Job) {
+  expect @server.is_canceled(job)
+  @cancels.increment(@server.request(job))
+  if not @obeys_cancel { return }
+
+  @tasks.retain(task => task.job != job)
+  @server.stop(job, (to, packet) => @net.send(server_station, to, packet))
 }
 
 fn World.finish(edit self, job: Job) {
