@@ -3,7 +3,7 @@
 ## Open questions about the spec
 - **Must a caller's very first call take two packets?** Here it takes four, unless the caller is told the server's boot number beforehand. A server can't tell a new request from a late copy of one that it ran before a restart, unless the request names the boot that it's for.
 - **What about a call that starts after a restart that the caller hasn't heard of?** It's reported as unknown, once, since it looks just like a call that the restart interrupted.
-- **How long is an answer kept for a caller that never comes back?** For as long as the server runs, since the caller isn't known to have it.
+- **How long is an answer kept for a caller that never comes back?** For as long as the server runs, since the caller isn't known to have it. Callers that vanish can therefore fill the store, so `abandon_after` lets the owner set a limit.
 
 ## Rules that always hold
 1. My handler never runs twice for one call, however often its packets are repeated.

@@ -30,7 +30,7 @@ pub type Outcome =
   // The handler may have run, or may yet run, but not twice.
   | unknown(Doubt)
 
-pub type Doubt = server_restarted | timed_out | forgotten
+pub type Doubt = server_restarted | timed_out | gave_up | forgotten
 
 pub type StartError = call_in_progress | request_too_large | out_of_numbers
 
@@ -72,7 +72,7 @@ pub fn Caller.start(
 
   @number += 1
   var call = Call {
-    header: Header { call: CallId { caller: @id, number: @number }, server_boot: @server_boot },
+    header: @header(),
     settings,
     request: copy request,
     shape: Shape { size, piece_size: settings.piece_size },
@@ -86,10 +86,17 @@ pub fn Caller.start(
 // Takes in a packet, and returns the call's outcome if that ends it.
 pub fn Caller.receive(edit self, bytes: [u8], now: MonotonicTime, send: fn([u8])) -> Outcome? {
   packet = try decode(bytes)
-  edit call = try @call
-  if packet.header != call.header { return none }
-  outcome = try call.receive(packet.body, now, send)
-  @end_call()
+  outcome = if edit @call is some(call) and packet.header == call.header {
+    call.receive(packet.body, now, send)
+  } else {
+    none
+  }
+
+  if outcome is not none { @end_call() }
+  if packet.body is :ask | :answer_and_ask(_) and @has_finished(packet.header.call) {
+    send_done(packet.header, send)
+  }
+
   outcome
 }
 
@@ -110,11 +117,39 @@ pub fn Caller.cancel(edit self, now: MonotonicTime, send: fn([u8])) -> Outcome? 
   outcome
 }
 
+// Ends the call now, without waiting to hear what became of it.
+pub fn Caller.give_up(edit self, send: fn([u8])) -> Outcome? {
+  outcome = (try @call).silent_outcome(:gave_up)
+  @end_call()
+  @acknowledge(send)
+  outcome
+}
+
+// Lets the server drop the last answer now, and not at the next call. Use it before a long sleep.
+// It sends one packet, which may be lost, and does nothing during a call.
+pub fn Caller.acknowledge(self, send: fn([u8])) {
+  if @call is none and @server_boot != unknown_boot { send_done(@header(), send) }
+}
+
 // When `tick` is next needed. It's none for an idle caller, which has no timers.
 pub fn Caller.deadline(self) -> MonotonicTime? { @call?.timer.due }
 
+fn Caller.header(self) -> Header {
+  Header { call: CallId { caller: @id, number: @number }, server_boot: @server_boot }
+}
+
+fn Caller.has_finished(self, call: CallId) -> Bool {
+  call.caller == @id and (call.number < @number or (call.number == @number and @call is none))
+}
+
 fn Caller.end_call(edit self) {
   if @call.take() is some(call) { @server_boot = call.header.server_boot }
+}
+
+fn send_done(header: Header, send: fn([u8])) {
+  var outgoing = List<u8>()
+  encode(header, :done, edit outgoing)
+  send(outgoing)
 }
 
 // Patience is spent by whole waits and not by the clock, so a caller that was asleep tries again
@@ -167,7 +202,7 @@ fn Call.is_sending(self) -> Bool {
 
 fn Call.receive(edit self, body: Body, now: MonotonicTime, send: fn([u8])) -> Outcome? {
   match body {
-    :answer(piece) => return @take_piece(piece, now, send)
+    :answer(piece) | :answer_and_ask(piece) => return @take_piece(piece, now, send)
     :refused(refusal) => return :refused(refusal)
     :stopped => return :stopped
     :forgotten => return :unknown(:forgotten)
@@ -177,7 +212,7 @@ fn Call.receive(edit self, body: Body, now: MonotonicTime, send: fn([u8])) -> Ou
       @phase = :waiting
       @timer.patience = @settings.give_up_after
     }
-    :request(_) | :probe(_) | :cancel(_) => {}
+    :ask | :request(_) | :probe(_) | :cancel(_) | :done => {}
   }
 
   none

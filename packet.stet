@@ -24,7 +24,7 @@ pub data CallId { caller: u32, number: u64 }
 pub data Header { call: CallId, server_boot: u32 }
 
 // Why a server didn't run a call, and never will. A case's position is its byte in a packet.
-pub type Refusal = no_room | too_many_callers | too_large | canceled
+pub type Refusal = no_room | too_many_callers | too_large | canceled | stalled
 
 pub type Body =
   // From a caller. A probe asks how the call is going, and says how much of the answer has come.
@@ -32,6 +32,8 @@ pub type Body =
   | probe(Progress)
   // A probe for a call that's no longer wanted.
   | cancel(Progress)
+  // The caller has finished with this call, and wants nothing more of it.
+  | done
   // From a server. `received` says how much of the request has come.
   | answer(Piece)
   | received(Progress)
@@ -40,20 +42,26 @@ pub type Body =
   | forgotten
   | other_boot(u32)
   | stopped
+  // A server that's short of room asks for `done`, with an answer or by itself.
+  | answer_and_ask(Piece)
+  | ask
 
 pub data Packet { header: Header, body: Body }
 
 table kind_of(body: Body) -> u8 {
-  :request(_)    => 0x01
-  :probe(_)      => 0x02
-  :cancel(_)     => 0x03
-  :answer(_)     => 0x81
-  :received(_)   => 0x82
-  :working       => 0x83
-  :refused(_)    => 0x84
-  :forgotten     => 0x85
-  :other_boot(_) => 0x86
-  :stopped       => 0x87
+  :request(_)        => 0x01
+  :probe(_)          => 0x02
+  :cancel(_)         => 0x03
+  :done              => 0x04
+  :answer(_)         => 0x81
+  :received(_)       => 0x82
+  :working           => 0x83
+  :refused(_)        => 0x84
+  :forgotten         => 0x85
+  :other_boot(_)     => 0x86
+  :stopped           => 0x87
+  :answer_and_ask(_) => 0x88
+  :ask               => 0x89
 }
 
 pub fn Body.is_from_caller(self) -> Bool { kind_of(self) < 0x80 }
@@ -68,7 +76,7 @@ pub fn encode(header: Header, body: Body, edit out: List<u8>) {
   out.extend(start)
 
   match body {
-    :request(piece) | :answer(piece) => {
+    :request(piece) | :answer(piece) | :answer_and_ask(piece) => {
       out.put_le32(piece.shape.size)
       out.put_le16(piece.shape.piece_size)
       out.put_le32(piece.index)
@@ -80,7 +88,7 @@ pub fn encode(header: Header, body: Body, edit out: List<u8>) {
     }
     :refused(refusal) => out.push(u8(Int(refusal)))
     :other_boot(boot) => out.put_le32(boot)
-    :working | :forgotten | :stopped => {}
+    :done | :working | :forgotten | :stopped | :ask => {}
   }
 
   out.put_le32(crc.crc32c(0, out))
@@ -102,6 +110,7 @@ fn decode_body(kind: u8, bytes: [u8]) -> Body? {
     (0x01, _) => :request(try decode_piece(bytes))
     (0x02, 8) => :probe(try decode_progress(bytes))
     (0x03, 8) => :cancel(try decode_progress(bytes))
+    (0x04, 0) => :done
     (0x81, _) => :answer(try decode_piece(bytes))
     (0x82, 8) => :received(try decode_progress(bytes))
     (0x83, 0) => :working
@@ -109,6 +118,8 @@ fn decode_body(kind: u8, bytes: [u8]) -> Body? {
     (0x85, 0) => :forgotten
     (0x86, 4) => :other_boot(try bytes.le32(0))
     (0x87, 0) => :stopped
+    (0x88, _) => :answer_and_ask(try decode_piece(bytes))
+    (0x89, 0) => :ask
     else => none
   }
 }

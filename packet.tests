@@ -27,12 +27,15 @@ test "every kind of packet reads back" (header: Header, progress: Progress, mess
     :request(piece),
     :probe(progress),
     :cancel(progress),
+    :done,
     :answer(piece),
     :received(progress),
     :working,
     :refused(each(Refusal.all)),
     :forgotten,
     :stopped,
+    :answer_and_ask(piece),
+    :ask,
     :other_boot(progress.mask),
   ]
 

@@ -15,6 +15,11 @@ pub data Limits {
   max_answer: u32 = 4096,
   // How many different callers one run of the server can remember.
   max_callers: u32 = 4096,
+  // How long an incomplete request keeps its slot once its caller has gone quiet.
+  stall_after: Duration = 1m,
+  // The same for an answer. With none, it's kept until its caller is known to have finished with
+  // it.
+  abandon_after: Duration? = none,
 }
 
 // A call whose handler has been started. It holds a slot until it's answered or stopped.
@@ -40,7 +45,19 @@ pub JobError is Shown {
 type State = arriving(Progress) | running | canceled | answered
 
 // The slot's buffer holds the request, and later the answer. `shape` describes whichever it holds.
-type Record<Address: Copy + Owned> { call: CallId, peer: Address, shape: Shape, state: State }
+type Record<Address: Copy + Owned> {
+  call: CallId,
+  peer: Address,
+  shape: Shape,
+  state: State,
+  // The time of the first sweep since anything happened. It spares each packet a look at the clock.
+  quiet_since: MonotonicTime? = none,
+}
+
+fn Record.hear_from(edit self, peer: Address) {
+  @peer = peer
+  @quiet_since = none
+}
 
 // An Address is whatever your network needs to send a packet back. It's only kept during a call.
 // A server can't be copied, since both copies could run the same call.
@@ -50,6 +67,8 @@ pub unique type Server<Address: Copy + Owned> {
   ledger: Ledger,
   store: Store<Record<Address>>,
   outgoing: List<u8> = [],
+  // Whether the store has been crowded since the last sweep.
+  was_crowded: Bool = false,
 }
 
 pub fn Server.new(boot: ServerBoot, limits: Limits = Limits {}) -> Server<Address> {
@@ -85,6 +104,7 @@ pub fn Server.receive(edit self, source: Address, bytes: [u8], send: fn(Address,
       work.cancel = @cancel(call)
       @report(call, have, source, send)
     }
+    :done => work.cancel = @forget(call)
     else => {}
   }
 
@@ -116,6 +136,7 @@ pub fn Server.answer(edit self, job: Job, answer: [u8], send: fn(Address, [u8]))
   edit record = @store.at(job.slot)
   record.shape.size = u32(answer.size)
   record.state = :answered
+  record.quiet_since = none
   @send_answer(job.slot, Progress {}, send)
 }
 
@@ -128,6 +149,39 @@ pub fn Server.stop(edit self, job: Job, send: fn(Address, [u8])) fails JobError 
     @ledger.record(job.call(), :stopped)
     @tell(job.call(), :stopped, peer, send)
   }
+}
+
+// Takes back slots from callers that have gone quiet. Call it about once a second.
+pub fn Server.sweep(edit self, now: MonotonicTime, send: fn(Address, [u8])) {
+  needs_room = @was_crowded or @is_crowded()
+  @was_crowded = false
+  for slot in 0..@limits.slots {
+    edit record = @store.get(slot) else continue
+    since = record.quiet_since else {
+      record.quiet_since = now
+      continue
+    }
+
+    call = record.call
+    match record.state {
+      :arriving(_) => if now - since >= @limits.stall_after {
+        @store.remove(slot)
+        @ledger.record(call, :refused(:stalled))
+      }
+      :answered => if @limits.abandon_after is some(limit) and now - since >= limit {
+        @store.remove(slot)
+        @ledger.record(call, :forgotten)
+      } else if needs_room {
+        @tell(call, :ask, record.peer, send)
+      }
+      :running | :canceled => {}
+    }
+  }
+}
+
+// A store is crowded when it's over three quarters full, unless it has a slot for every caller.
+fn Server.is_crowded(self) -> Bool {
+  @limits.max_callers > @limits.slots and @store.free() * 4 < @limits.slots
 }
 
 fn Job.call(self) -> CallId { CallId { caller: @caller, number: @number } }
@@ -165,7 +219,7 @@ fn Server.take_piece(
   arrival = have.add(piece.shape, piece.index)
   if arrival is :unwanted { return none }
 
-  record.peer = source
+  record.hear_from(source)
   record.state = if arrival is :ends_message { :running } else { :arriving(have) }
   piece.copy_to(edit @store.bytes(slot, piece.shape.size))
   if arrival is :ends_batch { @tell(call, :received(have), source, send) }
@@ -186,6 +240,8 @@ fn Server.admit(edit self, call: CallId, shape: Shape, peer: Address) {
   } else {
     @ledger.record(call, :refused(:no_room))
   }
+
+  if @is_crowded() { @was_crowded = true }
 }
 
 // Frees the slot of a caller's latest call, which it has finished with. A running job keeps its
@@ -210,6 +266,14 @@ fn Server.cancel(edit self, call: CallId) -> Job? {
   }
 }
 
+// Drops all that's held for a call that its caller has finished with.
+fn Server.forget(edit self, call: CallId) -> Job? {
+  if @ledger.stage(call) is :refused(_) | :stopped | :forgotten { return none }
+  unwanted = @release(call.caller)
+  @ledger.record(call, :forgotten)
+  unwanted
+}
+
 // Returns the slot's job, unless it has been canceled or answered already.
 fn Server.cancel_job(edit self, slot: u32) -> Job? {
   if @store.at(slot).state is not :running { return none }
@@ -225,7 +289,7 @@ fn Server.report(edit self, call: CallId, have: Progress, to: Address, send: fn(
     :stopped => @tell(call, :stopped, to, send)
     :forgotten => @tell(call, :forgotten, to, send)
     :arriving(slot) | :started(slot) => {
-      @store.at(slot).peer = to
+      @store.at(slot).hear_from(to)
       match @store.at(slot).state {
         :arriving(progress) => @tell(call, :received(progress), to, send)
         :running | :canceled => @tell(call, :working, to, send)
@@ -239,8 +303,10 @@ fn Server.send_answer(edit self, slot: u32, have: Progress, send: fn(Address, [u
   record = @store.at(slot)
   header = Header { call: record.call, server_boot: @boot }
   answer = @store.bytes(slot, record.shape.size)
+  asks = @is_crowded()
   have.each_missing(record.shape, index => {
-    encode(header, :answer(Piece.of(answer, record.shape, index)), edit @outgoing)
+    piece = Piece.of(answer, record.shape, index)
+    encode(header, if asks { :answer_and_ask(piece) } else { :answer(piece) }, edit @outgoing)
     send(record.peer, @outgoing)
   })
 }

@@ -5,7 +5,7 @@ fn Rig.new(limits: Limits = Limits {}) -> Rig { Rig { server: Server<Int>.new(1,
 
 fn describe(bytes: [u8]) -> Text {
   match (decode(bytes) else panic("a server sends sound packets")).body {
-    :answer(piece) => "answer {piece.bytes.utf8_lossy()}"
+    :answer(piece) | :answer_and_ask(piece) => "answer {piece.bytes.utf8_lossy()}"
     :received(have) => "received {have.batch} {have.mask}"
     :working => "working"
     :refused(refusal) => refusal.name

@@ -32,6 +32,7 @@ pub unique type World {
   pub outcomes: Map<List<u8>, Outcome> = Map(),
   latest_requests: Map<Int, List<u8>> = Map(),
   tasks: List<Task> = [],
+  next_sweep: MonotonicTime = MonotonicTime.distant_past(),
   rng: random.Rng,
 }
 
@@ -72,6 +73,15 @@ pub fn World.cancel(edit self, id: Int) {
   @note(id, outcome)
 }
 
+pub fn World.give_up(edit self, id: Int) {
+  outcome = @callers[id].give_up(packet => @net.send(id, server_station, packet))
+  @note(id, outcome)
+}
+
+pub fn World.acknowledge(edit self, id: Int) {
+  @callers[id].acknowledge(packet => @net.send(id, server_station, packet))
+}
+
 // Makes a call, and runs until it ends.
 pub fn World.call(edit self, id: Int, request: [u8]) -> Outcome {
   @start(id, request)
@@ -97,13 +107,18 @@ pub fn World.replay(edit self, number: Int) {
 
 // Runs up to the next arrival or timer, but not past `limit`.
 fn World.step(edit self, limit: MonotonicTime) {
-  var deadline = limit
+  var deadline = min(limit, @next_sweep)
   for task in @tasks { deadline = min(deadline, task.due) }
   for caller in @callers { deadline = min(deadline, caller.deadline() else limit) }
   if @net.wire.receive(deadline) is some(datagram) { @deliver(datagram) }
 
   now = @now()
   while @tasks.find_where(task => task.due <= now) is some(at) { @finish(@tasks.remove(at).job) }
+  if now >= @next_sweep {
+    @server.sweep(now, (to, packet) => @net.send(server_station, to, packet))
+    @next_sweep = now + 1s
+  }
+
   for id in 0..@callers.size {
     outcome = @callers[id].tick(now, packet => @net.send(id, server_station, packet))
     @note(id, outcome)

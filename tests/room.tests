@@ -1,0 +1,101 @@
+import once { Caller, Limits }
+import ./world { World }
+
+test "many callers take turns with a few slots, for one more packet each" {
+  var world = World(callers: 50, limits: Limits { slots: 4 })
+  for id in 0..50 { expect world.call(id, "call {id}") is :answered(_) }
+  expect world.packets() == 3 * 2 + 47 * 3
+}
+
+test "a store with a slot for every caller never asks" {
+  var world = World(callers: 4, limits: Limits { slots: 4, max_callers: 4 })
+  for id in 0..4 { _ = world.call(id, "call {id}") }
+  world.run_for(1m)
+  expect world.packets() == 8 and world.server.free_slots() == 0
+}
+
+test "a lost acknowledgment is asked for again, even of a caller that has restarted" {
+  var world = World(limits: Limits { slots: 1 })
+  world.net.lose = [2, 3, 5]
+  _ = world.call(0, "call")
+  if each(false, true) { world.callers[0] = Caller.new(0, 1) }
+  world.run_for(1s)
+  expect world.server.free_slots() == 0
+  world.run_for(1m)
+  expect world.server.free_slots() == 1 and world.packets() == 8
+}
+
+test "a brief crowd makes the server take back the slots of idle callers" {
+  var world = World(callers: 4, limits: Limits { slots: 4 })
+  for id in 0..3 { _ = world.call(id, "call {id}") }
+  world.run_for(1m)
+  expect world.server.free_slots() == 1
+  _ = world.call(3, "call 3")
+  world.run_for(2s)
+  expect world.server.free_slots() == 4
+}
+
+test "an answer that hasn't arrived is kept, however much its slot is needed" {
+  var world = World(callers: 2, limits: Limits { slots: 1 })
+  world.settings.retry_after = 1h
+  world.settings.give_up_after = 2h
+  world.net.lose = [1]
+  world.start(0, "patient")
+  world.run_for(30m)
+  expect world.call(1, "other") == :refused(:no_room)
+  world.run_for(31m)
+  expect world.was_answered("patient")
+}
+
+test "with abandon_after, an answer is dropped, and its call still isn't run again" {
+  var world = World(limits: Limits { abandon_after: 10m })
+  world.settings.retry_after = 1h
+  world.settings.give_up_after = 2h
+  world.net.lose = [1]
+  world.start(0, "patient")
+  world.run_for(10m)
+  expect world.server.free_slots() == 255
+  world.run_for(2s)
+  expect world.server.free_slots() == 256
+  world.run_for(1h)
+  expect world.outcomes["patient"] == :unknown(:forgotten) and world.run_count("patient") == 1
+}
+
+test "an incomplete request loses its slot once its caller goes quiet" {
+  var world = World()
+  world.settings.retry_after = 1h
+  world.settings.give_up_after = 2h
+  world.net.lose = [1]
+  world.start(0, "a request of two pieces")
+  world.run_for(1m)
+  expect world.server.free_slots() == 255
+  world.run_for(1h)
+  expect world.outcomes["a request of two pieces"] == :refused(:stalled)
+  expect world.server.free_slots() == 256 and world.runs.is_empty()
+}
+
+test "a caller can release its answer before it sleeps" {
+  var world = World()
+  world.start(0, "call")
+  world.acknowledge(0)  // This is too early, so it does nothing.
+  world.run_for(1s)
+  world.acknowledge(0)
+  world.run_for(1s)
+  expect world.packets() == 3 and world.server.free_slots() == 256
+
+  world.replay(0)
+  world.run_for(1s)
+  expect world.was_answered("call")
+}
+
+test "giving up ends a call at once, and cancels its job" {
+  var world = World()
+  world.work_time = 10s
+  world.obeys_cancel = each(false, true)
+  world.start(0, "slow")
+  world.run_for(1s)
+  world.give_up(0)
+  expect world.outcomes["slow"] == :unknown(:gave_up)
+  world.run_for(10s)
+  expect world.cancels["slow"] == 1 and world.server.free_slots() == 256
+}
