@@ -17,6 +17,9 @@ pub data Settings {
   max_wait: Duration = 2s,
   // How long to go on trying with no sign of progress. A slow handler counts as progress.
   give_up_after: Duration = 30s,
+  // Lets a call go ahead if the server's uptime shows that it restarted well before the call began.
+  // Set it only if `now` keeps counting while the caller is suspended, or a call could run twice.
+  trusts_clock: Bool = false,
 } where retry_after > 0s and max_wait > 0s and give_up_after > 0s
 
 pub type Outcome =
@@ -76,6 +79,7 @@ pub fn Caller.start(
     settings,
     request: copy request,
     shape: Shape { size, piece_size: settings.piece_size },
+    started: now,
     timer: Timer(settings, now),
   }
 
@@ -180,6 +184,7 @@ type Phase = sending | waiting | receiving(u32)
 type Call {
   header: Header,
   settings: Settings,
+  started: MonotonicTime,
   timer: Timer,
   phase: Phase = :sending,
   request: List<u8>,
@@ -206,7 +211,7 @@ fn Call.receive(edit self, body: Body, now: MonotonicTime, send: fn([u8])) -> Ou
     :refused(refusal) => return :refused(refusal)
     :stopped => return :stopped
     :forgotten => return :unknown(:forgotten)
-    :other_boot(boot) => return @meet(boot, now, send)
+    :other_boot(boot, uptime) => return @meet(boot, Duration.from_seconds(uptime), now, send)
     :received(report) => if @is_sending() { @take_report(report, now, send) }
     :working => if @phase is not :receiving(_) {
       @phase = :waiting
@@ -243,16 +248,30 @@ fn Call.silent_outcome(self, doubt: Doubt) -> Outcome {
   if @is_greeting() { :unreachable } else { :unknown(doubt) }
 }
 
-// Learns the server's boot number. A request that was sent to one run of the server is never sent
-// to another, which couldn't know whether the first had run it.
-fn Call.meet(edit self, boot: u32, now: MonotonicTime, send: fn([u8])) -> Outcome? {
-  may_have_run = not @is_greeting()
+// Learns the server's boot number. A request that may have reached one run of the server is never
+// sent to another, which couldn't know whether the first had run it.
+fn Call.meet(
+  edit self,
+  boot: u32,
+  uptime: Duration,
+  now: MonotonicTime,
+  send: fn([u8]),
+) -> Outcome? {
+  may_have_run = not @is_greeting() and not @began_after_restart(uptime, now)
   @header.server_boot = boot
   if may_have_run { return :unknown(:server_restarted) }
+  if @is_canceled { return :refused(:canceled) }
 
   @timer = Timer(@settings, now)
   @send_missing(send)
   none
+}
+
+// If the server was already up when the call began, no earlier run of it saw the call. The margin
+// allows for a caller's clock that runs at half speed, and is read to the nearest second.
+fn Call.began_after_restart(self, uptime: Duration, now: MonotonicTime) -> Bool {
+  has_heard_nothing = @phase is :sending and @delivered == Progress {}
+  @settings.trusts_clock and has_heard_nothing and uptime > (now - @started + 1s) * 2
 }
 
 fn Call.take_report(edit self, report: Progress, now: MonotonicTime, send: fn([u8])) {

@@ -40,7 +40,8 @@ pub type Body =
   | working
   | refused(Refusal)
   | forgotten
-  | other_boot(u32)
+  // The server's boot number, and how many seconds it has been up, at least.
+  | other_boot(u32, u32)
   | stopped
   // A server that's short of room asks for `done`, with an answer or by itself.
   | answer_and_ask(Piece)
@@ -58,7 +59,7 @@ table kind_of(body: Body) -> u8 {
   :working           => 0x83
   :refused(_)        => 0x84
   :forgotten         => 0x85
-  :other_boot(_)     => 0x86
+  :other_boot(_, _)  => 0x86
   :stopped           => 0x87
   :answer_and_ask(_) => 0x88
   :ask               => 0x89
@@ -87,7 +88,10 @@ pub fn encode(header: Header, body: Body, edit out: List<u8>) {
       out.put_le32(progress.mask)
     }
     :refused(refusal) => out.push(u8(Int(refusal)))
-    :other_boot(boot) => out.put_le32(boot)
+    :other_boot(boot, uptime) => {
+      out.put_le32(boot)
+      out.put_le32(uptime)
+    }
     :done | :working | :forgotten | :stopped | :ask => {}
   }
 
@@ -116,7 +120,7 @@ fn decode_body(kind: u8, bytes: [u8]) -> Body? {
     (0x83, 0) => :working
     (0x84, 1) => :refused(try Refusal.all.get(try bytes.first()))
     (0x85, 0) => :forgotten
-    (0x86, 4) => :other_boot(try bytes.le32(0))
+    (0x86, 8) => :other_boot(try bytes.le32(0), try bytes.le32(4))
     (0x87, 0) => :stopped
     (0x88, _) => :answer_and_ask(try decode_piece(bytes))
     (0x89, 0) => :ask

@@ -36,7 +36,7 @@ test "every kind of packet reads back" (header: Header, progress: Progress, mess
     :stopped,
     :answer_and_ask(piece),
     :ask,
-    :other_boot(progress.mask),
+    :other_boot(progress.mask, progress.batch),
   ]
 
   for body in bodies {

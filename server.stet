@@ -69,6 +69,9 @@ pub unique type Server<Address: Copy + Owned> {
   outgoing: List<u8> = [],
   // Whether the store has been crowded since the last sweep.
   was_crowded: Bool = false,
+  first_sweep: MonotonicTime? = none,
+  // The seconds from the first sweep to the latest, which is never more than the true uptime.
+  uptime: u32 = 0,
 }
 
 pub fn Server.new(boot: ServerBoot, limits: Limits = Limits {}) -> Server<Address> {
@@ -84,7 +87,7 @@ pub fn Server.receive(edit self, source: Address, bytes: [u8], send: fn(Address,
   call = packet.header.call
   if not packet.body.is_from_caller() { return Work {} }
   if packet.header.server_boot != @boot {
-    encode(packet.header, :other_boot(@boot), edit @outgoing)
+    encode(packet.header, :other_boot(@boot, @uptime), edit @outgoing)
     send(source, @outgoing)
     return Work {}
   }
@@ -153,6 +156,10 @@ pub fn Server.stop(edit self, job: Job, send: fn(Address, [u8])) fails JobError 
 
 // Takes back slots from callers that have gone quiet. Call it about once a second.
 pub fn Server.sweep(edit self, now: MonotonicTime, send: fn(Address, [u8])) {
+  first_sweep = @first_sweep else now
+  @first_sweep = first_sweep
+  @uptime = u32((now - first_sweep).seconds().clamp(0, 0xffff_ffff))
+
   needs_room = @was_crowded or @is_crowded()
   @was_crowded = false
   for slot in 0..@limits.slots {

@@ -10,7 +10,7 @@ fn describe(bytes: [u8]) -> Text {
     :working => "working"
     :refused(refusal) => refusal.name
     :forgotten => "forgotten"
-    :other_boot(boot) => "boot {boot}"
+    :other_boot(boot, _) => "boot {boot}"
     else => panic("only a caller sends that")
   }
 }
@@ -106,5 +106,5 @@ test "a job whose caller has moved on keeps its slot until it ends" {
 
 test "a server doesn't respond to another server's packets" {
   var rig = Rig()
-  expect rig.hear(7, 1, :other_boot(5), server_boot: 2) is none and rig.said.is_empty()
+  expect rig.hear(7, 1, :other_boot(5, 0), server_boot: 2) is none and rig.said.is_empty()
 }

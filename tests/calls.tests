@@ -132,3 +132,41 @@ test "a restarted caller doesn't get the answer to its earlier self" {
   _ = world.call(0, "after")
   expect world.was_answered("after") and world.server.free_slots() == 255
 }
+
+test "a restart before a call only spoils it if the caller doesn't trust its clock" {
+  var world = World()
+  world.settings.trusts_clock = each(false, true)
+  world.restart_server()
+  world.run_for(1m)
+  outcome = world.call(0, "first")
+  if world.settings.trusts_clock {
+    expect world.was_answered("first") and world.packets() == 4
+  } else {
+    expect outcome == :unknown(:server_restarted) and world.runs.is_empty()
+  }
+
+  expect world.call(0, "second") is :answered(_)
+}
+
+test "trusting the clock doesn't rerun a call that a restart interrupted long ago" {
+  var world = World()
+  world.settings = Settings { retry_after: 1h, give_up_after: 2h, trusts_clock: true }
+  world.run_for(3h)
+  world.net.lose = [1]
+  world.start(0, "pay")
+  world.run_for(2ms)
+  world.restart_server()
+  world.run_for(2h)
+  expect world.outcomes["pay"] == :unknown(:server_restarted) and world.run_count("pay") == 1
+}
+
+test "a canceled call isn't sent on to a restarted server" {
+  var world = World()
+  world.settings.trusts_clock = true
+  world.restart_server()
+  world.run_for(1m)
+  world.start(0, "pay")
+  world.cancel(0)
+  world.run_for(1s)
+  expect world.outcomes["pay"] == :refused(:canceled) and world.runs.is_empty()
+}
