@@ -108,3 +108,12 @@ test "a server doesn't respond to another server's packets" {
   var rig = Rig()
   expect rig.hear(7, 1, :other_boot(5, 0), server_boot: 2) is none and rig.said.is_empty()
 }
+
+test "a stopped job is over" {
+  var rig = Rig()
+  job = try rig.hear(7, 1, piece("a"))
+  rig.server.stop(job, (_, _) => {})
+  expect rig.server.stop(job, (_, _) => {}) fails :not_running
+  expect rig.server.is_canceled(job) fails :not_running
+  expect rig.server.free_slots() == 256
+}
