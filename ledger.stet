@@ -1,34 +1,67 @@
 // What a server remembers of its callers: the number of each one's latest call, and how far that
 // call got. This is what keeps a call from running twice, so an entry is never removed.
+//
+// It's a hash table with linear probing, which takes 20 bytes a caller where a Map takes 40.
 
 import ./packet { CallId, Refusal }
+import ./store { Slot }
 
 // A call that's arriving or started holds a slot of the store.
-pub type Stage = unseen | arriving(u32) | started(u32) | refused(Refusal) | stopped | forgotten
+pub type Stage = unseen | arriving(Slot) | started(Slot) | refused(Refusal) | stopped | forgotten
 
-type Entry { number: u64, stage: Stage }
+// A Stage in four bytes: its case in the low three bits, and what the case holds above them.
+type PackedStage = u32
 
-pub type Ledger { max_callers: Size, entries: Map<u32, Entry> }
+fn pack(stage: Stage) -> PackedStage {
+  claim unpack(result) == stage
 
-pub fn Ledger.new(max_callers: Size) -> Ledger {
-  var entries = Map<u32, Entry>()
-  entries.reserve(max_callers)
-  Ledger { max_callers, entries }
+  match stage {
+    :unseen => 0
+    :arriving(slot) => slot * 8 + 1
+    :started(slot) => slot * 8 + 2
+    :refused(refusal) => u32(Int(refusal)) * 8 + 3
+    :stopped => 4
+    :forgotten => 5
+  }
+}
+
+fn unpack(packed: PackedStage) -> Stage {
+  match packed % 8 {
+    0 => :unseen
+    1 => :arriving(packed / 8)
+    2 => :started(packed / 8)
+    3 => :refused(Refusal.all[packed / 8])
+    4 => :stopped
+    else => :forgotten
+  }
+}
+
+type Entry { number: u64 = 0, caller: u32 = 0, stage: PackedStage = 0 }
+
+fn Entry.is_vacant(self) -> Bool { @stage == 0 }
+
+pub type Ledger { entries: List<Entry>, room: u32 }
+
+// A fifth of the entries stay vacant, to keep searches short.
+pub fn Ledger.new(max_callers: u32) -> Ledger {
+  Ledger { entries: List.filled(Int(max_callers) * 5 / 4 + 1, Entry {}), room: max_callers }
 }
 
 pub fn Ledger.stage(self, call: CallId) -> Stage {
-  entry = @entries.get(call.caller) else {
-    // A full ledger stays full, so this refusal holds for late copies too, with nothing stored.
-    return if @entries.size < @max_callers { :unseen } else { :refused(:too_many_callers) }
+  entry = @entries[@position(call.caller)]
+
+  // A full ledger stays full, so this refusal holds for late copies too, with nothing stored.
+  if entry.is_vacant() {
+    return if @room > 0 { :unseen } else { :refused(:too_many_callers) }
   }
 
-  if call.number == entry.number { return entry.stage }
+  if call.number == entry.number { return unpack(entry.stage) }
   if call.number > entry.number { :unseen } else { :forgotten }
 }
 
 // Returns the slot that a caller's latest call holds.
-pub fn Ledger.slot_of(self, caller: u32) -> u32? {
-  match (try @entries.get(caller)).stage {
+pub fn Ledger.slot_of(self, caller: u32) -> Slot? {
+  match unpack(@entries[@position(caller)].stage) {
     :arriving(slot) | :started(slot) => slot
     :unseen | :refused(_) | :stopped | :forgotten => none
   }
@@ -36,5 +69,22 @@ pub fn Ledger.slot_of(self, caller: u32) -> u32? {
 
 // Moves on a call that hasn't ended. The caller's earlier calls are forgotten.
 pub fn Ledger.record(edit self, call: CallId, stage: Stage) {
-  @entries[call.caller] = Entry { number: call.number, stage }
+  at = @position(call.caller)
+  if @entries[at].is_vacant() { @room -= 1 }
+  @entries[at] = Entry { number: call.number, caller: call.caller, stage: pack(stage) }
+}
+
+// Returns where a caller's entry is, or the vacant one where it would go.
+fn Ledger.position(self, caller: u32) -> Size {
+  var at = home(caller, @entries.size)
+  while not @entries[at].is_vacant() and @entries[at].caller != caller {
+    at = if at + 1 < @entries.size { at + 1 } else { 0 }
+  }
+
+  at
+}
+
+// Fibonacci hashing, which spreads consecutive ids evenly.
+fn home(caller: u32, size: Size) -> Size {
+  Size((u64(caller) *% 0x9e37_79b9_7f4a_7c15).mul_high(u64(size)))
 }

@@ -1,3 +1,5 @@
+import random
+
 test "a later call leaves every earlier one forgotten, seen or not" {
   var ledger = Ledger.new(2)
   ledger.record(CallId { caller: 1, number: 5 }, :started(3))
@@ -14,4 +16,50 @@ test "a full ledger refuses strangers, and still serves those that it knows" {
   ledger.record(CallId { caller: 1, number: 5 }, :forgotten)
   expect ledger.stage(CallId { caller: 2, number: 1 }) == :refused(:too_many_callers)
   expect ledger.stage(CallId { caller: 1, number: 6 }) == :unseen
+}
+
+test "the highest slot is kept whole" {
+  var ledger = Ledger.new(1)
+  call = CallId { caller: 0xffff_ffff, number: 0xffff_ffff_ffff_ffff }
+  ledger.record(call, :started((1 << 29) - 1))
+  expect ledger.stage(call) == :started((1 << 29) - 1)
+}
+
+type Few = u32 where it < 24
+
+// The plain version: a list of every call that was recorded.
+fn plain_stage(records: [(CallId, Stage)], max_callers: Int, call: CallId) -> Stage {
+  own = records.filter(((other, _)) => other.caller == call.caller)
+  callers = Set.of(records.map(((other, _)) => other.caller))
+  if own.is_empty() and callers.size == max_callers { return :refused(:too_many_callers) }
+  if own.any(((other, _)) => other.number > call.number) { return :forgotten }
+  own.last_where(((other, _)) => other == call)?.1 else :unseen
+}
+
+test "it agrees with a plain list" (max_callers: Few, stride: u32, steps: List<(Few, Few, Stage)>) {
+  var ledger = Ledger.new(max_callers), records = List<(CallId, Stage)>()
+  for (caller, number, stage) in steps {
+    call = CallId { caller: caller *% stride, number }
+    if stage is not :unseen and ledger.stage(call) is :unseen | :arriving(_) | :started(_) {
+      ledger.record(call, stage)
+      records.push((call, stage))
+    }
+
+    expect ledger.stage(call) == plain_stage(records, max_callers, call)
+  }
+
+  for (caller, number, _) in steps {
+    call = CallId { caller: caller *% stride, number }
+    expect ledger.stage(call) == plain_stage(records, max_callers, call)
+  }
+}
+
+test "a full ledger finds every caller, though their entries collide" (seed: u32) {
+  var ledger = Ledger.new(200), rng = random.new(seed)
+  callers = Set.of(List.filled_by(200, _ => u32.wrap(rng.next()))).keys()
+  for slot, caller in callers {
+    ledger.record(CallId { caller, number: 1 }, :started(Slot(slot)))
+  }
+
+  for slot, caller in callers { expect ledger.slot_of(caller) == Slot(slot) }
 }

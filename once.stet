@@ -9,6 +9,7 @@ import ./caller
 import ./packet
 import ./pieces
 import ./server
+import ./store
 
 pub type Caller = caller.Caller
 pub type Settings = caller.Settings
@@ -21,6 +22,7 @@ pub type StartError = caller.StartError
 pub type Server<Address: Copy + Owned> = server.Server<Address>
 pub type ServerBoot = server.ServerBoot
 pub type Limits = server.Limits
+pub type SlotCount = store.SlotCount
 pub type Work = server.Work
 pub type Job = server.Job
 pub type JobError = server.JobError

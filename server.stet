@@ -3,14 +3,14 @@
 import ./ledger { Ledger }
 import ./packet { Body, CallId, Header, Refusal, decode, encode }
 import ./pieces { Piece, Progress, Shape }
-import ./store { Store }
+import ./store { Slot, SlotCount, Store }
 
 // Tells one run of a server from all its others. No two runs may have the same one.
 pub type ServerBoot = u32 where it >= 1
 
 pub data Limits {
   // How many calls the store can hold. Each slot has room for the largest request or answer.
-  slots: u32 = 256,
+  slots: SlotCount = 256,
   max_request: u32 = 4096,
   max_answer: u32 = 4096,
   // How many different callers one run of the server can remember.
@@ -23,7 +23,7 @@ pub data Limits {
 }
 
 // A call whose handler has been started. It holds a slot until it's answered or stopped.
-pub type Job { pub readonly caller: u32, number: u64, server_boot: u32, slot: u32 }
+pub type Job { pub readonly caller: u32, number: u64, server_boot: u32, slot: Slot }
 
 pub Job is Equal
 
@@ -201,7 +201,7 @@ fn Server.is_running(self, job: Job) -> Bool {
 // A job that isn't awaited has a caller that has moved on.
 fn Server.is_awaited(self, job: Job) -> Bool { @ledger.stage(job.call()) is :started(_) }
 
-fn Server.job_in(self, slot: u32) -> Job {
+fn Server.job_in(self, slot: Slot) -> Job {
   call = @store.at(slot).call
   Job { caller: call.caller, number: call.number, server_boot: @boot, slot }
 }
@@ -282,7 +282,7 @@ fn Server.forget(edit self, call: CallId) -> Job? {
 }
 
 // Returns the slot's job, unless it has been canceled or answered already.
-fn Server.cancel_job(edit self, slot: u32) -> Job? {
+fn Server.cancel_job(edit self, slot: Slot) -> Job? {
   if @store.at(slot).state is not :running { return none }
   @store.at(slot).state = :canceled
   @job_in(slot)
@@ -306,7 +306,7 @@ fn Server.report(edit self, call: CallId, have: Progress, to: Address, send: fn(
   }
 }
 
-fn Server.send_answer(edit self, slot: u32, have: Progress, send: fn(Address, [u8])) {
+fn Server.send_answer(edit self, slot: Slot, have: Progress, send: fn(Address, [u8])) {
   record = @store.at(slot)
   header = Header { call: record.call, server_boot: @boot }
   answer = @store.bytes(slot, record.shape.size)

@@ -1,0 +1,13 @@
+#!/bin/sh
+# Runs a million callers, and then a 64 MiB call, through an optimized build.
+set -e
+stet build bench/main.stet -o tmp/bench
+
+# With a slot for each caller, every call takes two packets.
+tmp/bench 200 1000000 16 | grep -x '1000000 of 1000000 calls answered in 2000000 packets'
+
+# A million callers share 256 slots, and nobody is refused.
+tmp/bench 1000000 2000000 16 | grep '^2000000 of 2000000 calls answered'
+
+# Each way takes 65,536 pieces, and 2,047 reports between their batches.
+tmp/bench 1 1 67108864 | grep -x '1 of 1 calls answered in 135166 packets'
