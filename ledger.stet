@@ -10,7 +10,7 @@ import ./store { Slot }
 pub type Stage = unseen | arriving(Slot) | started(Slot) | refused(Refusal) | stopped | forgotten
 
 // A Stage in four bytes: its case in the low three bits, and what the case holds above them.
-type PackedStage = u32
+type PackedStage = u32 where it % 8 != 3 or it / 8 < Refusal.all.size
 
 fn pack(stage: Stage) -> PackedStage {
   claim unpack(result) == stage
@@ -41,13 +41,22 @@ type Entry { number: u64 = 0, caller: u32 = 0, stage: PackedStage = 0 }
 fn Entry.is_vacant(self) -> Bool { @stage == 0 }
 
 pub type Ledger { entries: List<Entry>, room: u32 }
+  claim @entries.size > 0
+  // The search for a caller that has an entry never stops short of it.
+  claim every at, entry in @entries { entry.is_vacant() or is_reached(@entries, entry.caller, at) }
 
 // A fifth of the entries stay vacant, to keep searches short.
 pub fn Ledger.new(max_callers: u32) -> Ledger {
+  claim every call: CallId {
+    result.stage_of(call) is :unseen | :refused(:too_many_callers)
+  }
+
   Ledger { entries: List.filled(Int(max_callers) * 5 / 4 + 1, Entry {}), room: max_callers }
 }
 
 pub fn Ledger.stage(self, call: CallId) -> Stage {
+  claim result == @stage_of(call)
+
   entry = @entries[@position(call.caller)]
 
   // A full ledger stays full, so this refusal holds for late copies too, with nothing stored.
@@ -69,15 +78,32 @@ pub fn Ledger.slot_of(self, caller: u32) -> Slot? {
 
 // Moves on a call that hasn't ended. The caller's earlier calls are forgotten.
 pub fn Ledger.record(edit self, call: CallId, stage: Stage) {
+  proved require stage is not :unseen and @stage_of(call) is :unseen | :arriving(_) | :started(_)
+
+  claim @stage_of(call) == stage
+  claim every other: CallId {
+    if other != call and not (old self).may_start(other) { not @may_start(other) }
+  }
+
   at = @position(call.caller)
   if @entries[at].is_vacant() { @room -= 1 }
   @entries[at] = Entry { number: call.number, caller: call.caller, stage: pack(stage) }
+
+  prove place_of(@entries, call.caller) == some(at)
+  prove every other: u32 {
+    other == call.caller or place_of(@entries, other) == place_of(old @entries, other)
+  }
 }
 
 // Returns where a caller's entry is, or the vacant one where it would go.
 fn Ledger.position(self, caller: u32) -> Size {
+  claim result < @entries.size and is_reached(@entries, caller, result)
+  claim place_of(@entries, caller) == if @entries[result].is_vacant() { none } else { some(result) }
+
   var at = home(caller, @entries.size)
   while not @entries[at].is_vacant() and @entries[at].caller != caller {
+    invariant 0 <= at < @entries.size and is_reached(@entries, caller, at)
+
     at = if at + 1 < @entries.size { at + 1 } else { 0 }
   }
 
@@ -86,5 +112,37 @@ fn Ledger.position(self, caller: u32) -> Size {
 
 // Fibonacci hashing, which spreads consecutive ids evenly.
 fn home(caller: u32, size: Size) -> Size {
+  claim size == 0 or result < size
+
   Size((u64(caller) *% 0x9e37_79b9_7f4a_7c15).mul_high(u64(size)))
 }
+
+// Whether a call's handler could still be started.
+pub spec fn Ledger.may_start(self, call: CallId) -> Bool {
+  @stage_of(call) is :unseen | :arriving(_)
+}
+
+// A call's stage, as found by reading the whole table.
+pub spec fn Ledger.stage_of(self, call: CallId) -> Stage {
+  match place_of(@entries, call.caller) {
+    none => if @room > 0 { :unseen } else { :refused(:too_many_callers) }
+    some(at) if call.number > @entries[at].number => :unseen
+    some(at) if call.number < @entries[at].number => :forgotten
+    some(at) => unpack(@entries[at].stage)
+  }
+}
+
+spec fn place_of(entries: [Entry], caller: u32) -> Int? {
+  entries.find_where(entry => not entry.is_vacant() and entry.caller == caller)
+}
+
+// Whether other callers hold every entry from a caller's home up to `at`, wrapping at the end.
+spec fn is_reached(entries: [Entry], caller: u32, at: Int) -> Bool {
+  start = home_of(caller, entries.size)
+  every i in 0..entries.size {
+    is_passed = if start <= at { start <= i < at } else { start <= i or i < at }
+    if is_passed { not entries[i].is_vacant() and entries[i].caller != caller }
+  }
+}
+
+spec fn home_of(caller: u32, size: Int) -> Int { home(caller, Size.of(size) else 0) }

@@ -2,8 +2,6 @@
 //
 //     kind u8 | caller u32 | call number u64 | server boot u32 | body | CRC-32C of the rest u32
 
-must not panic
-
 import crc
 import ./pieces { Piece, PieceSize, Progress, Shape }
 
@@ -100,6 +98,8 @@ pub fn encode(header: Header, body: Body, edit out: List<u8>) {
 
 // Returns none for a packet that's damaged, or isn't one of ours.
 pub fn decode(bytes: [u8]) -> Packet? {
+  claim never panics
+
   if bytes.size < header_size + checksum_size { return none }
   end = bytes.size - checksum_size
   if crc.crc32c(0, bytes[..end]) != bytes.load_le32(end) { return none }

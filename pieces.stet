@@ -37,6 +37,8 @@ pub fn Piece.fits(self) -> Bool {
 
 // Copies a piece to its place in the message.
 pub fn Piece.copy_to(self, edit message: [u8]) {
+  require @fits() and @shape.span(@index).1 <= message.size
+
   (start, end) = @shape.span(@index)
   message[start..end].copy_from(@bytes)
 }

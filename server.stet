@@ -1,6 +1,6 @@
 // The side that answers calls. It never resends by itself: a caller asks for whatever it lacks.
 
-import ./ledger { Ledger }
+import ./ledger { Ledger, Stage }
 import ./packet { Body, CallId, Header, Refusal, decode, encode }
 import ./pieces { Piece, Progress, Shape }
 import ./store { Slot, SlotCount, Store }
@@ -73,6 +73,10 @@ pub unique type Server<Address: Copy + Owned> {
   // The seconds from the first sweep to the latest, which is never more than the true uptime.
   uptime: u32 = 0,
 }
+  // Once a call can't start, it never can again.
+  claim every pub method {
+    @boot == old @boot and every call: CallId { (old self).may_start(call) or not @may_start(call) }
+  }
 
 pub fn Server.new(boot: ServerBoot, limits: Limits = Limits {}) -> Server<Address> {
   store = Store<Record<Address>>.new(limits.slots, max(limits.max_request, limits.max_answer))
@@ -83,6 +87,15 @@ pub fn Server.free_slots(self) -> Size { @store.free() }
 
 // Takes in a packet, and returns what it gives you to do.
 pub fn Server.receive(edit self, source: Address, bytes: [u8], send: fn(Address, [u8])) -> Work {
+  // A job is the call that the packet names, for this run of the server, and it can't start again.
+  claim if result.run is some(job) {
+    decode(bytes)?.header == Header { call: job.call(), server_boot: @boot }
+  }
+
+  claim if result.run is some(job) {
+    (old self).may_start(job.call()) and not @may_start(job.call())
+  }
+
   packet = decode(bytes) else return Work {}
   call = packet.header.call
   if not packet.body.is_from_caller() { return Work {} }
@@ -171,13 +184,9 @@ pub fn Server.sweep(edit self, now: MonotonicTime, send: fn(Address, [u8])) {
 
     call = record.call
     match record.state {
-      :arriving(_) => if now - since >= @limits.stall_after {
-        @store.remove(slot)
-        @ledger.record(call, :refused(:stalled))
-      }
+      :arriving(_) => if now - since >= @limits.stall_after { @evict(call, :refused(:stalled)) }
       :answered => if @limits.abandon_after is some(limit) and now - since >= limit {
-        @store.remove(slot)
-        @ledger.record(call, :forgotten)
+        @evict(call, :forgotten)
       } else if needs_room {
         @tell(call, :ask, record.peer, send)
       }
@@ -186,12 +195,24 @@ pub fn Server.sweep(edit self, now: MonotonicTime, send: fn(Address, [u8])) {
   }
 }
 
+// Ends a call that holds a slot, and frees the slot.
+fn Server.evict(edit self, call: CallId, ending: Stage) {
+  proved require ending is :refused(_) | :forgotten
+
+  match @ledger.stage(call) {
+    :arriving(slot) | :started(slot) => @store.remove(slot)
+    else => panic("the store agrees with the ledger")
+  }
+
+  @ledger.record(call, ending)
+}
+
 // A store is crowded when it's over three quarters full, unless it has a slot for every caller.
 fn Server.is_crowded(self) -> Bool {
   @limits.max_callers > @limits.slots and @store.free() * 4 < @limits.slots
 }
 
-fn Job.call(self) -> CallId { CallId { caller: @caller, number: @number } }
+internal fn Job.call(self) -> CallId { CallId { caller: @caller, number: @number } }
 
 fn Server.is_running(self, job: Job) -> Bool {
   record = @store.get(job.slot) else return false
@@ -239,6 +260,8 @@ fn Server.take_piece(
 // Gives a new call its slot, or refuses it. A refusal is recorded too, or a late copy of the
 // request could run after its caller was told that it hadn't.
 fn Server.admit(edit self, call: CallId, shape: Shape, peer: Address) {
+  proved require @ledger.stage_of(call) is :unseen
+
   if shape.size > @limits.max_request {
     @ledger.record(call, :refused(:too_large))
   } else if @store.insert(Record { call, peer, shape, state: :arriving(Progress {}) })
@@ -319,6 +342,12 @@ fn Server.send_answer(edit self, slot: Slot, have: Progress, send: fn(Address, [
 }
 
 fn Server.tell(edit self, call: CallId, body: Body, to: Address, send: fn(Address, [u8])) {
+  // A refusal is only sent for a call that can no longer start.
+  proved require if body is :refused(_) { not @may_start(call) }
+
   encode(Header { call, server_boot: @boot }, body, edit @outgoing)
   send(to, @outgoing)
 }
+
+// Whether this run of the server could still start a call's handler.
+internal spec fn Server.may_start(self, call: CallId) -> Bool { @ledger.may_start(call) }
