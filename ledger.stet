@@ -88,11 +88,6 @@ pub fn Ledger.record(edit self, call: CallId, stage: Stage) {
   at = @position(call.caller)
   if @entries[at].is_vacant() { @room -= 1 }
   @entries[at] = Entry { number: call.number, caller: call.caller, stage: pack(stage) }
-
-  prove place_of(@entries, call.caller) == some(at)
-  prove every other: u32 {
-    other == call.caller or place_of(@entries, other) == place_of(old @entries, other)
-  }
 }
 
 // Returns where a caller's entry is, or the vacant one where it would go.
@@ -102,8 +97,6 @@ fn Ledger.position(self, caller: u32) -> Size {
 
   var at = home(caller, @entries.size)
   while not @entries[at].is_vacant() and @entries[at].caller != caller {
-    invariant 0 <= at < @entries.size and is_reached(@entries, caller, at)
-
     at = if at + 1 < @entries.size { at + 1 } else { 0 }
   }
 

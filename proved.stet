@@ -10,6 +10,7 @@ pub fn starts_twice(edit server: Server<Int>, first: [u8], steps: [Step], second
 
   job = server.receive(0, first, (_, _) => {}).run else return false
   for step in steps {
+    // This is why: no step lets the call start again.
     invariant not server.may_start(job.call())
 
     match step {
