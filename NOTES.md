@@ -13,3 +13,13 @@
 5. A server only runs a handler when it has room for the answer, and keeps the answer until I'm done with it.
 6. A short call takes two packets, and an idle caller a few bytes.
 7. No packet, however damaged, crashes a caller or a server.
+
+## Other rules
+- Messages go in batches of 32 pieces, and each batch waits until the one before has all arrived. A lost piece is sent again at the next retry, and the waits don't adapt to the network.
+- An answer is cut to the caller's piece size.
+- A refusal is final for that call. To try again, start a new one.
+- A caller's new call, or its giving up, cancels a job that it left running. That job's answer is dropped.
+- An answer that's too large fails, and leaves its job running, so that the handler can give a shorter one.
+- A caller's patience only runs down while it's being ticked, so one that wakes from a long sleep tries again before it gives up.
+- A server's waits, and its uptime, are counted between sweeps.
+- The format limits a message to 2^32 - 1 bytes, and a caller to 2^32 - 1 calls for each boot number. A store has at most 2^29 slots.
