@@ -22,6 +22,8 @@ pub unique type World {
   pub net: TappedWire,
   pub server: Server<Int>,
   pub callers: List<Caller>,
+  // A sleeping caller isn't ticked, and misses whatever arrives for it.
+  pub asleep: Set<Int> = Set(),
   pub settings: Settings = Settings { piece_size: 16 },
   pub work_time: Duration = 0s,
   pub answer_size: Size = 8,
@@ -30,7 +32,7 @@ pub unique type World {
   pub runs: Map<List<u8>, Int> = Map(),
   pub answers: Map<List<u8>, List<u8>> = Map(),
   pub outcomes: Map<List<u8>, Outcome> = Map(),
-  latest_requests: Map<Int, List<u8>> = Map(),
+  open_requests: Map<Int, List<u8>> = Map(),
   tasks: List<Task> = [],
   next_sweep: MonotonicTime = MonotonicTime.distant_past(),
   rng: random.Rng,
@@ -53,6 +55,7 @@ pub fn World.new(
 
 pub fn World.now(self) -> MonotonicTime { @net.wire.now }
 pub fn World.packets(self) -> Size { @net.tape.size }
+pub fn World.packets_to(self, id: Int) -> Size { @net.tape.count(sent => sent.target == id) }
 pub fn World.run_count(self, request: [u8]) -> Int { @runs.get(request) else 0 }
 
 // Whether the handler ran once for this request, and its caller got what it answered.
@@ -64,7 +67,7 @@ pub fn World.was_answered(self, request: [u8]) -> Bool {
 pub fn World.start(edit self, id: Int, request: [u8]) {
   now = @now()
   @callers[id].start(request, now, packet => @net.send(id, server_station, packet), @settings)
-  @latest_requests[id] = copy request
+  @open_requests[id] = copy request
 }
 
 pub fn World.cancel(edit self, id: Int) {
@@ -109,7 +112,8 @@ pub fn World.replay(edit self, number: Int) {
 fn World.step(edit self, limit: MonotonicTime) {
   var deadline = min(limit, @next_sweep)
   for task in @tasks { deadline = min(deadline, task.due) }
-  for caller in @callers { deadline = min(deadline, caller.deadline() else limit) }
+  ticking = @open_requests.keys().filter(id => not @asleep.has(id)).sorted()
+  for id in ticking { deadline = min(deadline, @callers[id].deadline() else limit) }
   if @net.wire.receive(deadline) is some(datagram) { @deliver(datagram) }
 
   now = @now()
@@ -119,7 +123,7 @@ fn World.step(edit self, limit: MonotonicTime) {
     @next_sweep = now + 1s
   }
 
-  for id in 0..@callers.size {
+  for id in ticking {
     outcome = @callers[id].tick(now, packet => @net.send(id, server_station, packet))
     @note(id, outcome)
   }
@@ -128,6 +132,7 @@ fn World.step(edit self, limit: MonotonicTime) {
 fn World.deliver(edit self, datagram: Datagram) {
   now = @now()
   id = datagram.target
+  if @asleep.has(id) { return }
   if id != server_station {
     outcome =
       @callers[id].receive(datagram.bytes, now, packet => { @net.send(id, server_station, packet) })
@@ -164,5 +169,7 @@ fn World.finish(edit self, job: Job) {
 }
 
 fn World.note(edit self, id: Int, outcome: Outcome?) {
-  if outcome is some(ended) { @outcomes[@latest_requests[id]] = ended }
+  ended = outcome else return
+  request = @open_requests.swap_remove(id) else panic("only a call has an outcome")
+  @outcomes[request] = ended
 }

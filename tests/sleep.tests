@@ -1,0 +1,96 @@
+// Devices that switch off their radios while the server still holds their answers.
+
+import once { Limits }
+import ./world { World }
+
+// Wakes a device for one call, and switches it off as soon as that has an outcome.
+fn call_and_sleep(edit world: World, id: Int, request: Str) {
+  _ = world.asleep.swap_remove(id)
+  _ = world.call(id, request)
+  world.asleep.add(id)
+  expect world.was_answered(request)
+}
+
+// The store's only slot holds the answer of a sleeping device, whose acknowledgment was lost.
+fn world_with_lost_acknowledgment(limits: Limits = Limits { slots: 1 }) -> World {
+  var world = World(limits: limits)
+  world.net.lose = [2]
+  call_and_sleep(edit world, 0, "call")
+  world
+}
+
+test "a busy device doesn't make the server fill the channel with asks" {
+  sleepers = 192
+  var world = World(callers: sleepers + 1)
+  for id in 0..sleepers { call_and_sleep(edit world, id, "sleeper {id}") }
+
+  before = world.packets()
+  start = world.now()
+  for second in 1..=600 {
+    expect world.call(sleepers, "busy {second}") is :answered(_)
+    world.run_for(start + second * 1s - world.now())
+  }
+
+  expect world.packets() - before <= 3720
+  for id in 0..sleepers { expect world.packets_to(id) == 1 + 10 }  // Its answer, and the asks.
+}
+
+test "a device that has vanished is asked 17 times in a day, and keeps its slot" {
+  var world = world_with_lost_acknowledgment()
+  world.run_for(24h)
+  expect world.packets_to(0) == 1 + 17 and world.server.free_slots() == 0
+}
+
+test "a device that listens again after ten minutes is asked by minute 18" {
+  var world = world_with_lost_acknowledgment()
+  world.run_for(10m)
+  expect world.server.free_slots() == 0
+  world.asleep.clear()
+  world.run_for(8m)
+  expect world.server.free_slots() == 1
+}
+
+test "an hour with enough room doesn't put off the first ask" {
+  var world = World(callers: 4, limits: Limits { slots: 4 })
+  for id in 0..3 { _ = world.call(id, "call {id}") }
+  world.run_for(1h)
+  expect world.packets() == 6
+  _ = world.call(3, "call 3")
+  world.run_for(2s)
+  expect world.server.free_slots() == 4
+}
+
+test "a device that sleeps in the middle of its call gets its answer when it wakes" {
+  var world = World(callers: 2, limits: Limits { slots: 1 })
+  world.net.lose = [1]
+  world.start(0, "sleepy")
+  world.asleep.add(0)
+  world.run_for(30m)
+  expect world.call(1, "other") == :refused(:no_room)
+  world.run_for(30m)
+  expect not world.outcomes.has("sleepy")
+  world.asleep.clear()
+  world.run_for(1s)
+  expect world.was_answered("sleepy")
+}
+
+test "2,000 sensors that sleep between calls take fewer than five packets a call" {
+  sensors = 2000
+  calls = sensors * 4
+  var world = World(callers: sensors)
+  start = world.now()
+  for turn in 0..calls {
+    call_and_sleep(edit world, turn % sensors, "reading {turn}")
+    world.run_for(start + 10m / sensors * (turn + 1) - world.now())
+  }
+
+  expect world.packets() < 5 * calls
+}
+
+test "asks don't put off abandon_after" {
+  var world = world_with_lost_acknowledgment(Limits { slots: 1, abandon_after: 10m })
+  world.run_for(10m)
+  expect world.server.free_slots() == 0
+  world.run_for(2s)
+  expect world.server.free_slots() == 1
+}
