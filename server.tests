@@ -1,3 +1,5 @@
+import random
+
 // A server, and a line for each packet that it has sent.
 unique type Rig { server: Server<Int>, said: List<Text> = [] }
 
@@ -116,4 +118,90 @@ test "a stopped job is over" {
   expect rig.server.stop(job, (_, _) => {}) fails :not_running
   expect rig.server.is_canceled(job) fails :not_running
   expect rig.server.free_slots() == 256
+}
+
+// Sweeps, and returns the callers that were asked for an acknowledgment.
+fn Rig.sweep(edit self, now: MonotonicTime) -> List<Int> {
+  var asked = List<Int>()
+  @server.sweep(now, (to, packet) => {
+    expect decode(packet)?.body is some(:ask)
+    asked.push(to)
+  })
+
+  asked.sorted()
+}
+
+// A model of one kept answer: the sweeps and the asks since it was given, or its caller was last
+// heard from about it.
+type Kept { sweeps: Int = 0, asks: List<MonotonicTime> = [] }
+
+fn Kept.is_due(self, now: MonotonicTime) -> Bool {
+  latest = @asks.last() else return @sweeps >= 2
+  now - latest >= 1s * Int(2).pow(@asks.size - 1)
+}
+
+test "an ask goes out just when it's due and room is short" (seed: u32) {
+  var rng = random.new(seed), now = MonotonicTime.distant_past()
+  slots = rng.between(1, 6)
+  var rig = Rig(Limits { slots: u32(slots) })
+  var numbers = [u64(1); 6], kept = Map<u32, Kept>(), was_short = false
+  for _ in 0..1000 {
+    caller = u32(rng.below(numbers.size))
+    number = numbers[caller]
+    match rng.below(20) {
+      0..=1 => {
+        numbers[caller] += 1
+        if rig.hear(caller, number + 1, piece("a")) is some(job) {
+          rig.answer(job, "A")
+          kept[caller] = Kept {}
+        }
+
+        if kept.size * 4 > slots * 3 { was_short = true }
+      }
+      2 => {
+        _ = rig.hear(caller, number, :done)
+        _ = kept.swap_remove(caller)
+      }
+      3 => if kept.has(caller) {
+        bodies: [Body; 3] = [piece("a"), :probe(Progress {}), :cancel(Progress {})]
+        _ = rig.hear(caller, number, bodies[rng.below(3)])
+        kept[caller] = Kept {}
+      }
+      // These aren't about the answer that's kept.
+      4 => _ = rig.hear(caller, number - 1, :probe(Progress {}))
+      5 => _ = rig.hear(caller, number, :probe(Progress {}), server_boot: 2)
+      else => {
+        now += [0s, 1us, 1s - 1us, 1s, 1s, 1s, 2s, 5s, 1m, 24h][rng.below(10)]
+        is_short = was_short or kept.size * 4 > slots * 3
+        was_short = false
+        var due = List<Int>()
+        for id, edit answer in kept {
+          answer.sweeps += 1
+          if is_short and answer.is_due(now) {
+            answer.asks.push(now)
+            due.push(id)
+          }
+        }
+
+        expect rig.sweep(now) == due.sorted()
+      }
+    }
+
+    expect rig.server.free_slots() == slots - kept.size
+  }
+}
+
+test "the waits are still doubling after thousands of years" {
+  var rig = Rig(Limits { slots: 1 }), now = MonotonicTime.distant_past()
+  rig.answer(try rig.hear(7, 1, piece("a")), "A")
+  expect rig.sweep(now).is_empty() and rig.sweep(now) == [7]
+  for doublings in 0..40 {
+    now += 1s * Int(2).pow(doublings)
+    expect rig.sweep(now - 1us).is_empty() and rig.sweep(now) == [7]
+  }
+
+  // The clock has no room for another wait.
+  now += 1s * Int(2).pow(40)
+  expect rig.sweep(now).is_empty()
+  expect rig.hear(7, 1, piece("a")) is none and rig.said == ["answer A", "answer A"]
 }

@@ -1,6 +1,8 @@
 // Devices that switch off their radios while the server still holds their answers.
 
 import once { Limits }
+import random
+import once/wire { Faults }
 import ./world { World }
 
 // Wakes a device for one call, and switches it off as soon as that has an outcome.
@@ -93,4 +95,45 @@ test "asks don't put off abandon_after" {
   expect world.server.free_slots() == 0
   world.run_for(2s)
   expect world.server.free_slots() == 1
+}
+
+// This counts packets of every kind, so it doesn't depend on why the server sends them.
+test "however busy the others are, a silent device is sent little, and keeps its answer" (
+  seed: u32,
+) {
+  var rng = random.new(seed)
+  others = 6
+  var world = World(callers: 1 + others, limits: Limits { slots: u32(rng.between(1, 6)) })
+  world.answer_size = [0, 8, 50, 600][rng.below(4)]
+  world.work_time = [0s, 100ms][rng.below(2)]
+
+  // The request arrives, and the device falls asleep before its answer does.
+  request = "sleepy".repeat(rng.between(1, 10))
+  world.start(0, request)
+  world.asleep.add(0)
+  start = world.now()
+  world.run_for(200ms)
+  before = world.packets_to(0)
+
+  world.net.wire.faults = Faults { loss: 0.2, repeat: 0.2, jitter: 50ms }
+  for turn in 0..200 {
+    id = rng.between(1, others)
+    match rng.below(6) {
+      0..=2 => if world.callers[id].deadline() is none { world.start(id, "call {turn}") }
+      3 => world.asleep.add(id)
+      4 => _ = world.asleep.swap_remove(id)
+      else => world.acknowledge(id)
+    }
+
+    world.run_for([10ms, 300ms, 1s, 30s][rng.below(4)])
+
+    // Each further packet takes twice as long a silence.
+    sent = world.packets_to(0) - before
+    expect sent == 0 or (Int(1) << (sent - 1)) <= (world.now() - start).seconds() + 1
+  }
+
+  world.net.wire.faults = Faults {}
+  world.asleep.clear()
+  world.run_for(10s)
+  expect world.was_answered(request)
 }
