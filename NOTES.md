@@ -10,9 +10,10 @@
 2. If I'm told that my call was refused, its handler hasn't run and never will.
 3. An answer that I get is the one that the handler gave to that call, byte for byte.
 4. If a server restart interrupts my call, I'm told that its outcome is unknown.
-5. A server only runs a handler when it has room for the answer, and keeps the answer until I'm done with it.
+5. A server only runs a handler when it has room for the answer, and keeps the answer until I'm done with it, however many asks I've missed.
 6. A short call takes two packets, and an idle caller a few bytes.
 7. No packet, however damaged, crashes a caller or a server.
+8. A device that stays silent is asked less and less often, however busy the others are.
 
 ## Other rules
 - Messages go in batches of 32 pieces, and each batch waits until the one before has all arrived. A lost piece is sent again at the next retry, and the waits don't adapt to the network.
@@ -22,4 +23,6 @@
 - An answer that's too large fails, and leaves its job running, so that the handler can give a shorter one.
 - A caller's patience only runs down while it's being ticked, so one that wakes from a long sleep tries again before it gives up.
 - A server's waits, and its uptime, are counted between sweeps.
+- The wait after an ask runs from when it was sent, however long it had been due. It's the wait that doubles, so a gap that was stretched by a spell with enough room can be followed by a shorter one.
+- A caller is heard from about a call when a request, probe or cancellation arrives that names that call and this run of the server, even if it's a late copy. That restarts `abandon_after` as well as the waits between asks. An ask doesn't restart it.
 - The format limits a message to 2^32 - 1 bytes, and a caller to 2^32 - 1 calls for each boot number. A store has at most 2^29 slots.

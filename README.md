@@ -83,7 +83,13 @@ After a server restart, each caller's next call is unknown, since it looks like 
 
 `Limits` has `slots` (256), `max_request` and `max_answer` (4096 bytes), and `max_callers` (4096 different ids in one run). A call that finds no slot, is too large or comes from one caller too many is refused before it runs. An incomplete request loses its slot after `stall_after` (1 minute).
 
-When the store is over three quarters full, and hasn't a slot for every caller, the server asks callers to acknowledge at once, which costs a third packet. A caller that has vanished keeps its slot, unless you set `abandon_after`.
+When the store is over three quarters full, and hasn't a slot for every caller, the server asks callers to acknowledge at once, which costs a third packet. Its sweeps also ask for the answers that it's still keeping, with a packet that does nothing else:
+- An answer's first ask is due at the second sweep after it was given.
+- The server then waits at least 1 second before the next, then 2, then 4, doubling without end. So a silent caller gets at most 10 asks in ten minutes, and 17 in a day.
+- An ask that's due goes out if room is short: the store is that full, or a new call has left it so since the last sweep. Otherwise it waits until room is short again.
+- The waits start over for a new answer, or when the caller is heard from about that call.
+
+However many asks a caller misses, its answer and its slot are kept for the server's whole run, unless you set `abandon_after`.
 
 ## What's proved
 - One run of a server never starts the same call twice, whatever packets, answers, stops and sweeps it's given (proved.stet).
@@ -93,7 +99,7 @@ When the store is over three quarters full, and hasn't a slot for every caller, 
 
 The server's proofs are checked for `Int` addresses, and for the closures in this folder.
 
-The rest is only tested, mostly with several callers on a wire that loses, repeats, reorders and damages packets while both ends restart. That covers calls getting through at all, a refused call not having run earlier, answers arriving whole, room being kept for them, cancellation, the packet counts and everything that the caller does, including not sending an interrupted call to a restarted server. Indexes, sums and the store's agreement with the table of callers are checked at run time, and tested with forged packets.
+The rest is only tested, mostly with several callers on a wire that loses, repeats, reorders and damages packets while both ends restart. That covers calls getting through at all, a refused call not having run earlier, answers arriving whole, room being kept for them, cancellation, the packet counts, how often the server asks, answers being kept meanwhile, and everything that the caller does, including not sending an interrupted call to a restarted server. Indexes, sums and the store's agreement with the table of callers are checked at run time, and tested with forged packets.
 
 ## Speed
 bench/main.stet runs both ends on one core, with no network. On the machine where this was written, a 16-byte call took about 0.2 µs, or 0.4 µs among a million callers, and a call of 64 KiB each way took 35 µs.

@@ -44,19 +44,30 @@ pub JobError is Shown {
 
 type State = arriving(Progress) | running | canceled | answered
 
+// A time in which nothing has happened to a call. `since` is its first sweep, which spares each
+// packet a look at the clock. The next ask is due `wait` after `waiting_since`.
+type Silence { since: MonotonicTime, waiting_since: MonotonicTime, wait: Duration = 0s }
+
+fn Silence.is_ask_due(self, now: MonotonicTime) -> Bool { now - @waiting_since >= @wait }
+
+// The wait has no ceiling, or devices that are gone for good would be asked at a steady rate.
+fn Silence.back_off(edit self, now: MonotonicTime) {
+  @waiting_since = now
+  @wait = max(1s, @wait * 2)
+}
+
 // The slot's buffer holds the request, and later the answer. `shape` describes whichever it holds.
 type Record<Address: Copy + Owned> {
   call: CallId,
   peer: Address,
   shape: Shape,
   state: State,
-  // The time of the first sweep since anything happened. It spares each packet a look at the clock.
-  quiet_since: MonotonicTime? = none,
+  silence: Silence? = none,
 }
 
 fn Record.hear_from(edit self, peer: Address) {
   @peer = peer
-  @quiet_since = none
+  @silence = none
 }
 
 // An Address is whatever your network needs to send a packet back. It's only kept during a call.
@@ -152,7 +163,7 @@ pub fn Server.answer(edit self, job: Job, answer: [u8], send: fn(Address, [u8]))
   edit record = @store.at(job.slot)
   record.shape.size = u32(answer.size)
   record.state = :answered
-  record.quiet_since = none
+  record.silence = none
   @send_answer(job.slot, Progress {}, send)
 }
 
@@ -177,17 +188,19 @@ pub fn Server.sweep(edit self, now: MonotonicTime, send: fn(Address, [u8])) {
   @was_crowded = false
   for slot in 0..@limits.slots {
     edit record = @store.get(slot) else continue
-    since = record.quiet_since else {
-      record.quiet_since = now
+    edit silence = record.silence else {
+      record.silence = Silence { since: now, waiting_since: now }
       continue
     }
 
     call = record.call
+    quiet_for = now - silence.since
     match record.state {
-      :arriving(_) => if now - since >= @limits.stall_after { @evict(call, :refused(:stalled)) }
-      :answered => if @limits.abandon_after is some(limit) and now - since >= limit {
+      :arriving(_) => if quiet_for >= @limits.stall_after { @evict(call, :refused(:stalled)) }
+      :answered => if @limits.abandon_after is some(limit) and quiet_for >= limit {
         @evict(call, :forgotten)
-      } else if needs_room {
+      } else if needs_room and silence.is_ask_due(now) {
+        silence.back_off(now)
         @tell(call, :ask, record.peer, send)
       }
       :running | :canceled => {}
