@@ -89,7 +89,7 @@ When the store is over three quarters full, and hasn't a slot for every caller, 
 - An ask that's due goes out if room is short: the store is that full, or a new call has left it so since the last sweep. Otherwise it waits until room is short again.
 - The waits start over for a new answer, or when the caller is heard from about that call.
 
-However many asks a caller misses, its answer and its slot are kept for the server's whole run, unless you set `abandon_after`.
+However many asks a caller misses, an unacknowledged answer keeps its slot for the server's whole run, unless you set `abandon_after`.
 
 ## What's proved
 - One run of a server never starts the same call twice, whatever packets, answers, stops and sweeps it's given (proved.stet).
