@@ -205,3 +205,22 @@ test "the waits are still doubling after thousands of years" {
   expect rig.sweep(now).is_empty()
   expect rig.hear(7, 1, piece("a")) is none and rig.said == ["answer A", "answer A"]
 }
+
+test "the uptime that's reported is the whole seconds from the first sweep to the latest" (
+  gaps: List<u32>,
+) {
+  var server = Server<Int>.new(2, Limits { slots: 1 }), stale = List<u8>(), elapsed = 0
+  encode(Header { call: CallId { caller: 7, number: 1 }, server_boot: 1 }, :done, edit stale)
+  first = MonotonicTime.distant_past() + 24h
+  server.sweep(first, (_, _) => {})
+  for gap in [0, 999, 1] + gaps {
+    elapsed += gap
+    server.sweep(first + elapsed * 1ms, (_, _) => {})
+    var reported = List<Int>()
+    _ = server.receive(0, stale, (_, packet) => {
+      if decode(packet)?.body is some(:other_boot(2, uptime)) { reported.push(uptime) }
+    })
+
+    expect reported == [elapsed / 1000]
+  }
+}

@@ -1,0 +1,104 @@
+// A caller that trusts its clock, and a server that restarts. Each end has its own clock here.
+
+import once { Caller, Limits, Outcome, Server, Settings }
+import random
+
+const zero = MonotonicTime.distant_past()
+const trusting = Settings { piece_size: 4, retry_after: 1us, max_wait: 1us, trusts_clock: true }
+
+// A caller, the server's latest run, and the packets on their way to each.
+unique type Link {
+  caller: Caller,
+  server: Server<Int> = Server<Int>.new(1, Limits { slots: 1, max_callers: 1 }),
+  up: List<List<u8>> = [],
+  down: List<List<u8>> = [],
+  runs: Int = 0,
+}
+
+fn Link.calling(request: Str, now: MonotonicTime, server_boot: u32 = 1) -> Link {
+  var link = Link { caller: Caller.new(7, 0, server_boot) }
+  link.caller.start(request, now, packet => link.up.push(copy packet), trusting)
+  link
+}
+
+// The new run is swept as it starts, and again when it has been up for `uptime`.
+fn Link.restart(edit self, uptime: Duration) {
+  @server = Server<Int>.new(@server.boot + 1, @server.limits)
+  @server.sweep(zero + 24h, (_, _) => {})
+  @server.sweep(zero + 24h + uptime, (_, _) => {})
+}
+
+fn Link.retry(edit self, now: MonotonicTime) {
+  expect @caller.tick(now, packet => @up.push(copy packet)) is none
+}
+
+fn Link.deliver_up(edit self) {
+  for packet in @up.take() {
+    work = @server.receive(0, packet, (_, reply) => @down.push(copy reply))
+    if work.run is not none { @runs += 1 }
+  }
+}
+
+fn Link.deliver_down(edit self, now: MonotonicTime) -> Outcome? {
+  for packet in @down.take() {
+    if @caller.receive(packet, now, reply => @up.push(copy reply)) is some(ended) { return ended }
+  }
+
+  none
+}
+
+fn Link.round_trip(edit self, now: MonotonicTime) -> Outcome? {
+  @deliver_up()
+  @deliver_down(now)
+}
+
+// The worst clock that's allowed for: it runs at half speed, and is read to the nearest second.
+fn poor_clock(true_time: Duration) -> MonotonicTime {
+  zero + (true_time / 2 + 500ms).round_down(1s)
+}
+
+test "a poor clock doesn't rerun a call, however soon after it the server restarted" (seed: u32) {
+  var rng = random.new(seed)
+  for _ in 0..20 {
+    began = rng.below(4000) * 1ms
+    elapsed = rng.below([4000, 60_000, 100_000_000][rng.below(3)]) * 1ms
+    var link = Link.calling("pay", poor_clock(began))
+    request = copy link.up
+    link.deliver_up()
+    link.restart(uptime: elapsed)
+
+    link.up = request
+    expect link.round_trip(poor_clock(began + elapsed)) == :unknown(:server_restarted)
+    expect link.runs == 1 and link.up.is_empty()
+  }
+}
+
+test "a call goes ahead just when the uptime is over twice its age, and two seconds" {
+  (age, most) = each((0s, 2s), (499ms, 2s), (500ms, 3s), (10s, 22s), (1h, 2h + 2s))
+  is_enough = each(false, true)
+  var link = Link.calling("pay", zero)
+  link.restart(uptime: most + if is_enough { 1s } else { 999ms })
+  outcome = link.round_trip(zero + age)
+  link.deliver_up()
+  if is_enough {
+    expect outcome is none and link.runs == 1
+  } else {
+    expect outcome == :unknown(:server_restarted) and link.runs == 0
+  }
+}
+
+// The caller's clock stands still, as if it had been suspended, so only what it heard can save it.
+test "the clock isn't trusted once the old run has been heard from" {
+  (request, lost) = each(("pay", 0), ("pay twice", 1))
+  var link = Link.calling(request, zero)
+  late = link.up.split_off(link.up.size - lost)
+  link.retry(zero + 1us)
+  expect link.round_trip(zero + 1us) is none
+  link.up = late
+  link.deliver_up()
+  expect link.runs == 1
+
+  link.restart(uptime: 1h)
+  link.retry(zero + 2us)
+  expect link.round_trip(zero + 2us) == :unknown(:server_restarted) and link.up.is_empty()
+}
