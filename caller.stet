@@ -193,6 +193,8 @@ type Call {
   // Set until a probe gets a report, so that a repeated report doesn't repeat the resending.
   is_probing: Bool = false,
   is_canceled: Bool = false,
+  // Whether any run of the server has responded to this call.
+  has_heard: Bool = false,
   answer: List<u8> = [],
   have: Progress = Progress {},
   outgoing: List<u8> = [],
@@ -206,18 +208,23 @@ fn Call.is_sending(self) -> Bool {
 }
 
 fn Call.receive(edit self, body: Body, now: MonotonicTime, send: fn([u8])) -> Outcome? {
+  if body.is_from_caller() { return none }
+  if body is :other_boot(boot, uptime) {
+    return @meet(boot, Duration.from_seconds(uptime), now, send)
+  }
+
+  @has_heard = true
   match body {
     :answer(piece) | :answer_and_ask(piece) => return @take_piece(piece, now, send)
     :refused(refusal) => return :refused(refusal)
     :stopped => return :stopped
     :forgotten => return :unknown(:forgotten)
-    :other_boot(boot, uptime) => return @meet(boot, Duration.from_seconds(uptime), now, send)
     :received(report) => if @is_sending() { @take_report(report, now, send) }
     :working => if @phase is not :receiving(_) {
       @phase = :waiting
       @timer.patience = @settings.give_up_after
     }
-    :ask | :request(_) | :probe(_) | :cancel(_) | :done => {}
+    :ask | :other_boot(_, _) | :request(_) | :probe(_) | :cancel(_) | :done => {}
   }
 
   none
@@ -259,6 +266,7 @@ fn Call.meet(
 ) -> Outcome? {
   may_have_run = not @is_greeting() and not @began_after_restart(uptime, now)
   @header.server_boot = boot
+  @has_heard = true
   if may_have_run { return :unknown(:server_restarted) }
   if @is_canceled { return :refused(:canceled) }
 
@@ -268,10 +276,10 @@ fn Call.meet(
 }
 
 // If the server was already up when the call began, no earlier run of it saw the call. The margin
-// allows for a caller's clock that runs at half speed, and is read to the nearest second.
+// allows for a caller's clock that runs at half speed, and is read to the nearest second. But a
+// run that has responded was up after the call began, whatever the clock says.
 fn Call.began_after_restart(self, uptime: Duration, now: MonotonicTime) -> Bool {
-  has_heard_nothing = @phase is :sending and @delivered == Progress {}
-  @settings.trusts_clock and has_heard_nothing and uptime > (now - @started + 1s) * 2
+  @settings.trusts_clock and not @has_heard and uptime > (now - @started + 1s) * 2
 }
 
 fn Call.take_report(edit self, report: Progress, now: MonotonicTime, send: fn([u8])) {

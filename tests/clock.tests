@@ -102,3 +102,45 @@ test "the clock isn't trusted once the old run has been heard from" {
   link.retry(zero + 2us)
   expect link.round_trip(zero + 2us) == :unknown(:server_restarted) and link.up.is_empty()
 }
+
+test "a report that nothing has arrived counts as hearing from the old run" {
+  var link = Link.calling("pay twice", zero)
+  late = link.up.take()
+  link.retry(zero + 1us)
+  expect link.round_trip(zero + 1us) is none
+  link.up = late
+  link.deliver_up()
+  expect link.runs == 1
+
+  link.restart(uptime: 1h)
+  link.retry(zero + 2us)
+  expect link.round_trip(zero + 2us) == :unknown(:server_restarted) and link.up.is_empty()
+}
+
+test "so does learning its boot number" {
+  var link = Link.calling("pay", zero, server_boot: u32(each(0, 1)))
+  link.restart(uptime: 1h)
+  expect link.round_trip(zero) is none
+  link.deliver_up()
+  expect link.runs == 1
+
+  link.restart(uptime: 1h)
+  link.retry(zero + 1us)
+  expect link.round_trip(zero + 1us) == :unknown(:server_restarted) and link.up.is_empty()
+}
+
+test "a canceled call isn't reported as refused once the old run has been heard from" {
+  var link = Link.calling("pay twice", zero)
+  late = link.up.split_off(1)
+  link.retry(zero + 1us)
+  link.deliver_up()
+  link.up = late
+  link.deliver_up()
+  expect link.runs == 1
+
+  // The report on the first piece comes after the cancellation, which the old run never gets.
+  expect link.caller.cancel(zero + 1us, packet => link.up.push(copy packet)) is none
+  expect link.deliver_down(zero + 1us) is none
+  link.restart(uptime: 1h)
+  expect link.round_trip(zero + 1us) == :unknown(:server_restarted)
+}
