@@ -99,3 +99,55 @@ test "giving up ends a call at once, and cancels its job" {
   world.run_for(10s)
   expect world.cancels["slow"] == 1 and world.server.free_slots() == 256
 }
+
+test "every slot has room for the largest request and the largest answer" {
+  (max_request, max_answer) = each((1, 700), (700, 1), (40, 41), (41, 40), (1, 0))
+  limits = Limits { slots: 3, max_request: u32(max_request), max_answer: u32(max_answer) }
+  var world = World(callers: 3, limits)
+  world.answer_size = Size(max_answer)
+  world.work_time = 1s
+
+  // All three answers are given while the wire is down, so they come from the store.
+  requests = ["a", "b", "c"].map(letter => letter.repeat(max_request))
+  for id, request in requests { world.start(id, request) }
+  world.run_for(500ms)
+  world.net.wire.faults.loss = 1.0
+  world.run_for(2s)
+  expect world.answers.size == 3 and world.outcomes.is_empty()
+  world.net.wire.faults.loss = 0.0
+  world.run_for(5s)
+  expect requests.all(request => world.was_answered(request))
+}
+
+test "abandon_after counts from the answer, however long the job ran in silence" {
+  var world = World(limits: Limits { abandon_after: 1m })
+  world.work_time = 10m
+  world.start(0, "slow")
+  world.asleep.add(0)
+  world.run_for(11m)
+  expect world.answers.has("slow") and world.server.free_slots() == 255
+  world.run_for(2s)
+  expect world.server.free_slots() == 256
+}
+
+test "a caller that overhears an ask for another doesn't release that one's answer" {
+  var world = World(callers: 2, limits: Limits { slots: 1 })
+
+  // Caller 1 has finished a call with the same number as caller 0's, or a later one too.
+  for n in 0..each(1, 2) { _ = world.call(1, "other {n}") }
+  world.run_for(1s)
+  world.start(0, "sleepy")
+  world.asleep.add(0)
+  world.run_for(10s)
+
+  // These are the answer, which asks too, and the asks that followed it.
+  overheard = world.net.tape.filter(sent => sent.target == 0)
+  before = world.packets()
+  for sent in overheard { world.net.wire.send(sent.source, 1, sent.bytes) }
+  world.run_for(100ms)
+  expect overheard.size > 1 and world.packets() == before
+
+  world.asleep.clear()
+  world.run_for(1s)
+  expect world.was_answered("sleepy")
+}
