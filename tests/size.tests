@@ -1,0 +1,58 @@
+// What an idle caller costs each end, in bytes.
+
+import bytes
+import once { Caller, Limits, Server }
+import ./world { World }
+
+// The 24 bytes that README.md allows. Callers are compared with this and not with a number, since
+// `memory_size` is an estimate, which counts an optional Box as 16 bytes where a build takes 8.
+type Allowance { numbers: [u64; 2] = [0, 0], pointer: Box<u8>? = none }
+
+fn is_within_allowance(callers: List<Caller>) -> Bool {
+  allowed = List.filled(callers.size, Allowance {})
+  (bytes.memory_size(callers), bytes.memory_size(allowed)) is (some(size), some(most))
+    and size <= most
+}
+
+test "an idle caller takes 24 bytes and has no timer, however its last call ended" {
+  // With this many, a single byte more isn't lost in the rounding.
+  var world = World(callers: 16)
+  expect is_within_allowance(world.callers)
+
+  world.answer_size = 1000
+  world.work_time = 1s
+  request = "x".repeat(1000)
+  world.start(0, request)
+  world.run_for(500ms)
+  expect not is_within_allowance(world.callers)
+  match each(0..5) {
+    0 => {}
+    1 => world.cancel(0)
+    2 => world.give_up(0)
+    3 => world.restart_server()
+    else => world.net.wire.faults.loss = 1.0
+  }
+
+  world.run_for(1m)
+  expect world.outcomes.has(request) and world.callers[0].deadline() is none
+  expect is_within_allowance(world.callers)
+}
+
+fn server_size(max_callers: u32) -> Int? {
+  bytes.memory_size(Server<Int>.new(1, Limits { slots: 1, max_callers }))
+}
+
+test "a server sets aside 20 bytes for each caller" {
+  // The estimate is rounded to whole pages, and this many callers fill 20 of them.
+  expect (try server_size(2 * 4096)) - (try server_size(4096)) == 20 * 4096
+}
+
+test "a server doesn't grow as it meets callers" {
+  var world = World(callers: 100, limits: Limits { slots: 1 })
+  _ = world.call(0, "call 0")
+  world.run_for(1s)
+  before = try bytes.memory_size(world.server)
+  for id in 1..100 { expect world.call(id, "call {id}") is :answered(_) }
+  world.run_for(1s)
+  expect bytes.memory_size(world.server) == before
+}
