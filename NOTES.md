@@ -16,6 +16,7 @@ None.
 ## Other rules
 - Messages go in batches of 32 pieces, and each batch waits until the one before has all arrived. A lost piece is sent again at the next retry, and the waits don't adapt to the network.
 - An answer is cut to the caller's piece size.
+- A caller may change its address during a call. Its answer and any asks go to the address that the server last heard from about that call.
 - A refusal is final for that call. To try again, start a new one.
 - A caller's new call, or its giving up, cancels a job that it left running. That job's answer is dropped.
 - An answer that's too large fails, and leaves its job running, so that the handler can give a shorter one.

@@ -30,7 +30,8 @@ fn stir(edit world: World, edit rng: random.Rng) -> List<List<u8>> {
         world.callers[id] = Caller.new(u32(id), u32(turn))
       }
       56..=57 => world.net.wire.faults.loss = [0.0, 0.1, 0.3, 1.0][rng.below(4)]
-      58..=79 => for _ in 0..min(10, world.packets()) { world.replay(rng.below(world.packets())) }
+      58..=60 => world.move(id)
+      61..=82 => for _ in 0..min(10, world.packets()) { world.replay(rng.below(world.packets())) }
       else => {
         world.work_time = [0s, 0s, 100ms, 5s][rng.below(4)]
         world.answer_size = [0, 8, 8, 50, 600][rng.below(5)]

@@ -5,7 +5,7 @@ import once { Caller, Job, Limits, Outcome, Server, Settings }
 import random
 import once/wire { Datagram, Faults, Wire }
 
-// A caller's station, and its id, is its position in `callers`.
+// A caller's id is its position in `callers`, and so is its station until it moves.
 const server_station = -1
 
 // A wire that keeps a copy of everything sent, and loses the packets whose numbers are in `lose`.
@@ -32,6 +32,7 @@ pub unique type World {
   pub runs: Map<List<u8>, Int> = Map(),
   pub answers: Map<List<u8>, List<u8>> = Map(),
   pub outcomes: Map<List<u8>, Outcome> = Map(),
+  stations: Map<Int, Int> = Map(),
   open_requests: Map<Int, List<u8>> = Map(),
   tasks: List<Task> = [],
   next_sweep: MonotonicTime = MonotonicTime.distant_past(),
@@ -64,25 +65,34 @@ pub fn World.was_answered(self, request: [u8]) -> Bool {
   @run_count(request) == 1 and @answers.get(request) == answer
 }
 
+fn World.station(self, id: Int) -> Int { @stations.get(id) else id }
+
+// Gives a caller a new address. Whatever is sent to its old one is lost.
+pub fn World.move(edit self, id: Int) { @stations[id] = @station(id) + @callers.size }
+
 pub fn World.start(edit self, id: Int, request: [u8]) {
   now = @now()
-  @callers[id].start(request, now, packet => @net.send(id, server_station, packet), @settings)
+  station = @station(id)
+  @callers[id].start(request, now, packet => @net.send(station, server_station, packet), @settings)
   @open_requests[id] = copy request
 }
 
 pub fn World.cancel(edit self, id: Int) {
   now = @now()
-  outcome = @callers[id].cancel(now, packet => @net.send(id, server_station, packet))
+  station = @station(id)
+  outcome = @callers[id].cancel(now, packet => @net.send(station, server_station, packet))
   @note(id, outcome)
 }
 
 pub fn World.give_up(edit self, id: Int) {
-  outcome = @callers[id].give_up(packet => @net.send(id, server_station, packet))
+  station = @station(id)
+  outcome = @callers[id].give_up(packet => @net.send(station, server_station, packet))
   @note(id, outcome)
 }
 
 pub fn World.acknowledge(edit self, id: Int) {
-  @callers[id].acknowledge(packet => @net.send(id, server_station, packet))
+  station = @station(id)
+  @callers[id].acknowledge(packet => @net.send(station, server_station, packet))
 }
 
 // Makes a call, and runs until it ends.
@@ -124,18 +134,21 @@ fn World.step(edit self, limit: MonotonicTime) {
   }
 
   for id in ticking {
-    outcome = @callers[id].tick(now, packet => @net.send(id, server_station, packet))
+    station = @station(id)
+    outcome = @callers[id].tick(now, packet => @net.send(station, server_station, packet))
     @note(id, outcome)
   }
 }
 
 fn World.deliver(edit self, datagram: Datagram) {
   now = @now()
-  id = datagram.target
-  if @asleep.has(id) { return }
-  if id != server_station {
-    outcome =
-      @callers[id].receive(datagram.bytes, now, packet => { @net.send(id, server_station, packet) })
+  station = datagram.target
+  if station != server_station {
+    id = station % @callers.size
+    if @asleep.has(id) or station != @station(id) { return }
+    outcome = @callers[id].receive(datagram.bytes, now, packet => {
+      @net.send(station, server_station, packet)
+    })
 
     @note(id, outcome)
     return
