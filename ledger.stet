@@ -40,8 +40,9 @@ type Entry { number: u64 = 0, caller: u32 = 0, stage: PackedStage = 0 }
 
 fn Entry.is_vacant(self) -> Bool { @stage == 0 }
 
-pub type Ledger { entries: List<Entry>, room: u32 }
-  claim @entries.size > 0
+pub type Ledger { entries: List<Entry>, pub readonly room: u32 }
+  // Some entry is always vacant, so every search ends.
+  claim @entries.size > 0 and @entries.count(entry => entry.is_vacant()) > @room
   // The search for a caller that has an entry never stops short of it.
   claim every at, entry in @entries { entry.is_vacant() or is_reached(@entries, entry.caller, at) }
 
@@ -50,6 +51,8 @@ pub fn Ledger.new(max_callers: u32) -> Ledger {
   claim every call: CallId {
     result.stage_of(call) is :unseen | :refused(:too_many_callers)
   }
+
+  claim result.room == max_callers and every caller: u32 { result.latest(caller) is none }
 
   Ledger { entries: List.filled(Int(max_callers) * 5 / 4 + 1, Entry {}), room: max_callers }
 }
@@ -70,6 +73,11 @@ pub fn Ledger.stage(self, call: CallId) -> Stage {
 
 // Returns the slot that a caller's latest call holds.
 pub fn Ledger.slot_of(self, caller: u32) -> Slot? {
+  claim result == match @latest(caller) {
+    some((_, :arriving(slot) | :started(slot))) => some(slot)
+    else => none
+  }
+
   match unpack(@entries[@position(caller)].stage) {
     :arriving(slot) | :started(slot) => slot
     :unseen | :refused(_) | :stopped | :forgotten => none
@@ -85,6 +93,13 @@ pub fn Ledger.record(edit self, call: CallId, stage: Stage) {
     if other != call and not (old self).may_start(other) { not @may_start(other) }
   }
 
+  claim @latest(call.caller) == (call.number, stage)
+  claim every other: u32 {
+    other == call.caller or @latest(other) == (old self).latest(other)
+  }
+
+  claim @room == old @room - if (old self).latest(call.caller) is none { 1 } else { 0 }
+
   at = @position(call.caller)
   if @entries[at].is_vacant() { @room -= 1 }
   @entries[at] = Entry { number: call.number, caller: call.caller, stage: pack(stage) }
@@ -94,9 +109,14 @@ pub fn Ledger.record(edit self, call: CallId, stage: Stage) {
 fn Ledger.position(self, caller: u32) -> Size {
   claim result < @entries.size and is_reached(@entries, caller, result)
   claim place_of(@entries, caller) == if @entries[result].is_vacant() { none } else { some(result) }
+  claim never panics
+  claim terminates
 
+  spec gap = @entries.find_where(entry => entry.is_vacant()) else 0
   var at = home(caller, @entries.size)
   while not @entries[at].is_vacant() and @entries[at].caller != caller {
+    decreases if at <= gap { gap - at } else { gap + @entries.size - at }
+
     at = if at + 1 < @entries.size { at + 1 } else { 0 }
   }
 
@@ -115,14 +135,21 @@ pub spec fn Ledger.may_start(self, call: CallId) -> Bool {
   @stage_of(call) is :unseen | :arriving(_)
 }
 
-// A call's stage, as found by reading the whole table.
 pub spec fn Ledger.stage_of(self, call: CallId) -> Stage {
-  match place_of(@entries, call.caller) {
+  match @latest(call.caller) {
     none => if @room > 0 { :unseen } else { :refused(:too_many_callers) }
-    some(at) if call.number > @entries[at].number => :unseen
-    some(at) if call.number < @entries[at].number => :forgotten
-    some(at) => unpack(@entries[at].stage)
+    some((number, _)) if call.number > number => :unseen
+    some((number, _)) if call.number < number => :forgotten
+    some((_, stage)) => stage
   }
+}
+
+// The number and stage of a caller's latest call, as found by reading the whole table.
+pub spec fn Ledger.latest(self, caller: u32) -> (u64, Stage)? {
+  opaque
+
+  at = try place_of(@entries, caller)
+  (@entries[at].number, unpack(@entries[at].stage))
 }
 
 spec fn place_of(entries: [Entry], caller: u32) -> Int? {
