@@ -159,7 +159,7 @@ pub fn Server.answer(edit self, job: Job, answer: [u8], send: fn(Address, [u8]))
     return
   }
 
-  @store.bytes(job.slot, u32(answer.size)).copy_from(answer)
+  @store.write(job.slot, 0, answer)
   edit record = @store.at(job.slot)
   record.shape.size = u32(answer.size)
   record.state = :answered
@@ -262,7 +262,7 @@ fn Server.take_piece(
 
   record.hear_from(source)
   record.state = if arrival is :ends_message { :running } else { :arriving(have) }
-  piece.copy_to(edit @store.bytes(slot, piece.shape.size))
+  @store.write(slot, piece.shape.span(piece.index).0, piece.bytes)
   if arrival is :ends_batch { @tell(call, :received(have), source, send) }
   if arrival is not :ends_message { return none }
 

@@ -12,6 +12,6 @@ test "a store fills up, and a freed slot can be used again" {
 test "slots don't share bytes" {
   var store = Store<Int>.new(3, 4)
   slots = [1, 2, 3].map(n => store.insert(n) else panic("there's room for three"))
-  for slot in slots { store.bytes(slot, 4).fill(u8(slot)) }
+  for slot in slots { store.write(slot, 0, [u8(slot); 4]) }
   expect slots.all(slot => store.bytes(slot, 4) == [u8(slot); 4])
 }
