@@ -2,7 +2,7 @@
 
 import ./ledger { Ledger, Stage }
 import ./packet { Body, CallId, Header, Refusal, decode, encode }
-import ./pieces { Piece, Progress, Shape }
+import ./pieces { Arrival, Piece, Progress, Shape }
 import ./store { Slot, SlotCount, Store }
 
 // Tells one run of a server from all its others. No two runs may have the same one.
@@ -84,8 +84,22 @@ pub unique type Server<Address: Copy + Owned> {
   // The seconds from the first sweep to the latest, which is never more than the true uptime.
   uptime: u32 = 0,
 }
+  // Every slot has room for the largest request, and for the largest answer.
+  claim @store.buffer_size >= @limits.max_request and @store.buffer_size >= @limits.max_answer
+  // The store and the ledger agree on which call holds each slot, and on how far it has got.
+  claim every caller: u32 {
+    if @ledger.latest(caller) is some((number, :arriving(slot) | :started(slot))) {
+      @store.get(slot) is some(record) and record.call == CallId { caller, number }
+    }
+  }
+  claim every slot: Slot {
+    if @store.get(slot) is some(record) {
+      record.shape.size <= @store.buffer_size
+        and is_in_step(record.state, slot, @ledger.stage_of(record.call))
+    }
+  }
   // Once a call can't start, it never can again.
-  claim every pub method {
+  claim every method {
     @boot == old @boot and every call: CallId { (old self).may_start(call) or not @may_start(call) }
   }
 
@@ -119,11 +133,7 @@ pub fn Server.receive(edit self, source: Address, bytes: [u8], send: fn(Address,
   var work = Work {}
   match packet.body {
     :request(piece) => {
-      if @ledger.stage(call) is :unseen {
-        work.cancel = @release(call.caller)
-        @admit(call, piece.shape, source)
-      }
-
+      if @ledger.stage(call) is :unseen { work.cancel = @admit(call, piece.shape, source) }
       work.run = @take_piece(call, piece, source, send)
     }
     :probe(have) => @report(call, have, source, send)
@@ -154,28 +164,13 @@ pub fn Server.is_canceled(self, job: Job) -> Bool fails JobError {
 pub fn Server.answer(edit self, job: Job, answer: [u8], send: fn(Address, [u8])) fails JobError {
   if not @is_running(job) { fail :not_running }
   if answer.size > @limits.max_answer { fail :answer_too_large }
-  if not @is_awaited(job) {
-    @store.remove(job.slot)
-    return
-  }
-
-  @store.write(job.slot, 0, answer)
-  edit record = @store.at(job.slot)
-  record.shape.size = u32(answer.size)
-  record.state = :answered
-  record.silence = none
-  @send_answer(job.slot, Progress {}, send)
+  if @keep_answer(job, answer) { @send_answer(job.slot, Progress {}, send) }
 }
 
 // Ends a job without an answer. Its caller is told that the handler started and then stopped.
 pub fn Server.stop(edit self, job: Job, send: fn(Address, [u8])) fails JobError {
   if not @is_running(job) { fail :not_running }
-  peer = @store.at(job.slot).peer
-  @store.remove(job.slot)
-  if @is_awaited(job) {
-    @ledger.record(job.call(), :stopped)
-    @tell(job.call(), :stopped, peer, send)
-  }
+  if @drop_job(job) is some(peer) { @tell(job.call(), :stopped, peer, send) }
 }
 
 // Takes back slots from callers that have gone quiet. Call it about once a second.
@@ -196,9 +191,9 @@ pub fn Server.sweep(edit self, now: MonotonicTime, send: fn(Address, [u8])) {
     call = record.call
     quiet_for = now - silence.since
     match record.state {
-      :arriving(_) => if quiet_for >= @limits.stall_after { @evict(call, :refused(:stalled)) }
+      :arriving(_) => if quiet_for >= @limits.stall_after { _ = @close(call, :refused(:stalled)) }
       :answered => if @limits.abandon_after is some(limit) and quiet_for >= limit {
-        @evict(call, :forgotten)
+        _ = @close(call, :forgotten)
       } else if needs_room and silence.is_ask_due(now) {
         silence.back_off(now)
         @tell(call, :ask, record.peer, send)
@@ -206,18 +201,6 @@ pub fn Server.sweep(edit self, now: MonotonicTime, send: fn(Address, [u8])) {
       :running | :canceled => {}
     }
   }
-}
-
-// Ends a call that holds a slot, and frees the slot.
-fn Server.evict(edit self, call: CallId, ending: Stage) {
-  proved require ending is :refused(_) | :forgotten
-
-  match @ledger.stage(call) {
-    :arriving(slot) | :started(slot) => @store.remove(slot)
-    else => panic("the store agrees with the ledger")
-  }
-
-  @ledger.record(call, ending)
 }
 
 // A store is crowded when it's over three quarters full, unless it has a slot for every caller.
@@ -235,9 +218,33 @@ fn Server.is_running(self, job: Job) -> Bool {
 // A job that isn't awaited has a caller that has moved on.
 fn Server.is_awaited(self, job: Job) -> Bool { @ledger.stage(job.call()) is :started(_) }
 
-fn Server.job_in(self, slot: Slot) -> Job {
-  call = @store.at(slot).call
-  Job { caller: call.caller, number: call.number, server_boot: @boot, slot }
+// Returns whether the answer is wanted. If it isn't, the job's slot is freed.
+fn Server.keep_answer(edit self, job: Job, answer: [u8]) -> Bool {
+  proved require @is_running(job) and answer.size <= @limits.max_answer
+
+  if not @is_awaited(job) {
+    @store.remove(job.slot)
+    return false
+  }
+
+  @store.write(job.slot, 0, answer)
+  edit record = @store.at(job.slot)
+  record.shape.size = u32(answer.size)
+  record.state = :answered
+  record.silence = none
+  true
+}
+
+// Frees a job's slot, and returns its caller's address if that's still waiting for it.
+fn Server.drop_job(edit self, job: Job) -> Address? {
+  proved require @is_running(job)
+
+  is_awaited = @is_awaited(job)
+  peer = @store.at(job.slot).peer
+  @store.remove(job.slot)
+  if not is_awaited { return none }
+  @ledger.record(job.call(), :stopped)
+  peer
 }
 
 fn Server.take_piece(
@@ -247,33 +254,52 @@ fn Server.take_piece(
   source: Address,
   send: fn(Address, [u8]),
 ) -> Job? {
+  proved require piece.fits()
+
   :arriving(slot) = @ledger.stage(call) else {
     // Each repeated piece brings back only the first piece of an answer, and not a whole batch.
     @report(call, Progress { mask: ~u32(1) }, source, send)
     return none
   }
 
+  match @add_piece(slot, piece, source) {
+    :unwanted | :kept => none
+    :ends_batch => {
+      @report(call, Progress {}, source, send)
+      none
+    }
+    :ends_message => Job { caller: call.caller, number: call.number, server_boot: @boot, slot }
+  }
+}
+
+// Adds a piece to a request that's arriving. The piece that completes it starts the call.
+fn Server.add_piece(edit self, slot: Slot, piece: Piece, source: Address) -> Arrival {
+  proved require piece.fits() and @store.get(slot) is some(Record { state: :arriving(_), .. })
+
   edit record = @store.at(slot)
-  if piece.shape != record.shape { return none }
-  :arriving(so_far) = record.state else panic("the store agrees with the ledger")
+  if piece.shape != record.shape { return :unwanted }
+  :arriving(so_far) = record.state else never
   var have = so_far
   arrival = have.add(piece.shape, piece.index)
-  if arrival is :unwanted { return none }
+  if arrival is :unwanted { return :unwanted }
 
   record.hear_from(source)
   record.state = if arrival is :ends_message { :running } else { :arriving(have) }
+  if arrival is :ends_message { @ledger.record(record.call, :started(slot)) }
   @store.write(slot, piece.shape.span(piece.index).0, piece.bytes)
-  if arrival is :ends_batch { @tell(call, :received(have), source, send) }
-  if arrival is not :ends_message { return none }
-
-  @ledger.record(call, :started(slot))
-  Job { caller: call.caller, number: call.number, server_boot: @boot, slot }
+  arrival
 }
 
 // Gives a new call its slot, or refuses it. A refusal is recorded too, or a late copy of the
-// request could run after its caller was told that it hadn't.
-fn Server.admit(edit self, call: CallId, shape: Shape, peer: Address) {
+// request could run after its caller was told that it hadn't. Returns a job that this cancels.
+fn Server.admit(edit self, call: CallId, shape: Shape, peer: Address) -> Job? {
   proved require @ledger.stage_of(call) is :unseen
+
+  unwanted = if @ledger.slot_of(call.caller) is some(held) {
+    release(edit @store, held, @boot)
+  } else {
+    none
+  }
 
   if shape.size > @limits.max_request {
     @ledger.record(call, :refused(:too_large))
@@ -285,26 +311,24 @@ fn Server.admit(edit self, call: CallId, shape: Shape, peer: Address) {
   }
 
   if @is_crowded() { @was_crowded = true }
+  unwanted
 }
 
-// Frees the slot of a caller's latest call, which it has finished with. A running job keeps its
-// slot, and is canceled instead.
-fn Server.release(edit self, caller: u32) -> Job? {
-  slot = try @ledger.slot_of(caller)
-  if @store.at(slot).state is :running | :canceled { return @cancel_job(slot) }
-  @store.remove(slot)
-  none
+// Ends a call, and releases the slot that its caller holds. Returns a job that this cancels.
+fn Server.close(edit self, call: CallId, ending: Stage) -> Job? {
+  proved require @ledger.stage_of(call) is :unseen | :arriving(_) | :started(_)
+  proved require ending is :forgotten or (ending is :refused(_) and @may_start(call))
+
+  held = @ledger.slot_of(call.caller)
+  @ledger.record(call, ending)
+  release(edit @store, try held, @boot)
 }
 
 // A cancellation may overtake its request, so one for an unseen call is recorded as a refusal.
 fn Server.cancel(edit self, call: CallId) -> Job? {
   match @ledger.stage(call) {
-    :unseen | :arriving(_) => {
-      earlier = @release(call.caller)
-      @ledger.record(call, :refused(:canceled))
-      earlier
-    }
-    :started(slot) => @cancel_job(slot)
+    :unseen | :arriving(_) => @close(call, :refused(:canceled))
+    :started(slot) => @store.at(slot).cancel(slot, @boot)
     :refused(_) | :stopped | :forgotten => none
   }
 }
@@ -312,16 +336,28 @@ fn Server.cancel(edit self, call: CallId) -> Job? {
 // Drops all that's held for a call that its caller has finished with.
 fn Server.forget(edit self, call: CallId) -> Job? {
   if @ledger.stage(call) is :refused(_) | :stopped | :forgotten { return none }
-  unwanted = @release(call.caller)
-  @ledger.record(call, :forgotten)
-  unwanted
+  @close(call, :forgotten)
 }
 
-// Returns the slot's job, unless it has been canceled or answered already.
-fn Server.cancel_job(edit self, slot: Slot) -> Job? {
-  if @store.at(slot).state is not :running { return none }
-  @store.at(slot).state = :canceled
-  @job_in(slot)
+// Frees a slot whose caller has finished with it. A running job keeps its slot, and is canceled
+// instead.
+fn release<Address: Copy + Owned>(
+  edit store: Store<Record<Address>>,
+  slot: Slot,
+  boot: ServerBoot,
+) -> Job? {
+  proved require store.get(slot) is not none
+
+  if store.at(slot).state is :running | :canceled { return store.at(slot).cancel(slot, boot) }
+  store.remove(slot)
+  none
+}
+
+// Returns the record's job, unless it has been canceled or answered already.
+fn Record.cancel(edit self, slot: Slot, server_boot: ServerBoot) -> Job? {
+  if @state is not :running { return none }
+  @state = :canceled
+  Job { caller: @call.caller, number: @call.number, server_boot, slot }
 }
 
 // Tells a caller how its call stands. `have` is how much it has of the answer.
@@ -343,6 +379,8 @@ fn Server.report(edit self, call: CallId, have: Progress, to: Address, send: fn(
 }
 
 fn Server.send_answer(edit self, slot: Slot, have: Progress, send: fn(Address, [u8])) {
+  proved require @store.get(slot) is some(Record { state: :answered, .. })
+
   record = @store.at(slot)
   header = Header { call: record.call, server_boot: @boot }
   answer = @store.bytes(slot, record.shape.size)
@@ -364,3 +402,13 @@ fn Server.tell(edit self, call: CallId, body: Body, to: Address, send: fn(Addres
 
 // Whether this run of the server could still start a call's handler.
 internal spec fn Server.may_start(self, call: CallId) -> Bool { @ledger.may_start(call) }
+
+// Whether the ledger's stage for a call is the one that its record calls for. A canceled job
+// outlives its entry if its caller has moved on.
+spec fn is_in_step(state: State, slot: Slot, stage: Stage) -> Bool {
+  match state {
+    :arriving(_) => stage == :arriving(slot)
+    :running | :answered => stage == :started(slot)
+    :canceled => stage == :started(slot) or stage is :forgotten
+  }
+}
