@@ -6,6 +6,7 @@
 pub module
 
 import ./caller
+import ./calls
 import ./packet
 import ./pieces
 import ./server
@@ -20,12 +21,12 @@ pub type Doubt = caller.Doubt
 pub type StartError = caller.StartError
 
 pub type Server<Address: Copy + Owned> = server.Server<Address>
-pub type ServerBoot = server.ServerBoot
-pub type Limits = server.Limits
+pub type ServerBoot = calls.ServerBoot
+pub type Limits = calls.Limits
 pub type SlotCount = store.SlotCount
 pub type Work = server.Work
-pub type Job = server.Job
-pub type JobError = server.JobError
+pub type Job = calls.Job
+pub type JobError = calls.JobError
 
 // No packet is longer than its call's `piece_size` plus this.
 pub const packet_overhead = packet.overhead

@@ -65,6 +65,15 @@ table kind_of(body: Body) -> u8 {
 
 pub fn Body.is_from_caller(self) -> Bool { kind_of(self) < 0x80 }
 
+// Whether any piece that it carries fits its message.
+pub spec fn Body.is_sound(self) -> Bool {
+  if self is :request(piece) | :answer(piece) | :answer_and_ask(piece) {
+    piece.fits()
+  } else {
+    true
+  }
+}
+
 // Replaces what's in `out` with a packet.
 pub fn encode(header: Header, body: Body, edit out: List<u8>) {
   var start = [kind_of(body); header_size]
@@ -99,6 +108,7 @@ pub fn encode(header: Header, body: Body, edit out: List<u8>) {
 // Returns none for a packet that's damaged, or isn't one of ours.
 pub fn decode(bytes: [u8]) -> Packet? {
   claim never panics
+  claim if result is some(packet) { packet.body.is_sound() }
 
   if bytes.size < header_size + checksum_size { return none }
   end = bytes.size - checksum_size

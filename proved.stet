@@ -1,6 +1,7 @@
 // A law about several calls of a server's methods. This file is only here for its proof.
 
-import ./server { Job, Server }
+import ./calls { Job }
+import ./server { Server }
 
 pub type Step = receive(List<u8>) | answer(Job, List<u8>) | stop(Job) | sweep(MonotonicTime)
 

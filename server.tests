@@ -1,4 +1,5 @@
 import random
+import ./pieces { Shape }
 
 // A server, and a line for each packet that it has sent.
 unique type Rig { server: Server<Int>, said: List<Text> = [] }
@@ -88,7 +89,8 @@ test "pieces come in any order, and a probe gets what's missing" {
 test "a job is answered once, within the limit, by the server that started it" {
   var rig = Rig(Limits { max_answer: 2 })
   job = try rig.hear(7, 1, piece("a"))
-  expect rig.answer(Job { ..job, server_boot: 2 }, "A") fails :not_running
+  var other_run = Rig { server: Server<Int>.new(2) }
+  expect rig.answer(try other_run.hear(7, 1, piece("a"), server_boot: 2), "A") fails :not_running
   expect rig.answer(job, "ABC") fails :answer_too_large
   rig.answer(job, "AB")
   expect rig.answer(job, "A") fails :not_running

@@ -10,8 +10,7 @@ pub type Store<Record: Owned> {
   vacant: List<Slot>,
   pub readonly buffer_size: u32,
   buffers: List<u8>,
-}
-  claim @records.size <= 1 << 29 and @buffers.size == @records.size * @buffer_size
+} where records.size <= 1 << 29 and buffers.size == records.size * buffer_size
   // The vacant list has only empty slots, and has none of them twice.
   claim every slot in @vacant { slot < @records.size and @records[slot] is none }
   claim every j in 0..@vacant.size {
@@ -24,7 +23,7 @@ pub fn Store.new(slots: SlotCount, buffer_size: u32) -> Store<Record> {
 
   Store {
     records: List.filled_by(slots, _ => none),
-    vacant: List.filled_by(slots, slot => Slot(slot)),
+    vacant: List.filled_by(slots, n => Slot(slots - 1 - n)),
     buffer_size,
     buffers: List.filled(Int(slots) * buffer_size, u8(0)),
   }
@@ -60,7 +59,11 @@ pub fn Store.remove(edit self, slot: Slot) {
 pub fn Store.get(self, slot: Slot) -> edit Record? { try (try @records.get(slot)) }
 
 // Returns the record of a slot that's in use.
-pub fn Store.at(self, slot: Slot) -> edit Record { @get(slot) else panic("the slot is in use") }
+pub fn Store.at(self, slot: Slot) -> edit Record {
+  require @get(slot) is not none
+
+  @get(slot) else never
+}
 
 // Returns the first `size` bytes of a slot's buffer.
 pub fn Store.bytes(self, slot: Slot, size: u32) -> [u8] {

@@ -1,0 +1,323 @@
+// What one run of a server holds for its calls. Each change keeps the ledger and the store in step.
+//
+// Addresses and sending are left to server.stet. Nothing here is generic or takes a closure, so
+// what's proved here holds in every program.
+
+import ./ledger { Ledger, Stage }
+import ./packet { CallId }
+import ./pieces { Arrival, Piece, Progress, Shape }
+import ./store { Slot, SlotCount, Store }
+
+// Tells one run of a server from all its others. No two runs may have the same one.
+pub type ServerBoot = u32 where it >= 1
+
+pub data Limits {
+  // How many calls the store can hold. Each slot has room for the largest request or answer.
+  slots: SlotCount = 256,
+  max_request: u32 = 4096,
+  max_answer: u32 = 4096,
+  // How many different callers one run of the server can remember.
+  max_callers: u32 = 4096,
+  // How long an incomplete request keeps its slot once its caller has gone quiet.
+  stall_after: Duration = 1m,
+  // The same for an answer. With none, it's kept until its caller is known to have finished with
+  // it.
+  abandon_after: Duration? = none,
+}
+
+// A call whose handler has been started. It holds a slot until it's answered or stopped.
+pub type Job {
+  pub readonly caller: u32,
+  number: u64,
+  server_boot: u32,
+  internal readonly slot: Slot,
+}
+
+pub Job is Equal
+
+internal fn Job.call(self) -> CallId { CallId { caller: @caller, number: @number } }
+
+pub type JobError = not_running | answer_too_large
+
+pub JobError is Shown {
+  fn text(self) -> Text {
+    match self {
+      :not_running => "the job has ended, or is from another run of the server"
+      :answer_too_large => "the answer is longer than the server's max_answer"
+    }
+  }
+}
+
+pub type State = arriving(Progress) | running | canceled | answered
+
+// A time in which nothing has happened to a call. `since` is its first sweep, which spares each
+// packet a look at the clock. The next ask is due `wait` after `waiting_since`.
+type Silence { since: MonotonicTime, waiting_since: MonotonicTime, wait: Duration = 0s }
+
+fn Silence.is_ask_due(self, now: MonotonicTime) -> Bool { now - @waiting_since >= @wait }
+
+// The wait has no ceiling, or devices that are gone for good would be asked at a steady rate.
+fn Silence.back_off(edit self, now: MonotonicTime) {
+  @waiting_since = now
+  @wait = max(1s, @wait * 2)
+}
+
+// The slot's buffer holds the request, and later the answer. `shape` describes whichever it holds.
+type Record { call: CallId, shape: Shape, state: State, silence: Silence? = none }
+
+fn Record.job(self, slot: Slot, server_boot: ServerBoot) -> Job {
+  Job { caller: @call.caller, number: @call.number, server_boot, slot }
+}
+
+// Returns the record's job, unless it has been canceled or answered already.
+fn Record.cancel(edit self, slot: Slot, server_boot: ServerBoot) -> Job? {
+  if @state is not :running { return none }
+  @state = :canceled
+  @job(slot, server_boot)
+}
+
+pub type Calls {
+  pub readonly boot: ServerBoot,
+  pub readonly limits: Limits,
+  ledger: Ledger,
+  store: Store<Record>,
+  // Whether the store has been crowded since the last sweep.
+  was_crowded: Bool = false,
+}
+  // Every slot has room for the largest request, and for the largest answer.
+  claim @store.buffer_size >= @limits.max_request and @store.buffer_size >= @limits.max_answer
+  // The store and the ledger agree on which call holds each slot, and on how far it has got.
+  claim every caller: u32 {
+    if @ledger.latest(caller) is some((number, :arriving(slot) | :started(slot))) {
+      @store.get(slot) is some(record) and record.call == CallId { caller, number }
+    }
+  }
+  claim every slot: Slot {
+    if @store.get(slot) is some(record) {
+      record.shape.size <= @store.buffer_size
+        and is_in_step(record.state, slot, @ledger.stage_of(record.call))
+    }
+  }
+  // Once a call can't start, it never can again.
+  claim every method {
+    @boot == old @boot
+      and @limits == old @limits
+      and every call: CallId { (old self).may_start(call) or not @may_start(call) }
+  }
+  // Only a piece can start a call.
+  claim every method except [add_piece] {
+    every slot: Slot { (old self).holds_started(slot) or not @holds_started(slot) }
+  }
+
+pub fn Calls.new(boot: ServerBoot, limits: Limits) -> Calls {
+  store = Store<Record>.new(limits.slots, max(limits.max_request, limits.max_answer))
+  Calls { boot, limits, ledger: Ledger.new(limits.max_callers), store }
+}
+
+pub fn Calls.free_slots(self) -> Size { @store.free() }
+
+pub fn Calls.stage(self, call: CallId) -> Stage { @ledger.stage(call) }
+
+// A store is crowded when it's over three quarters full, unless it has a slot for every caller.
+pub fn Calls.is_crowded(self) -> Bool {
+  @limits.max_callers > @limits.slots and @store.free() * 4 < @limits.slots
+}
+
+// Gives a new call its slot, or refuses it. A refusal is recorded too, or a late copy of the
+// request could run after its caller was told that it hadn't. Returns a job that this cancels.
+pub fn Calls.admit(edit self, call: CallId, shape: Shape) -> Job? {
+  if @ledger.stage(call) is not :unseen { return none }
+
+  unwanted = release(edit @store, @ledger.slot_of(call.caller), @boot)
+  if shape.size > @limits.max_request {
+    @ledger.record(call, :refused(:too_large))
+  } else if @store.insert(Record { call, shape, state: :arriving(Progress {}) }) is some(slot) {
+    @ledger.record(call, :arriving(slot))
+  } else {
+    @ledger.record(call, :refused(:no_room))
+  }
+
+  if @is_crowded() { @was_crowded = true }
+  unwanted
+}
+
+// What came of a piece of a request.
+pub type Intake = nothing_to_say | ended_batch(Progress) | started(Job) | not_arriving
+
+// Adds a piece to its request. The piece that completes it starts the call.
+pub fn Calls.add_piece(edit self, call: CallId, piece: Piece) -> Intake {
+  proved require piece.fits()
+  claim every slot: Slot {
+    @holds_started(slot)
+      == ((old self).holds_started(slot) or (result is :started(job) and job.slot == slot))
+  }
+
+  claim if result is :started(job) {
+    job.call() == call and (old self).may_start(call) and not @may_start(call)
+  }
+
+  :arriving(slot) = @ledger.stage(call) else return :not_arriving
+  edit record = @store.at(slot)
+  if piece.shape != record.shape { return :nothing_to_say }
+  :arriving(so_far) = record.state else never
+  var have = so_far
+  arrival = have.add(piece.shape, piece.index)
+  if arrival is :unwanted { return :nothing_to_say }
+
+  record.silence = none
+  record.state = if arrival is :ends_message { :running } else { :arriving(have) }
+  job = record.job(slot, @boot)
+  @store.write(slot, piece.shape.span(piece.index).0, piece.bytes)
+  if arrival is :kept { return :nothing_to_say }
+  if arrival is :ends_batch { return :ended_batch(have) }
+
+  @ledger.record(call, :started(slot))
+  :started(job)
+}
+
+// Notes a packet from a slot's caller, and returns how its call stands.
+pub fn Calls.hear_about(edit self, slot: Slot) -> State {
+  proved require @state_of(slot) is not none
+
+  edit record = @store.at(slot)
+  record.silence = none
+  record.state
+}
+
+// A cancellation may overtake its request, so one for an unseen call is recorded as a refusal.
+pub fn Calls.cancel(edit self, call: CallId) -> Job? {
+  match @ledger.stage(call) {
+    :unseen | :arriving(_) => @close(call, :refused(:canceled))
+    :started(slot) => @store.at(slot).cancel(slot, @boot)
+    :refused(_) | :stopped | :forgotten => none
+  }
+}
+
+// Drops all that's held for a call that its caller has finished with.
+pub fn Calls.forget(edit self, call: CallId) -> Job? {
+  if @ledger.stage(call) is :refused(_) | :stopped | :forgotten { return none }
+  @close(call, :forgotten)
+}
+
+pub fn Calls.request(self, job: Job) -> [u8] fails JobError {
+  if not @is_running(job) { fail :not_running }
+  @store.bytes(job.slot, @store.at(job.slot).shape.size)
+}
+
+pub fn Calls.is_canceled(self, job: Job) -> Bool fails JobError {
+  if not @is_running(job) { fail :not_running }
+  @store.at(job.slot).state is :canceled
+}
+
+// Ends a job, and returns whether its caller still awaits it. If so, the answer is kept.
+pub fn Calls.answer(edit self, job: Job, answer: [u8]) -> Bool fails JobError {
+  if not @is_running(job) { fail :not_running }
+  if answer.size > @limits.max_answer { fail :answer_too_large }
+  if not @is_awaited(job) {
+    @store.remove(job.slot)
+    return false
+  }
+
+  @store.write(job.slot, 0, answer)
+  edit record = @store.at(job.slot)
+  record.shape.size = u32(answer.size)
+  record.state = :answered
+  record.silence = none
+  true
+}
+
+// Ends a job without an answer, and returns whether its caller still awaits it.
+pub fn Calls.stop(edit self, job: Job) -> Bool fails JobError {
+  if not @is_running(job) { fail :not_running }
+  is_awaited = @is_awaited(job)
+  @store.remove(job.slot)
+  if is_awaited { @ledger.record(job.call(), :stopped) }
+  is_awaited
+}
+
+// Returns a kept answer, and how it's cut into pieces.
+pub fn Calls.answer_in(self, slot: Slot) -> ([u8], Shape) {
+  proved require @state_of(slot) is some(:answered)
+  claim result.0.size == result.1.size
+
+  shape = @store.at(slot).shape
+  (@store.bytes(slot, shape.size), shape)
+}
+
+// Returns whether room is short: the store is crowded, or has been since the last sweep.
+pub fn Calls.begin_sweep(edit self) -> Bool { replace(edit @was_crowded, false) or @is_crowded() }
+
+// Takes a slot back if its caller has been quiet for too long. Otherwise it returns the slot's
+// call if it's time to ask for an acknowledgment.
+pub fn Calls.sweep(edit self, slot: Slot, now: MonotonicTime, needs_room: Bool) -> CallId? {
+  edit record = try @store.get(slot)
+  edit silence = record.silence else {
+    record.silence = Silence { since: now, waiting_since: now }
+    return none
+  }
+
+  call = record.call
+  quiet_for = now - silence.since
+  match record.state {
+    :arriving(_) => if quiet_for >= @limits.stall_after { _ = @close(call, :refused(:stalled)) }
+    :answered => if @limits.abandon_after is some(limit) and quiet_for >= limit {
+      _ = @close(call, :forgotten)
+    } else if needs_room and silence.is_ask_due(now) {
+      silence.back_off(now)
+      return call
+    }
+    :running | :canceled => {}
+  }
+
+  none
+}
+
+fn Calls.is_running(self, job: Job) -> Bool {
+  record = @store.get(job.slot) else return false
+  job.server_boot == @boot and record.call == job.call() and record.state is :running | :canceled
+}
+
+// A job that isn't awaited has a caller that has moved on.
+fn Calls.is_awaited(self, job: Job) -> Bool { @ledger.stage(job.call()) is :started(_) }
+
+// Ends a call, and releases the slot that its caller holds. Returns a job that this cancels.
+fn Calls.close(edit self, call: CallId, ending: Stage) -> Job? {
+  proved require @ledger.stage_of(call) is :unseen | :arriving(_) | :started(_)
+  proved require ending is :forgotten or (ending is :refused(_) and @may_start(call))
+
+  unwanted = release(edit @store, @ledger.slot_of(call.caller), @boot)
+  @ledger.record(call, ending)
+  unwanted
+}
+
+// Frees a slot whose caller has finished with it. A running job keeps its slot, and is canceled
+// instead.
+fn release(edit store: Store<Record>, held: Slot?, boot: ServerBoot) -> Job? {
+  proved require if held is some(slot) { store.get(slot) is not none }
+
+  slot = try held
+  if store.at(slot).state is :running | :canceled { return store.at(slot).cancel(slot, boot) }
+  store.remove(slot)
+  none
+}
+
+// Whether this run of the server could still start a call's handler.
+pub spec fn Calls.may_start(self, call: CallId) -> Bool { @ledger.may_start(call) }
+
+// It's none for a slot that's free.
+pub spec fn Calls.state_of(self, slot: Slot) -> State? { @store.get(slot)?.state }
+
+// Whether a slot holds a running job, or its answer.
+pub spec fn Calls.holds_started(self, slot: Slot) -> Bool {
+  @state_of(slot) is some(:running | :canceled | :answered)
+}
+
+// Whether the ledger's stage for a call is the one that its record calls for. A canceled job
+// outlives its entry if its caller has moved on.
+spec fn is_in_step(state: State, slot: Slot, stage: Stage) -> Bool {
+  match state {
+    :arriving(_) => stage == :arriving(slot)
+    :running | :answered => stage == :started(slot)
+    :canceled => stage == :started(slot) or stage is :forgotten
+  }
+}
