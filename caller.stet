@@ -1,13 +1,16 @@
 // The side that makes calls, one at a time, to one server. All resending is driven from here.
 
 import ./packet { Body, CallId, Header, Refusal, decode, encode }
-import ./pieces { Piece, PieceSize, Progress, Shape }
+import ./pieces { Arrival, Piece, PieceSize, Progress, Shape }
 
 // Stands for the server's boot number until the caller has learned it.
 const unknown_boot: u32 = 0
 
 // A call's number has the caller's boot number in its high half, and a count in its low half.
 const last_count: u64 = 0xffff_ffff
+
+// A packet has 32 bits for a message's size.
+const max_request = 0xffff_ffff
 
 pub data Settings {
   // The most bytes of a request or an answer that go in one packet.
@@ -70,7 +73,7 @@ pub fn Caller.start(
   settings: Settings = Settings {},
 ) fails StartError {
   if @call is not none { fail :call_in_progress }
-  size = u32.of(request.size) else fail :request_too_large
+  if request.size > max_request { fail :request_too_large }
   if (@number & last_count) == last_count { fail :out_of_numbers }
 
   @number += 1
@@ -78,7 +81,6 @@ pub fn Caller.start(
     header: @header(),
     settings,
     request: copy request,
-    shape: Shape { size, piece_size: settings.piece_size },
     started: now,
     timer: Timer(settings, now),
   }
@@ -181,14 +183,15 @@ fn Timer.hurry(edit self, retry_after: Duration, now: MonotonicTime) {
 // answer of this size.
 type Phase = sending | waiting | receiving(u32)
 
+type Request = List<u8> where it.size <= max_request
+
 type Call {
   header: Header,
   settings: Settings,
   started: MonotonicTime,
   timer: Timer,
   phase: Phase = :sending,
-  request: List<u8>,
-  shape: Shape,
+  request: Request,
   delivered: Progress = Progress {},
   // Set until a probe gets a report, so that a repeated report doesn't repeat the resending.
   is_probing: Bool = false,
@@ -200,6 +203,10 @@ type Call {
   outgoing: List<u8> = [],
 }
 
+fn Call.shape(self) -> Shape {
+  Shape { size: u32(@request.size), piece_size: @settings.piece_size }
+}
+
 // Until a call knows the server's boot number, it only sends probes, so it can't have run.
 fn Call.is_greeting(self) -> Bool { @header.server_boot == unknown_boot }
 
@@ -208,6 +215,8 @@ fn Call.is_sending(self) -> Bool {
 }
 
 fn Call.receive(edit self, body: Body, now: MonotonicTime, send: fn([u8])) -> Outcome? {
+  proved require body.is_sound()
+
   if body.is_from_caller() { return none }
   if body is :other_boot(boot, uptime) {
     return @meet(boot, Duration.from_seconds(uptime), now, send)
@@ -237,7 +246,7 @@ fn Call.tick(edit self, now: MonotonicTime, send: fn([u8])) -> Outcome? {
   @timer.back_off(@settings.max_wait, now)
 
   // A short request is its own probe, which saves a round trip if it was lost.
-  if @is_sending() and @shape.count() == 1 { @send_missing(send) } else { @probe(send) }
+  if @is_sending() and @shape().count() == 1 { @send_missing(send) } else { @probe(send) }
   none
 }
 
@@ -289,26 +298,38 @@ fn Call.take_report(edit self, report: Progress, now: MonotonicTime, send: fn([u
 }
 
 fn Call.take_piece(edit self, piece: Piece, now: MonotonicTime, send: fn([u8])) -> Outcome? {
-  if piece.shape.piece_size != @shape.piece_size { return none }
-  if @phase is :receiving(size) and size != piece.shape.size { return none }
-  arrival = @have.add(piece.shape, piece.index)
-  if arrival is :unwanted { return none }
+  proved require piece.fits()
 
-  // The answer grows as its pieces come, so a false size can't make it take much memory.
-  @answer.grow_to(piece.shape.span(piece.index).1, 0)
-  piece.copy_to(edit @answer)
+  arrival = @add_piece(piece)
+  if arrival is :unwanted { return none }
   if arrival is :ends_message { return :answered(@answer.take()) }
 
-  @phase = :receiving(piece.shape.size)
   @timer = Timer(@settings, now)
   if arrival is :ends_batch { @probe(send) }
   none
 }
 
+// This takes no closure, so that its guard is proved here and not in each importer's build.
+fn Call.add_piece(edit self, piece: Piece) -> Arrival {
+  proved require piece.fits()
+
+  if piece.shape.piece_size != @settings.piece_size { return :unwanted }
+  if @phase is :receiving(size) and size != piece.shape.size { return :unwanted }
+  arrival = @have.add(piece.shape, piece.index)
+  if arrival is :unwanted { return :unwanted }
+
+  // The answer grows as its pieces come, so a false size can't make it take much memory.
+  @answer.grow_to(piece.shape.span(piece.index).1, 0)
+  piece.copy_to(edit @answer)
+  @phase = :receiving(piece.shape.size)
+  arrival
+}
+
 fn Call.send_missing(edit self, send: fn([u8])) {
   @is_probing = false
-  @delivered.each_missing(@shape, index => {
-    encode(@header, :request(Piece.of(@request, @shape, index)), edit @outgoing)
+  shape = @shape()
+  @delivered.each_missing(shape, index => {
+    encode(@header, :request(Piece.of(@request, shape, index)), edit @outgoing)
     send(@outgoing)
   })
 }

@@ -40,6 +40,8 @@ type Entry { number: u64 = 0, caller: u32 = 0, stage: PackedStage = 0 }
 
 fn Entry.is_vacant(self) -> Bool { @stage == 0 }
 
+fn Entry.ends_search(self, caller: u32) -> Bool { @is_vacant() or @caller == caller }
+
 pub type Ledger { entries: List<Entry>, pub readonly room: u32 }
   // Some entry is always vacant, so every search ends.
   claim @entries.size > 0 and @entries.count(entry => entry.is_vacant()) > @room
@@ -109,18 +111,17 @@ pub fn Ledger.record(edit self, call: CallId, stage: Stage) {
 fn Ledger.position(self, caller: u32) -> Size {
   claim result < @entries.size and is_reached(@entries, caller, result)
   claim place_of(@entries, caller) == if @entries[result].is_vacant() { none } else { some(result) }
-  claim never panics
-  claim terminates
 
-  spec gap = @entries.find_where(entry => entry.is_vacant()) else 0
-  var at = home(caller, @entries.size)
-  while not @entries[at].is_vacant() and @entries[at].caller != caller {
-    decreases if at <= gap { gap - at } else { gap + @entries.size - at }
-
-    at = if at + 1 < @entries.size { at + 1 } else { 0 }
+  start = home(caller, @entries.size)
+  for at in start..@entries.size {
+    if @entries[at].ends_search(caller) { return at }
   }
 
-  at
+  for at in 0..start {
+    if @entries[at].ends_search(caller) { return at }
+  }
+
+  never
 }
 
 // Fibonacci hashing, which spreads consecutive ids evenly.

@@ -5,6 +5,10 @@
 
 pub module
 
+// Whatever a caller or a server is given, it doesn't crash or hang.
+must not panic
+must terminate
+
 import ./caller
 import ./calls
 import ./packet

@@ -37,7 +37,7 @@ pub fn Wire.new(seed: Int, faults: Faults = Faults {}) -> Wire {
 
 // Sends a packet between two stations, which you number as you like.
 pub fn Wire.send(edit self, source: Int, target: Int, packet: [u8]) {
-  @sent += 1
+  @sent = @sent +% 1  // This runs inside a caller's or server's `send`, which mustn't panic.
   copies = if @rng.chance(@faults.repeat) { 2 } else { 1 }
   for _ in 0..copies {
     if @rng.chance(@faults.loss) { continue }

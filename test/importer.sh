@@ -1,0 +1,33 @@
+#!/bin/sh
+# Adds the package to a new program, and releases that. A guard that's proved from claims can pass
+# here and still refuse an importer's release, if it's in code that's generic or takes a closure.
+set -e
+package=$PWD
+program=$(mktemp -d)
+trap 'rm -rf "$program"' EXIT
+cd "$program"
+stet new . tool empty
+
+stet add "$package" acme/once > added.txt 2>&1 || { cat added.txt; exit 1; }
+if grep -E 'panic|unproved|terminate' added.txt; then exit 1; fi
+
+# This program has its own type of address, and its closures may panic.
+cat > src/main.stet <<'PROGRAM'
+import acme/once { Caller, Server }
+
+fn main() {
+  var server = Server<Text>.new(1), caller = Caller.new(7, 1, server_boot: 1)
+  var up = List<u8>(), down = List<u8>()
+  now = Clock.monotonic()
+  caller.start("ping", now, packet => up.extend(packet))
+  job = server.receive("gate", up, (_, _) => panic("it's too soon")).run else panic("it runs")
+  server.answer(job, "pong", (to, packet) => if to == "gate" { down.extend(packet) })
+  server.sweep(now, (_, _) => panic("there's nothing to ask for"))
+  if caller.receive(down, now, _ => {}) is some(:answered(answer)) {
+    Console.print(answer.utf8_lossy())
+  }
+}
+PROGRAM
+
+stet release
+out/main | grep -x pong
