@@ -76,6 +76,8 @@ pub spec fn Body.is_sound(self) -> Bool {
 
 // Replaces what's in `out` with a packet.
 pub fn encode(header: Header, body: Body, edit out: List<u8>) {
+  claim if body.is_sound() { decode(out) == Packet { header, body } }
+
   var start = [kind_of(body); header_size]
   start.store_le32(1, header.call.caller)
   start.store_le64(5, header.call.number)
