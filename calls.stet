@@ -83,7 +83,13 @@ pub type Calls {
   store: Store<Record>,
   // Whether the store has been crowded since the last sweep.
   was_crowded: Bool = false,
+  // Every call that has been handed out as a job.
+  pub readonly started: ProofOnly<List<CallId>> = proof_only([]),
 }
+  // The ledger never takes a call that ran for one that didn't.
+  claim every call in @started {
+    @ledger.stage_of(call) is :started(_) | :stopped | :forgotten
+  }
   // Every slot has room for the largest request, and for the largest answer.
   claim @store.buffer_size >= @limits.max_request and @store.buffer_size >= @limits.max_answer
   // The store and the ledger agree on which call holds each slot, and on how far it has got.
@@ -106,10 +112,13 @@ pub type Calls {
   }
   // Only a piece can start a call.
   claim every method except [add_piece] {
-    every slot: Slot { (old self).holds_started(slot) or not @holds_started(slot) }
+    @started == old @started
+      and every slot: Slot { (old self).holds_started(slot) or not @holds_started(slot) }
   }
 
 pub fn Calls.new(boot: ServerBoot, limits: Limits) -> Calls {
+  claim result.started.is_empty()
+
   store = Store<Record>.new(limits.slots, max(limits.max_request, limits.max_answer))
   Calls { boot, limits, ledger: Ledger.new(limits.max_callers), store }
 }
@@ -152,6 +161,7 @@ pub fn Calls.add_piece(edit self, call: CallId, piece: Piece) -> Intake {
       == ((old self).holds_started(slot) or (result is :started(job) and job.slot == slot))
   }
 
+  claim @started == if result is :started(job) { old @started + [job.call()] } else { old @started }
   claim if result is :started(job) {
     job.call() == call and (old self).may_start(call) and not @may_start(call)
   }
@@ -172,6 +182,7 @@ pub fn Calls.add_piece(edit self, call: CallId, piece: Piece) -> Intake {
   if arrival is :ends_batch { return :ended_batch(have) }
 
   @ledger.record(call, :started(slot))
+  @started = proof_only(@started + [call])
   :started(job)
 }
 

@@ -1,6 +1,7 @@
 // A law about several calls of a server's methods. This file is only here for its proof.
 
-import ./calls { Job }
+import ./calls { Job, Limits, ServerBoot }
+import ./packet { CallId, decode }
 import ./server { Server }
 
 pub type Step = receive(List<u8>) | answer(Job, List<u8>) | stop(Job) | sweep(MonotonicTime)
@@ -23,4 +24,40 @@ pub fn starts_twice(edit server: Server<Int>, first: [u8], steps: [Step], second
   }
 
   server.receive(0, second, (_, _) => {}).run is some(again) and again.call() == job.call()
+}
+
+// Whatever a server is given, it doesn't both start a call and send a packet that refuses it, in
+// either order. This one is about the bytes that leave, however they came to be sent.
+pub fn starts_and_refuses(boot: ServerBoot, limits: Limits, steps: [Step], call: CallId) -> Bool {
+  claim not result
+
+  var server = Server<Int>.new(boot, limits), has_started = false, has_refused = false
+  for step in steps {
+    invariant has_started == server.started().has(call)
+    invariant if has_refused { not has_started and not server.may_start(call) }
+
+    job = take_step(edit server, step, (_, packet) => if refuses(packet, call) {
+      has_refused = true
+    })
+
+    if job?.call() == call { has_started = true }
+  }
+
+  has_started and has_refused
+}
+
+fn refuses(bytes: [u8], call: CallId) -> Bool {
+  decode(bytes) is some(packet) and packet.header.call == call and packet.body is :refused(_)
+}
+
+// Returns the job that a step starts.
+fn take_step(edit server: Server<Int>, step: Step, send: fn(Int, [u8])) -> Job? {
+  match step {
+    :receive(bytes) => return server.receive(0, bytes, send).run
+    :answer(job, answer) => server.answer(job, answer, send) catch _ {}
+    :stop(job) => server.stop(job, send) catch _ {}
+    :sweep(now) => server.sweep(now, send)
+  }
+
+  none
 }

@@ -30,8 +30,11 @@ pub unique type Server<Address: Copy + Owned> {
   claim every method {
     @boot == old @boot and every call: CallId { (old self).may_start(call) or not @may_start(call) }
   }
+  claim every pub method except [receive] { @started() == (old self).started() }
 
 pub fn Server.new(boot: ServerBoot, limits: Limits = Limits {}) -> Server<Address> {
+  claim result.started().is_empty()
+
   var peers = List<Address>()
   peers.reserve(limits.slots)
   Server { boot, limits, calls: Calls.new(boot, limits), peers }
@@ -48,6 +51,11 @@ pub fn Server.receive(edit self, source: Address, bytes: [u8], send: fn(Address,
 
   claim if result.run is some(job) {
     (old self).may_start(job.call()) and not @may_start(job.call())
+  }
+
+  claim @started() == match result.run {
+    some(job) => (old self).started() + [job.call()]
+    none => (old self).started()
   }
 
   packet = decode(bytes) else return Work {}
@@ -185,8 +193,8 @@ fn Server.send_answer(
 }
 
 fn Server.tell(edit self, call: CallId, body: Body, to: Address, send: fn(Address, [u8])) {
-  // A refusal is only sent for a call that can no longer start.
-  proved require if body is :refused(_) { not @may_start(call) }
+  // A refusal is only sent for a call that hasn't started, and no longer can.
+  proved require if body is :refused(_) { not @started().has(call) and not @may_start(call) }
 
   encode(Header { call, server_boot: @boot }, body, edit @outgoing)
   send(to, @outgoing)
@@ -194,3 +202,6 @@ fn Server.tell(edit self, call: CallId, body: Body, to: Address, send: fn(Addres
 
 // Whether this run of the server could still start a call's handler.
 internal spec fn Server.may_start(self, call: CallId) -> Bool { @calls.may_start(call) }
+
+// Every call that `receive` has returned as a job to run.
+internal spec fn Server.started(self) -> [CallId] { @calls.started }
