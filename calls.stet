@@ -115,9 +115,15 @@ pub type Calls {
     @started == old @started
       and every slot: Slot { (old self).holds_started(slot) or not @holds_started(slot) }
   }
+  // Only the handler ends a job, and only its answer is kept.
+  claim every method except [answer, stop] {
+    (every job: Job { not (old self).is_running(job) or @is_running(job) })
+      and every call: CallId { @kept_answer(call) is none or @keeps_answer(old self, call) }
+  }
 
 pub fn Calls.new(boot: ServerBoot, limits: Limits) -> Calls {
-  claim result.started.is_empty()
+  claim result.started.is_empty() and result.free_slots() == limits.slots
+  claim every call: CallId { result.kept_answer(call) is none }
 
   store = Store<Record>.new(limits.slots, max(limits.max_request, limits.max_answer))
   Calls { boot, limits, ledger: Ledger.new(limits.max_callers), store }
@@ -135,6 +141,13 @@ pub fn Calls.is_crowded(self) -> Bool {
 // Gives a new call its slot, or refuses it. A refusal is recorded too, or a late copy of the
 // request could run after its caller was told that it hadn't. Returns a job that this cancels.
 pub fn Calls.admit(edit self, call: CallId, shape: Shape) -> Job? {
+  // A new call that fits isn't refused while there's a free slot.
+  claim if (old self).stage(call) is :unseen and shape.size <= @limits.max_request {
+    (old self).free_slots() == 0 or @stage(call) is :arriving(_)
+  }
+
+  claim every other: CallId { is_before(other, call) or @keeps(old self, other) }
+
   if @ledger.stage(call) is not :unseen { return none }
 
   unwanted = release(edit @store, @ledger.slot_of(call.caller), @boot)
@@ -166,6 +179,9 @@ pub fn Calls.add_piece(edit self, call: CallId, piece: Piece) -> Intake {
     job.call() == call and (old self).may_start(call) and not @may_start(call)
   }
 
+  claim if result is :started(job) { @is_running(job) and @is_awaited(call) }
+  claim every other: CallId { @keeps(old self, other) }
+
   :arriving(slot) = @ledger.stage(call) else return :not_arriving
   edit record = @store.at(slot)
   if piece.shape != record.shape { return :nothing_to_say }
@@ -189,6 +205,7 @@ pub fn Calls.add_piece(edit self, call: CallId, piece: Piece) -> Intake {
 // Notes a packet from a slot's caller, and returns how its call stands.
 pub fn Calls.hear_about(edit self, slot: Slot) -> State {
   proved require @state_of(slot) is not none
+  claim every call: CallId { @keeps(old self, call) }
 
   edit record = @store.at(slot)
   record.silence = none
@@ -197,6 +214,8 @@ pub fn Calls.hear_about(edit self, slot: Slot) -> State {
 
 // A cancellation may overtake its request, so one for an unseen call is recorded as a refusal.
 pub fn Calls.cancel(edit self, call: CallId) -> Job? {
+  claim every other: CallId { is_before(other, call) or @keeps(old self, other) }
+
   match @ledger.stage(call) {
     :unseen | :arriving(_) => @close(call, :refused(:canceled))
     :started(slot) => @store.at(slot).cancel(slot, @boot)
@@ -206,6 +225,10 @@ pub fn Calls.cancel(edit self, call: CallId) -> Job? {
 
 // Drops all that's held for a call that its caller has finished with.
 pub fn Calls.forget(edit self, call: CallId) -> Job? {
+  claim every other: CallId {
+    other == call or is_before(other, call) or @keeps(old self, other)
+  }
+
   if @ledger.stage(call) is :refused(_) | :stopped | :forgotten { return none }
   @close(call, :forgotten)
 }
@@ -222,9 +245,24 @@ pub fn Calls.is_canceled(self, job: Job) -> Bool fails JobError {
 
 // Ends a job, and returns whether its caller still awaits it. If so, the answer is kept.
 pub fn Calls.answer(edit self, job: Job, answer: [u8]) -> Bool fails JobError {
+  claim succeeds == ((old self).is_running(job) and answer.size <= @limits.max_answer)
+  claim if succeeds {
+    result == (old self).is_awaited(job.call())
+  } else {
+    identical(self, old self)
+  }
+
+  claim if succeeds and result { @kept_answer(job.call()) == answer }
+  claim if succeeds and not result { @kept_answer(job.call()) is none }
+  claim every call: CallId { @keeps(old self, call) }
+  claim every call: CallId { call == job.call() or @keeps_answer(old self, call) }
+  claim every other: Job {
+    other == job or @is_running(other) == (old self).is_running(other)
+  }
+
   if not @is_running(job) { fail :not_running }
   if answer.size > @limits.max_answer { fail :answer_too_large }
-  if not @is_awaited(job) {
+  if not @is_awaited(job.call()) {
     @store.remove(job.slot)
     return false
   }
@@ -239,8 +277,14 @@ pub fn Calls.answer(edit self, job: Job, answer: [u8]) -> Bool fails JobError {
 
 // Ends a job without an answer, and returns whether its caller still awaits it.
 pub fn Calls.stop(edit self, job: Job) -> Bool fails JobError {
+  claim every call: CallId { call == job.call() or @keeps(old self, call) }
+  claim every call: CallId { @keeps_answer(old self, call) }
+  claim every other: Job {
+    other == job or @is_running(other) == (old self).is_running(other)
+  }
+
   if not @is_running(job) { fail :not_running }
-  is_awaited = @is_awaited(job)
+  is_awaited = @is_awaited(job.call())
   @store.remove(job.slot)
   if is_awaited { @ledger.record(job.call(), :stopped) }
   is_awaited
@@ -261,6 +305,11 @@ pub fn Calls.begin_sweep(edit self) -> Bool { replace(edit @was_crowded, false) 
 // Takes a slot back if its caller has been quiet for too long. Otherwise it returns the slot's
 // call if it's time to ask for an acknowledgment.
 pub fn Calls.sweep(edit self, slot: Slot, now: MonotonicTime, needs_room: Bool) -> CallId? {
+  claim every call: CallId {
+    @keeps(old self, call)
+      or (@limits.abandon_after is not none and (old self).kept_answer(call) is not none)
+  }
+
   edit record = try @store.get(slot)
   edit silence = record.silence else {
     record.silence = Silence { since: now, waiting_since: now }
@@ -283,13 +332,13 @@ pub fn Calls.sweep(edit self, slot: Slot, now: MonotonicTime, needs_room: Bool) 
   none
 }
 
-fn Calls.is_running(self, job: Job) -> Bool {
+pub fn Calls.is_running(self, job: Job) -> Bool {
   record = @store.get(job.slot) else return false
   job.server_boot == @boot and record.call == job.call() and record.state is :running | :canceled
 }
 
-// A job that isn't awaited has a caller that has moved on.
-fn Calls.is_awaited(self, job: Job) -> Bool { @ledger.stage(job.call()) is :started(_) }
+// Whether a call has started, and its caller still wants the answer.
+pub fn Calls.is_awaited(self, call: CallId) -> Bool { @ledger.stage(call) is :started(_) }
 
 // Ends a call, and releases the slot that its caller holds. Returns a job that this cancels.
 fn Calls.close(edit self, call: CallId, ending: Stage) -> Job? {
@@ -314,6 +363,29 @@ fn release(edit store: Store<Record>, held: Slot?, boot: ServerBoot) -> Job? {
 
 // Whether this run of the server could still start a call's handler.
 pub spec fn Calls.may_start(self, call: CallId) -> Bool { @ledger.may_start(call) }
+
+// The answer that a call's caller would be sent if it asked.
+pub spec fn Calls.kept_answer(self, call: CallId) -> [u8]? {
+  :started(slot) = @ledger.stage_of(call) else return none
+  record = try @store.get(slot)
+  if record.state is not :answered or record.shape.size > @store.buffer_size { return none }
+  @store.buffer(slot)[..record.shape.size]
+}
+
+// Whether a call that was awaited still is, and any answer that it had is still there.
+pub spec fn Calls.keeps(self, before: Calls, call: CallId) -> Bool {
+  (before.ledger.stage_of(call) is not :started(_) or @ledger.stage_of(call) is :started(_))
+    and (before.kept_answer(call) is none or @keeps_answer(before, call))
+}
+
+pub spec fn Calls.keeps_answer(self, before: Calls, call: CallId) -> Bool {
+  @kept_answer(call) == before.kept_answer(call)
+}
+
+// Whether two calls have the same caller, which made them in this order.
+pub spec fn is_before(first: CallId, second: CallId) -> Bool {
+  first.caller == second.caller and first.number < second.number
+}
 
 // It's none for a slot that's free.
 pub spec fn Calls.state_of(self, slot: Slot) -> State? { @store.get(slot)?.state }

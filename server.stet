@@ -1,6 +1,6 @@
 // The side that answers calls. It never resends by itself: a caller asks for whatever it lacks.
 
-import ./calls { Calls, Job, JobError, Limits, ServerBoot }
+import ./calls { Calls, Job, JobError, Limits, ServerBoot, is_before }
 import ./packet { Body, CallId, Header, decode, encode }
 import ./pieces { Piece, Progress }
 import ./store { Slot }
@@ -31,6 +31,10 @@ pub unique type Server<Address: Copy + Owned> {
     @boot == old @boot and every call: CallId { (old self).may_start(call) or not @may_start(call) }
   }
   claim every pub method except [receive] { @started() == (old self).started() }
+  // A job can be answered until it has been, or is stopped.
+  claim every pub method except [answer, stop] {
+    every job: Job { not (old self).is_running(job) or @is_running(job) }
+  }
 
 pub fn Server.new(boot: ServerBoot, limits: Limits = Limits {}) -> Server<Address> {
   claim result.started().is_empty()
@@ -56,6 +60,13 @@ pub fn Server.receive(edit self, source: Address, bytes: [u8], send: fn(Address,
   claim @started() == match result.run {
     some(job) => (old self).started() + [job.call()]
     none => (old self).started()
+  }
+
+  claim if result.run is some(job) { @is_running(job) and @is_awaited(job.call()) }
+
+  // A call and its answer are only dropped for a packet that shows its caller is done with it.
+  claim every call: CallId {
+    @calls.keeps(old @calls, call) or releases(bytes, @boot, call)
   }
 
   packet = decode(bytes) else return Work {}
@@ -93,6 +104,14 @@ pub fn Server.is_canceled(self, job: Job) -> Bool fails JobError { @calls.is_can
 
 // Ends a job, and sends its answer. If the answer is too large, the job stays as it was.
 pub fn Server.answer(edit self, job: Job, answer: [u8], send: fn(Address, [u8])) fails JobError {
+  // There's always room for an answer that's within the limit.
+  claim succeeds == ((old self).is_running(job) and answer.size <= @limits.max_answer)
+  claim if succeeds and (old self).is_awaited(job.call()) { @kept_answer(job.call()) == answer }
+  claim every call: CallId { @calls.keeps(old @calls, call) }
+  claim every other: Job {
+    (succeeds and other == job) or @is_running(other) == (old self).is_running(other)
+  }
+
   if @calls.answer(job, answer) and @peer_of(job.slot) is some(peer) {
     @send_answer(job.call(), job.slot, Progress {}, peer, send)
   }
@@ -100,6 +119,12 @@ pub fn Server.answer(edit self, job: Job, answer: [u8], send: fn(Address, [u8]))
 
 // Ends a job without an answer. Its caller is told that the handler started and then stopped.
 pub fn Server.stop(edit self, job: Job, send: fn(Address, [u8])) fails JobError {
+  claim every call: CallId { @kept_answer(call) == (old self).kept_answer(call) }
+  claim every call: CallId { call == job.call() or @calls.keeps(old @calls, call) }
+  claim every other: Job {
+    other == job or @is_running(other) == (old self).is_running(other)
+  }
+
   if @calls.stop(job) and @peer_of(job.slot) is some(peer) {
     @tell(job.call(), :stopped, peer, send)
   }
@@ -107,6 +132,10 @@ pub fn Server.stop(edit self, job: Job, send: fn(Address, [u8])) fails JobError 
 
 // Takes back slots from callers that have gone quiet. Call it about once a second.
 pub fn Server.sweep(edit self, now: MonotonicTime, send: fn(Address, [u8])) {
+  claim if @limits.abandon_after is none {
+    every call: CallId { @calls.keeps(old @calls, call) }
+  }
+
   first_sweep = @first_sweep else now
   @first_sweep = first_sweep
   @uptime = u32((now - first_sweep).seconds().clamp(0, 0xffff_ffff))
@@ -205,3 +234,16 @@ internal spec fn Server.may_start(self, call: CallId) -> Bool { @calls.may_start
 
 // Every call that `receive` has returned as a job to run.
 internal spec fn Server.started(self) -> [CallId] { @calls.started }
+
+internal spec fn Server.is_running(self, job: Job) -> Bool { @calls.is_running(job) }
+internal spec fn Server.is_awaited(self, call: CallId) -> Bool { @calls.is_awaited(call) }
+internal spec fn Server.kept_answer(self, call: CallId) -> [u8]? { @calls.kept_answer(call) }
+
+// Whether a packet for this run of the server acknowledges a call, or is about its caller's next.
+internal spec fn releases(bytes: [u8], boot: ServerBoot, call: CallId) -> Bool {
+  packet = decode(bytes) else return false
+  named = packet.header.call
+  packet.header.server_boot == boot
+    and packet.body.is_from_caller()
+    and (is_before(call, named) or (named == call and packet.body is :done))
+}
