@@ -131,7 +131,11 @@ pub fn Calls.new(boot: ServerBoot, limits: Limits) -> Calls {
 
 pub fn Calls.free_slots(self) -> Size { @store.free() }
 
-pub fn Calls.stage(self, call: CallId) -> Stage { @ledger.stage(call) }
+pub fn Calls.stage(self, call: CallId) -> Stage {
+  claim result == @ledger.stage_of(call)
+
+  @ledger.stage(call)
+}
 
 // A store is crowded when it's over three quarters full, unless it has a slot for every caller.
 pub fn Calls.is_crowded(self) -> Bool {
@@ -294,6 +298,9 @@ pub fn Calls.stop(edit self, job: Job) -> Bool fails JobError {
 pub fn Calls.answer_in(self, slot: Slot) -> ([u8], Shape) {
   proved require @state_of(slot) is some(:answered)
   claim result.0.size == result.1.size
+  claim every call: CallId {
+    if @stage(call) == :started(slot) { @kept_answer(call) == result.0 }
+  }
 
   shape = @store.at(slot).shape
   (@store.bytes(slot, shape.size), shape)
@@ -366,6 +373,8 @@ pub spec fn Calls.may_start(self, call: CallId) -> Bool { @ledger.may_start(call
 
 // The answer that a call's caller would be sent if it asked.
 pub spec fn Calls.kept_answer(self, call: CallId) -> [u8]? {
+  opaque
+
   :started(slot) = @ledger.stage_of(call) else return none
   record = try @store.get(slot)
   if record.state is not :answered or record.shape.size > @store.buffer_size { return none }

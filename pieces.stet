@@ -24,6 +24,7 @@ pub data Piece { shape: Shape, index: u32, bytes: [u8] }
 
 pub fn Piece.of(message: [u8], shape: Shape, index: u32) -> Piece {
   require message.size == shape.size
+  claim if index < shape.count() { result.fits() and result.is_of(message) }
 
   (start, end) = shape.span(index)
   Piece { shape, index, bytes: message[start..end] }
@@ -33,6 +34,13 @@ pub fn Piece.of(message: [u8], shape: Shape, index: u32) -> Piece {
 pub fn Piece.fits(self) -> Bool {
   (start, end) = @shape.span(@index)
   @index < @shape.count() and @bytes.size == end - start
+}
+
+// Whether a piece has the message's size, and the bytes that the message has in its place. Only
+// the proofs use this, so it doesn't share `span` with the code that cuts and joins messages.
+pub fn Piece.is_of(self, message: [u8]) -> Bool {
+  start = Int(@index) * @shape.piece_size
+  @shape.size == message.size and message.slice(start, start + @bytes.size) == @bytes
 }
 
 // Copies a piece to its place in the message.

@@ -50,6 +50,41 @@ fn refuses(bytes: [u8], call: CallId) -> Bool {
   decode(bytes) is some(packet) and packet.header.call == call and packet.body is :refused(_)
 }
 
+// Each piece of an answer that leaves a server is cut from what the handler gave to that call.
+pub fn sends_wrong_answer(boot: ServerBoot, limits: Limits, steps: [Step], call: CallId) -> Bool {
+  claim not result
+
+  var server = Server<Int>.new(boot, limits), given: List<u8>? = none, is_wrong = false
+  for step in steps {
+    invariant not is_wrong
+      and (server.kept_answer(call) is none or server.kept_answer(call) == given)
+
+    if step is :answer(job, answer) and job.call() == call and accepts(server, job, answer) {
+      given = answer
+    }
+
+    _ = take_step(edit server, step, (_, packet) => {
+      invariant not is_wrong
+
+      if is_wrong_piece(packet, call, given) { is_wrong = true }
+    })
+  }
+
+  is_wrong
+}
+
+fn accepts(server: Server<Int>, job: Job, answer: [u8]) -> Bool {
+  _ = server.request(job) catch _ { return false }
+  answer.size <= server.limits.max_answer
+}
+
+// Whether a packet has a piece of an answer to a call, which isn't a piece of the one given.
+pub fn is_wrong_piece(bytes: [u8], call: CallId, given: List<u8>?) -> Bool {
+  packet = decode(bytes) else return false
+  :answer(piece) | :answer_and_ask(piece) = packet.body else return false
+  packet.header.call == call and not (given is some(answer) and piece.is_of(answer))
+}
+
 // Returns the job that a step starts.
 fn take_step(edit server: Server<Int>, step: Step, send: fn(Int, [u8])) -> Job? {
   match step {

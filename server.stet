@@ -30,10 +30,15 @@ pub unique type Server<Address: Copy + Owned> {
   claim every method {
     @boot == old @boot and every call: CallId { (old self).may_start(call) or not @may_start(call) }
   }
-  claim every pub method except [receive] { @started() == (old self).started() }
+  claim every method except [receive, take_piece] { @started() == (old self).started() }
   // A job can be answered until it has been, or is stopped.
-  claim every pub method except [answer, stop] {
+  claim every method except [answer, stop] {
     every job: Job { not (old self).is_running(job) or @is_running(job) }
+  }
+  claim every method except [answer] {
+    every call: CallId {
+      @kept_answer(call) is none or @calls.keeps_answer(old @calls, call)
+    }
   }
 
 pub fn Server.new(boot: ServerBoot, limits: Limits = Limits {}) -> Server<Address> {
@@ -168,6 +173,16 @@ fn Server.take_piece(
   send: fn(Address, [u8]),
 ) -> Job? {
   proved require piece.fits()
+  claim every other: CallId { @calls.keeps(old @calls, other) }
+  claim match result {
+    some(job) => job.call() == call
+      and (old self).may_start(call)
+      and not @may_start(call)
+      and @is_running(job)
+      and @is_awaited(call)
+      and @started() == (old self).started() + [call]
+    none => @started() == (old self).started()
+  }
 
   match @calls.add_piece(call, piece) {
     :nothing_to_say => {}
@@ -185,6 +200,8 @@ fn Server.take_piece(
 
 // Tells a caller how its call stands. `have` is how much it has of the answer.
 fn Server.report(edit self, call: CallId, have: Progress, to: Address, send: fn(Address, [u8])) {
+  claim every other: CallId { @calls.keeps(old @calls, other) }
+
   match @calls.stage(call) {
     :unseen => @tell(call, :received(Progress {}), to, send)
     :refused(refusal) => @tell(call, :refused(refusal), to, send)
@@ -209,7 +226,7 @@ fn Server.send_answer(
   to: Address,
   send: fn(Address, [u8]),
 ) {
-  proved require @calls.state_of(slot) is some(:answered)
+  proved require @calls.stage(call) == :started(slot) and @calls.state_of(slot) is some(:answered)
 
   (answer, shape) = @calls.answer_in(slot)
   header = Header { call, server_boot: @boot }
