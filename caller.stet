@@ -57,6 +57,9 @@ pub unique type Caller {
   number: u64,
   call: Box<Call>? = none,
 }
+  claim @call is none or @call?.header.call == CallId { caller: @id, number: @number }
+  // No number is used twice, so a call that has ended never starts again.
+  claim every method except [start] { @id == old @id and @number == old @number }
 
 // `id` is this caller's alone. `boot` has to be higher each time that a caller with this id is
 // made. If you know the server's boot number, pass it, and the first call won't have to ask for it.
@@ -72,6 +75,11 @@ pub fn Caller.start(
   send: fn([u8]),
   settings: Settings = Settings {},
 ) fails StartError {
+  claim @id == old @id and @number == old @number + if succeeds { 1 } else { 0 }
+  claim if succeeds {
+    @call is some(call) and call.settings == settings and call.started == now and not call.has_heard
+  }
+
   if @call is not none { fail :call_in_progress }
   if request.size > max_request { fail :request_too_large }
   if (@number & last_count) == last_count { fail :out_of_numbers }
@@ -91,6 +99,25 @@ pub fn Caller.start(
 
 // Takes in a packet, and returns the call's outcome if that ends it.
 pub fn Caller.receive(edit self, bytes: [u8], now: MonotonicTime, send: fn([u8])) -> Outcome? {
+  // If another run of the server responds to a call that has been sent, its outcome is unknown, and
+  // it's sent no further. The one exception is for a caller that trusts its clock.
+  claim if old @call is some(call)
+      and decode(bytes) is some(packet)
+      and packet.header == call.header {
+    if packet.body is :other_boot(boot, uptime) and boot != unknown_boot {
+      call.is_greeting()
+        or call.may_go_ahead(uptime, now)
+        or (result == :unknown(:server_restarted) and @call is none and encode never called)
+    }
+  }
+
+  // Any response ends that exception.
+  claim if old @call is some(call)
+      and decode(bytes) is some(packet)
+      and packet.header == call.header {
+    packet.body.is_from_caller() or @call is none or @call?.has_heard == true
+  }
+
   packet = try decode(bytes)
   outcome = if edit @call is some(call) and packet.header == call.header {
     call.receive(packet.body, now, send)
@@ -202,6 +229,12 @@ type Call {
   have: Progress = Progress {},
   outgoing: List<u8> = [],
 }
+  claim every method {
+    @header.call == old @header.call
+      and @settings == old @settings
+      and @started == old @started
+      and (@has_heard or not old @has_heard)
+  }
 
 fn Call.shape(self) -> Shape {
   Shape { size: u32(@request.size), piece_size: @settings.piece_size }
@@ -218,7 +251,7 @@ fn Call.receive(edit self, body: Body, now: MonotonicTime, send: fn([u8])) -> Ou
   proved require body.is_sound()
 
   if body.is_from_caller() { return none }
-  if body is :other_boot(boot, uptime) {
+  if body is :other_boot(boot, uptime) and boot != unknown_boot {
     return @meet(boot, Duration.from_seconds(uptime), now, send)
   }
 
@@ -338,4 +371,11 @@ fn Call.probe(edit self, send: fn([u8])) {
   @is_probing = true
   encode(@header, if @is_canceled { :cancel(@have) } else { :probe(@have) }, edit @outgoing)
   send(@outgoing)
+}
+
+// Whether the run that reports this uptime has to have been up since before the call began. The
+// call's true age may be as much as twice what the caller's clock shows, plus two seconds.
+spec fn Call.may_go_ahead(self, uptime_seconds: u32, now: MonotonicTime) -> Bool {
+  greatest_age = 2 * ((now - @started).micros() + 1_000_000)
+  @settings.trusts_clock and not @has_heard and uptime_seconds * 1_000_000 > greatest_age
 }

@@ -35,3 +35,10 @@ test "a caller that slept through its patience still tries again" {
   expect caller.tick(start_time + 199ms, _ => { sent += 1 }) is none and sent == 1
   expect caller.tick(start_time + 1h, _ => { sent += 1 }) is none and sent == 2
 }
+
+test "a boot number that no server can have is ignored" {
+  var caller = Caller.new(7, 0, server_boot: 1)
+  caller.start("a", start_time, _ => {}, Settings { trusts_clock: true })
+  expect caller.hear(:other_boot(0, 1000)) is none
+  expect caller.give_up(_ => {}) == :unknown(:gave_up)
+}

@@ -40,9 +40,10 @@ pub unique type Server<Address: Copy + Owned> {
       @kept_answer(call) is none or @calls.keeps_answer(old @calls, call)
     }
   }
+  claim every method except [sweep] { @uptime == old @uptime and @first_sweep == old @first_sweep }
 
 pub fn Server.new(boot: ServerBoot, limits: Limits = Limits {}) -> Server<Address> {
-  claim result.started().is_empty()
+  claim result.started().is_empty() and result.uptime == 0 and result.first_sweep is none
 
   var peers = List<Address>()
   peers.reserve(limits.slots)
@@ -78,8 +79,7 @@ pub fn Server.receive(edit self, source: Address, bytes: [u8], send: fn(Address,
   call = packet.header.call
   if not packet.body.is_from_caller() { return Work {} }
   if packet.header.server_boot != @boot {
-    encode(packet.header, :other_boot(@boot, @uptime), edit @outgoing)
-    send(source, @outgoing)
+    @tell(packet.header, :other_boot(@boot, @uptime), source, send)
     return Work {}
   }
 
@@ -131,12 +131,15 @@ pub fn Server.stop(edit self, job: Job, send: fn(Address, [u8])) fails JobError 
   }
 
   if @calls.stop(job) and @peer_of(job.slot) is some(peer) {
-    @tell(job.call(), :stopped, peer, send)
+    @tell(@header(job.call()), :stopped, peer, send)
   }
 }
 
 // Takes back slots from callers that have gone quiet. Call it about once a second.
 pub fn Server.sweep(edit self, now: MonotonicTime, send: fn(Address, [u8])) {
+  // The uptime that callers are told is never more than the time since the first sweep.
+  claim @first_sweep == (old @first_sweep else now)
+  claim @uptime == 0 or @uptime * 1_000_000 <= (now - (old @first_sweep else now)).micros()
   claim if @limits.abandon_after is none {
     every call: CallId { @calls.keeps(old @calls, call) }
   }
@@ -148,7 +151,7 @@ pub fn Server.sweep(edit self, now: MonotonicTime, send: fn(Address, [u8])) {
   needs_room = @calls.begin_sweep()
   for slot in 0..@limits.slots {
     if @calls.sweep(slot, now, needs_room) is some(call) and @peer_of(slot) is some(peer) {
-      @tell(call, :ask, peer, send)
+      @tell(@header(call), :ask, peer, send)
     }
   }
 }
@@ -186,7 +189,7 @@ fn Server.take_piece(
 
   match @calls.add_piece(call, piece) {
     :nothing_to_say => {}
-    :ended_batch(have) => @tell(call, :received(have), source, send)
+    :ended_batch(have) => @tell(@header(call), :received(have), source, send)
     // Each repeated piece brings back only the first piece of an answer, and not a whole batch.
     :not_arriving => @report(call, Progress { mask: ~u32(1) }, source, send)
     :started(job) => {
@@ -202,16 +205,17 @@ fn Server.take_piece(
 fn Server.report(edit self, call: CallId, have: Progress, to: Address, send: fn(Address, [u8])) {
   claim every other: CallId { @calls.keeps(old @calls, other) }
 
+  header = @header(call)
   match @calls.stage(call) {
-    :unseen => @tell(call, :received(Progress {}), to, send)
-    :refused(refusal) => @tell(call, :refused(refusal), to, send)
-    :stopped => @tell(call, :stopped, to, send)
-    :forgotten => @tell(call, :forgotten, to, send)
+    :unseen => @tell(header, :received(Progress {}), to, send)
+    :refused(refusal) => @tell(header, :refused(refusal), to, send)
+    :stopped => @tell(header, :stopped, to, send)
+    :forgotten => @tell(header, :forgotten, to, send)
     :arriving(slot) | :started(slot) => {
       note_peer(edit @peers, slot, to)
       match @calls.hear_about(slot) {
-        :arriving(progress) => @tell(call, :received(progress), to, send)
-        :running | :canceled => @tell(call, :working, to, send)
+        :arriving(progress) => @tell(header, :received(progress), to, send)
+        :running | :canceled => @tell(header, :working, to, send)
         :answered => @send_answer(call, slot, have, to, send)
       }
     }
@@ -229,7 +233,7 @@ fn Server.send_answer(
   proved require @calls.stage(call) == :started(slot) and @calls.state_of(slot) is some(:answered)
 
   (answer, shape) = @calls.answer_in(slot)
-  header = Header { call, server_boot: @boot }
+  header = @header(call)
   asks = @calls.is_crowded()
   have.each_missing(shape, index => {
     piece = Piece.of(answer, shape, index)
@@ -238,11 +242,17 @@ fn Server.send_answer(
   })
 }
 
-fn Server.tell(edit self, call: CallId, body: Body, to: Address, send: fn(Address, [u8])) {
-  // A refusal is only sent for a call that hasn't started, and no longer can.
-  proved require if body is :refused(_) { not @started().has(call) and not @may_start(call) }
+fn Server.header(self, call: CallId) -> Header { Header { call, server_boot: @boot } }
 
-  encode(Header { call, server_boot: @boot }, body, edit @outgoing)
+fn Server.tell(edit self, header: Header, body: Body, to: Address, send: fn(Address, [u8])) {
+  // A refusal is only sent for a call that hasn't started, and no longer can.
+  proved require if body is :refused(_) {
+    header.server_boot == @boot and not @started().has(header.call) and not @may_start(header.call)
+  }
+
+  proved require if body is :other_boot(boot, uptime) { boot == @boot and uptime == @uptime }
+
+  encode(header, body, edit @outgoing)
   send(to, @outgoing)
 }
 
