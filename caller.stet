@@ -167,7 +167,7 @@ pub fn Caller.acknowledge(self, send: fn([u8])) {
 // When `tick` is next needed. It's none for an idle caller, which has no timers.
 pub fn Caller.deadline(self) -> MonotonicTime? { @call?.timer.due }
 
-fn Caller.header(self) -> Header {
+internal fn Caller.header(self) -> Header {
   Header { call: CallId { caller: @id, number: @number }, server_boot: @server_boot }
 }
 
@@ -379,3 +379,20 @@ spec fn Call.may_go_ahead(self, uptime_seconds: u32, now: MonotonicTime) -> Bool
   greatest_age = 2 * ((now - @started).micros() + 1_000_000)
   @settings.trusts_clock and not @has_heard and uptime_seconds * 1_000_000 > greatest_age
 }
+
+// Whether a call has ended, or is tied to one run of the server for as long as it lasts.
+internal spec fn Caller.is_tied(self, call: CallId, run: u32) -> Bool {
+  @has_ended(call)
+    or (@call is some(open)
+      and open.header == Header { call, server_boot: run }
+      and not open.is_greeting())
+}
+
+internal spec fn Caller.has_ended(self, call: CallId) -> Bool {
+  call.caller == @id and call.number <= @number and @call?.header.call != call
+}
+
+internal spec fn Caller.trusts_clock(self) -> Bool { @call?.settings.trusts_clock == true }
+
+// The run of the server that the caller's packets are for.
+internal spec fn Caller.run(self) -> u32 { @call?.header.server_boot else @server_boot }

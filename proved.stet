@@ -1,8 +1,13 @@
-// A law about several calls of a server's methods. This file is only here for its proof.
+// Laws about any run of calls to a server or a caller. This file is only here for its proofs.
+//
+// Each law watches one call, which may be any, and returns whether it came to some harm.
 
+import ./caller { Caller, Outcome, Settings }
 import ./calls { Job, Limits, ServerBoot }
 import ./packet { CallId, decode }
 import ./server { Server }
+
+// ## A server
 
 pub type Step = receive(List<u8>) | answer(Job, List<u8>) | stop(Job) | sweep(MonotonicTime)
 
@@ -92,6 +97,103 @@ fn take_step(edit server: Server<Int>, step: Step, send: fn(Int, [u8])) -> Job? 
     :answer(job, answer) => server.answer(job, answer, send) catch _ {}
     :stop(job) => server.stop(job, send) catch _ {}
     :sweep(now) => server.sweep(now, send)
+  }
+
+  none
+}
+
+// ## A caller
+
+pub type Move =
+  | start(List<u8>, MonotonicTime, Settings)
+  | receive(List<u8>, MonotonicTime)
+  | tick(MonotonicTime)
+  | cancel(MonotonicTime)
+  | give_up
+  | acknowledge
+
+// Unless a caller trusts its clock, every piece of a request names the same run of the server. So
+// no other run can start it.
+pub fn reaches_two_runs(id: u32, boot: u32, server_boot: u32, moves: [Move], call: CallId) -> Bool {
+  claim not result
+
+  var caller = Caller.new(id, boot, server_boot), run: u32? = none, has_strayed = false
+  for move in moves {
+    invariant not has_strayed and not caller.trusts_clock()
+    invariant if run is some(named) { caller.is_tied(call, named) }
+
+    if move is :start(_, _, settings) and settings.trusts_clock { continue }
+    spec earlier = run
+    spec next = run_learned(move) else caller.run()
+    _ = make_move(edit caller, move, packet => {
+      invariant not has_strayed and (run == earlier or run == next)
+
+      named = run_asked(packet, call) else return
+      if run is not none and run != named { has_strayed = true }
+      run = named
+    })
+  }
+
+  has_strayed
+}
+
+spec fn run_learned(move: Move) -> u32? {
+  :receive(bytes, _) = move else return none
+  :other_boot(boot, _) = (try decode(bytes)).body else return none
+  boot
+}
+
+// Unless a caller trusts its clock, it only reports that a call won't run if it never sends the
+// request, or if the run that it sent it to has refused it.
+pub fn denies_a_sent_call(
+  id: u32,
+  boot: u32,
+  server_boot: u32,
+  moves: [Move],
+  call: CallId,
+) -> Bool {
+  claim not result
+
+  var caller = Caller.new(id, boot, server_boot), run: u32? = none, has_denied = false
+  for move in moves {
+    invariant not caller.trusts_clock() and if has_denied { run is none and caller.has_ended(call) }
+    invariant if run is some(named) { caller.is_tied(call, named) }
+
+    if move is :start(_, _, settings) and settings.trusts_clock { continue }
+    outcome = make_move(edit caller, move, packet => if run_asked(packet, call) is some(named) {
+      run = named
+    })
+
+    if outcome is some(:refused(_) | :unreachable) and caller.header().call == call {
+      is_passed_on = move is :receive(bytes, _)
+        and refuses(bytes, call)
+        and decode(bytes)?.header.server_boot == run
+      if not is_passed_on { has_denied = true }
+    }
+  }
+
+  has_denied and run is not none
+}
+
+// Returns the run of the server that a packet asks to start a call.
+fn run_asked(bytes: [u8], call: CallId) -> u32? {
+  packet = try decode(bytes)
+  if packet.header.call == call and packet.body is :request(_) {
+    packet.header.server_boot
+  } else {
+    none
+  }
+}
+
+// Returns the outcome that a move brings.
+fn make_move(edit caller: Caller, move: Move, send: fn([u8])) -> Outcome? {
+  match move {
+    :start(request, now, settings) => caller.start(request, now, send, settings) catch _ {}
+    :receive(bytes, now) => return caller.receive(bytes, now, send)
+    :tick(now) => return caller.tick(now, send)
+    :cancel(now) => return caller.cancel(now, send)
+    :give_up => return caller.give_up(send)
+    :acknowledge => caller.acknowledge(send)
   }
 
   none
