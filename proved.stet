@@ -175,6 +175,35 @@ pub fn denies_a_sent_call(
   has_denied and run is not none
 }
 
+// A caller only sends a packet that lets a server drop an answer if the call is its own, and it has
+// finished with it.
+pub fn releases_early(id: u32, boot: u32, server_boot: u32, moves: [Move], call: CallId) -> Bool {
+  claim not result
+
+  var caller = Caller.new(id, boot, server_boot), has_released = false
+  for move in moves {
+    invariant caller.id == id and if has_released { caller.has_ended(call) }
+
+    spec had_ended = caller.has_ended(call)
+    _ = make_move(edit caller, move, packet => {
+      invariant if has_released { had_ended }
+
+      if lets_go(packet, call) { has_released = true }
+    })
+  }
+
+  latest = caller.header().call.number
+  is_waiting = call.number > latest or (call.number == latest and caller.deadline() is not none)
+  has_released and (call.caller != id or is_waiting)
+}
+
+fn lets_go(bytes: [u8], call: CallId) -> Bool {
+  packet = decode(bytes) else return false
+  named = packet.header.call
+  named.caller == call.caller
+    and (named.number > call.number or (named.number == call.number and packet.body is :done))
+}
+
 // Returns the run of the server that a packet asks to start a call.
 fn run_asked(bytes: [u8], call: CallId) -> u32? {
   packet = try decode(bytes)
