@@ -345,6 +345,11 @@ fn Call.take_piece(edit self, piece: Piece, now: MonotonicTime, send: fn([u8])) 
 // This takes no closure, so that its guard is proved here and not in each importer's build.
 fn Call.add_piece(edit self, piece: Piece) -> Arrival {
   proved require piece.fits()
+  claim every message: List<u8> {
+    if (old self).has_part_of(message) and piece.is_of(message) {
+      @has_part_of(message) and if result is :ends_message { @answer == message }
+    }
+  }
 
   if piece.shape.piece_size != @settings.piece_size { return :unwanted }
   if @phase is :receiving(size) and size != piece.shape.size { return :unwanted }
@@ -396,3 +401,14 @@ internal spec fn Caller.trusts_clock(self) -> Bool { @call?.settings.trusts_cloc
 
 // The run of the server that the caller's packets are for.
 internal spec fn Caller.run(self) -> u32 { @call?.header.server_boot else @server_boot }
+
+// Whether all that has come of a call's answer is as this message has it.
+internal spec fn Caller.has_part_of(self, call: CallId, message: [u8]) -> Bool {
+  if @call is some(open) and open.header.call == call { open.has_part_of(message) } else { true }
+}
+
+spec fn Call.has_part_of(self, message: [u8]) -> Bool {
+  @answer.size <= message.size and every at in 0..message.size {
+    if @have.has(at / @settings.piece_size) { at < @answer.size and @answer[at] == message[at] }
+  }
+}

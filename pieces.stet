@@ -58,12 +58,22 @@ pub type Arrival = unwanted | kept | ends_batch | ends_message
 
 // Records a piece's arrival. It's unwanted if it's a repeat, or belongs to another batch.
 pub fn Progress.add(edit self, shape: Shape, index: u32) -> Arrival {
+  claim every other: u32 {
+    if @has(other) and other < shape.count() { other == index or (old self).has(other) }
+  }
+
+  claim if result is :unwanted { self == old self }
+  claim if result is :ends_message {
+    every other in 0..shape.count() { @has(other) }
+  }
+
   bit = u32(1) << (index % batch_size)
   if index / batch_size != @batch or (@mask & bit) != 0 { return :unwanted }
 
   @mask |= bit
   left = Int(shape.count()) - Int(@batch) * batch_size
-  if @mask.count_ones() < min(left, batch_size) { return :kept }
+  whole = u32((u64(1) << left.clamp(0, batch_size)) - 1)
+  if (@mask & whole) != whole { return :kept }
 
   @batch += 1
   @mask = 0
@@ -88,4 +98,10 @@ pub fn Progress.each_missing(self, shape: Shape, visit: fn(u32)) {
   for offset in 0..min(batch_size, Int(shape.count()) - first) {
     if ((@mask >> offset) & 1) == 0 { visit(u32(first + offset)) }
   }
+}
+
+// Whether the receiver has a piece.
+pub spec fn Progress.has(self, index: Int) -> Bool {
+  index / batch_size < @batch
+    or (index >= 0 and index / batch_size == @batch and ((@mask >> (index % batch_size)) & 1) == 1)
 }

@@ -84,7 +84,7 @@ fn accepts(server: Server<Int>, job: Job, answer: [u8]) -> Bool {
 }
 
 // Whether a packet has a piece of an answer to a call, which isn't a piece of the one given.
-pub fn is_wrong_piece(bytes: [u8], call: CallId, given: List<u8>?) -> Bool {
+fn is_wrong_piece(bytes: [u8], call: CallId, given: List<u8>?) -> Bool {
   packet = decode(bytes) else return false
   :answer(piece) | :answer_and_ask(piece) = packet.body else return false
   packet.header.call == call and not (given is some(answer) and piece.is_of(answer))
@@ -173,6 +173,32 @@ pub fn denies_a_sent_call(
   }
 
   has_denied and run is not none
+}
+
+// If the pieces that come for a call are all cut from one answer, the caller returns just that
+// answer or none, whatever their order, and whatever else comes.
+pub fn garbles_answer(
+  id: u32,
+  boot: u32,
+  server_boot: u32,
+  moves: [Move],
+  call: CallId,
+  given: List<u8>,
+) -> Bool {
+  claim not result
+
+  var caller = Caller.new(id, boot, server_boot)
+  for move in moves {
+    invariant caller.has_part_of(call, given)
+
+    if move is :receive(bytes, _) and is_wrong_piece(bytes, call, given) { continue }
+    outcome = make_move(edit caller, move, _ => {})
+    if outcome is some(:answered(answer)) and caller.header().call == call and answer != given {
+      return true
+    }
+  }
+
+  false
 }
 
 // A caller only sends a packet that lets a server drop an answer if the call is its own, and it has
