@@ -60,10 +60,16 @@ pub unique type Caller {
   claim @call is none or @call?.header.call == CallId { caller: @id, number: @number }
   // No number is used twice, so a call that has ended never starts again.
   claim every method except [start] { @id == old @id and @number == old @number }
+  // A call never forgets when it began, or that it has been responded to.
+  claim every method except [start] {
+    if @call is some(call) { old @call is some(earlier) and call.follows(earlier) }
+  }
 
 // `id` is this caller's alone. `boot` has to be higher each time that a caller with this id is
 // made. If you know the server's boot number, pass it, and the first call won't have to ask for it.
 pub fn Caller.new(id: u32, boot: u32, server_boot: u32 = unknown_boot) -> Caller {
+  claim result.id == id and result.number >> 32 == boot
+
   Caller { id, server_boot, number: u64(boot) << 32 }
 }
 
@@ -75,7 +81,13 @@ pub fn Caller.start(
   send: fn([u8]),
   settings: Settings = Settings {},
 ) fails StartError {
-  claim @id == old @id and @number == old @number + if succeeds { 1 } else { 0 }
+  claim if succeeds {
+    @id == old @id and @number == old @number + 1
+  } else {
+    identical(self, old self)
+  }
+
+  claim @number >> 32 == (old @number) >> 32
   claim if succeeds {
     @call is some(call) and call.settings == settings and call.started == now and not call.has_heard
   }
@@ -229,12 +241,7 @@ type Call {
   have: Progress = Progress {},
   outgoing: List<u8> = [],
 }
-  claim every method {
-    @header.call == old @header.call
-      and @settings == old @settings
-      and @started == old @started
-      and (@has_heard or not old @has_heard)
-  }
+  claim every method { @follows(old self) }
 
 fn Call.shape(self) -> Shape {
   Shape { size: u32(@request.size), piece_size: @settings.piece_size }
@@ -376,6 +383,13 @@ fn Call.probe(edit self, send: fn([u8])) {
   @is_probing = true
   encode(@header, if @is_canceled { :cancel(@have) } else { :probe(@have) }, edit @outgoing)
   send(@outgoing)
+}
+
+spec fn Call.follows(self, earlier: Call) -> Bool {
+  @header.call == earlier.header.call
+    and @settings == earlier.settings
+    and @started == earlier.started
+    and (@has_heard or not earlier.has_heard)
 }
 
 // Whether the run that reports this uptime has to have been up since before the call began. The

@@ -35,6 +35,10 @@ pub unique type Server<Address: Copy + Owned> {
   claim every method except [answer, stop] {
     every job: Job { not (old self).is_running(job) or @is_running(job) }
   }
+  // An answer stays as it was given. The three methods that may drop a call each say when.
+  claim every method except [receive, stop, sweep] {
+    every call: CallId { @calls.keeps(old @calls, call) }
+  }
   claim every method except [answer] {
     every call: CallId {
       @kept_answer(call) is none or @calls.keeps_answer(old @calls, call)
@@ -70,10 +74,22 @@ pub fn Server.receive(edit self, source: Address, bytes: [u8], send: fn(Address,
 
   claim if result.run is some(job) { @is_running(job) and @is_awaited(job.call()) }
 
+  // A new call that fits isn't refused while there's a free slot.
+  claim if decode(bytes) is some(packet) and packet.body is :request(piece) {
+    is_new =
+      packet.header.server_boot == @boot and (old @calls).stage(packet.header.call) is :unseen
+    if is_new and piece.shape.size <= @limits.max_request and (old self).free_slots() > 0 {
+      @calls.stage(packet.header.call) is :arriving(_) | :started(_)
+    }
+  }
+
   // A call and its answer are only dropped for a packet that shows its caller is done with it.
   claim every call: CallId {
     @calls.keeps(old @calls, call) or releases(bytes, @boot, call)
   }
+
+  // Nothing is sent that goes around the claims on these two.
+  claim never uses encode except [Server.tell, Server.send_answer]
 
   packet = decode(bytes) else return Work {}
   call = packet.header.call
@@ -112,7 +128,6 @@ pub fn Server.answer(edit self, job: Job, answer: [u8], send: fn(Address, [u8]))
   // There's always room for an answer that's within the limit.
   claim succeeds == ((old self).is_running(job) and answer.size <= @limits.max_answer)
   claim if succeeds and (old self).is_awaited(job.call()) { @kept_answer(job.call()) == answer }
-  claim every call: CallId { @calls.keeps(old @calls, call) }
   claim every other: Job {
     (succeeds and other == job) or @is_running(other) == (old self).is_running(other)
   }
@@ -176,7 +191,10 @@ fn Server.take_piece(
   send: fn(Address, [u8]),
 ) -> Job? {
   proved require piece.fits()
-  claim every other: CallId { @calls.keeps(old @calls, other) }
+  claim if (old @calls).stage(call) is :arriving(_) {
+    @calls.stage(call) is :arriving(_) | :started(_)
+  }
+
   claim match result {
     some(job) => job.call() == call
       and (old self).may_start(call)
@@ -203,8 +221,6 @@ fn Server.take_piece(
 
 // Tells a caller how its call stands. `have` is how much it has of the answer.
 fn Server.report(edit self, call: CallId, have: Progress, to: Address, send: fn(Address, [u8])) {
-  claim every other: CallId { @calls.keeps(old @calls, other) }
-
   header = @header(call)
   match @calls.stage(call) {
     :unseen => @tell(header, :received(Progress {}), to, send)

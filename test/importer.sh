@@ -11,7 +11,7 @@ stet new . tool empty
 stet add "$package" acme/once > added.txt 2>&1 || { cat added.txt; exit 1; }
 if grep -E 'panic|unproved|terminate' added.txt; then exit 1; fi
 
-# This program has its own type of address, and its closures may panic.
+# This program has its own type of address, and its closures may panic or call the other end.
 cat > src/main.stet <<'PROGRAM'
 import acme/once { Caller, Server }
 
@@ -23,9 +23,9 @@ fn main() {
   job = server.receive("gate", up, (_, _) => panic("it's too soon")).run else panic("it runs")
   server.answer(job, "pong", (to, packet) => if to == "gate" { down.extend(packet) })
   server.sweep(now, (_, _) => panic("there's nothing to ask for"))
-  if caller.receive(down, now, _ => {}) is some(:answered(answer)) {
-    Console.print(answer.utf8_lossy())
-  }
+  outcome = caller.receive(down, now, packet => { _ = server.receive("gate", packet, (_, _) => {}) })
+  _ = server.receive("gate", up, (_, packet) => { _ = caller.receive(packet, now, _ => {}) })
+  if outcome is some(:answered(answer)) { Console.print(answer.utf8_lossy()) }
 }
 PROGRAM
 
