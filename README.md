@@ -53,7 +53,7 @@ A server that keeps running also calls `sweep` about once a second, as demo/main
 ## The caller
 | Call | What it does |
 |-|-|
-| `Caller.new(id, boot, server_boot)` | `server_boot` is optional. Without it, the first call takes two more packets to ask for it. |
+| `Caller.new(id, boot, server_boot)` | `server_boot` is optional, and has to be from a run that has already started. Without it, the first call takes two more packets to ask for it. |
 | `start(request, now, send, settings)` | Starts a call. `settings` is optional. |
 | `receive(packet, now, send)` | Takes a packet, and may return the outcome. Pass it packets between calls too. |
 | `tick(now, send)` | Retries, probes or gives up. Call it at `deadline()`. |
@@ -92,14 +92,44 @@ When the store is over three quarters full, and hasn't a slot for every caller, 
 However many asks a caller misses, an unacknowledged answer keeps its slot for the server's whole run, unless you set `abandon_after`.
 
 ## What's proved
-- One run of a server never starts the same call twice, whatever packets, answers, stops and sweeps it's given (proved.stet).
-- It only starts a call whose packet names its own boot number.
-- It only sends a refusal for a call that it can no longer start.
-- Reading a packet never panics, whatever its bytes.
+These hold for any packets, in any order, and any use of the methods between them. proved.stet has the laws about whole runs, and calls.stet, server.stet and caller.stet have the claims on single methods.
 
-The server's proofs are checked for `Int` addresses, and for the closures in this folder.
+**The server**
+- One run never starts the same call twice, and only starts a call whose packet names its own boot number.
+- One run never both starts a call and sends a refusal of it, in either order.
+- A new call that's within `max_request` gets a slot if one is free and its caller can be remembered.
+- A job can be answered until it has been, or is stopped, and any answer within `max_answer` is accepted.
+- That answer is kept, byte for byte, until a packet from its caller acknowledges it or names a later call. Otherwise only `abandon_after` drops it.
+- Each piece of an answer that it sends is cut from what the handler gave to that call.
+- The uptime that it reports is never more than the time from its first sweep to its latest.
 
-The rest is only tested, mostly with several callers on a wire that loses, repeats, reorders and damages packets while both ends restart. That covers calls getting through at all, a refused call not having run earlier, answers arriving whole, room being kept for them, cancellation, the packet counts, how often the server asks, answers being kept meanwhile, and everything that the caller does, including not sending an interrupted call to a restarted server. Indexes, sums and the store's agreement with the table of callers are checked at run time, and tested with forged packets.
+**The caller**
+- Its calls' numbers only go up, and stay within those of its boot number.
+- When another run of the server responds to a call that has been sent, the outcome is `unknown(server_restarted)`, and the call is sent no further. The one exception needs `trusts_clock`, no earlier response to the call, and an uptime of more than twice the call's age plus two seconds.
+- Without `trusts_clock`, every piece of a request names the same run, so no other run can start it.
+- Without `trusts_clock`, it only reports `refused` or `unreachable` if it never sends the request, or the run that it was sent to has refused it.
+- If the pieces that come for a call are all cut from one answer, it returns that answer or none.
+- It only sends an acknowledgment, or a later call, when it has finished with the call that this releases, and never for another caller.
+
+**Both**
+- Nothing in them panics or loops for ever, unless memory runs out or your own `send` does.
+- A packet reads back as it was written, if any piece in it fits its message.
+
+**Where the proofs stop**
+- Each end is proved alone. That the two halves add up to a rule takes what you have to provide, above. With `trusts_clock`, it also takes a caller's clock that runs at half speed or better.
+- A packet that passes its checksum is taken to be what was sent. Damage is only tested, and about one in 2^32 badly damaged packets would pass.
+- The laws in proved.stet, and the claims on methods that take `send`, are checked for `Int` addresses and this folder's closures. The ledger and the store don't depend on either. The guards that were proved from claims are still checked at run time too.
+- A program's release proves a few of these claims again for its own types, which can add half a minute the first time.
+
+## What's only tested
+Mostly with several callers, on a wire that loses, repeats, reorders and damages packets while both ends restart and callers change address:
+- calls getting through at all, including a kept answer being sent again, and a restarted server saying so
+- a request reaching the handler whole, and cancellation
+- which address a packet goes to
+- the packet counts, and how often the server asks
+- when `stall_after` and `abandon_after` run out, and that no slot is lost
+- the caller's retries and giving up, and whole calls with `trusts_clock`
+- the size of an idle caller at each end, by the runtime's estimate
 
 ## Speed
 bench/main.stet runs both ends on one core, with no network. On the machine where this was written, a 16-byte call took about 0.2 µs, or 0.4 µs among a million callers, and a call of 64 KiB each way took 35 µs.
