@@ -170,3 +170,20 @@ test "a canceled call isn't sent on to a restarted server" {
   world.run_for(1s)
   expect world.outcomes["pay"] == :refused(:canceled) and world.runs.is_empty()
 }
+
+test "a call that names a run that has yet to start isn't also run by an earlier one" {
+  var world = World()
+  world.settings.trusts_clock = true
+  world.callers[0] = Caller.new(0, 0, server_boot: 2)
+  world.run_for(1m)
+  world.start(0, "pay")
+  if each(false, true) { world.cancel(0) }
+  world.run_for(1s)
+
+  // Run 2 starts, and gets a late copy of the request.
+  world.restart_server()
+  world.replay(0)
+  world.run_for(1s)
+  expect world.run_count("pay") == 1 and world.outcomes["pay"] == :unknown(:server_restarted)
+  expect world.call(0, "next") is :answered(_)
+}
