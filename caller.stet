@@ -407,6 +407,11 @@ internal spec fn Caller.is_tied(self, call: CallId, run: u32) -> Bool {
       and not open.is_greeting())
 }
 
+// Whether a call has ended, or is addressed to this run of the server or a later one.
+internal spec fn Caller.has_reached(self, call: CallId, run: u32) -> Bool {
+  @has_ended(call) or (@is_tied(call, @run()) and @run() >= run)
+}
+
 internal spec fn Caller.has_ended(self, call: CallId) -> Bool {
   call.caller == @id and call.number <= @number and @call?.header.call != call
 }

@@ -137,6 +137,29 @@ pub fn reaches_two_runs(id: u32, boot: u32, server_boot: u32, moves: [Move], cal
   has_strayed
 }
 
+// Even if a caller trusts its clock, a request only moves on to a later run of the server. So the
+// run that it leaves has ended, and can't start it from a late copy.
+pub fn goes_back_a_run(id: u32, boot: u32, server_boot: u32, moves: [Move], call: CallId) -> Bool {
+  claim not result
+
+  var caller = Caller.new(id, boot, server_boot), run: u32? = none, has_gone_back = false
+  for move in moves {
+    invariant not has_gone_back and if run is some(named) { caller.has_reached(call, named) }
+
+    spec earlier = run
+    spec next = run_learned(move) else caller.run()
+    _ = make_move(edit caller, move, packet => {
+      invariant not has_gone_back and (run == earlier or run == next)
+
+      named = run_asked(packet, call) else return
+      if run is some(last) and named < last { has_gone_back = true }
+      run = named
+    })
+  }
+
+  has_gone_back
+}
+
 spec fn run_learned(move: Move) -> u32? {
   :receive(bytes, _) = move else return none
   :other_boot(boot, _) = (try decode(bytes)).body else return none

@@ -27,7 +27,10 @@ fn stir(edit world: World, edit rng: random.Rng) -> List<List<u8>> {
       53 => world.restart_server()
       54..=55 => {
         if not is_idle { requests.retain(request => request != pending[id]) }
-        world.callers[id] = Caller.new(u32(id), u32(turn))
+
+        // It's told of no run of the server, or of any: past, present or still to come.
+        server_boot = if rng.chance(0.3) { 0 } else { rng.between(1, world.server.boot + 2) }
+        world.callers[id] = Caller.new(u32(id), u32(turn), u32(server_boot))
       }
       56..=57 => world.net.wire.faults.loss = [0.0, 0.1, 0.3, 1.0][rng.below(4)]
       58..=60 => world.move(id)
