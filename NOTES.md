@@ -21,7 +21,7 @@ None.
 - A caller's new call, or its giving up, cancels a job that it left running. That job's answer is dropped.
 - An answer that's too large fails, and leaves its job running, so that the handler can give a shorter one.
 - A caller's patience only runs down while it's being ticked, so one that wakes from a long sleep tries again before it gives up.
-- With `trusts_clock`, a call only goes ahead if no run of the server has responded to it yet, and the uptime is more than twice the call's age plus two seconds.
+- With `trusts_clock`, a call only goes ahead if no run of the server has responded to it yet, the server's boot number is higher than the one that the call named, and the uptime is more than twice the call's age plus two seconds.
 - A server's waits, and its uptime, are counted between sweeps.
 - The wait after an ask runs from when it was sent, however long it had been due. It's the wait that doubles, so a gap that was stretched by a spell with enough room can be followed by a shorter one.
 - A caller is heard from about a call when a request, probe or cancellation arrives that names that call and this run of the server, even if it's a late copy. That restarts `abandon_after` as well as the waits between asks. An ask doesn't restart it.

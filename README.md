@@ -45,7 +45,7 @@ fn main() {
 A server that keeps running also calls `sweep` about once a second, as demo/main.stet does. Run that with `stet run demo/main.stet`.
 
 ## What you have to provide
-- **A server's `boot` is never reused.** Save a count, and raise it before each start.
+- **A server's `boot` goes up each time that it's made.** Save a count, and raise it before each start.
 - **Each caller has its own `id`, and its `boot` goes up each time that it's made.** Otherwise it can be handed an earlier call's answer. A Caller makes one call at a time to one server, so use several ids for calls side by side.
 - **Every job is ended,** by `answer` or `stop`. It holds a slot until then.
 - **The network is trusted.** A checksum catches damage, but nothing is authenticated or encrypted.
@@ -53,7 +53,7 @@ A server that keeps running also calls `sweep` about once a second, as demo/main
 ## The caller
 | Call | What it does |
 |-|-|
-| `Caller.new(id, boot, server_boot)` | `server_boot` is optional, and has to be from a run that has already started. Without it, the first call takes two more packets to ask for it. |
+| `Caller.new(id, boot, server_boot)` | `server_boot` is optional. Without it, the first call takes two more packets to ask for it. |
 | `start(request, now, send, settings)` | Starts a call. `settings` is optional. |
 | `receive(packet, now, send)` | Takes a packet, and may return the outcome. Pass it packets between calls too. |
 | `tick(now, send)` | Retries, probes or gives up. Call it at `deadline()`. |
@@ -106,6 +106,7 @@ These hold for any packets, in any order, and any use of the methods between the
 **The caller**
 - Its calls' numbers only go up, and stay within those of its boot number.
 - When another run of the server responds to a call that has been sent, the outcome is `unknown(server_restarted)`, and the call is sent no further. The one exception needs `trusts_clock`, no earlier response to the call, and an uptime of more than twice the call's age plus two seconds.
+- Even then, a request only moves on to a run with a higher boot number.
 - Without `trusts_clock`, every piece of a request names the same run, so no other run can start it.
 - Without `trusts_clock`, it only reports `refused` or `unreachable` if it never sends the request, or the run that it was sent to has refused it.
 - If the pieces that come for a call are all cut from one answer, it returns that answer or none.

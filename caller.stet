@@ -313,7 +313,7 @@ fn Call.meet(
   now: MonotonicTime,
   send: fn([u8]),
 ) -> Outcome? {
-  may_have_run = not @is_greeting() and not @began_after_restart(uptime, now)
+  may_have_run = not @is_greeting() and not @began_after_restart(boot, uptime, now)
   @header.server_boot = boot
   @has_heard = true
   if may_have_run { return :unknown(:server_restarted) }
@@ -326,9 +326,13 @@ fn Call.meet(
 
 // If the server was already up when the call began, no earlier run of it saw the call. The margin
 // allows for a caller's clock that runs at half speed, and is read to the nearest second. But a
-// run that has responded was up after the call began, whatever the clock says.
-fn Call.began_after_restart(self, uptime: Duration, now: MonotonicTime) -> Bool {
-  @settings.trusts_clock and not @has_heard and uptime > (now - @started + 1s) * 2
+// run that has responded was up after the call began, whatever the clock says. And if the request
+// names a later run than this one, that run may yet start, and get a late copy.
+fn Call.began_after_restart(self, boot: u32, uptime: Duration, now: MonotonicTime) -> Bool {
+  @settings.trusts_clock
+    and not @has_heard
+    and boot > @header.server_boot
+    and uptime > (now - @started + 1s) * 2
 }
 
 fn Call.take_report(edit self, report: Progress, now: MonotonicTime, send: fn([u8])) {

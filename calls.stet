@@ -8,7 +8,7 @@ import ./packet { CallId }
 import ./pieces { Arrival, Piece, Progress, Shape }
 import ./store { Slot, SlotCount, Store }
 
-// Tells one run of a server from all its others. No two runs may have the same one.
+// Tells one run of a server from all its others. Each run's has to be higher than the last's.
 pub type ServerBoot = u32 where it >= 1
 
 pub data Limits {

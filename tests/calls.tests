@@ -183,7 +183,7 @@ test "a call that names a run that has yet to start isn't also run by an earlier
   // Run 2 starts, and gets a late copy of the request.
   world.restart_server()
   world.replay(0)
-  world.run_for(1s)
+  world.run_for(1m)
   expect world.run_count("pay") == 1 and world.outcomes["pay"] == :unknown(:server_restarted)
   expect world.call(0, "next") is :answered(_)
 }
