@@ -1,4 +1,5 @@
-import once { Caller }
+import once { Caller, Settings }
+import once/wire { Faults }
 import ./world { World }
 
 // A world whose one call has been running for a second, and needs ten.
@@ -79,4 +80,16 @@ test "a caller's restart cancels the call that it left running" {
   _ = world.call(0, "next")
   expect world.cancels["slow"] == 1 and world.was_answered("next")
   expect world.server.free_slots() == 255
+}
+
+test "a canceled call waits out an outage that's shorter than give_up_after" {
+  var world = World(faults: Faults { loss: 1.0 })
+  world.settings = Settings { retry_after: 1s, max_wait: 30s }
+  world.start(0, "pay")
+  world.run_for(15s)
+  world.cancel(0)
+  world.run_for(2s)
+  world.net.wire.faults.loss = 0.0
+  world.run_for(10s)
+  expect world.outcomes["pay"] == :refused(:canceled)
 }
