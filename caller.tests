@@ -1,9 +1,16 @@
+import random
+
 const start_time = MonotonicTime.distant_past()
 
-fn Caller.hear(edit self, body: Body, number: u64 = 1) -> Outcome? {
+fn Caller.hear(
+  edit self,
+  body: Body,
+  number: u64 = 1,
+  now: MonotonicTime = start_time,
+) -> Outcome? {
   var bytes = List<u8>()
   encode(Header { call: CallId { caller: 7, number }, server_boot: 1 }, body, edit bytes)
-  @receive(bytes, start_time, _ => {})
+  @receive(bytes, now, _ => {})
 }
 
 fn piece(answer: Str, index: u32, piece_size: PieceSize = 2) -> Body {
@@ -41,4 +48,48 @@ test "a boot number that no server can have is ignored" {
   caller.start("a", start_time, _ => {}, Settings { trusts_clock: true })
   expect caller.hear(:other_boot(0, 1000)) is none
   expect caller.give_up(_ => {}) == :unknown(:gave_up)
+}
+
+test "a caller gives up just when it has had no progress for give_up_after" (seed: u32) {
+  var rng = random.new(seed)
+  for _ in 0..20 {
+    settings = Settings {
+      piece_size: 1,
+      retry_after: rng.between(1, [300, 5000][rng.below(2)]) * 1ms,
+      max_wait: rng.between(100, [3000, 60_000][rng.below(2)]) * 1ms,
+      give_up_after: rng.between(1, 30_000) * 1ms,
+    }
+
+    var caller = Caller.new(7, 0, server_boot: 1), now = start_time
+    var pieces: u32 = 0, outcome: Outcome? = none, chances = rng.below(10)
+    caller.start("a", now, _ => {}, settings)
+
+    // After `working`, the silence is counted from the next probe.
+    var silent_since = now
+    while caller.deadline() is some(deadline) {
+      if chances == 0 or rng.chance(0.7) {
+        now = deadline
+        outcome = caller.tick(now, _ => {})
+        continue
+      }
+
+      chances -= 1
+      now += rng.between(0, (deadline - now).ms()) * 1ms
+      match rng.below(4) {
+        0 => if pieces == 0 {
+          expect caller.hear(:working, now: now) is none
+          silent_since = deadline
+        }
+        1 => {
+          expect caller.hear(piece("a long answer", pieces, piece_size: 1), now: now) is none
+          pieces += 1
+          silent_since = now
+        }
+        2 => expect caller.hear(:ask, now: now) is none
+        else => expect caller.cancel(now, _ => {}) is none
+      }
+    }
+
+    expect outcome == :unknown(:timed_out) and now == silent_since + settings.give_up_after
+  }
 }
