@@ -212,10 +212,12 @@ fn Timer.back_off(edit self, max_wait: Duration, now: MonotonicTime) {
   @due = now + @wait
 }
 
-// Goes back to the shortest wait, without renewing the patience.
+// Goes back to the shortest wait. What's cut from the present one goes back into the patience.
 fn Timer.hurry(edit self, retry_after: Duration, now: MonotonicTime) {
   @wait = min(@wait, retry_after)
-  @due = min(@due, now + @wait)
+  due = min(@due, now + @wait)
+  @patience += @due - due
+  @due = due
 }
 
 // Whether a call is still sending its request, has heard that it's all there, or has part of an
