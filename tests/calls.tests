@@ -187,3 +187,14 @@ test "a call that names a run that has yet to start isn't also run by an earlier
   expect world.run_count("pay") == 1 and world.outcomes["pay"] == :unknown(:server_restarted)
   expect world.call(0, "next") is :answered(_)
 }
+
+test "one lost probe doesn't end a slow call" {
+  var world = World()
+  world.work_time = 2m
+  world.settings = each(Settings { give_up_after: 2s }, Settings { max_wait: 30s })
+  world.start(0, "slow")
+  world.run_for(1m)
+  world.net.lose = [world.packets()]
+  world.run_for(2m)
+  expect world.outcomes["slow"] is :answered(_) and world.was_answered("slow")
+}
