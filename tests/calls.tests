@@ -198,3 +198,39 @@ test "one lost probe doesn't end a slow call" {
   world.run_for(2m)
   expect world.outcomes["slow"] is :answered(_) and world.was_answered("slow")
 }
+
+test "with any settings that leave time to retry, any call survives three lost packets" (
+  seed: u32,
+) {
+  var rng = random.new(seed)
+  patience = rng.between(200, 30_000) * 1ms
+  settings = Settings {
+    piece_size: 16,
+    retry_after: patience / rng.between(8, 40),
+    max_wait: patience * rng.between(1, 20) / 10,
+    give_up_after: patience,
+  }
+
+  request = "x".repeat([1, 40][rng.below(2)])
+  answer_size = [8, 40][rng.below(2)]
+  work_time = patience * rng.below(5)
+  server_boot = u32(rng.below(2))
+
+  // The first run loses nothing, and shows how many packets there are to lose.
+  var lose = List<Int>(), packets = 0
+  for _ in 0..5 {
+    var world = World()
+    world.callers[0] = Caller.new(0, 0, server_boot)
+    world.settings = settings
+    world.answer_size = answer_size
+    world.work_time = work_time
+    world.net.lose = lose
+    _ = world.call(0, request)
+    expect world.was_answered(request)
+
+    if lose.is_empty() { packets = world.packets() }
+    first = rng.below(packets)
+    second = first + rng.between(1, 2)
+    lose = [first, second, second + rng.between(1, 2)]
+  }
+}
