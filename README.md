@@ -68,7 +68,7 @@ A server that keeps running also calls `sweep` about once a second, as demo/main
 | `stopped` | started, and stopped without an answer |
 | `unknown(why)` | may have run, or may yet run, but not twice |
 
-`Settings` has `piece_size` (1024 bytes, to which a packet adds 31), `retry_after` (200 ms, doubling up to `max_wait`, 2 s) and `give_up_after` (30 s with no progress). A slow handler is probed for as long as it takes.
+`Settings` has `piece_size` (1024 bytes, to which a packet adds 31), `retry_after` (200 ms, doubling up to `max_wait`, 2 s) and `give_up_after` (30 s with no progress). A slow handler is probed for as long as it takes. The waits also stop doubling at a quarter of `give_up_after`, to leave time for several tries. Keep `retry_after` well under `give_up_after`, or the caller gives up before it has retried or probed.
 
 After a server restart, each caller's next call is unknown, since it looks like one that the restart interrupted. With `trusts_clock`, it goes ahead if the server's uptime shows that the restart came well before it. Set that only if the caller's clock keeps counting while it's suspended, or a call could run twice.
 

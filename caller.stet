@@ -15,7 +15,8 @@ const max_request = 0xffff_ffff
 pub data Settings {
   // The most bytes of a request or an answer that go in one packet.
   piece_size: PieceSize = 1024,
-  // The wait before the first retry or probe. It doubles each time, up to `max_wait`.
+  // The wait before the first retry or probe. It doubles each time, up to `max_wait` or a quarter
+  // of `give_up_after`. Unless it's shorter than `give_up_after`, nothing is retried or probed.
   retry_after: Duration = 200ms,
   max_wait: Duration = 2s,
   // How long to go on trying with no sign of progress. A slow handler counts as progress.
@@ -24,6 +25,9 @@ pub data Settings {
   // Set it only if `now` keeps counting while the caller is suspended, or a call could run twice.
   trusts_clock: Bool = false,
 } where retry_after > 0s and max_wait > 0s and give_up_after > 0s
+
+// The waits don't grow so long that one lost packet would use up a caller's patience.
+fn Settings.longest_wait(self) -> Duration { min(@max_wait, max(@retry_after, @give_up_after / 4)) }
 
 pub type Outcome =
   // The handler ran once.
@@ -206,8 +210,8 @@ fn Timer.new(settings: Settings, now: MonotonicTime) -> Timer {
   Timer { due: now + wait, wait, patience: settings.give_up_after - wait }
 }
 
-fn Timer.back_off(edit self, max_wait: Duration, now: MonotonicTime) {
-  @wait = min(min(@wait * 2, max_wait), @patience)
+fn Timer.back_off(edit self, longest_wait: Duration, now: MonotonicTime) {
+  @wait = min(min(@wait * 2, longest_wait), @patience)
   @patience -= @wait
   @due = now + @wait
 }
@@ -285,7 +289,7 @@ fn Call.tick(edit self, now: MonotonicTime, send: fn([u8])) -> Outcome? {
   if now < @timer.due { return none }
   if @timer.patience <= 0s { return @silent_outcome(:timed_out) }
 
-  @timer.back_off(@settings.max_wait, now)
+  @timer.back_off(@settings.longest_wait(), now)
 
   // A short request is its own probe, which saves a round trip if it was lost.
   if @is_sending() and @shape().count() == 1 { @send_missing(send) } else { @probe(send) }
