@@ -426,7 +426,9 @@ internal spec fn Caller.has_ended(self, call: CallId) -> Bool {
   call.caller == @id and call.number <= @number and @call?.header.call != call
 }
 
-internal spec fn Caller.trusts_clock(self) -> Bool { @call?.settings.trusts_clock == true }
+internal spec fn Caller.trusts_clock(self, call: CallId) -> Bool {
+  @call is some(open) and open.header.call == call and open.settings.trusts_clock
+}
 
 // The run of the server that the caller's packets are for.
 internal spec fn Caller.run(self) -> u32 { @call?.header.server_boot else @server_boot }

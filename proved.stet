@@ -112,17 +112,17 @@ pub type Move =
   | give_up
   | acknowledge
 
-// Unless a caller trusts its clock, every piece of a request names the same run of the server. So
+// Unless a call trusts the clock, every piece of its request names the same run of the server. So
 // no other run can start it.
 pub fn reaches_two_runs(id: u32, boot: u32, server_boot: u32, moves: [Move], call: CallId) -> Bool {
   claim not result
 
   var caller = Caller.new(id, boot, server_boot), run: u32? = none, has_strayed = false
   for move in moves {
-    invariant not has_strayed and not caller.trusts_clock()
+    invariant not has_strayed and not caller.trusts_clock(call)
     invariant if run is some(named) { caller.is_tied(call, named) }
 
-    if move is :start(_, _, settings) and settings.trusts_clock { continue }
+    if starts_trusting(caller, move, call) { continue }
     spec earlier = run
     spec next = run_learned(move) else caller.run()
     _ = make_move(edit caller, move, packet => {
@@ -137,7 +137,14 @@ pub fn reaches_two_runs(id: u32, boot: u32, server_boot: u32, moves: [Move], cal
   has_strayed
 }
 
-// Even if a caller trusts its clock, a request only moves on to a later run of the server. So the
+// Whether a move would start this call with `trusts_clock`. The caller's other calls may set it.
+fn starts_trusting(caller: Caller, move: Move, call: CallId) -> Bool {
+  move is :start(_, _, settings)
+    and settings.trusts_clock
+    and caller.header().call.number +% 1 == call.number
+}
+
+// Even if a call trusts the clock, its request only moves on to a later run of the server. So the
 // run that it leaves has ended, and can't start it from a late copy.
 pub fn goes_back_a_run(id: u32, boot: u32, server_boot: u32, moves: [Move], call: CallId) -> Bool {
   claim not result
@@ -166,7 +173,7 @@ spec fn run_learned(move: Move) -> u32? {
   boot
 }
 
-// Unless a caller trusts its clock, it only reports that a call won't run if it never sends the
+// Unless a call trusts the clock, its caller only reports that it won't run if it never sends the
 // request, or if the run that it sent it to has refused it.
 pub fn denies_a_sent_call(
   id: u32,
@@ -179,10 +186,11 @@ pub fn denies_a_sent_call(
 
   var caller = Caller.new(id, boot, server_boot), run: u32? = none, has_denied = false
   for move in moves {
-    invariant not caller.trusts_clock() and if has_denied { run is none and caller.has_ended(call) }
+    invariant not caller.trusts_clock(call)
+      and if has_denied { run is none and caller.has_ended(call) }
     invariant if run is some(named) { caller.is_tied(call, named) }
 
-    if move is :start(_, _, settings) and settings.trusts_clock { continue }
+    if starts_trusting(caller, move, call) { continue }
     outcome = make_move(edit caller, move, packet => if run_asked(packet, call) is some(named) {
       run = named
     })
