@@ -234,3 +234,27 @@ test "with any settings that leave time to retry, any call survives three lost p
     lose = [first, second, second + rng.between(1, 2)]
   }
 }
+
+test "a long call that keeps moving outlasts give_up_after and stall_after" {
+  var world = World(limits: Limits { stall_after: 2s }, faults: Faults { delay: 50ms })
+  world.settings = Settings { piece_size: 1, give_up_after: 2s }
+  world.answer_size = 2048
+  request = "x".repeat(2048)
+  start = world.now()
+  _ = world.call(0, request)
+  expect world.was_answered(request) and world.now() - start > 12s
+
+  // There are 64 batches each way, and no probes but those between them.
+  expect world.packets() == 2 * (2048 + 63)
+}
+
+test "learning the server's boot number at the last try renews a caller's patience" {
+  var world = World(faults: Faults { loss: 1.0 })
+  world.callers[0] = Caller.new(0, 0)
+  world.work_time = 10s
+  world.start(0, "slow")
+  world.run_for(28s)
+  world.net.wire.faults.loss = 0.0
+  world.run_for(1m)
+  expect world.was_answered("slow")
+}
