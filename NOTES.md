@@ -1,7 +1,10 @@
 # Notes
 
 ## Open questions about the spec
-None.
+- **Should a call that times out cancel its job?** As built, only `give_up` does. After a timeout the job runs on, and its answer holds a slot until the caller calls again, acknowledges it or is asked. Canceling would take one more packet, and stop work that might have finished.
+- **Must `trusts_clock` be safe with a standby server, or a clock that stops in sleep?** As built it isn't, and a call can run twice in either case. README.md rules both out, but the code can't tell. The only sure alternative is to drop `trusts_clock`.
+- **Can every device save a boot count?** One that restarts with the same `boot` is handed its earlier call's answer, and its new request never runs. A checksum of the request in each packet would catch most such cases, for four more bytes.
+- **Is the network always trusted?** One forged packet can make all of a caller's calls unknown until the server restarts. Stopping that takes keys, which the spec doesn't mention.
 
 ## Rules that always hold
 1. My handler never runs twice for one call, however often its packets are repeated.
@@ -18,9 +21,10 @@ None.
 - An answer is cut to the caller's piece size.
 - A caller may change its address during a call. Its answer and any asks go to the address that the server last heard from about that call.
 - A refusal is final for that call. To try again, start a new one.
-- A caller's new call, or its giving up, cancels a job that it left running. That job's answer is dropped.
+- A caller's new call, `give_up` or `acknowledge` cancels a job that it left running, and timing out doesn't. A canceled job holds its slot until it ends, so that new call needs another. The job's answer is dropped.
 - An answer that's too large fails, and leaves its job running, so that the handler can give a shorter one.
-- A caller's patience only runs down while it's being ticked, so one that wakes from a long sleep tries again before it gives up.
+- A caller's patience only runs down while it's being ticked, so one that wakes from a long sleep tries again before it gives up, unless it had already made its last try.
+- Canceling a call doesn't change when its caller gives up.
 - With `trusts_clock`, a call only goes ahead if no run of the server has responded to it yet, the server's boot number is higher than the one that the call named, and the uptime is more than twice the call's age plus two seconds.
 - A server's waits, and its uptime, are counted between sweeps.
 - The wait after an ask runs from when it was sent, however long it had been due. It's the wait that doubles, so a gap that was stretched by a spell with enough room can be followed by a shorter one.

@@ -15,6 +15,8 @@ const hub = 2
 
 fn main() {
   var wire = Wire.new(seed: 1, faults: Faults { loss: 0.3, repeat: 0.3 })
+
+  // A real program saves each `boot`, and raises it at every start.
   var server = Server<Int>.new(boot: 1)  // Int is the type of this network's addresses.
   var caller = Caller.new(id: 7, boot: 1)
 
@@ -46,6 +48,7 @@ A server that keeps running also calls `sweep` about once a second, as demo/main
 
 ## What you have to provide
 - **A server's `boot` goes up each time that it's made.** Save a count, and raise it before each start.
+- **One run of a server ends before the next is made.** With `trusts_clock`, a standby that's already being swept could run a call again when it takes over.
 - **Each caller has its own `id`, and its `boot` goes up each time that it's made.** Otherwise it can be handed an earlier call's answer. A Caller makes one call at a time to one server, so use several ids for calls side by side.
 - **Every job is ended,** by `answer` or `stop`. It holds a slot until then.
 - **The network is trusted.** A checksum catches damage, but nothing is authenticated or encrypted.
@@ -59,7 +62,7 @@ A server that keeps running also calls `sweep` about once a second, as demo/main
 | `tick(now, send)` | Retries, probes or gives up. Call it at `deadline()`. |
 | `cancel(now, send)` | Asks the server to drop the call. The outcome says how far it had got. |
 | `give_up(send)` | Ends the call now, without waiting to hear. |
-| `acknowledge(send)` | Lets the server drop the last answer, as before a long sleep. |
+| `acknowledge(send)` | Lets the server drop the last answer, as before a long sleep. After a timeout, it cancels the job too. |
 
 | Outcome | The handler |
 |-|-|
@@ -106,7 +109,7 @@ These hold for any packets, in any order, and any use of the methods between the
 **The caller**
 - Its calls' numbers only go up, and stay within those of its boot number.
 - When another run of the server responds to a call that has been sent, the outcome is `unknown(server_restarted)`, and the call is sent no further. The one exception needs `trusts_clock`, no earlier response to the call, and an uptime of more than twice the call's age plus two seconds.
-- Even then, a request only moves on to a run with a higher boot number.
+- Even then, a request never goes back to a run with a lower boot number.
 - Without `trusts_clock`, every piece of a request names the same run, so no other run can start it.
 - Without `trusts_clock`, it only reports `refused` or `unreachable` if it never sends the request, or the run that it was sent to has refused it.
 - If the pieces that come for a call are all cut from one answer, it returns that answer or none.
@@ -117,7 +120,7 @@ These hold for any packets, in any order, and any use of the methods between the
 - A packet reads back as it was written, if any piece in it fits its message.
 
 **Where the proofs stop**
-- Each end is proved alone. That the two halves add up to a rule takes what you have to provide, above. With `trusts_clock`, it also takes a caller's clock that runs at half speed or better.
+- Each end is proved alone. That the two halves add up to a rule takes what you have to provide, above. With `trusts_clock`, it also takes a caller's clock that runs at half speed or better, and is read after each packet arrives.
 - A packet that passes its checksum is taken to be what was sent. Damage is only tested, and about one in 2^32 badly damaged packets would pass.
 - The laws in proved.stet, and the claims on methods that take `send`, are checked for `Int` addresses and this folder's closures. The ledger and the store don't depend on either. The guards that were proved from claims are still checked at run time too.
 - A program's release proves a few of these claims again for its own types, which can add half a minute the first time.
@@ -125,7 +128,8 @@ These hold for any packets, in any order, and any use of the methods between the
 ## What's only tested
 Mostly with several callers, on a wire that loses, repeats, reorders and damages packets while both ends restart and callers change address:
 - calls getting through at all, including a kept answer being sent again, and a restarted server saying so
-- a request reaching the handler whole, and cancellation
+- a request reaching the handler whole, cancellation, and that `stopped` is true
+- that the server remembers as many as `max_callers`
 - which address a packet goes to
 - the packet counts, and how often the server asks
 - when `stall_after` and `abandon_after` run out, and that no slot is lost

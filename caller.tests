@@ -43,6 +43,13 @@ test "a caller that slept through its patience still tries again" {
   expect caller.tick(start_time + 1h, _ => { sent += 1 }) is none and sent == 2
 }
 
+test "a caller that sleeps after its last try gives up when it wakes" {
+  var caller = Caller.new(7, 0, server_boot: 1)
+  caller.start("a", start_time, _ => {}, Settings { give_up_after: 400ms })
+  expect caller.tick(start_time + 200ms, _ => {}) is none
+  expect caller.tick(start_time + 1h, _ => {}) == :unknown(:timed_out)
+}
+
 test "a boot number that no server can have is ignored" {
   var caller = Caller.new(7, 0, server_boot: 1)
   caller.start("a", start_time, _ => {}, Settings { trusts_clock: true })

@@ -93,3 +93,19 @@ test "a canceled call waits out an outage that's shorter than give_up_after" {
   world.run_for(10s)
   expect world.outcomes["pay"] == :refused(:canceled)
 }
+
+test "a call that times out leaves its job running, until its caller acknowledges it" {
+  var world = World()
+  world.work_time = 10m
+  world.start(0, "slow")
+
+  // Every response is lost, and all that the caller sends arrives.
+  world.net.lose = List.filled_by(100, n => 2 * n + 2)
+  world.run_for(1m)
+  expect world.outcomes["slow"] == :unknown(:timed_out) and world.cancels.is_empty()
+
+  world.net.lose.clear()
+  world.acknowledge(0)
+  world.run_for(1s)
+  expect world.cancels["slow"] == 1
+}
