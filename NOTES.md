@@ -1,25 +1,27 @@
 # Notes
 
-## Open questions about the spec
-- **Should a call that times out cancel its job?** As built, only `give_up` does. After a timeout the job runs on, and its answer holds a slot until the caller calls again, acknowledges it or is asked. Canceling would take one more packet, and stop work that might have finished.
-- **Must `trusts_clock` be safe with a standby server, or a clock that stops in sleep?** As built it isn't, and a call can run twice in either case. README.md rules both out, but the code can't tell. The only sure alternative is to drop `trusts_clock`.
-- **Can every device save a boot count?** One that restarts with the same `boot` is handed its earlier call's answer, and its new request never runs. A checksum of the request in each packet would catch most such cases, for four more bytes.
-- **Is the network always trusted?** One forged packet can make all of a caller's calls unknown until the server restarts. Stopping that takes keys, which the spec doesn't mention.
-
 ## Rules that always hold
 1. My handler never runs twice for one call, however often its packets are repeated.
 2. If I'm told that my call was refused, its handler hasn't run and never will.
 3. An answer that I get is the one that the handler gave to that call, byte for byte.
 4. If a server restart interrupts my call, I'm told that its outcome is unknown.
-5. A server only runs a handler when it has room for the answer, and keeps the answer until I'm done with it, however many asks I've missed. Only a limit that's set with `abandon_after` drops it sooner.
-6. A short call takes two packets, and an idle caller a few bytes. A caller's first call may take four, and a crowded store adds one.
+5. A server only runs a handler when it has room for the answer, and keeps the answer until I'm done with it, however many asks I've missed. In a slot or on the shelf, it stays mine, byte for byte. Only a limit that's set with `abandon_after` drops it sooner.
+6. A short call takes two packets, and an idle caller a few bytes. A caller's first call may take four, and an answer that's kept in a crowded place adds one.
 7. No packet, however damaged, crashes a caller or a server.
 8. A device that stays silent is asked less and less often, however busy the others are.
+9. No room is lost: once every job has ended and every call is acknowledged, all slots and units are free.
+10. However often I save and restore, no two of my calls are taken for the same call.
 
 ## Other rules
 - Messages go in batches of 32 pieces, and each batch waits until the one before has all arrived. A lost piece is sent again at the next retry, and the waits don't adapt to the network.
 - An answer is cut to the caller's piece size.
 - A caller may change its address during a call. Its answer and any asks go to the address that the server last heard from about that call.
+- A sweep ends by shelving the short answers that are still in slots, lowest slot first. One that doesn't fit is passed over, and doesn't hold up a shorter one. That sweep's asks go by where each answer was before it moved.
+- Moving an answer to the shelf sends nothing, and restarts neither `abandon_after` nor the waits between asks.
+- A caller whose last answer is shelved has no slot to reuse, so its next call is refused if none is free. That call still releases the answer.
+- Only an idle caller can be saved. A save that fails hands the caller back, with its call as it was.
+- Restoring fills the bytes that it's given with zeros, even if it refuses them, so that they can't be used after the device has started afresh.
+- A restored caller goes on counting calls under its old boot number, so one that had run out of numbers still has none.
 - A refusal is final for that call. To try again, start a new one.
 - A caller's new call, `give_up` or `acknowledge` cancels a job that it left running, and timing out doesn't. A canceled job holds its slot until it ends, so that new call needs another. The job's answer is dropped.
 - An answer that's too large fails, and leaves its job running, so that the handler can give a shorter one.
@@ -29,4 +31,4 @@
 - A server's waits, and its uptime, are counted between sweeps.
 - The wait after an ask runs from when it was sent, however long it had been due. It's the wait that doubles, so a gap that was stretched by a spell with enough room can be followed by a shorter one.
 - A caller is heard from about a call when a request, probe or cancellation arrives that names that call and this run of the server, even if it's a late copy. That restarts `abandon_after` as well as the waits between asks. An ask doesn't restart it.
-- The format limits a message to 2^32 - 1 bytes, and a caller to 2^32 - 1 calls for each boot number. A store has at most 2^29 slots.
+- The format limits a message to 2^32 - 1 bytes, and a caller to 2^32 - 1 calls for each boot number. A store has at most 2^29 slots, and a shelf at most 2^29 units.

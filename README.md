@@ -49,7 +49,7 @@ A server that keeps running also calls `sweep` about once a second, as demo/main
 ## What you have to provide
 - **A server's `boot` goes up each time that it's made.** Save a count, and raise it before each start.
 - **One run of a server ends before the next is made.** With `trusts_clock`, a standby that's already being swept could run a call again when it takes over.
-- **Each caller has its own `id`, and its `boot` goes up each time that it's made.** Otherwise it can be handed an earlier call's answer. A Caller makes one call at a time to one server, so use several ids for calls side by side.
+- **Each caller has its own `id`, and its `boot` goes up each time that it's made.** So every device has to keep a boot count. With a reused one, it can be handed an earlier call's answer, so a request may be reported as answered and never run. A Caller makes one call at a time to one server, so use several ids for calls side by side.
 - **Every job is ended,** by `answer` or `stop`. It holds a slot until then.
 - **The network is trusted.** A checksum catches damage, but nothing is authenticated or encrypted.
 
@@ -62,7 +62,7 @@ A server that keeps running also calls `sweep` about once a second, as demo/main
 | `tick(now, send)` | Retries, probes or gives up. Call it at `deadline()`. |
 | `cancel(now, send)` | Asks the server to drop the call. The outcome says how far it had got. |
 | `give_up(send)` | Ends the call now, without waiting to hear. |
-| `acknowledge(send)` | Lets the server drop the last answer, as before a long sleep. After a timeout, it cancels the job too. |
+| `acknowledge(send)` | Lets the server drop the last answer, as before a long sleep. A timeout doesn't cancel a job, but this then does. |
 
 | Outcome | The handler |
 |-|-|
