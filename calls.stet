@@ -1,11 +1,13 @@
-// What one run of a server holds for its calls. Each change keeps the ledger and the store in step.
+// What one run of a server holds for its calls. Each change keeps the ledger in step with the store
+// and the shelf.
 //
 // Addresses and sending are left to server.stet. Nothing here is generic or takes a closure, so
 // what's proved here holds in every program.
 
-import ./ledger { Ledger, Stage }
+import ./ledger { Ledger, Place, Stage }
 import ./packet { CallId }
 import ./pieces { Arrival, Piece, Progress, Shape }
+import ./shelf { Shelf, Unit, UnitCount }
 import ./store { Slot, SlotCount, Store }
 
 // Tells one run of a server from all its others. Each run's has to be higher than the last's.
@@ -23,6 +25,10 @@ pub data Limits {
   // The same for an answer. With none, it's kept until its caller is known to have finished with
   // it.
   abandon_after: Duration? = none,
+  // The size of the shelf, in units of 32 bytes. A short answer moves there, and frees its slot.
+  shelf_units: UnitCount = 8192,
+  // The longest answer that the shelf takes.
+  max_shelved: u32 = 512,
 }
 
 // A call whose handler has been started. It holds a slot until it's answered or stopped.
@@ -63,6 +69,7 @@ fn Silence.back_off(edit self, now: MonotonicTime) {
 }
 
 // The slot's buffer holds the request, and later the answer. `shape` describes whichever it holds.
+// A record goes to the shelf with its answer, so moving restarts no wait.
 type Record { call: CallId, shape: Shape, state: State, silence: Silence? = none }
 
 fn Record.job(self, slot: Slot, server_boot: ServerBoot) -> Job {
@@ -76,13 +83,48 @@ fn Record.cancel(edit self, slot: Slot, server_boot: ServerBoot) -> Job? {
   @job(slot, server_boot)
 }
 
+type Room { store: Store<Record>, shelf: Shelf<Record> }
+
+fn Room.get(self, place: Place) -> edit Record? {
+  match place {
+    :slot(slot) => @store.get(slot)
+    :shelf(unit) => @shelf.get(unit)
+  }
+}
+
+// Frees a place whose caller has finished with it. A running job keeps its slot, and is canceled
+// instead.
+fn Room.release(edit self, held: Place?, boot: ServerBoot) -> Job? {
+  proved require if held is some(place) { @get(place) is not none }
+
+  match try held {
+    :slot(slot) => {
+      if @store.at(slot).state is :running | :canceled { return @store.at(slot).cancel(slot, boot) }
+      @store.remove(slot)
+    }
+    :shelf(unit) => @shelf.remove(unit)
+  }
+
+  none
+}
+
+// Which of the two kinds of place are short of room.
+pub type Shortage { slots: Bool = false, shelf: Bool = false }
+
+pub fn Shortage.affects(self, place: Place) -> Bool {
+  match place {
+    :slot(_) => @slots
+    :shelf(_) => @shelf
+  }
+}
+
 pub type Calls {
   pub readonly boot: ServerBoot,
   pub readonly limits: Limits,
   ledger: Ledger,
-  store: Store<Record>,
-  // Whether the store has been crowded since the last sweep.
-  was_crowded: Bool = false,
+  room: Room,
+  // What a new call, or shelving, has left crowded since the last sweep began.
+  was_crowded: Shortage = Shortage {},
   // Every call that has been handed out as a job.
   pub readonly started: ProofOnly<List<CallId>> = proof_only([]),
 }
@@ -91,17 +133,23 @@ pub type Calls {
     @ledger.stage_of(call) is :started(_) | :stopped | :forgotten
   }
   // Every slot has room for the largest request, and for the largest answer.
-  claim @store.buffer_size >= @limits.max_request and @store.buffer_size >= @limits.max_answer
-  // The store and the ledger agree on which call holds each slot, and on how far it has got.
+  claim @room.store.buffer_size >= @limits.max_request
+    and @room.store.buffer_size >= @limits.max_answer
+  // The ledger and the records agree on which call holds each place, and on how far it has got.
   claim every caller: u32 {
-    if @ledger.latest(caller) is some((number, :arriving(slot) | :started(slot))) {
-      @store.get(slot) is some(record) and record.call == CallId { caller, number }
+    if @ledger.latest(caller) is some((number, stage)) and stage.place() is some(place) {
+      @room.get(place) is some(record) and record.call == CallId { caller, number }
     }
   }
   claim every slot: Slot {
-    if @store.get(slot) is some(record) {
-      record.shape.size <= @store.buffer_size
+    if @room.store.get(slot) is some(record) {
+      record.shape.size <= @room.store.buffer_size
         and is_in_step(record.state, slot, @ledger.stage_of(record.call))
+    }
+  }
+  claim every unit: Unit {
+    if @room.shelf.get(unit) is some(record) {
+      record.state is :answered and @ledger.stage_of(record.call) == :started(:shelf(unit))
     }
   }
   // Once a call can't start, it never can again.
@@ -111,9 +159,9 @@ pub type Calls {
       and every call: CallId { (old self).may_start(call) or not @may_start(call) }
   }
   // Only a piece can start a call.
-  claim every method except [add_piece] {
-    @started == old @started
-      and every slot: Slot { (old self).holds_started(slot) or not @holds_started(slot) }
+  claim every method except [add_piece] { @started == old @started }
+  claim every method except [add_piece, shelve] {
+    every place: Place { (old self).holds_started(place) or not @holds_started(place) }
   }
   // Only the handler ends a job, and only its answer is kept.
   claim every method except [answer, stop] {
@@ -126,10 +174,13 @@ pub fn Calls.new(boot: ServerBoot, limits: Limits) -> Calls {
   claim every call: CallId { result.kept_answer(call) is none }
 
   store = Store<Record>.new(limits.slots, max(limits.max_request, limits.max_answer))
-  Calls { boot, limits, ledger: Ledger.new(limits.max_callers), store }
+  shelf = Shelf<Record>.new(limits.shelf_units)
+  Calls { boot, limits, ledger: Ledger.new(limits.max_callers), room: Room { store, shelf } }
 }
 
-pub fn Calls.free_slots(self) -> Size { @store.free() }
+pub fn Calls.free_slots(self) -> Size { @room.store.free() }
+pub fn Calls.free_units(self) -> Size { @room.shelf.free() }
+pub fn Calls.shelf_reach(self) -> UnitCount { @room.shelf.reach }
 
 pub fn Calls.stage(self, call: CallId) -> Stage {
   claim result == @ledger.stage_of(call)
@@ -137,9 +188,14 @@ pub fn Calls.stage(self, call: CallId) -> Stage {
   @ledger.stage(call)
 }
 
-// A store is crowded when it's over three quarters full, unless it has a slot for every caller.
-pub fn Calls.is_crowded(self) -> Bool {
-  @limits.max_callers > @limits.slots and @store.free() * 4 < @limits.slots
+// The slots and the shelf are each crowded when over three quarters full, unless there's a slot for
+// every caller.
+pub fn Calls.crowding(self) -> Shortage {
+  if @limits.max_callers <= @limits.slots { return Shortage {} }
+  Shortage {
+    slots: @room.store.free() * 4 < @limits.slots,
+    shelf: @room.shelf.free() * 4 < @limits.shelf_units,
+  }
 }
 
 // Gives a new call its slot, or refuses it. A refusal is recorded too, or a late copy of the
@@ -154,16 +210,17 @@ pub fn Calls.admit(edit self, call: CallId, shape: Shape) -> Job? {
 
   if @ledger.stage(call) is not :unseen { return none }
 
-  unwanted = release(edit @store, @ledger.slot_of(call.caller), @boot)
+  unwanted = @room.release(@ledger.place_held_by(call.caller), @boot)
   if shape.size > @limits.max_request {
     @ledger.record(call, :refused(:too_large))
-  } else if @store.insert(Record { call, shape, state: :arriving(Progress {}) }) is some(slot) {
+  } else if @room.store.insert(Record { call, shape, state: :arriving(Progress {}) })
+      is some(slot) {
     @ledger.record(call, :arriving(slot))
   } else {
     @ledger.record(call, :refused(:no_room))
   }
 
-  if @is_crowded() { @was_crowded = true }
+  if @crowding().slots { @was_crowded.slots = true }
   unwanted
 }
 
@@ -173,9 +230,9 @@ pub type Intake = nothing_to_say | ended_batch(Progress) | started(Job) | not_ar
 // Adds a piece to its request. The piece that completes it starts the call.
 pub fn Calls.add_piece(edit self, call: CallId, piece: Piece) -> Intake {
   proved require piece.fits()
-  claim every slot: Slot {
-    @holds_started(slot)
-      == ((old self).holds_started(slot) or (result is :started(job) and job.slot == slot))
+  claim every place: Place {
+    @holds_started(place)
+      == ((old self).holds_started(place) or (result is :started(job) and place == :slot(job.slot)))
   }
 
   claim @started == if result is :started(job) { old @started + [job.call()] } else { old @started }
@@ -187,7 +244,7 @@ pub fn Calls.add_piece(edit self, call: CallId, piece: Piece) -> Intake {
   claim every other: CallId { @keeps(old self, other) }
 
   :arriving(slot) = @ledger.stage(call) else return :not_arriving
-  edit record = @store.at(slot)
+  edit record = @room.store.at(slot)
   if piece.shape != record.shape { return :nothing_to_say }
   :arriving(so_far) = record.state else never
   var have = so_far
@@ -197,21 +254,21 @@ pub fn Calls.add_piece(edit self, call: CallId, piece: Piece) -> Intake {
   record.silence = none
   record.state = if arrival is :ends_message { :running } else { :arriving(have) }
   job = record.job(slot, @boot)
-  @store.write(slot, piece.shape.span(piece.index).0, piece.bytes)
+  @room.store.write(slot, piece.shape.span(piece.index).0, piece.bytes)
   if arrival is :kept { return :nothing_to_say }
   if arrival is :ends_batch { return :ended_batch(have) }
 
-  @ledger.record(call, :started(slot))
+  @ledger.record(call, :started(:slot(slot)))
   @started = proof_only(@started + [call])
   :started(job)
 }
 
-// Notes a packet from a slot's caller, and returns how its call stands.
-pub fn Calls.hear_about(edit self, slot: Slot) -> State {
-  proved require @state_of(slot) is not none
+// Notes a packet from a place's caller, and returns how its call stands.
+pub fn Calls.hear_about(edit self, place: Place) -> State {
+  proved require @state_of(place) is not none
   claim every call: CallId { @keeps(old self, call) }
 
-  edit record = @store.at(slot)
+  edit record = @room.get(place) else never
   record.silence = none
   record.state
 }
@@ -222,8 +279,8 @@ pub fn Calls.cancel(edit self, call: CallId) -> Job? {
 
   match @ledger.stage(call) {
     :unseen | :arriving(_) => @close(call, :refused(:canceled))
-    :started(slot) => @store.at(slot).cancel(slot, @boot)
-    :refused(_) | :stopped | :forgotten => none
+    :started(:slot(slot)) => @room.store.at(slot).cancel(slot, @boot)
+    :started(:shelf(_)) | :refused(_) | :stopped | :forgotten => none
   }
 }
 
@@ -239,12 +296,12 @@ pub fn Calls.forget(edit self, call: CallId) -> Job? {
 
 pub fn Calls.request(self, job: Job) -> [u8] fails JobError {
   if not @is_running(job) { fail :not_running }
-  @store.bytes(job.slot, @store.at(job.slot).shape.size)
+  @room.store.bytes(job.slot, @room.store.at(job.slot).shape.size)
 }
 
 pub fn Calls.is_canceled(self, job: Job) -> Bool fails JobError {
   if not @is_running(job) { fail :not_running }
-  @store.at(job.slot).state is :canceled
+  @room.store.at(job.slot).state is :canceled
 }
 
 // Ends a job, and returns whether its caller still awaits it. If so, the answer is kept.
@@ -267,12 +324,12 @@ pub fn Calls.answer(edit self, job: Job, answer: [u8]) -> Bool fails JobError {
   if not @is_running(job) { fail :not_running }
   if answer.size > @limits.max_answer { fail :answer_too_large }
   if not @is_awaited(job.call()) {
-    @store.remove(job.slot)
+    @room.store.remove(job.slot)
     return false
   }
 
-  @store.write(job.slot, 0, answer)
-  edit record = @store.at(job.slot)
+  @room.store.write(job.slot, 0, answer)
+  edit record = @room.store.at(job.slot)
   record.shape.size = u32(answer.size)
   record.state = :answered
   record.silence = none
@@ -289,35 +346,66 @@ pub fn Calls.stop(edit self, job: Job) -> Bool fails JobError {
 
   if not @is_running(job) { fail :not_running }
   is_awaited = @is_awaited(job.call())
-  @store.remove(job.slot)
+  @room.store.remove(job.slot)
   if is_awaited { @ledger.record(job.call(), :stopped) }
   is_awaited
 }
 
-// Returns a kept answer, and how it's cut into pieces.
-pub fn Calls.answer_in(self, slot: Slot) -> ([u8], Shape) {
-  proved require @state_of(slot) is some(:answered)
-  claim result.0.size == result.1.size
-  claim every call: CallId {
-    if @stage(call) == :started(slot) { @kept_answer(call) == result.0 }
-  }
+// Moves a slot's answer to the shelf, if it has one that's short enough and fits. Returns the
+// answer's first unit.
+pub fn Calls.shelve(edit self, slot: Slot) -> Unit? {
+  claim every call: CallId { @keeps(old self, call) }
 
-  shape = @store.at(slot).shape
-  (@store.bytes(slot, shape.size), shape)
+  record = try @room.store.get(slot)
+  size = record.shape.size
+  if record.state is not :answered or size > @limits.max_shelved { return none }
+  if not @room.shelf.has_room_for(size) { return none }
+
+  unit = @room.shelf.insert(record, @room.store.bytes(slot, size))
+  @ledger.record(record.call, :started(:shelf(unit)))
+  @room.store.remove(slot)
+  if @crowding().shelf { @was_crowded.shelf = true }
+  unit
 }
 
-// Returns whether room is short: the store is crowded, or has been since the last sweep.
-pub fn Calls.begin_sweep(edit self) -> Bool { replace(edit @was_crowded, false) or @is_crowded() }
+// Puts a shelved answer together in `out`.
+pub fn Calls.gather(self, unit: Unit, edit out: List<u8>) {
+  proved require @state_of(:shelf(unit)) is not none
 
-// Takes a slot back if its caller has been quiet for too long. Otherwise it returns the slot's
+  @room.shelf.gather(unit, edit out)
+}
+
+// Returns a kept answer, and how it's cut into pieces. A shelved one has to be gathered first.
+pub fn Calls.answer_in(self, place: Place, gathered: [u8]) -> ([u8], Shape) {
+  proved require @state_of(place) is some(:answered)
+  claim result.0.size == result.1.size
+  claim every call: CallId {
+    if @stage(call) == :started(place) { @kept_answer(call) == result.0 }
+  }
+
+  shape = (@room.get(place) else never).shape
+  match place {
+    :slot(slot) => (@room.store.bytes(slot, shape.size), shape)
+    :shelf(_) => (gathered, shape)
+  }
+}
+
+// Returns where room is short: what's crowded, or has been since the last sweep began.
+pub fn Calls.begin_sweep(edit self) -> Shortage {
+  earlier = replace(edit @was_crowded, Shortage {})
+  present = @crowding()
+  Shortage { slots: earlier.slots or present.slots, shelf: earlier.shelf or present.shelf }
+}
+
+// Takes a place back if its caller has been quiet for too long. Otherwise it returns the place's
 // call if it's time to ask for an acknowledgment.
-pub fn Calls.sweep(edit self, slot: Slot, now: MonotonicTime, needs_room: Bool) -> CallId? {
+pub fn Calls.sweep(edit self, place: Place, now: MonotonicTime, shortage: Shortage) -> CallId? {
   claim every call: CallId {
     @keeps(old self, call)
       or (@limits.abandon_after is not none and (old self).kept_answer(call) is not none)
   }
 
-  edit record = try @store.get(slot)
+  edit record = try @room.get(place)
   edit silence = record.silence else {
     record.silence = Silence { since: now, waiting_since: now }
     return none
@@ -329,7 +417,7 @@ pub fn Calls.sweep(edit self, slot: Slot, now: MonotonicTime, needs_room: Bool) 
     :arriving(_) => if quiet_for >= @limits.stall_after { _ = @close(call, :refused(:stalled)) }
     :answered => if @limits.abandon_after is some(limit) and quiet_for >= limit {
       _ = @close(call, :forgotten)
-    } else if needs_room and silence.is_ask_due(now) {
+    } else if shortage.affects(place) and silence.is_ask_due(now) {
       silence.back_off(now)
       return call
     }
@@ -340,32 +428,21 @@ pub fn Calls.sweep(edit self, slot: Slot, now: MonotonicTime, needs_room: Bool) 
 }
 
 pub fn Calls.is_running(self, job: Job) -> Bool {
-  record = @store.get(job.slot) else return false
+  record = @room.store.get(job.slot) else return false
   job.server_boot == @boot and record.call == job.call() and record.state is :running | :canceled
 }
 
 // Whether a call has started, and its caller still wants the answer.
 pub fn Calls.is_awaited(self, call: CallId) -> Bool { @ledger.stage(call) is :started(_) }
 
-// Ends a call, and releases the slot that its caller holds. Returns a job that this cancels.
+// Ends a call, and releases the place that its caller holds. Returns a job that this cancels.
 fn Calls.close(edit self, call: CallId, ending: Stage) -> Job? {
   proved require @ledger.stage_of(call) is :unseen | :arriving(_) | :started(_)
   proved require ending is :forgotten or (ending is :refused(_) and @may_start(call))
 
-  unwanted = release(edit @store, @ledger.slot_of(call.caller), @boot)
+  unwanted = @room.release(@ledger.place_held_by(call.caller), @boot)
   @ledger.record(call, ending)
   unwanted
-}
-
-// Frees a slot whose caller has finished with it. A running job keeps its slot, and is canceled
-// instead.
-fn release(edit store: Store<Record>, held: Slot?, boot: ServerBoot) -> Job? {
-  proved require if held is some(slot) { store.get(slot) is not none }
-
-  slot = try held
-  if store.at(slot).state is :running | :canceled { return store.at(slot).cancel(slot, boot) }
-  store.remove(slot)
-  none
 }
 
 // Whether this run of the server could still start a call's handler.
@@ -375,10 +452,10 @@ pub spec fn Calls.may_start(self, call: CallId) -> Bool { @ledger.may_start(call
 pub spec fn Calls.kept_answer(self, call: CallId) -> [u8]? {
   opaque
 
-  :started(slot) = @ledger.stage_of(call) else return none
-  record = try @store.get(slot)
-  if record.state is not :answered or record.shape.size > @store.buffer_size { return none }
-  @store.buffer(slot)[..record.shape.size]
+  :started(:slot(slot)) = @ledger.stage_of(call) else return none
+  record = try @room.store.get(slot)
+  if record.state is not :answered or record.shape.size > @room.store.buffer_size { return none }
+  @room.store.buffer(slot)[..record.shape.size]
 }
 
 // Whether a call that was awaited still is, and any answer that it had is still there.
@@ -396,12 +473,12 @@ pub spec fn is_before(first: CallId, second: CallId) -> Bool {
   first.caller == second.caller and first.number < second.number
 }
 
-// It's none for a slot that's free.
-pub spec fn Calls.state_of(self, slot: Slot) -> State? { @store.get(slot)?.state }
+// It's none for a place that's free.
+pub spec fn Calls.state_of(self, place: Place) -> State? { @room.get(place)?.state }
 
-// Whether a slot holds a running job, or its answer.
-pub spec fn Calls.holds_started(self, slot: Slot) -> Bool {
-  @state_of(slot) is some(:running | :canceled | :answered)
+// Whether a place holds a running job, or its answer.
+pub spec fn Calls.holds_started(self, place: Place) -> Bool {
+  @state_of(place) is some(:running | :canceled | :answered)
 }
 
 // Whether the ledger's stage for a call is the one that its record calls for. A canceled job
@@ -409,7 +486,7 @@ pub spec fn Calls.holds_started(self, slot: Slot) -> Bool {
 spec fn is_in_step(state: State, slot: Slot, stage: Stage) -> Bool {
   match state {
     :arriving(_) => stage == :arriving(slot)
-    :running | :answered => stage == :started(slot)
-    :canceled => stage == :started(slot) or stage is :forgotten
+    :running | :answered => stage == :started(:slot(slot))
+    :canceled => stage == :started(:slot(slot)) or stage is :forgotten
   }
 }

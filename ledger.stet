@@ -4,10 +4,21 @@
 // It's a hash table with linear probing, which takes 20 bytes a caller where a Map takes 40.
 
 import ./packet { CallId, Refusal }
+import ./shelf { Unit }
 import ./store { Slot }
 
-// A call that's arriving or started holds a slot of the store.
-pub type Stage = unseen | arriving(Slot) | started(Slot) | refused(Refusal) | stopped | forgotten
+// Where a call is kept. Only one that has been answered can be on the shelf.
+pub type Place = slot(Slot) | shelf(Unit)
+
+pub type Stage = unseen | arriving(Slot) | started(Place) | refused(Refusal) | stopped | forgotten
+
+pub fn Stage.place(self) -> Place? {
+  match self {
+    :arriving(slot) => :slot(slot)
+    :started(place) => place
+    :unseen | :refused(_) | :stopped | :forgotten => none
+  }
+}
 
 // A Stage in four bytes: its case in the low three bits, and what the case holds above them.
 type PackedStage = u32 where it % 8 != 3 or it / 8 < Refusal.all.size
@@ -18,10 +29,11 @@ fn pack(stage: Stage) -> PackedStage {
   match stage {
     :unseen => 0
     :arriving(slot) => slot * 8 + 1
-    :started(slot) => slot * 8 + 2
+    :started(:slot(slot)) => slot * 8 + 2
     :refused(refusal) => u32(Int(refusal)) * 8 + 3
     :stopped => 4
     :forgotten => 5
+    :started(:shelf(unit)) => unit * 8 + 6
   }
 }
 
@@ -29,9 +41,10 @@ fn unpack(packed: PackedStage) -> Stage {
   match packed % 8 {
     0 => :unseen
     1 => :arriving(packed / 8)
-    2 => :started(packed / 8)
+    2 => :started(:slot(packed / 8))
     3 => :refused(Refusal.all[packed / 8])
     4 => :stopped
+    6 => :started(:shelf(packed / 8))
     else => :forgotten
   }
 }
@@ -73,17 +86,14 @@ pub fn Ledger.stage(self, call: CallId) -> Stage {
   if call.number > entry.number { :unseen } else { :forgotten }
 }
 
-// Returns the slot that a caller's latest call holds.
-pub fn Ledger.slot_of(self, caller: u32) -> Slot? {
+// Returns where a caller's latest call is kept.
+pub fn Ledger.place_held_by(self, caller: u32) -> Place? {
   claim result == match @latest(caller) {
-    some((_, :arriving(slot) | :started(slot))) => some(slot)
-    else => none
+    some((_, stage)) => stage.place()
+    none => none
   }
 
-  match unpack(@entries[@position(caller)].stage) {
-    :arriving(slot) | :started(slot) => slot
-    :unseen | :refused(_) | :stopped | :forgotten => none
-  }
+  unpack(@entries[@position(caller)].stage).place()
 }
 
 // Moves on a call that hasn't ended. The caller's earlier calls are forgotten.

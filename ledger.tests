@@ -2,12 +2,14 @@ import random
 
 test "a later call leaves every earlier one forgotten, seen or not" {
   var ledger = Ledger.new(2)
-  ledger.record(CallId { caller: 1, number: 5 }, :started(3))
-  expect ledger.stage(CallId { caller: 1, number: 5 }) == :started(3) and ledger.slot_of(1) == 3
+  ledger.record(CallId { caller: 1, number: 5 }, :started(:slot(3)))
+  expect ledger.stage(CallId { caller: 1, number: 5 }) == :started(:slot(3))
+    and ledger.place_held_by(1) == :slot(3)
 
   ledger.record(CallId { caller: 1, number: 8 }, :refused(:no_room))
   expect ledger.stage(CallId { caller: 1, number: u64(each(0..8)) }) == :forgotten
-  expect ledger.stage(CallId { caller: 1, number: 9 }) == :unseen and ledger.slot_of(1) is none
+  expect ledger.stage(CallId { caller: 1, number: 9 }) == :unseen
+    and ledger.place_held_by(1) is none
   expect ledger.stage(CallId { caller: 2, number: 5 }) == :unseen
 }
 
@@ -18,11 +20,12 @@ test "a full ledger refuses strangers, and still serves those that it knows" {
   expect ledger.stage(CallId { caller: 1, number: 6 }) == :unseen
 }
 
-test "the highest slot is kept whole" {
+test "the highest slot or unit is kept whole" {
   var ledger = Ledger.new(1)
   call = CallId { caller: 0xffff_ffff, number: 0xffff_ffff_ffff_ffff }
-  ledger.record(call, :started((1 << 29) - 1))
-  expect ledger.stage(call) == :started((1 << 29) - 1)
+  place = each(Place.slot((1 << 29) - 1), Place.shelf((1 << 29) - 1))
+  ledger.record(call, :started(place))
+  expect ledger.stage(call) == :started(place)
 }
 
 type Few = u32 where it < 24
@@ -58,8 +61,8 @@ test "a full ledger finds every caller, though their entries collide" (seed: u32
   var ledger = Ledger.new(200), rng = random.new(seed)
   callers = Set.of(List.filled_by(200, _ => u32.wrap(rng.next()))).keys()
   for slot, caller in callers {
-    ledger.record(CallId { caller, number: 1 }, :started(Slot(slot)))
+    ledger.record(CallId { caller, number: 1 }, :started(:slot(Slot(slot))))
   }
 
-  for slot, caller in callers { expect ledger.slot_of(caller) == Slot(slot) }
+  for slot, caller in callers { expect ledger.place_held_by(caller) == :slot(Slot(slot)) }
 }

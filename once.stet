@@ -14,6 +14,7 @@ import ./calls
 import ./packet
 import ./pieces
 import ./server
+import ./shelf
 import ./store
 
 pub type Caller = caller.Caller
@@ -28,6 +29,7 @@ pub type Server<Address: Copy + Owned> = server.Server<Address>
 pub type ServerBoot = calls.ServerBoot
 pub type Limits = calls.Limits
 pub type SlotCount = store.SlotCount
+pub type UnitCount = shelf.UnitCount
 pub type Work = server.Work
 pub type Job = calls.Job
 pub type JobError = calls.JobError

@@ -43,7 +43,14 @@ fn forged(edit rng: random.Rng) -> List<u8> {
 test "forged packets can't crash a server, or start a job twice" (seed: u32) {
   var rng = random.new(seed), now = MonotonicTime.distant_past()
   for _ in 0..10 {
-    limits = Limits { slots: u32(rng.below(4)), max_request: 33, max_answer: 2, stall_after: 1s }
+    limits = Limits {
+      slots: u32(rng.below(4)),
+      max_request: 33,
+      max_answer: 2,
+      stall_after: 1s,
+      shelf_units: u32(rng.below(3)),
+    }
+
     var server = Server<Int>.new(1, limits), started = Set<Job>(), running = List<Job>()
     for _ in 0..100 {
       if server.receive(0, forged(edit rng), (_, _) => {}).run is some(job) {

@@ -1,8 +1,11 @@
 // The side that answers calls. It never resends by itself: a caller asks for whatever it lacks.
 
-import ./calls { Calls, Job, JobError, Limits, ServerBoot, is_before }
+import ./calls { Calls, Job, JobError, Limits, ServerBoot, Shortage, is_before }
+import ./ledger { Place }
 import ./packet { Body, CallId, Header, decode, encode }
+import ./peers { Peers }
 import ./pieces { Piece, Progress }
+import ./shelf { unit_size }
 import ./store { Slot }
 
 // What a packet gives you to do: a job to run, and a job that its caller no longer wants. Each is
@@ -10,21 +13,22 @@ import ./store { Slot }
 pub data Work { run: Job? = none, cancel: Job? = none }
 
 // An Address is whatever your network needs to send a packet back. At most one is kept for each
-// slot. A server can't be copied, since both copies could run the same call.
+// slot and unit. A server can't be copied, since both copies could run the same call.
 pub unique type Server<Address: Copy + Owned> {
   pub readonly boot: ServerBoot,
   pub readonly limits: Limits,
   calls: Calls,
-  // By slot, where each started call's caller was last heard from.
-  peers: List<Address>,
+  peers: Peers<Address>,
+  // A shelved answer is put together here to be sent.
+  gathered: List<u8>,
   outgoing: List<u8> = [],
   first_sweep: MonotonicTime? = none,
   // The seconds from the first sweep to the latest, which is never more than the true uptime.
   uptime: u32 = 0,
 }
   claim @calls.boot == @boot and @calls.limits == @limits
-  claim every slot: Slot {
-    if @calls.holds_started(slot) { slot < @peers.size }
+  claim every place: Place {
+    if @calls.holds_started(place) { @peers.get(place) is not none }
   }
   // Once a call can't start, it never can again.
   claim every method {
@@ -35,8 +39,8 @@ pub unique type Server<Address: Copy + Owned> {
   claim every method except [answer, stop] {
     every job: Job { not (old self).is_running(job) or @is_running(job) }
   }
-  // An answer stays as it was given. The three methods that may drop a call each say when.
-  claim every method except [receive, stop, sweep] {
+  // An answer stays as it was given. The methods that may drop a call each say when.
+  claim every method except [receive, stop, sweep, sweep_place] {
     every call: CallId { @calls.keeps(old @calls, call) }
   }
   claim every method except [answer] {
@@ -49,12 +53,15 @@ pub unique type Server<Address: Copy + Owned> {
 pub fn Server.new(boot: ServerBoot, limits: Limits = Limits {}) -> Server<Address> {
   claim result.started().is_empty() and result.uptime == 0 and result.first_sweep is none
 
-  var peers = List<Address>()
-  peers.reserve(limits.slots)
-  Server { boot, limits, calls: Calls.new(boot, limits), peers }
+  peers = Peers<Address>.new(limits.slots, limits.shelf_units)
+  longest = min(limits.max_shelved, limits.max_answer)
+  var gathered = List<u8>()
+  gathered.reserve(min(Int(longest), Int(limits.shelf_units) * unit_size))
+  Server { boot, limits, calls: Calls.new(boot, limits), peers, gathered }
 }
 
 pub fn Server.free_slots(self) -> Size { @calls.free_slots() }
+pub fn Server.free_units(self) -> Size { @calls.free_units() }
 
 // Takes in a packet, and returns what it gives you to do.
 pub fn Server.receive(edit self, source: Address, bytes: [u8], send: fn(Address, [u8])) -> Work {
@@ -132,9 +139,9 @@ pub fn Server.answer(edit self, job: Job, answer: [u8], send: fn(Address, [u8]))
     (succeeds and other == job) or @is_running(other) == (old self).is_running(other)
   }
 
-  if @calls.answer(job, answer) and @peer_of(job.slot) is some(peer) {
-    @send_answer(job.call(), job.slot, Progress {}, peer, send)
-  }
+  if not @calls.answer(job, answer) { return }
+  place = @shelve(job.slot)
+  if @peer_of(place) is some(peer) { @send_answer(job.call(), place, Progress {}, peer, send) }
 }
 
 // Ends a job without an answer. Its caller is told that the handler started and then stopped.
@@ -145,12 +152,12 @@ pub fn Server.stop(edit self, job: Job, send: fn(Address, [u8])) fails JobError 
     other == job or @is_running(other) == (old self).is_running(other)
   }
 
-  if @calls.stop(job) and @peer_of(job.slot) is some(peer) {
+  if @calls.stop(job) and @peer_of(:slot(job.slot)) is some(peer) {
     @tell(@header(job.call()), :stopped, peer, send)
   }
 }
 
-// Takes back slots from callers that have gone quiet. Call it about once a second.
+// Takes back room from callers that have gone quiet. Call it about once a second.
 pub fn Server.sweep(edit self, now: MonotonicTime, send: fn(Address, [u8])) {
   // The uptime that callers are told is never more than the time since the first sweep.
   claim @first_sweep == (old @first_sweep else now)
@@ -163,24 +170,39 @@ pub fn Server.sweep(edit self, now: MonotonicTime, send: fn(Address, [u8])) {
   @first_sweep = first_sweep
   @uptime = u32((now - first_sweep).seconds().clamp(0, 0xffff_ffff))
 
-  needs_room = @calls.begin_sweep()
-  for slot in 0..@limits.slots {
-    if @calls.sweep(slot, now, needs_room) is some(call) and @peer_of(slot) is some(peer) {
-      @tell(@header(call), :ask, peer, send)
-    }
+  shortage = @calls.begin_sweep()
+  for slot in 0..@limits.slots { @sweep_place(:slot(slot), now, shortage, send) }
+  for unit in 0..@calls.shelf_reach() { @sweep_place(:shelf(unit), now, shortage, send) }
+}
+
+fn Server.sweep_place(
+  edit self,
+  place: Place,
+  now: MonotonicTime,
+  shortage: Shortage,
+  send: fn(Address, [u8]),
+) {
+  claim if @limits.abandon_after is none {
+    every call: CallId { @calls.keeps(old @calls, call) }
+  }
+
+  if @calls.sweep(place, now, shortage) is some(call) and @peer_of(place) is some(peer) {
+    @tell(@header(call), :ask, peer, send)
   }
 }
 
-fn note_peer<Address: Copy + Owned>(edit peers: List<Address>, slot: Slot, peer: Address) {
-  peers.grow_to(slot + 1, peer)
-  peers[slot] = peer
+// Shelves a slot's answer if it can, along with its caller's address. Returns where they now are.
+fn Server.shelve(edit self, slot: Slot) -> Place {
+  unit = @calls.shelve(slot) else return :slot(slot)
+  if @peers.get(:slot(slot)) is some(peer) { @peers.set(:shelf(unit), peer) }
+  :shelf(unit)
 }
 
 // This is never none. It's optional so that an importer's build has no guard to prove.
-fn Server.peer_of(self, slot: Slot) -> Address? {
-  proved require slot < @peers.size
+fn Server.peer_of(self, place: Place) -> Address? {
+  proved require @peers.get(place) is not none
 
-  @peers.get(slot)
+  @peers.get(place)
 }
 
 fn Server.take_piece(
@@ -211,7 +233,7 @@ fn Server.take_piece(
     // Each repeated piece brings back only the first piece of an answer, and not a whole batch.
     :not_arriving => @report(call, Progress { mask: ~u32(1) }, source, send)
     :started(job) => {
-      note_peer(edit @peers, job.slot, source)
+      @peers.set(:slot(job.slot), source)
       return job
     }
   }
@@ -222,17 +244,18 @@ fn Server.take_piece(
 // Tells a caller how its call stands. `have` is how much it has of the answer.
 fn Server.report(edit self, call: CallId, have: Progress, to: Address, send: fn(Address, [u8])) {
   header = @header(call)
-  match @calls.stage(call) {
+  stage = @calls.stage(call)
+  match stage {
     :unseen => @tell(header, :received(Progress {}), to, send)
     :refused(refusal) => @tell(header, :refused(refusal), to, send)
     :stopped => @tell(header, :stopped, to, send)
     :forgotten => @tell(header, :forgotten, to, send)
-    :arriving(slot) | :started(slot) => {
-      note_peer(edit @peers, slot, to)
-      match @calls.hear_about(slot) {
+    :arriving(_) | :started(_) => if stage.place() is some(place) {
+      @peers.set(place, to)
+      match @calls.hear_about(place) {
         :arriving(progress) => @tell(header, :received(progress), to, send)
         :running | :canceled => @tell(header, :working, to, send)
-        :answered => @send_answer(call, slot, have, to, send)
+        :answered => @send_answer(call, place, have, to, send)
       }
     }
   }
@@ -241,16 +264,17 @@ fn Server.report(edit self, call: CallId, have: Progress, to: Address, send: fn(
 fn Server.send_answer(
   edit self,
   call: CallId,
-  slot: Slot,
+  place: Place,
   have: Progress,
   to: Address,
   send: fn(Address, [u8]),
 ) {
-  proved require @calls.stage(call) == :started(slot) and @calls.state_of(slot) is some(:answered)
+  proved require @calls.stage(call) == :started(place) and @calls.state_of(place) is some(:answered)
 
-  (answer, shape) = @calls.answer_in(slot)
   header = @header(call)
-  asks = @calls.is_crowded()
+  asks = @calls.crowding().affects(place)
+  if place is :shelf(unit) { @calls.gather(unit, edit @gathered) }
+  (answer, shape) = @calls.answer_in(place, @gathered)
   have.each_missing(shape, index => {
     piece = Piece.of(answer, shape, index)
     encode(header, if asks { :answer_and_ask(piece) } else { :answer(piece) }, edit @outgoing)

@@ -44,7 +44,7 @@ test "a repeated request starts one job, and gets the same answer again" {
 }
 
 test "the next call acknowledges an answer, and takes over its slot" {
-  var rig = Rig(Limits { slots: 1 })
+  var rig = Rig(Limits { slots: 1, shelf_units: 0 })
   rig.answer(try rig.hear(7, 1, piece("a")), "A")
   rig.answer(try rig.hear(7, 2, piece("b")), "B")
   expect rig.hear(7, 1, piece("a")) is none
@@ -52,7 +52,7 @@ test "the next call acknowledges an answer, and takes over its slot" {
 }
 
 test "a call that found no room stays refused once there is room" {
-  var rig = Rig(Limits { slots: 1, max_request: 4 })
+  var rig = Rig(Limits { slots: 1, max_request: 4, shelf_units: 0 })
   rig.answer(try rig.hear(7, 1, piece("a")), "A")
   expect rig.hear(8, 1, piece("b")) is none
   expect rig.hear(7, 2, piece("large")) is none and rig.server.free_slots() == 1
@@ -145,7 +145,7 @@ fn Kept.is_due(self, now: MonotonicTime) -> Bool {
 test "an ask goes out just when it's due and room is short" (seed: u32) {
   var rng = random.new(seed), now = MonotonicTime.distant_past()
   slots = rng.between(1, 6)
-  var rig = Rig(Limits { slots: u32(slots) })
+  var rig = Rig(Limits { slots: u32(slots), shelf_units: 0 })
   var numbers = [u64(1); 6], kept = Map<u32, Kept>(), was_short = false
   for _ in 0..1000 {
     caller = u32(rng.below(numbers.size))
@@ -194,7 +194,8 @@ test "an ask goes out just when it's due and room is short" (seed: u32) {
 }
 
 test "the waits are still doubling after thousands of years" {
-  var rig = Rig(Limits { slots: 1 }), now = MonotonicTime.distant_past()
+  var rig = Rig(Limits { slots: 1, shelf_units: u32(each(0, 1)) })
+  var now = MonotonicTime.distant_past()
   rig.answer(try rig.hear(7, 1, piece("a")), "A")
   expect rig.sweep(now).is_empty() and rig.sweep(now) == [7]
   for doublings in 0..40 {

@@ -3,7 +3,7 @@
 // An answer is a chain of units, which may lie anywhere, so every free unit can be used and nothing
 // is ever moved. It's known by its first unit.
 
-const unit_size = 32
+pub const unit_size = 32
 
 // The ledger keeps a unit's number in 29 bits.
 pub type Unit = u32 where it < 1 << 29

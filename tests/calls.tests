@@ -9,7 +9,7 @@ test "each short call takes two packets, with nothing sent afterward" {
     _ = world.call(0, "call {n}")
     world.run_for(1h)
     expect world.was_answered("call {n}") and world.packets() == 2 * n
-    expect world.server.free_slots() == 255
+    expect world.room_in_use() == (0, 1)
   }
 }
 
@@ -130,7 +130,7 @@ test "a restarted caller doesn't get the answer to its earlier self" {
   world.callers[0] = Caller.new(0, 1, server_boot: 1)
   world.replay(1)
   _ = world.call(0, "after")
-  expect world.was_answered("after") and world.server.free_slots() == 255
+  expect world.was_answered("after") and world.room_in_use() == (0, 1)
 }
 
 test "a restart before a call only spoils it if the caller doesn't trust its clock" {

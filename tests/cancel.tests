@@ -79,7 +79,7 @@ test "a caller's restart cancels the call that it left running" {
   world.callers[0] = Caller.new(0, 1)
   _ = world.call(0, "next")
   expect world.cancels["slow"] == 1 and world.was_answered("next")
-  expect world.server.free_slots() == 255
+  expect world.room_in_use() == (0, 1)
 }
 
 test "a canceled call waits out an outage that's shorter than give_up_after" {

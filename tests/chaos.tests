@@ -60,6 +60,8 @@ fn check_rules(seed: Int) -> Set<Text> {
     max_callers: u32(rng.between(4, 8)),
     stall_after: 2s,
     abandon_after: if rng.chance(0.3) { 1s } else { none },
+    shelf_units: u32([0, 1, 3, 20, 40][rng.below(5)]),
+    max_shelved: u32([8, 512, 600][rng.below(3)]),
   }
 
   jitter = [0s, 20ms, 2s][rng.below(3)]
@@ -101,14 +103,14 @@ fn check_rules(seed: Int) -> Set<Text> {
     }
   }
 
-  // No slot has leaked: one more call and an acknowledgment from each caller leave the store empty.
+  // No room has leaked: one more call and an acknowledgment from each caller leave it all free.
   for id in 0..caller_count {
     _ = world.call(id, "last {id}")
     world.acknowledge(id)
   }
 
   world.run_for(10s)
-  expect world.server.free_slots() == limits.slots
+  expect world.room_in_use() == (0, 0)
   seen
 }
 

@@ -55,16 +55,17 @@ test "a caller that has moved hears that its job stopped" {
 }
 
 test "a kept answer is replayed to the new address, and asked for there" {
-  var world = World(limits: Limits { slots: 1 })
+  shelf_units = u32(each(0, 1))
+  var world = World(limits: Limits { slots: 1, shelf_units })
 
   // The first answer goes to the old address, and the acknowledgment of the second is lost.
   world.net.lose = [4]
   world.start(0, "call")
   world.move(0)
   world.run_for(300ms)
-  expect world.was_answered("call") and world.server.free_slots() == 0
+  expect world.was_answered("call") and world.room_in_use() == (1 - shelf_units, shelf_units)
   world.run_for(3s)
-  expect world.server.free_slots() == 1
+  expect world.room_in_use() == (0, 0)
 }
 
 test "a late copy from the old address only delays the answer until the next probe" {

@@ -1,21 +1,23 @@
+// How slots are kept and taken back. Where there's no shelf, that's so that answers stay in them.
+
 import once { Caller, Limits }
 import ./world { World }
 
 test "many callers take turns with a few slots, for one more packet each" {
-  var world = World(callers: 50, limits: Limits { slots: 4 })
+  var world = World(callers: 50, limits: Limits { slots: 4, shelf_units: 0 })
   for id in 0..50 { expect world.call(id, "call {id}") is :answered(_) }
   expect world.packets() == 3 * 2 + 47 * 3
 }
 
 test "a store with a slot for every caller never asks" {
-  var world = World(callers: 4, limits: Limits { slots: 4, max_callers: 4 })
+  var world = World(callers: 4, limits: Limits { slots: 4, max_callers: 4, shelf_units: 0 })
   for id in 0..4 { _ = world.call(id, "call {id}") }
   world.run_for(1m)
   expect world.packets() == 8 and world.server.free_slots() == 0
 }
 
 test "a lost acknowledgment is asked for again, even of a caller that has restarted" {
-  var world = World(limits: Limits { slots: 1 })
+  var world = World(limits: Limits { slots: 1, shelf_units: 0 })
   world.net.lose = [2, 3, 5]
   _ = world.call(0, "call")
   if each(false, true) { world.callers[0] = Caller.new(0, 1) }
@@ -26,7 +28,7 @@ test "a lost acknowledgment is asked for again, even of a caller that has restar
 }
 
 test "a brief crowd makes the server take back the slots of idle callers" {
-  var world = World(callers: 4, limits: Limits { slots: 4 })
+  var world = World(callers: 4, limits: Limits { slots: 4, shelf_units: 0 })
   for id in 0..3 { _ = world.call(id, "call {id}") }
   world.run_for(1m)
   expect world.server.free_slots() == 1
@@ -36,7 +38,7 @@ test "a brief crowd makes the server take back the slots of idle callers" {
 }
 
 test "an answer that hasn't arrived is kept, however much its slot is needed" {
-  var world = World(callers: 2, limits: Limits { slots: 1 })
+  var world = World(callers: 2, limits: Limits { slots: 1, shelf_units: 0 })
   world.settings.retry_after = 1h
   world.settings.give_up_after = 2h
   world.net.lose = [1]
@@ -48,7 +50,7 @@ test "an answer that hasn't arrived is kept, however much its slot is needed" {
 }
 
 test "with abandon_after, an answer is dropped, and its call still isn't run again" {
-  var world = World(limits: Limits { abandon_after: 10m })
+  var world = World(limits: Limits { abandon_after: 10m, shelf_units: 0 })
   world.settings.retry_after = 1h
   world.settings.give_up_after = 2h
   world.net.lose = [1]
@@ -75,13 +77,13 @@ test "an incomplete request loses its slot once its caller goes quiet" {
 }
 
 test "a caller can release its answer before it sleeps" {
-  var world = World()
+  var world = World(limits: each(Limits {}, Limits { shelf_units: 0 }))
   world.start(0, "call")
   world.acknowledge(0)  // This is too early, so it does nothing.
   world.run_for(1s)
   world.acknowledge(0)
   world.run_for(1s)
-  expect world.packets() == 3 and world.server.free_slots() == 256
+  expect world.packets() == 3 and world.room_in_use() == (0, 0)
 
   world.replay(0)
   world.run_for(1s)
@@ -97,12 +99,18 @@ test "giving up ends a call at once, and cancels its job" {
   world.give_up(0)
   expect world.outcomes["slow"] == :unknown(:gave_up)
   world.run_for(10s)
-  expect world.cancels["slow"] == 1 and world.server.free_slots() == 256
+  expect world.cancels["slow"] == 1 and world.room_in_use() == (0, 0)
 }
 
 test "every slot has room for the largest request and the largest answer" {
   (max_request, max_answer) = each((1, 700), (700, 1), (40, 41), (41, 40), (1, 0))
-  limits = Limits { slots: 3, max_request: u32(max_request), max_answer: u32(max_answer) }
+  limits = Limits {
+    slots: 3,
+    max_request: u32(max_request),
+    max_answer: u32(max_answer),
+    shelf_units: 0,
+  }
+
   var world = World(callers: 3, limits)
   world.answer_size = Size(max_answer)
   world.work_time = 1s
@@ -120,7 +128,7 @@ test "every slot has room for the largest request and the largest answer" {
 }
 
 test "abandon_after counts from the answer, however long the job ran in silence" {
-  var world = World(limits: Limits { abandon_after: 1m })
+  var world = World(limits: Limits { abandon_after: 1m, shelf_units: 0 })
   world.work_time = 10m
   world.start(0, "slow")
   world.asleep.add(0)
@@ -131,7 +139,7 @@ test "abandon_after counts from the answer, however long the job ran in silence"
 }
 
 test "a caller that overhears an ask for another doesn't release that one's answer" {
-  var world = World(callers: 2, limits: Limits { slots: 1 })
+  var world = World(callers: 2, limits: Limits { slots: 1, shelf_units: 0 })
 
   // Caller 1 has finished a call with the same number as caller 0's, or a later one too.
   for n in 0..each(1, 2) { _ = world.call(1, "other {n}") }

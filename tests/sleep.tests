@@ -14,7 +14,7 @@ fn call_and_sleep(edit world: World, id: Int, request: Str) {
 }
 
 // The store's only slot holds the answer of a sleeping device, whose acknowledgment was lost.
-fn world_with_lost_acknowledgment(limits: Limits = Limits { slots: 1 }) -> World {
+fn world_with_lost_acknowledgment(limits: Limits = Limits { slots: 1, shelf_units: 0 }) -> World {
   var world = World(limits: limits)
   world.net.lose = [2]
   call_and_sleep(edit world, 0, "call")
@@ -23,7 +23,7 @@ fn world_with_lost_acknowledgment(limits: Limits = Limits { slots: 1 }) -> World
 
 test "a busy device doesn't make the server fill the channel with asks" {
   sleepers = 192
-  var world = World(callers: sleepers + 1)
+  var world = World(callers: sleepers + 1, limits: Limits { shelf_units: 0 })
   for id in 0..sleepers { call_and_sleep(edit world, id, "sleeper {id}") }
 
   before = world.packets()
@@ -53,7 +53,7 @@ test "a device that listens again after ten minutes is asked by minute 18" {
 }
 
 test "an hour with enough room doesn't put off the first ask" {
-  var world = World(callers: 4, limits: Limits { slots: 4 })
+  var world = World(callers: 4, limits: Limits { slots: 4, shelf_units: 0 })
   for id in 0..3 { _ = world.call(id, "call {id}") }
   world.run_for(1h)
   expect world.packets() == 6
@@ -63,7 +63,7 @@ test "an hour with enough room doesn't put off the first ask" {
 }
 
 test "a device that sleeps in the middle of its call gets its answer when it wakes" {
-  var world = World(callers: 2, limits: Limits { slots: 1 })
+  var world = World(callers: 2, limits: Limits { slots: 1, shelf_units: 0 })
   world.net.lose = [1]
   world.start(0, "sleepy")
   world.asleep.add(0)
@@ -76,10 +76,10 @@ test "a device that sleeps in the middle of its call gets its answer when it wak
   expect world.was_answered("sleepy")
 }
 
-test "2,000 sensors that sleep between calls take fewer than five packets a call" {
+test "with no shelf, 2,000 sensors that sleep between calls take fewer than five packets a call" {
   sensors = 2000
   calls = sensors * 4
-  var world = World(callers: sensors)
+  var world = World(callers: sensors, limits: Limits { shelf_units: 0 })
   start = world.now()
   for turn in 0..calls {
     call_and_sleep(edit world, turn % sensors, "reading {turn}")
@@ -90,7 +90,8 @@ test "2,000 sensors that sleep between calls take fewer than five packets a call
 }
 
 test "asks don't put off abandon_after" {
-  var world = world_with_lost_acknowledgment(Limits { slots: 1, abandon_after: 10m })
+  var world =
+    world_with_lost_acknowledgment(Limits { slots: 1, abandon_after: 10m, shelf_units: 0 })
   world.run_for(10m)
   expect world.server.free_slots() == 0
   world.run_for(2s)
@@ -103,7 +104,8 @@ test "however busy the others are, a silent device is sent little, and keeps its
 ) {
   var rng = random.new(seed)
   others = 6
-  var world = World(callers: 1 + others, limits: Limits { slots: u32(rng.between(1, 6)) })
+  limits = Limits { slots: u32(rng.between(1, 6)), shelf_units: u32([0, 1, 4][rng.below(3)]) }
+  var world = World(callers: 1 + others, limits)
   world.answer_size = [0, 8, 50, 600][rng.below(4)]
   world.work_time = [0s, 100ms][rng.below(2)]
 

@@ -59,6 +59,11 @@ pub fn World.packets(self) -> Size { @net.tape.size }
 pub fn World.packets_to(self, id: Int) -> Size { @net.tape.count(sent => sent.target == id) }
 pub fn World.run_count(self, request: [u8]) -> Int { @runs.get(request) else 0 }
 
+// How many of the server's slots and units aren't free.
+pub fn World.room_in_use(self) -> (Int, Int) {
+  (@server.limits.slots - @server.free_slots(), @server.limits.shelf_units - @server.free_units())
+}
+
 // Whether the handler ran once for this request, and its caller got what it answered.
 pub fn World.was_answered(self, request: [u8]) -> Bool {
   :answered(answer) = (@outcomes.get(request) else return false) else return false

@@ -1,0 +1,96 @@
+// Short answers, which move to the shelf and free their slots.
+
+import once { Limits }
+import ./world { World }
+
+// Each answer fits in one packet.
+fn world_with(limits: Limits) -> World {
+  var world = World(callers: 5, limits)
+  world.settings.piece_size = 1024
+  world
+}
+
+// Makes a call, and loses any acknowledgment. Returns the number of the request's packet, and
+// whether the answer asked to be acknowledged.
+fn call_and_sleep(edit world: World, id: Int, answer_size: Size) -> (Int, Bool) {
+  request = world.packets()
+  world.answer_size = answer_size
+  world.net.lose = [request + 2]
+  _ = world.call(id, "call {id}")
+  world.net.lose.clear()
+  world.asleep.add(id)
+  expect world.was_answered("call {id}")
+  (request, world.packets() == request + 3)
+}
+
+fn acknowledge(edit world: World, id: Int) {
+  world.acknowledge(id)
+  world.run_for(1ms)
+}
+
+// A late copy of a request brings back that call's own answer, and runs nothing.
+fn check_late_copy(edit world: World, id: Int, request: Int) {
+  before = world.packets()
+  world.replay(request)
+  world.run_for(2ms)
+  expect world.packets() == before + 1 and world.run_count("call {id}") == 1
+
+  // The answer comes just before the checksum.
+  sent = world.net.tape[before]
+  expect sent.target == id
+  expect sent.bytes[once.packet_overhead - 4..sent.bytes.size - 4] == world.answers["call {id}"]
+}
+
+test "an answer takes whole units, and one that's too long keeps its slot" {
+  var world = world_with(Limits {})
+  for id, (size, free) in [(0, 8191), (32, 8190), (33, 8188), (512, 8172), (513, 8172)] {
+    _ = call_and_sleep(edit world, id, size)
+    expect world.server.free_units() == free
+    expect world.server.free_slots() == if size == 513 { 255 } else { 256 }
+  }
+}
+
+test "only a crowded shelf asks, and scattered units hold an answer" {
+  var world = world_with(Limits { slots: 1, shelf_units: 4 }), requests = List<Int>()
+  for id in 0..4 {
+    (request, was_asked) = call_and_sleep(edit world, id, 32)
+    requests.push(request)
+    expect was_asked == (id == 3)
+  }
+
+  for id in [0, 2] { acknowledge(edit world, id) }
+  requests.push(call_and_sleep(edit world, 4, 64).0)
+  expect world.room_in_use() == (0, 4)
+  for id in [1, 3, 4] { check_late_copy(edit world, id, requests[id]) }
+}
+
+test "a shelved answer is asked for, and then abandoned" {
+  var world = world_with(Limits { slots: 1, shelf_units: 1, abandon_after: 60s })
+  world.net.lose = [1]
+  world.answer_size = 2
+  world.start(0, "sleepy")
+  world.asleep.add(0)
+  for second in 1..=61 {
+    world.run_for(1s)
+    expect world.room_in_use() == (0, if second < 61 { 1 } else { 0 })
+  }
+
+  expect world.packets_to(0) == 1 + 6  // Its answer, and the asks.
+  world.asleep.clear()
+  world.run_for(1s)
+  expect world.outcomes["sleepy"] == :unknown(:forgotten) and world.run_count("sleepy") == 1
+}
+
+test "with a slot for every caller, a full shelf never asks" {
+  var world = world_with(Limits { slots: 2, max_callers: 2, shelf_units: 2 })
+  for id in 0..2 { _ = world.call(id, "call {id}") }
+  world.run_for(1m)
+  expect world.packets() == 4 and world.room_in_use() == (0, 2)
+}
+
+test "a new call needs a free slot, and releases a shelved answer even if it gets none" {
+  var world = world_with(Limits { slots: 1 })
+  _ = world.call(0, "first")
+  _ = call_and_sleep(edit world, 1, 513)
+  expect world.call(0, "second") == :refused(:no_room) and world.room_in_use() == (1, 0)
+}
