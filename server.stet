@@ -157,7 +157,8 @@ pub fn Server.stop(edit self, job: Job, send: fn(Address, [u8])) fails JobError 
   }
 }
 
-// Takes back room from callers that have gone quiet. Call it about once a second.
+// Takes back room from callers that have gone quiet, and then shelves the answers that now fit.
+// Call it about once a second.
 pub fn Server.sweep(edit self, now: MonotonicTime, send: fn(Address, [u8])) {
   // The uptime that callers are told is never more than the time since the first sweep.
   claim @first_sweep == (old @first_sweep else now)
@@ -173,6 +174,9 @@ pub fn Server.sweep(edit self, now: MonotonicTime, send: fn(Address, [u8])) {
   shortage = @calls.begin_sweep()
   for slot in 0..@limits.slots { @sweep_place(:slot(slot), now, shortage, send) }
   for unit in 0..@calls.shelf_reach() { @sweep_place(:shelf(unit), now, shortage, send) }
+
+  // One pass is enough, since an answer that doesn't fit won't once others are shelved.
+  for slot in 0..@limits.slots { _ = @shelve(slot) }
 }
 
 fn Server.sweep_place(

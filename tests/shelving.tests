@@ -94,3 +94,33 @@ test "a new call needs a free slot, and releases a shelved answer even if it get
   _ = call_and_sleep(edit world, 1, 513)
   expect world.call(0, "second") == :refused(:no_room) and world.room_in_use() == (1, 0)
 }
+
+test "a sweep shelves an answer once there's room for it" {
+  var world = world_with(Limits { slots: 1, shelf_units: 1 })
+  _ = call_and_sleep(edit world, 0, 2)
+  (kept, _) = call_and_sleep(edit world, 1, 2)
+  refused = world.packets()
+  expect world.call(2, "too soon") == :refused(:no_room)
+
+  acknowledge(edit world, 0)
+  expect world.room_in_use() == (1, 0)
+  world.run_for(1s)
+  expect world.room_in_use() == (0, 1)
+
+  check_late_copy(edit world, 1, kept)
+  world.replay(refused)
+  world.run_for(2ms)
+  expect world.net.tape.last() == world.net.tape[refused + 1] and world.run_count("too soon") == 0
+  _ = call_and_sleep(edit world, 2, 4096)
+}
+
+test "a sweep shelves in the order of the slots, and passes over an answer that doesn't fit" {
+  var world = world_with(Limits { shelf_units: 3 })
+  for id, size in [96, 64, 64, 32, 32] { _ = call_and_sleep(edit world, id, size) }
+  acknowledge(edit world, 0)
+  world.run_for(1s)
+  expect world.room_in_use() == (2, 3)
+
+  for id in [1, 3] { acknowledge(edit world, id) }
+  expect world.room_in_use() == (2, 0)
+}
