@@ -1,8 +1,13 @@
 import random
 import ./pieces { Shape }
 
-// A server, and a line for each packet that it has sent.
-unique type Rig { server: Server<Int>, said: List<Text> = [] }
+// A server, and a line for each packet that it has sent. Packets come to it from `address`.
+unique type Rig {
+  server: Server<Int>,
+  address: Int = 7,
+  said: List<Text> = [],
+  last_packet: (Int, List<u8>)? = none,
+}
 
 fn Rig.new(limits: Limits = Limits {}) -> Rig { Rig { server: Server<Int>.new(1, limits) } }
 
@@ -18,14 +23,26 @@ fn describe(bytes: [u8]) -> Text {
   }
 }
 
-fn Rig.hear(edit self, caller: u32, number: u64, body: Body, server_boot: u32 = 1) -> Job? {
+fn packet_of(caller: u32, number: u64, body: Body, server_boot: u32 = 1) -> List<u8> {
   var bytes = List<u8>()
   encode(Header { call: CallId { caller, number }, server_boot }, body, edit bytes)
-  @server.receive(caller, bytes, (_, packet) => @said.push(describe(packet))).run
+  bytes
 }
 
-fn Rig.answer(edit self, job: Job, answer: Str) {
-  @server.answer(job, answer, (_, packet) => @said.push(describe(packet)))
+fn Rig.hear(edit self, caller: u32, number: u64, body: Body, server_boot: u32 = 1) -> Job? {
+  work = @server.receive(@address, packet_of(caller, number, body, server_boot), (to, packet) => {
+    @said.push(describe(packet))
+    @last_packet = (to, copy packet)
+  })
+
+  work.run
+}
+
+fn Rig.answer(edit self, job: Job, answer: [u8]) {
+  @server.answer(job, answer, (to, packet) => {
+    @said.push(describe(packet))
+    @last_packet = (to, copy packet)
+  })
 }
 
 // One piece of a request that's cut into fours.
@@ -122,7 +139,7 @@ test "a stopped job is over" {
   expect rig.server.free_slots() == 256
 }
 
-// Sweeps, and returns the callers that were asked for an acknowledgment.
+// Sweeps, and returns the addresses that were asked for an acknowledgment.
 fn Rig.sweep(edit self, now: MonotonicTime) -> List<Int> {
   var asked = List<Int>()
   @server.sweep(now, (to, packet) => {
@@ -133,63 +150,142 @@ fn Rig.sweep(edit self, now: MonotonicTime) -> List<Int> {
   asked.sorted()
 }
 
-// A model of one kept answer: the sweeps and the asks since it was given, or its caller was last
-// heard from about it.
-type Kept { sweeps: Int = 0, asks: List<MonotonicTime> = [] }
+// A model of one kept answer. The sweeps and the asks are those since it was given, or its caller
+// was last heard from about it.
+type Kept {
+  answer: List<u8>,
+  address: Int,
+  slot: Slot?,  // It's none once the answer is shelved.
+  sweeps: List<MonotonicTime> = [],
+  asks: List<MonotonicTime> = [],
+}
+
+fn Kept.units(self) -> Int { max(1, (@answer.size + 31) / 32) }
 
 fn Kept.is_due(self, now: MonotonicTime) -> Bool {
-  latest = @asks.last() else return @sweeps >= 2
+  latest = @asks.last() else return @sweeps.size >= 2
   now - latest >= 1s * Int(2).pow(@asks.size - 1)
 }
 
-test "an ask goes out just when it's due and room is short" (seed: u32) {
+// A model of a server whose handlers answer at once.
+type Model {
+  limits: Limits,
+  kept: Map<u32, Kept> = Map(),
+  were_slots_crowded: Bool = false,
+  was_shelf_crowded: Bool = false,
+}
+
+fn Model.slots_used(self) -> Int { @kept.count((_, kept) => kept.slot is not none) }
+
+fn Model.units_used(self) -> Int {
+  @kept.map((_, kept) => if kept.slot is none { kept.units() } else { 0 }).sum()
+}
+
+fn Model.is_crowded(self, on_shelf: Bool) -> Bool {
+  if @limits.slots >= @limits.max_callers { return false }
+  if on_shelf { return @units_used() * 4 > @limits.shelf_units * 3 }
+  @slots_used() * 4 > @limits.slots * 3
+}
+
+fn Model.shelve(edit self, caller: u32) {
+  if @kept[caller].answer.size > @limits.max_shelved { return }
+  if @units_used() + @kept[caller].units() > @limits.shelf_units { return }
+  @kept[caller].slot = none
+  if @is_crowded(on_shelf: true) { @was_shelf_crowded = true }
+}
+
+// Returns the addresses that are asked for an acknowledgment.
+fn Model.sweep(edit self, now: MonotonicTime) -> List<Int> {
+  are_slots_short = replace(edit @were_slots_crowded, false) or @is_crowded(on_shelf: false)
+  is_shelf_short = replace(edit @was_shelf_crowded, false) or @is_crowded(on_shelf: true)
+  for _, edit kept in @kept { kept.sweeps.push(now) }
+  if @limits.abandon_after is some(limit) {
+    @kept.retain((_, kept) => now - kept.sweeps[0] < limit)
+  }
+
+  var asked = List<Int>(), in_slots = List<(Slot, u32)>()
+  for caller, edit kept in @kept {
+    is_short = if kept.slot is none { is_shelf_short } else { are_slots_short }
+    if is_short and kept.is_due(now) {
+      kept.asks.push(now)
+      asked.push(kept.address)
+    }
+
+    if kept.slot is some(slot) { in_slots.push((slot, caller)) }
+  }
+
+  for (_, caller) in in_slots.sorted() { @shelve(caller) }
+  asked.sorted()
+}
+
+// The one packet that carries a caller's answer.
+fn Model.packet(self, caller: u32, number: u64) -> List<u8> {
+  kept = @kept[caller]
+  whole = one_piece(kept.answer)
+  body: Body = if @is_crowded(kept.slot is none) { :answer_and_ask(whole) } else { :answer(whole) }
+  packet_of(caller, number, body)
+}
+
+fn one_piece(message: [u8]) -> Piece {
+  Piece { shape: Shape { size: u32(message.size), piece_size: 1024 }, index: 0, bytes: message }
+}
+
+test "answers are kept, shelved, asked for and abandoned just as a plain model says" (seed: u32) {
+  set_time_limit(120s)
   var rng = random.new(seed), now = MonotonicTime.distant_past()
-  slots = rng.between(1, 6)
-  var rig = Rig(Limits { slots: u32(slots), shelf_units: 0 })
-  var numbers = [u64(1); 6], kept = Map<u32, Kept>(), was_short = false
-  for _ in 0..1000 {
+  limits = Limits {
+    slots: u32(rng.between(1, 6)),
+    max_callers: u32(rng.between(6, 7)),
+    abandon_after: if rng.chance(0.3) { 5s } else { none },
+    shelf_units: u32([0, 0, 1, 2, 4, 5, 8][rng.below(7)]),
+    max_shelved: u32([0, 64, 512, 512][rng.below(4)]),
+  }
+
+  var rig = Rig(limits), model = Model { limits }, numbers = [u64(1); 6]
+  request: Body = :request(one_piece("a"))
+  for turn in 0..1000 {
+    // Every packet comes from a new address.
+    rig.address = turn
+    rig.last_packet = none
     caller = u32(rng.below(numbers.size))
     number = numbers[caller]
     match rng.below(20) {
-      0..=1 => {
+      0..=3 => {
         numbers[caller] += 1
-        if rig.hear(caller, number + 1, piece("a")) is some(job) {
-          rig.answer(job, "A")
-          kept[caller] = Kept {}
-        }
+        _ = model.kept.swap_remove(caller)
+        job = rig.hear(caller, number + 1, request)
+        expect (job is none) == (model.slots_used() == limits.slots)
 
-        if kept.size * 4 > slots * 3 { was_short = true }
+        answer = rng.bytes([0, 2, 32, 33, 64, 65, 100][rng.below(7)])
+        if job?.slot is some(slot) { model.kept[caller] = Kept { answer, address: turn, slot } }
+        if model.is_crowded(on_shelf: false) { model.were_slots_crowded = true }
+        if job is some(started) {
+          rig.answer(started, answer)
+          model.shelve(caller)
+          expect rig.last_packet == (turn, model.packet(caller, number + 1))
+        }
       }
-      2 => {
+      4..=5 => {
         _ = rig.hear(caller, number, :done)
-        _ = kept.swap_remove(caller)
+        _ = model.kept.swap_remove(caller)
       }
-      3 => if kept.has(caller) {
-        bodies: [Body; 3] = [piece("a"), :probe(Progress {}), :cancel(Progress {})]
-        _ = rig.hear(caller, number, bodies[rng.below(3)])
-        kept[caller] = Kept {}
+      6 => if edit model.kept.get(caller) is some(kept) {
+        kept = Kept { answer: kept.answer, address: turn, slot: kept.slot }
+        bodies: [Body; 3] = [request, :probe(Progress {}), :cancel(Progress {})]
+        expect rig.hear(caller, number, bodies[rng.below(3)]) is none
+        expect rig.last_packet == (turn, model.packet(caller, number))
       }
       // These aren't about the answer that's kept.
-      4 => _ = rig.hear(caller, number - 1, :probe(Progress {}))
-      5 => _ = rig.hear(caller, number, :probe(Progress {}), server_boot: 2)
+      7 => _ = rig.hear(caller, number - 1, :probe(Progress {}))
+      8 => _ = rig.hear(caller, number, :probe(Progress {}), server_boot: 2)
       else => {
         now += [0s, 1us, 1s - 1us, 1s, 1s, 1s, 2s, 5s, 1m, 24h][rng.below(10)]
-        is_short = was_short or kept.size * 4 > slots * 3
-        was_short = false
-        var due = List<Int>()
-        for id, edit answer in kept {
-          answer.sweeps += 1
-          if is_short and answer.is_due(now) {
-            answer.asks.push(now)
-            due.push(id)
-          }
-        }
-
-        expect rig.sweep(now) == due.sorted()
+        expect rig.sweep(now) == model.sweep(now)
       }
     }
 
-    expect rig.server.free_slots() == slots - kept.size
+    expect rig.server.free_slots() == limits.slots - model.slots_used()
+    expect rig.server.free_units() == limits.shelf_units - model.units_used()
   }
 }
 

@@ -56,3 +56,19 @@ test "a server doesn't grow as it meets callers" {
   world.run_for(1s)
   expect bytes.memory_size(world.server) == before
 }
+
+test "a server sets aside its shelf at the start" {
+  var world = World(callers: 1000)
+  _ = world.call(0, "call 0")
+  before = try bytes.memory_size(world.server)
+  for id in 1..1000 { expect world.call(id, "call {id}") is :answered(_) }
+  expect world.room_in_use() == (0, 1000) and bytes.memory_size(world.server) == before
+}
+
+test "a unit of the shelf takes 144 bytes, with Int addresses" {
+  sizes = [u32(4096), 8192].map(shelf_units => bytes.memory_size(Server<Int>.new(1, Limits {
+    shelf_units,
+  })))
+
+  expect (try sizes[1]) - (try sizes[0]) == 144 * 4096
+}
