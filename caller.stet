@@ -2,6 +2,7 @@
 
 import ./packet { Body, CallId, Header, Refusal, decode, encode }
 import ./pieces { Arrival, Piece, PieceSize, Progress, Shape }
+import ./saved { RestoreError, Save, read_save, write_save }
 
 // Stands for the server's boot number until the caller has learned it.
 const unknown_boot: u32 = 0
@@ -75,6 +76,31 @@ pub fn Caller.new(id: u32, boot: u32, server_boot: u32 = unknown_boot) -> Caller
   claim result.id == id and result.number >> 32 == boot
 
   Caller { id, server_boot, number: u64(boot) << 32 }
+}
+
+// Saving failed because a call is in progress. Here's the caller back, just as it was.
+pub unique type Busy { pub caller: Caller }
+
+pub Busy is Shown {
+  fn text(self) -> Text { "a caller can't be saved during a call" }
+}
+
+// Ends an idle caller, and returns bytes that `restore` can bring it back from.
+pub fn Caller.save(take self) -> Save fails Busy {
+  if @call is not none { fail Busy { caller: self } }
+  write_save(@header())
+}
+
+// Brings back a saved caller. The bytes are wiped, even if they're refused. Never restore a second
+// copy of them, since both callers would give their next call the same number.
+pub fn Caller.restore(edit bytes: [u8]) -> Caller fails RestoreError {
+  header = read_save(bytes) catch e {
+    bytes.fill(0)
+    fail e
+  }
+
+  bytes.fill(0)
+  Caller { id: header.call.caller, server_boot: header.server_boot, number: header.call.number }
 }
 
 // Starts a call. Its outcome will come from `receive` or `tick`.

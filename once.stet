@@ -13,6 +13,7 @@ import ./caller
 import ./calls
 import ./packet
 import ./pieces
+import ./saved
 import ./server
 import ./shelf
 import ./store
@@ -24,6 +25,9 @@ pub type Outcome = caller.Outcome
 pub type Refusal = packet.Refusal
 pub type Doubt = caller.Doubt
 pub type StartError = caller.StartError
+pub type Save = saved.Save
+pub type Busy = caller.Busy
+pub type RestoreError = saved.RestoreError
 
 pub type Server<Address: Copy + Owned> = server.Server<Address>
 pub type ServerBoot = calls.ServerBoot
@@ -36,3 +40,6 @@ pub type JobError = calls.JobError
 
 // No packet is longer than its call's `piece_size` plus this.
 pub const packet_overhead = packet.overhead
+
+// How many bytes a saved caller takes.
+pub const save_size = saved.save_size

@@ -1,7 +1,7 @@
 // Callers and a server on a simulated wire, using only what the package makes public. It notes each
 // time that the handler runs and each outcome, by request, so a test gives every call its own.
 
-import once { Caller, Job, Limits, Outcome, Server, Settings }
+import once { Caller, Job, Limits, Outcome, Save, Server, Settings }
 import random
 import once/wire { Datagram, Faults, Wire }
 
@@ -33,6 +33,7 @@ pub unique type World {
   pub answers: Map<List<u8>, List<u8>> = Map(),
   pub outcomes: Map<List<u8>, Outcome> = Map(),
   stations: Map<Int, Int> = Map(),
+  woke_at: Map<Int, MonotonicTime> = Map(),
   open_requests: Map<Int, List<u8>> = Map(),
   tasks: List<Task> = [],
   next_sweep: MonotonicTime = MonotonicTime.distant_past(),
@@ -76,14 +77,14 @@ fn World.station(self, id: Int) -> Int { @stations.get(id) else id }
 pub fn World.move(edit self, id: Int) { @stations[id] = @station(id) + @callers.size }
 
 pub fn World.start(edit self, id: Int, request: [u8]) {
-  now = @now()
+  now = @clock(id)
   station = @station(id)
   @callers[id].start(request, now, packet => @net.send(station, server_station, packet), @settings)
   @open_requests[id] = copy request
 }
 
 pub fn World.cancel(edit self, id: Int) {
-  now = @now()
+  now = @clock(id)
   station = @station(id)
   outcome = @callers[id].cancel(now, packet => @net.send(station, server_station, packet))
   @note(id, outcome)
@@ -100,10 +101,39 @@ pub fn World.acknowledge(edit self, id: Int) {
   @callers[id].acknowledge(packet => @net.send(station, server_station, packet))
 }
 
+// Saves a caller and switches it off. During a call, it returns none.
+pub fn World.save(edit self, id: Int) -> Save? {
+  // A stranger holds its position until it's restored.
+  saved = replace(edit @callers[id], Caller.new(0xffff_ffff, 0)).save() catch busy {
+    @callers[id] = take busy.caller
+    return none
+  }
+
+  @asleep.add(id)
+  saved
+}
+
+pub fn World.restore(edit self, id: Int, edit saved: [u8]) {
+  @callers[id] = Caller.restore(edit saved)
+  _ = @asleep.swap_remove(id)
+  @woke_at[id] = @now()
+}
+
+// A caller's clock starts again from zero each time that it's restored.
+fn World.clock(self, id: Int) -> MonotonicTime {
+  woke_at = @woke_at.get(id) else return @now()
+  MonotonicTime.distant_past() + (@now() - woke_at)
+}
+
+// A caller's deadline, by the wire's clock.
+fn World.deadline(self, id: Int) -> MonotonicTime? {
+  @now() + ((try @callers[id].deadline()) - @clock(id))
+}
+
 // Makes a call, and runs until it ends.
 pub fn World.call(edit self, id: Int, request: [u8]) -> Outcome {
   @start(id, request)
-  while @callers[id].deadline() is some(deadline) { @step(deadline) }
+  while @deadline(id) is some(deadline) { @step(deadline) }
   @outcomes[request]
 }
 
@@ -128,7 +158,7 @@ fn World.step(edit self, limit: MonotonicTime) {
   var deadline = min(limit, @next_sweep)
   for task in @tasks { deadline = min(deadline, task.due) }
   ticking = @open_requests.keys().filter(id => not @asleep.has(id)).sorted()
-  for id in ticking { deadline = min(deadline, @callers[id].deadline() else limit) }
+  for id in ticking { deadline = min(deadline, @deadline(id) else limit) }
   if @net.wire.receive(deadline) is some(datagram) { @deliver(datagram) }
 
   now = @now()
@@ -140,7 +170,8 @@ fn World.step(edit self, limit: MonotonicTime) {
 
   for id in ticking {
     station = @station(id)
-    outcome = @callers[id].tick(now, packet => @net.send(station, server_station, packet))
+    clock = @clock(id)
+    outcome = @callers[id].tick(clock, packet => @net.send(station, server_station, packet))
     @note(id, outcome)
   }
 }
@@ -151,7 +182,8 @@ fn World.deliver(edit self, datagram: Datagram) {
   if station != server_station {
     id = station % @callers.size
     if @asleep.has(id) or station != @station(id) { return }
-    outcome = @callers[id].receive(datagram.bytes, now, packet => {
+    clock = @clock(id)
+    outcome = @callers[id].receive(datagram.bytes, clock, packet => {
       @net.send(station, server_station, packet)
     })
 
