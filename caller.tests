@@ -112,3 +112,9 @@ test "a repeated report doesn't repeat the resending" {
 
   expect resent == 1
 }
+
+test "a caller that has run out of numbers gets no more by being restored" {
+  var saved = Caller { id: 7, server_boot: 1, number: last_count }.save()
+  var caller = Caller.restore(edit saved)
+  expect caller.start("a", start_time, _ => {}) fails :out_of_numbers
+}

@@ -11,10 +11,10 @@ const caller_count = 5
 // Returns the requests that were made, less those whose callers restarted before they ended.
 fn stir(edit world: World, edit rng: random.Rng) -> List<List<u8>> {
   var requests = List<List<u8>>(), pending = Map<Int, List<u8>>()
-  for turn in 1..=300 {
+  for turn in 1..=330 {
     id = rng.below(caller_count)
     is_idle = world.callers[id].deadline() is none
-    match rng.below(100) {
+    match rng.below(110) {
       0..=39 => if is_idle {
         request = concat(["{turn}:", rng.bytes([0, 0, 0, 40, 580, 700][rng.below(6)])])
         world.start(id, request)
@@ -34,7 +34,12 @@ fn stir(edit world: World, edit rng: random.Rng) -> List<List<u8>> {
       }
       56..=57 => world.net.wire.faults.loss = [0.0, 0.1, 0.3, 1.0][rng.below(4)]
       58..=60 => world.move(id)
-      61..=82 => for _ in 0..min(10, world.packets()) { world.replay(rng.below(world.packets())) }
+      61..=70 => {
+        var saved = world.save(id)
+        expect (saved is not none) == is_idle
+        if edit saved is some(bytes) { world.restore(id, edit bytes) }
+      }
+      71..=92 => for _ in 0..min(10, world.packets()) { world.replay(rng.below(world.packets())) }
       else => {
         world.work_time = [0s, 0s, 100ms, 5s][rng.below(4)]
         world.answer_size = [0, 8, 8, 50, 600][rng.below(5)]

@@ -1,6 +1,8 @@
 // Callers that are saved between calls, and restored with a fresh clock.
 
-import once { Caller, Save, save_size }
+import once { Caller, Limits, Save, save_size }
+import random
+import once/wire { Faults }
 import ./world { World }
 
 fn sleep_and_wake(edit world: World) {
@@ -45,6 +47,36 @@ test "saving during a call fails and leaves it going, and a save works once" {
   var saved = try world.save(0)
   world.restore(0, edit saved)
   expect Caller.restore(edit saved) fails :wiped
+}
+
+// Does random things with one caller on a bad wire. The seed decides them all.
+fn wander(seed: u32, is_saved: Bool) -> World {
+  var rng = random.new(seed)
+  limits = Limits { slots: 1, shelf_units: u32(rng.below(3)) }
+  var world = World(1, limits, Faults { loss: 0.3, repeat: 0.2, jitter: 300ms }, seed)
+  world.callers[0] = Caller.new(u32.wrap(rng.next()), u32.wrap(rng.next()), u32(rng.below(2)))
+  world.settings.trusts_clock = rng.chance(0.5)
+  for turn in 0..100 {
+    var saved = if is_saved { world.save(0) } else { none }
+    if edit saved is some(bytes) { world.restore(0, edit bytes) }
+    match rng.below(20) {
+      0 => world.restart_server()
+      1 => world.cancel(0)
+      2 => world.give_up(0)
+      3..=5 => world.acknowledge(0)
+      else => if world.callers[0].deadline() is none { world.start(0, "call {turn}") }
+    }
+
+    world.run_for(rng.below(1500) * 1ms)
+  }
+
+  world
+}
+
+test "a caller that's saved at every chance sends just what one that never is does" (seed: u32) {
+  saved = wander(seed, is_saved: true)
+  plain = wander(seed, is_saved: false)
+  expect saved.net.tape == plain.net.tape and saved.outcomes == plain.outcomes
 }
 
 test "a save with any one bit flipped is refused, and wiped" {

@@ -89,6 +89,39 @@ test "with no shelf, 2,000 sensors that sleep between calls take fewer than five
   expect world.packets() < 5 * calls
 }
 
+// 2,000 sensors each call every ten minutes, four times, and are saved in between. Their calls
+// overlap if packets are lost.
+fn run_fleet(faults: Faults) -> World {
+  sensors = 2000
+  var world = World(callers: sensors, faults: faults)
+  world.answer_size = 2
+  world.saves_when_idle = true
+  for turn in 0..sensors * 4 {
+    id = turn % sensors
+    var saved = world.saves.swap_remove(id)
+    expect (saved is none) == (turn < sensors)
+    if edit saved is some(bytes) { world.restore(id, edit bytes) }
+    world.start(id, "reading {turn}")
+    world.run_for(10m / sensors)
+  }
+
+  world.run_for(1m)
+  for turn in 0..sensors * 4 { expect world.was_answered("reading {turn}") }
+  expect world.server.free_slots() == 256 and world.server.free_units() == 6192
+  world
+}
+
+test "2,000 sensors that are saved between calls take two packets a call" {
+  expect run_fleet(Faults {}).packets() == 16_000
+}
+
+test "at 15% loss, those sensors are all answered, and never asked to acknowledge" {
+  world = run_fleet(Faults { loss: 0.15 })
+
+  // These are the kinds of a request, and of an answer that doesn't ask.
+  expect world.packets() > 16_000 and world.net.tape.all(sent => sent.bytes[0] is 0x01 | 0x81)
+}
+
 test "asks don't put off abandon_after" {
   var world =
     world_with_lost_acknowledgment(Limits { slots: 1, abandon_after: 10m, shelf_units: 0 })

@@ -24,6 +24,9 @@ pub unique type World {
   pub callers: List<Caller>,
   // A sleeping caller isn't ticked, and misses whatever arrives for it.
   pub asleep: Set<Int> = Set(),
+  // With this, each caller is saved in `saves` as soon as it has an outcome.
+  pub saves_when_idle: Bool = false,
+  pub saves: Map<Int, Save> = Map(),
   pub settings: Settings = Settings { piece_size: 16 },
   pub work_time: Duration = 0s,
   pub answer_size: Size = 8,
@@ -222,4 +225,5 @@ fn World.note(edit self, id: Int, outcome: Outcome?) {
   ended = outcome else return
   request = @open_requests.swap_remove(id) else panic("only a call has an outcome")
   @outcomes[request] = ended
+  if @saves_when_idle { @saves[id] = @save(id) else panic("its call has ended") }
 }
