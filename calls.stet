@@ -132,6 +132,7 @@ pub type Calls {
   claim every call in @started {
     @ledger.stage_of(call) is :started(_) | :stopped | :forgotten
   }
+  claim @room.store.slots() == @limits.slots and @room.shelf.units() == @limits.shelf_units
   // Every slot has room for the largest request, and for the largest answer.
   claim @room.store.buffer_size >= @limits.max_request
     and @room.store.buffer_size >= @limits.max_answer
@@ -149,7 +150,9 @@ pub type Calls {
   }
   claim every unit: Unit {
     if @room.shelf.get(unit) is some(record) {
-      record.state is :answered and @ledger.stage_of(record.call) == :started(:shelf(unit))
+      record.state is :answered
+        and @ledger.stage_of(record.call) == :started(:shelf(unit))
+        and record.shape.size == @room.shelf.answer(unit).size
     }
   }
   // Once a call can't start, it never can again.
@@ -354,6 +357,23 @@ pub fn Calls.stop(edit self, job: Job) -> Bool fails JobError {
 // Moves a slot's answer to the shelf, if it has one that's short enough and fits. Returns the
 // answer's first unit.
 pub fn Calls.shelve(edit self, slot: Slot) -> Unit? {
+  claim match result {
+    none => identical(self, old self)
+    some(unit) => (old self).holds_started(:slot(slot))
+      and @state_of(:shelf(unit)) is some(:answered)
+      and every call: CallId {
+        if (old self).stage(call) == :started(:slot(slot)) {
+          @stage(call) == :started(:shelf(unit))
+        }
+      }
+  }
+
+  claim every place: Place {
+    (old self).holds_started(place)
+      or not @holds_started(place)
+      or (place is :shelf(unit) and result == unit)
+  }
+
   claim every call: CallId { @keeps(old self, call) }
 
   record = try @room.store.get(slot)
@@ -371,6 +391,7 @@ pub fn Calls.shelve(edit self, slot: Slot) -> Unit? {
 // Puts a shelved answer together in `out`.
 pub fn Calls.gather(self, unit: Unit, edit out: List<u8>) {
   proved require @state_of(:shelf(unit)) is not none
+  claim out == @shelved(unit)
 
   @room.shelf.gather(unit, edit out)
 }
@@ -378,6 +399,7 @@ pub fn Calls.gather(self, unit: Unit, edit out: List<u8>) {
 // Returns a kept answer, and how it's cut into pieces. A shelved one has to be gathered first.
 pub fn Calls.answer_in(self, place: Place, gathered: [u8]) -> ([u8], Shape) {
   proved require @state_of(place) is some(:answered)
+  proved require if place is :shelf(unit) { gathered == @shelved(unit) }
   claim result.0.size == result.1.size
   claim every call: CallId {
     if @stage(call) == :started(place) { @kept_answer(call) == result.0 }
@@ -452,11 +474,20 @@ pub spec fn Calls.may_start(self, call: CallId) -> Bool { @ledger.may_start(call
 pub spec fn Calls.kept_answer(self, call: CallId) -> [u8]? {
   opaque
 
-  :started(:slot(slot)) = @ledger.stage_of(call) else return none
-  record = try @room.store.get(slot)
-  if record.state is not :answered or record.shape.size > @room.store.buffer_size { return none }
-  @room.store.buffer(slot)[..record.shape.size]
+  :started(place) = @ledger.stage_of(call) else return none
+  record = try @room.get(place)
+  if record.state is not :answered { return none }
+  match place {
+    :slot(slot) => if record.shape.size > @room.store.buffer_size {
+      none
+    } else {
+      @room.store.buffer(slot)[..record.shape.size]
+    }
+    :shelf(unit) => @room.shelf.answer(unit)
+  }
 }
+
+pub spec fn Calls.shelved(self, unit: Unit) -> [u8] { @room.shelf.answer(unit) }
 
 // Whether a call that was awaited still is, and any answer that it had is still there.
 pub spec fn Calls.keeps(self, before: Calls, call: CallId) -> Bool {

@@ -24,3 +24,7 @@ fn Peers.position(self, place: Place) -> Size {
     :shelf(unit) => @slots + unit
   }
 }
+
+pub spec fn Peers.is_for(self, slots: SlotCount, units: UnitCount) -> Bool {
+  @slots == slots and @addresses.size == slots + units
+}

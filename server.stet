@@ -27,6 +27,7 @@ pub unique type Server<Address: Copy + Owned> {
   uptime: u32 = 0,
 }
   claim @calls.boot == @boot and @calls.limits == @limits
+  claim @peers.is_for(@limits.slots, @limits.shelf_units)
   claim every place: Place {
     if @calls.holds_started(place) { @peers.get(place) is not none }
   }
@@ -141,6 +142,7 @@ pub fn Server.answer(edit self, job: Job, answer: [u8], send: fn(Address, [u8]))
 
   if not @calls.answer(job, answer) { return }
   place = @shelve(job.slot)
+  prove @kept_answer(job.call()) == answer
   if @peer_of(place) is some(peer) { @send_answer(job.call(), place, Progress {}, peer, send) }
 }
 
@@ -279,6 +281,7 @@ fn Server.send_answer(
   asks = @calls.crowding().affects(place)
   if place is :shelf(unit) { @calls.gather(unit, edit @gathered) }
   (answer, shape) = @calls.answer_in(place, @gathered)
+  prove @kept_answer(call) == answer
   have.each_missing(shape, index => {
     piece = Piece.of(answer, shape, index)
     encode(header, if asks { :answer_and_ask(piece) } else { :answer(piece) }, edit @outgoing)

@@ -18,7 +18,7 @@ pub type Store<Record: Owned> {
   }
 
 pub fn Store.new(slots: SlotCount, buffer_size: u32) -> Store<Record> {
-  claim result.buffer_size == buffer_size and result.free() == slots
+  claim result.buffer_size == buffer_size and result.free() == slots and result.slots() == slots
   claim every slot: Slot { result.get(slot) is none }
 
   Store {
@@ -85,6 +85,8 @@ pub fn Store.write(edit self, slot: Slot, at: Size, bytes: [u8]) {
   start = Int(slot) * @buffer_size + at
   @buffers[start..start + bytes.size].copy_from(bytes)
 }
+
+pub spec fn Store.slots(self) -> Int { @records.size }
 
 // All of a slot's buffer.
 pub spec fn Store.buffer(self, slot: Slot) -> [u8] { chunk(@buffers, @buffer_size, slot) }
