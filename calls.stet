@@ -181,8 +181,24 @@ pub fn Calls.new(boot: ServerBoot, limits: Limits) -> Calls {
   Calls { boot, limits, ledger: Ledger.new(limits.max_callers), room: Room { store, shelf } }
 }
 
-pub fn Calls.free_slots(self) -> Size { @room.store.free() }
-pub fn Calls.free_units(self) -> Size { @room.shelf.free() }
+pub fn Calls.free_slots(self) -> Size {
+  claim if @is_settled() { result == @limits.slots }
+
+  prove every slot: Slot {
+    if @room.store.get(slot) is some(record) {
+      @is_running(record.job(slot, @boot)) or @is_open(record.call)
+    }
+  }
+
+  @room.store.free()
+}
+
+pub fn Calls.free_units(self) -> Size {
+  claim if @is_settled() { result == @limits.shelf_units }
+
+  @room.shelf.free()
+}
+
 pub fn Calls.shelf_reach(self) -> UnitCount { @room.shelf.reach }
 
 pub fn Calls.stage(self, call: CallId) -> Stage {
@@ -357,6 +373,17 @@ pub fn Calls.stop(edit self, job: Job) -> Bool fails JobError {
 // Moves a slot's answer to the shelf, if it has one that's short enough and fits. Returns the
 // answer's first unit.
 pub fn Calls.shelve(edit self, slot: Slot) -> Unit? {
+  // Only the number of free units matters, and not where they lie.
+  claim if (old @room.store).get(slot) is some(kept) and kept.state is :answered {
+    units = max(1, (kept.shape.size + 31) / 32)
+    if kept.shape.size <= @limits.max_shelved and units <= (old self).free_units() {
+      @free_units() == (old self).free_units() - units
+        and @free_slots() == (old self).free_slots() + 1
+    } else {
+      result is none
+    }
+  }
+
   claim match result {
     none => identical(self, old self)
     some(unit) => (old self).holds_started(:slot(slot))
@@ -469,6 +496,18 @@ fn Calls.close(edit self, call: CallId, ending: Stage) -> Job? {
 
 // Whether this run of the server could still start a call's handler.
 pub spec fn Calls.may_start(self, call: CallId) -> Bool { @ledger.may_start(call) }
+
+// Whether a call has been given room, and hasn't been released, refused or stopped since.
+pub spec fn Calls.is_open(self, call: CallId) -> Bool {
+  @ledger.stage_of(call) is :arriving(_) | :started(_)
+}
+
+// Whether every job has ended, and no call is open.
+pub spec fn Calls.is_settled(self) -> Bool {
+  opaque
+
+  (every job: Job { not @is_running(job) }) and every call: CallId { not @is_open(call) }
+}
 
 // The answer that a call's caller would be sent if it asked.
 pub spec fn Calls.kept_answer(self, call: CallId) -> [u8]? {

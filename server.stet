@@ -61,8 +61,17 @@ pub fn Server.new(boot: ServerBoot, limits: Limits = Limits {}) -> Server<Addres
   Server { boot, limits, calls: Calls.new(boot, limits), peers, gathered }
 }
 
-pub fn Server.free_slots(self) -> Size { @calls.free_slots() }
-pub fn Server.free_units(self) -> Size { @calls.free_units() }
+pub fn Server.free_slots(self) -> Size {
+  claim if @calls.is_settled() { result == @limits.slots }
+
+  @calls.free_slots()
+}
+
+pub fn Server.free_units(self) -> Size {
+  claim if @calls.is_settled() { result == @limits.shelf_units }
+
+  @calls.free_units()
+}
 
 // Takes in a packet, and returns what it gives you to do.
 pub fn Server.receive(edit self, source: Address, bytes: [u8], send: fn(Address, [u8])) -> Work {
@@ -94,6 +103,11 @@ pub fn Server.receive(edit self, source: Address, bytes: [u8], send: fn(Address,
   // A call and its answer are only dropped for a packet that shows its caller is done with it.
   claim every call: CallId {
     @calls.keeps(old @calls, call) or releases(bytes, @boot, call)
+  }
+
+  // An acknowledgment closes its call, so it holds no room once its job has ended.
+  claim if decode(bytes) is some(packet) and packet.body is :done {
+    packet.header.server_boot != @boot or not @calls.is_open(packet.header.call)
   }
 
   // Nothing is sent that goes around the claims on these two.

@@ -61,7 +61,12 @@ pub fn Shelf.new(units: UnitCount) -> Shelf<Record> {
   }
 }
 
-pub fn Shelf.free(self) -> Size { @vacant.size }
+pub fn Shelf.free(self) -> Size {
+  claim if (every first: Unit { @get(first) is none }) { result == @units() }
+
+  prove every first in 0..@chains.size { @get(Unit(first)) is not none or @chains[first].size == 0 }
+  @vacant.size
+}
 
 pub fn Shelf.has_room_for(self, size: u32) -> Bool { units_for(size) <= @vacant.size }
 

@@ -16,6 +16,8 @@ pub type Store<Record: Owned> {
   claim every j in 0..@vacant.size {
     every i in 0..j { @vacant[i] != @vacant[j] }
   }
+  // It has them all.
+  claim @vacant.size == @records.count(record => record is none)
 
 pub fn Store.new(slots: SlotCount, buffer_size: u32) -> Store<Record> {
   claim result.buffer_size == buffer_size and result.free() == slots and result.slots() == slots
@@ -29,7 +31,12 @@ pub fn Store.new(slots: SlotCount, buffer_size: u32) -> Store<Record> {
   }
 }
 
-pub fn Store.free(self) -> Size { @vacant.size }
+pub fn Store.free(self) -> Size {
+  claim if (every slot: Slot { @get(slot) is none }) { result == @slots() }
+
+  prove every slot in 0..@records.size { (@get(Slot(slot)) is none) == (@records[slot] is none) }
+  @vacant.size
+}
 
 // Returns the record's slot, or none if the store is full. The slot that was freed last is used
 // first, since it's likely to be in the cache.
