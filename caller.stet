@@ -87,6 +87,8 @@ pub Busy is Shown {
 
 // Ends an idle caller, and returns bytes that `restore` can bring it back from.
 pub fn Caller.save(take self) -> Save fails Busy {
+  claim succeeds == (old @call is none)
+
   if @call is not none { fail Busy { caller: self } }
   write_save(@header())
 }
@@ -94,6 +96,10 @@ pub fn Caller.save(take self) -> Save fails Busy {
 // Brings back a saved caller. The bytes are wiped, even if they're refused. Never restore a second
 // copy of them, since both callers would give their next call the same number.
 pub fn Caller.restore(edit bytes: [u8]) -> Caller fails RestoreError {
+  // The same bytes never work twice.
+  claim every byte in bytes { byte == 0 }
+  claim if (every byte in old bytes { byte == 0 }) { fails }
+
   header = read_save(bytes) catch e {
     bytes.fill(0)
     fail e

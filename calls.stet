@@ -229,17 +229,29 @@ pub fn Calls.admit(edit self, call: CallId, shape: Shape) -> Job? {
 
   if @ledger.stage(call) is not :unseen { return none }
 
-  unwanted = @room.release(@ledger.place_held_by(call.caller), @boot)
-  if shape.size > @limits.max_request {
-    @ledger.record(call, :refused(:too_large))
-  } else if @room.store.insert(Record { call, shape, state: :arriving(Progress {}) })
-      is some(slot) {
-    @ledger.record(call, :arriving(slot))
+  unwanted = if shape.size > @limits.max_request {
+    @close(call, :refused(:too_large))
   } else {
-    @ledger.record(call, :refused(:no_room))
+    @seek_slot(call, shape)
   }
 
   if @crowding().slots { @was_crowded.slots = true }
+  unwanted
+}
+
+// Releases the place that a new call's caller holds, and then gives the call a slot if one is free.
+// It's apart from `admit` since that makes both quicker to prove, in each importer's release too.
+fn Calls.seek_slot(edit self, call: CallId, shape: Shape) -> Job? {
+  proved require @ledger.stage_of(call) is :unseen and shape.size <= @limits.max_request
+  claim (old self).free_slots() == 0 or @stage(call) is :arriving(_)
+  claim every other: CallId { is_before(other, call) or @keeps(old self, other) }
+
+  unwanted = @room.release(@ledger.place_held_by(call.caller), @boot)
+  match @room.store.insert(Record { call, shape, state: :arriving(Progress {}) }) {
+    some(slot) => @ledger.record(call, :arriving(slot))
+    none => @ledger.record(call, :refused(:no_room))
+  }
+
   unwanted
 }
 
@@ -435,7 +447,8 @@ pub fn Calls.answer_in(self, place: Place, gathered: [u8]) -> ([u8], Shape) {
   shape = (@room.get(place) else never).shape
   match place {
     :slot(slot) => (@room.store.bytes(slot, shape.size), shape)
-    :shelf(_) => (gathered, shape)
+    // That's all of it. Slicing shows its size to an importer's build, which then has no guard.
+    :shelf(_) => (gathered[..shape.size], shape)
   }
 }
 
@@ -488,6 +501,9 @@ pub fn Calls.is_awaited(self, call: CallId) -> Bool { @ledger.stage(call) is :st
 fn Calls.close(edit self, call: CallId, ending: Stage) -> Job? {
   proved require @ledger.stage_of(call) is :unseen | :arriving(_) | :started(_)
   proved require ending is :forgotten or (ending is :refused(_) and @may_start(call))
+  claim every other: CallId {
+    other == call or is_before(other, call) or @keeps(old self, other)
+  }
 
   unwanted = @room.release(@ledger.place_held_by(call.caller), @boot)
   @ledger.record(call, ending)

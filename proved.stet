@@ -111,6 +111,31 @@ pub type Move =
   | cancel(MonotonicTime)
   | give_up
   | acknowledge
+  | save_and_restore
+
+// However often a caller is saved and restored, two of its calls never have the same number, and
+// none has a number that belongs to another boot.
+pub fn reuses_a_number(id: u32, boot: u32, server_boot: u32, moves: [Move], number: u64) -> Bool {
+  claim not result
+
+  var caller = Caller.new(id, boot, server_boot), is_used = false
+  for move in moves {
+    invariant caller.header().call.number >> 32 == boot
+    invariant if is_used { number <= caller.header().call.number }
+
+    :start(request, now, settings) = move else {
+      _ = make_move(edit caller, move, _ => {})
+      continue
+    }
+
+    caller.start(request, now, _ => {}, settings) catch _ { continue }
+    if caller.header().call.number != number { continue }
+    if is_used or number >> 32 != boot { return true }
+    is_used = true
+  }
+
+  false
+}
 
 // Unless a call trusts the clock, every piece of its request names the same run of the server. So
 // no other run can start it.
@@ -280,7 +305,17 @@ fn make_move(edit caller: Caller, move: Move, send: fn([u8])) -> Outcome? {
     :cancel(now) => return caller.cancel(now, send)
     :give_up => return caller.give_up(send)
     :acknowledge => caller.acknowledge(send)
+    :save_and_restore => caller = save_and_restore(replace(edit caller, Caller.new(0, 0)))
   }
 
   none
+}
+
+// A save can always be restored, and gives back the very same caller. So does a save that fails.
+fn save_and_restore(take caller: Caller) -> Caller {
+  claim never panics
+  claim identical(result, old caller)
+
+  var saved = caller.save() catch busy { return take busy.caller }
+  Caller.restore(edit saved) catch _ { never }
 }

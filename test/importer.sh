@@ -25,9 +25,26 @@ fn main() {
   server.sweep(now, (_, _) => panic("there's nothing to ask for"))
   outcome = caller.receive(down, now, packet => { _ = server.receive("gate", packet, (_, _) => {}) })
   _ = server.receive("gate", up, (_, packet) => { _ = caller.receive(packet, now, _ => {}) })
+  var saved = caller.save()
+  Caller.restore(edit saved).acknowledge(packet => { _ = server.receive("gate", packet, (_, _) => {}) })
+  if server.free_units() != 8192 or server.free_slots() != 256 { panic("the answer was released") }
   if outcome is some(:answered(answer)) { Console.print(answer.utf8_lossy()) }
 }
 PROGRAM
 
 stet release
 out/main | grep -x pong
+
+# Saving ends a caller, so a program that goes on using it is refused.
+cat > src/main.stet <<'PROGRAM'
+import acme/once { Caller }
+
+fn main() {
+  caller = Caller.new(7, 1)
+  _ = caller.save()
+  caller.acknowledge(_ => {})
+}
+PROGRAM
+
+if stet check > refused.txt 2>&1; then exit 1; fi
+grep 'main.stet:6:3: error: use-after-move' refused.txt || { cat refused.txt; exit 1; }
