@@ -17,9 +17,8 @@
 - An answer is cut to the caller's piece size.
 - A caller may change its address during a call. Its answer and any asks go to the address that the server last heard from about that call.
 - A sweep ends by shelving the short answers that are still in slots, lowest slot first. One that doesn't fit is passed over, and doesn't hold up a shorter one. That sweep's asks go by where each answer was before it moved.
-- Moving an answer to the shelf sends nothing, and restarts neither `abandon_after` nor the waits between asks.
+- Moving an answer to the shelf sends nothing, and doesn't restart `abandon_after`.
 - A caller whose last answer is shelved has no slot to reuse, so its next call is refused if none is free. That call still releases the answer.
-- Only an idle caller can be saved. A save that fails hands the caller back, with its call as it was.
 - Restoring fills the bytes that it's given with zeros, even if it refuses them, so that they can't be used after the device has started afresh.
 - A restored caller goes on counting calls under its old boot number, so one that had run out of numbers still has none.
 - A refusal is final for that call. To try again, start a new one.

@@ -1,6 +1,6 @@
 # once
 
-Remote calls that run at most once, over a network that loses, repeats and reorders packets. There's no connection: the answer acknowledges the request, and the next call acknowledges the answer. A short call takes two packets. An idle caller is 24 bytes with no timers, and the server remembers it in 20.
+Remote calls that run at most once, over a network that loses, repeats and reorders packets. There's no connection: the answer acknowledges the request, and the next call acknowledges the answer. A short call takes two packets. An idle caller is 24 bytes with no timers, and the server remembers it in 20. A device that switches off can save it in 21.
 
 The package has no sockets or clocks. You pass it each packet that arrives, with a closure that sends one. `once/wire` is a simulated network to try it on.
 
@@ -49,7 +49,8 @@ A server that keeps running also calls `sweep` about once a second, as demo/main
 ## What you have to provide
 - **A server's `boot` goes up each time that it's made.** Save a count, and raise it before each start.
 - **One run of a server ends before the next is made.** With `trusts_clock`, a standby that's already being swept could run a call again when it takes over.
-- **Each caller has its own `id`, and its `boot` goes up each time that it's made.** So every device has to keep a boot count. With a reused one, it can be handed an earlier call's answer, so a request may be reported as answered and never run. A Caller makes one call at a time to one server, so use several ids for calls side by side.
+- **Each caller has its own `id`, and its `boot` goes up each time that it's made by `Caller.new`.** So every device has to keep a boot count. With a reused one, it can be handed an earlier call's answer, so a request may be reported as answered and never run. A Caller makes one call at a time to one server, so use several ids for calls side by side.
+- **Never restore a second copy of a save.** Both callers would use the same call numbers, which does the same harm as a reused boot count. Restoring can only wipe the bytes that you pass it.
 - **Every job is ended,** by `answer` or `stop`. It holds a slot until then.
 - **The network is trusted.** A checksum catches damage, but nothing is authenticated or encrypted.
 
@@ -63,6 +64,8 @@ A server that keeps running also calls `sweep` about once a second, as demo/main
 | `cancel(now, send)` | Asks the server to drop the call. The outcome says how far it had got. |
 | `give_up(send)` | Ends the call now, without waiting to hear. |
 | `acknowledge(send)` | Lets the server drop the last answer, as before a long sleep. A timeout doesn't cancel a job, but this then does. |
+| `save()` | Ends an idle caller, and returns it as a `Save`, an array of `save_size` (21) bytes. During a call, it fails with `Busy`. |
+| `Caller.restore(edit bytes)` | Brings a saved caller back, and wipes the bytes, even if it refuses them. It fails if they're `wiped`, `damaged` or of the `wrong_length`. |
 
 | Outcome | The handler |
 |-|-|
@@ -75,24 +78,72 @@ A server that keeps running also calls `sweep` about once a second, as demo/main
 
 After a server restart, each caller's next call is unknown, since it looks like one that the restart interrupted. With `trusts_clock`, it goes ahead if the server's uptime shows that the restart came well before it. Set that only if the caller's clock keeps counting while it's suspended, or a call could run twice.
 
+## A sensor that sleeps
+A restored caller sends just the packets that the saved one would have, even in another process with a fresh clock. It needs no new boot count, so a sensor only writes to flash when it has no save to restore. This is demo/sensor.stet:
+
+```stet
+import acme/once { Caller, Outcome, Save }
+
+pub port Board {
+  // Adds one to a count in flash, and returns it once it's safely written.
+  raise_boot_count() -> u32
+  now() -> MonotonicTime
+  send(packet: [u8])
+
+  // Returns the next packet, or none at the deadline.
+  listen(deadline: MonotonicTime) -> List<u8>?
+}
+
+// `retained` is the memory that lasts through sleep, and not a copy of it.
+pub fn wake(id: u32, reading: [u8], edit retained: Save) -> Outcome {
+  // This falls back at the first waking, or if the power failed during the last.
+  var caller = Caller.restore(edit retained) catch _ { Caller.new(id, Board.raise_boot_count()) }
+
+  var outcome: Outcome? = none
+  caller.start(reading, Board.now(), packet => Board.send(packet))
+  while caller.deadline() is some(deadline) {
+    outcome = match Board.listen(deadline) {
+      some(got) => caller.receive(got, Board.now(), packet => Board.send(packet))
+      none => caller.tick(Board.now(), packet => Board.send(packet))
+    }
+  }
+
+  retained = caller.save()
+  outcome else panic("a call ends with an outcome")
+}
+```
+
+- If you have to copy a save out of where it's kept, erase it there before the restored caller sends anything. Otherwise a power failure would leave a second copy.
+- A caller that has run out of numbers fails at `start`. That leaves `retained` wiped, so the next waking starts afresh.
+- `save` takes the caller, so code that uses it afterward doesn't compile. If a call may be in progress, catch the failure as `busy`, and go on with `take busy.caller`, whose call is undisturbed.
+
 ## The server
 | Call | What it does |
 |-|-|
-| `Server<Address>.new(boot, limits)` | Sets aside the store and the table of callers. `limits` is optional. |
+| `Server<Address>.new(boot, limits)` | Sets aside the slots, the shelf and the table of callers. `limits` is optional. |
 | `receive(source, packet, send)` | Takes a packet, and returns a job to `run`, a job to `cancel`, both or neither. |
 | `request(job)`, `is_canceled(job)` | Read a running job. |
 | `answer(job, bytes, send)`, `stop(job, send)` | End a job, at once or later. |
-| `sweep(now, send)` | Takes back slots from callers that have gone quiet. |
+| `sweep(now, send)` | Takes back room from callers that have gone quiet, and then shelves the answers that now fit. |
+| `free_slots()`, `free_units()` | Say how much room is left in the slots, and on the shelf. |
 
 `Limits` has `slots` (256), `max_request` and `max_answer` (4096 bytes), and `max_callers` (4096 different ids in one run). A call that finds no slot, is too large or comes from one caller too many is refused before it runs. An incomplete request loses its slot after `stall_after` (1 minute).
 
-When the store is over three quarters full, and hasn't a slot for every caller, the server asks callers to acknowledge at once, which costs a third packet. Its sweeps also ask for the answers that it's still keeping, with a packet that does nothing else:
+### The shelf
+`Limits` also has `shelf_units` (8192 units of 32 bytes) and `max_shelved` (512 bytes). An answer that's no longer than `max_shelved` is shelved before it's sent, which frees its slot. It takes its length rounded up to whole units, and at least one, and any free units will do. If too few are free, it stays in its slot until a sweep finds room for it. A new call always needs a free slot. With no units, every answer keeps its slot.
+
+**To size it,** multiply the callers that sleep without acknowledging by the units in an answer, and add a third, so that it's never crowded. So 2,000 sensors with answers of up to 32 bytes need 2,667 units, and the default is enough for 6,144. Raise `max_callers` to match. The slots then only have to hold the calls in progress, and the longer answers.
+
+**Its memory** is set aside at the start, and never grows. Allow 144 bytes a unit with `Int` addresses, or 1.2 MB by default, since each unit has room for a call's record and an address beside its 32 bytes. A larger address adds to that, and so does any memory that an address owns. There's also one buffer of at most `max_shelved` bytes. A shelved answer is copied there whole for each batch that's sent, so leave answers of over 100 KB or so in slots.
+
+### Asking for acknowledgments
+The slots and the shelf are each crowded when over three quarters full, unless there's a slot for every caller. If an answer is kept in a crowded place, the server asks its caller to acknowledge at once, which costs a third packet. Its sweeps also ask for the answers that it's still keeping, with a packet that does nothing else:
 - An answer's first ask is due at the second sweep after it was given.
 - The server then waits at least 1 second before the next, then 2, then 4, doubling without end. So a silent caller gets at most 10 asks in ten minutes, and 17 in a day.
-- An ask that's due goes out if room is short: the store is that full, or a new call has left it so since the last sweep. Otherwise it waits until room is short again.
-- The waits start over for a new answer, or when the caller is heard from about that call.
+- An ask that's due goes out if room is short where that answer is kept: the place is crowded, or has been left so since the last sweep began, by a new call for the slots, or by shelving for the shelf. Otherwise it waits until room is short again.
+- The waits start over for a new answer, or when the caller is heard from about that call. They don't when an answer moves to the shelf.
 
-However many asks a caller misses, an unacknowledged answer keeps its slot for the server's whole run, unless you set `abandon_after`.
+However many asks a caller misses, an unacknowledged answer keeps its slot or its units for the server's whole run, unless you set `abandon_after`.
 
 ## What's proved
 These hold for any packets, in any order, and any use of the methods between them. proved.stet has the laws about whole runs, and calls.stet, server.stet and caller.stet have the claims on single methods.
@@ -102,12 +153,16 @@ These hold for any packets, in any order, and any use of the methods between the
 - One run never both starts a call and sends a refusal of it, in either order.
 - A new call that's within `max_request` gets a slot if one is free and its caller can be remembered.
 - A job can be answered until it has been, or is stopped, and any answer within `max_answer` is accepted.
-- That answer is kept, byte for byte, until a packet from its caller acknowledges it or names a later call. Otherwise only `abandon_after` drops it.
+- That answer is kept, byte for byte, in its slot or on the shelf, until a packet from its caller acknowledges it or names a later call. Otherwise only `abandon_after` drops it.
 - Each piece of an answer that it sends is cut from what the handler gave to that call.
+- When it tries to shelve an answer, that works just if the answer is within `max_shelved` and enough units are free, however scattered. It takes exactly that many, and frees a slot.
+- No room is lost. An acknowledgment closes its call, and once every job has ended and every call is closed, all slots and units are free.
 - The uptime that it reports is never more than the time from its first sweep to its latest.
 
 **The caller**
-- Its calls' numbers only go up, and stay within those of its boot number.
+- Its calls' numbers only go up, and stay within those of its boot number, however often it's saved and restored.
+- Saving works just when it's idle, and restoring those bytes always gives back the very same caller. So does a save that fails.
+- Restoring leaves its bytes all zero, and refuses bytes that are.
 - When another run of the server responds to a call that has been sent, the outcome is `unknown(server_restarted)`, and the call is sent no further. The one exception needs `trusts_clock`, no earlier response to the call, and an uptime of more than twice the call's age plus two seconds.
 - Even then, a request never goes back to a run with a lower boot number.
 - Without `trusts_clock`, every piece of a request names the same run, so no other run can start it.
@@ -121,20 +176,21 @@ These hold for any packets, in any order, and any use of the methods between the
 
 **Where the proofs stop**
 - Each end is proved alone. That the two halves add up to a rule takes what you have to provide, above. With `trusts_clock`, it also takes a caller's clock that runs at half speed or better, and is read after each packet arrives.
-- A packet that passes its checksum is taken to be what was sent. Damage is only tested, and about one in 2^32 badly damaged packets would pass.
-- The laws in proved.stet, and the claims on methods that take `send`, are checked for `Int` addresses and this folder's closures. The ledger and the store don't depend on either. The guards that were proved from claims are still checked at run time too.
-- A program's release proves a few of these claims again for its own types, which can add half a minute the first time.
+- A packet or a save that passes its checksum is taken to be what was written. Damage is only tested, and about one in 2^32 badly damaged ones would pass.
+- The laws in proved.stet, and the claims on methods that take `send`, are checked for `Int` addresses and this folder's closures. The ledger, the store and the shelf don't depend on either. The guards that were proved from claims are still checked at run time too.
+- A program's release proves a few of these claims again for its own types, which can add up to a minute the first time.
 
 ## What's only tested
-Mostly with several callers, on a wire that loses, repeats, reorders and damages packets while both ends restart and callers change address:
+Mostly with several callers, on a wire that loses, repeats, reorders and damages packets while both ends restart, and callers change address and are saved and restored:
 - calls getting through at all, including a kept answer being sent again, and a restarted server saying so
 - a request reaching the handler whole, cancellation, and that `stopped` is true
 - that the server remembers as many as `max_callers`
 - which address a packet goes to
 - the packet counts, and how often the server asks
-- when `stall_after` and `abandon_after` run out, and that no slot is lost
+- when `stall_after` and `abandon_after` run out
+- that shelving is tried for each new answer, and at the end of each sweep
 - the caller's retries and giving up, and whole calls with `trusts_clock`
-- the size of an idle caller at each end, by the runtime's estimate
+- the size of an idle caller at each end, and of the shelf, by the runtime's estimate
 
 ## Speed
-bench/main.stet runs both ends on one core, with no network. On the machine where this was written, a 16-byte call took about 0.2 µs, or 0.4 µs among a million callers, and a call of 64 KiB each way took 35 µs.
+bench/main.stet runs both ends on one core, with no network. On the machine where this was written, a 16-byte call took about 0.2 µs, or 0.4 µs among a million callers, and a call of 64 KiB each way took 35 µs. Those are without the shelf. Shelving adds about 0.03 µs to a call with a 16-byte answer, and 0.1 µs with a 500-byte one.

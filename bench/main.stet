@@ -1,8 +1,10 @@
 // Times calls between many callers and one server, with both ends on one core and no wire.
 //
-//     bench CALLERS CALLS BYTES
+//     bench CALLERS CALLS BYTES [UNITS]
+//
+// With UNITS, the shelf has that size, and takes answers of any length.
 
-import once { Caller, Limits, Server }
+import once { Caller, Limits, Server, UnitCount }
 
 // Packets that are waiting to be delivered, end to end in one buffer.
 type Queue { bytes: List<u8> = [], ends: List<Size> = [] }
@@ -27,17 +29,23 @@ data Usage {}
 
 Usage is Shown {
   fn text(self) -> Text {
-    "usage: bench CALLERS CALLS BYTES, with at least one caller and call"
+    "usage: bench CALLERS CALLS BYTES [UNITS], with at least one caller and call"
   }
 }
 
 fn main() {
   args = Env.args().map(arg => arg.to_int().map(n => u32.of(n)) else none)
-  [some(caller_count), some(calls), some(size)] = args else fail Usage {}
+  [some(caller_count), some(calls), some(size), ..] = args else fail Usage {}
   if caller_count == 0 or calls == 0 { fail Usage {} }
 
   slots = min(caller_count, 256)
-  limits = Limits { slots, max_request: size, max_answer: size, max_callers: caller_count }
+  var limits = Limits { slots, max_request: size, max_answer: size, max_callers: caller_count }
+  if args.size > 3 {
+    [some(units)] = args[3..] else fail Usage {}
+    limits.shelf_units = UnitCount.of(units) else fail Usage {}
+    limits.max_shelved = size
+  }
+
   var server = Server<Int>.new(1, limits)
   var callers = List.filled_by(caller_count, id => Caller.new(u32(id), 1, server_boot: 1))
   var up = Queue {}, down = Queue {}, packets = 0, answered = 0
