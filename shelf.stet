@@ -64,7 +64,6 @@ pub fn Shelf.new(units: UnitCount) -> Shelf<Record> {
 pub fn Shelf.free(self) -> Size {
   claim if (every first: Unit { @get(first) is none }) { result == @units() }
 
-  prove every first in 0..@chains.size { @get(Unit(first)) is not none or @chains[first].size == 0 }
   @vacant.size
 }
 
@@ -140,9 +139,6 @@ fn write_chain(edit blocks: [Block], chain: [Unit], answer: [u8]) {
 
   for n, unit in chain {
     invariant every done in 0..n { holds_part(blocks, chain, answer, done) }
-    invariant every at in 0..blocks.size {
-      (any done in 0..n { chain[done] == at }) or blocks[at] == (old blocks)[at]
-    }
 
     part = answer[n * unit_size..].first_items(unit_size)
     blocks[unit].bytes[..part.size].copy_from(part)

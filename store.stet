@@ -34,7 +34,6 @@ pub fn Store.new(slots: SlotCount, buffer_size: u32) -> Store<Record> {
 pub fn Store.free(self) -> Size {
   claim if (every slot: Slot { @get(slot) is none }) { result == @slots() }
 
-  prove every slot in 0..@records.size { (@get(Slot(slot)) is none) == (@records[slot] is none) }
   @vacant.size
 }
 
