@@ -1,8 +1,11 @@
 # Notes
 
+## Open questions about the spec
+- **May a raised limit still refuse a new caller, if thousands were turned away before?** The ticket has the server take new callers up to the new limit. But rule 2 says that a call which was refused as one caller too many never runs, and a late copy of it looks just like a new caller's. Fixed memory can't tell them apart exactly, for any number of callers. As built, rule 2 wins: the server keeps a 128 KB summary of the calls that it turned away, with no ids in it, and refuses whatever the summary can't rule out. That wrongly catches at most about one new caller in 7 million after 304 were turned away, one in 2,000 after 1,000, and three in ten after 4,000. A server that's raised before it turns anyone away catches none. To be exact, it would have to remember callers beyond its limit, or take a new boot number.
+
 ## Rules that always hold
 1. My handler never runs twice for one call, however often its packets are repeated.
-2. If I'm told that my call was refused, its handler hasn't run and never will.
+2. If I'm told that my call was refused, its handler hasn't run and never will, even if the limit on callers is raised.
 3. An answer that I get is the one that the handler gave to that call, byte for byte.
 4. If a server restart interrupts my call, I'm told that its outcome is unknown.
 5. A server only runs a handler when it has room for the answer, and keeps the answer until I'm done with it, however many asks I've missed. In a slot or on the shelf, it stays mine, byte for byte. Only a limit that's set with `abandon_after` drops it sooner.
@@ -11,6 +14,8 @@
 8. A device that stays silent is asked less and less often, however busy the others are.
 9. No room is lost: once every job has ended and every call is acknowledged, all slots and units are free.
 10. However often I save and restore, no two of my calls are taken for the same call.
+11. Raising the limit on callers never disturbs my call in progress, or the answer that's kept for me.
+12. The server never remembers more callers than its present limit.
 
 ## Other rules
 - Messages go in batches of 32 pieces, and each batch waits until the one before has all arrived. A lost piece is sent again at the next retry, and the waits don't adapt to the network.
@@ -22,6 +27,8 @@
 - Restoring fills the bytes that it's given with zeros, even if it refuses them, so that they can't be used after the device has started afresh.
 - A restored caller goes on counting calls under its old boot number, so one that had run out of numbers still has none.
 - A refusal is final for that call. To try again, start a new one.
+- A call that was turned away as one caller too many takes none of the room for callers, before or after the limit is raised. Any other refusal takes its caller's place, as an answer does.
+- A call is also turned away if just its probe, cancellation or acknowledgment reaches a server that has no room for its caller.
 - A caller's new call, `give_up` or `acknowledge` cancels a job that it left running, and timing out doesn't. A canceled job holds its slot until it ends, so that new call needs another. The job's answer is dropped.
 - An answer that's too large fails, and leaves its job running, so that the handler can give a shorter one.
 - A caller's patience only runs down while it's being ticked, so one that wakes from a long sleep tries again before it gives up, unless it had already made its last try.
