@@ -126,6 +126,7 @@ pub fn wake(id: u32, reading: [u8], edit retained: Save) -> Outcome {
 | `answer(job, bytes, send)`, `stop(job, send)` | End a job, at once or later. |
 | `sweep(now, send)` | Takes back room from callers that have gone quiet, and then shelves the answers that now fit. |
 | `free_slots()`, `free_units()` | Say how much room is left in the slots, and on the shelf. |
+| `room_for_callers()` | Says how many more callers it can remember. |
 
 `Limits` has `slots` (256), `max_request` and `max_answer` (4096 bytes), and `max_callers` (4096 different ids in one run). A call that finds no slot, is too large or comes from one caller too many is refused before it runs. An incomplete request loses its slot after `stall_after` (1 minute).
 

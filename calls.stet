@@ -199,6 +199,8 @@ pub fn Calls.free_units(self) -> Size {
   @room.shelf.free()
 }
 
+pub fn Calls.room_for_callers(self) -> u32 { @ledger.room }
+
 pub fn Calls.shelf_reach(self) -> UnitCount { @room.shelf.reach }
 
 pub fn Calls.stage(self, call: CallId) -> Stage {

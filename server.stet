@@ -73,6 +73,9 @@ pub fn Server.free_units(self) -> Size {
   @calls.free_units()
 }
 
+// How many more callers the server has room to remember.
+pub fn Server.room_for_callers(self) -> u32 { @calls.room_for_callers() }
+
 // Takes in a packet, and returns what it gives you to do.
 pub fn Server.receive(edit self, source: Address, bytes: [u8], send: fn(Address, [u8])) -> Work {
   // A job is the call that the packet names, for this run of the server, and it can't start again.
