@@ -257,6 +257,17 @@ fn Calls.seek_slot(edit self, call: CallId, shape: Shape) -> Job? {
   unwanted
 }
 
+// Makes a call's refusal final, as it has to be before its caller is told.
+pub fn Calls.uphold_refusal(edit self, call: CallId) {
+  proved require @stage(call) is :refused(_)
+  claim not @may_start(call) and not @started.has(call)
+  claim every other: CallId {
+    @stage(other) == (old self).stage(other) and @keeps(old self, other)
+  }
+
+  @ledger.uphold_refusal(call)
+}
+
 // What came of a piece of a request.
 pub type Intake = nothing_to_say | ended_batch(Progress) | started(Job) | not_arriving
 
@@ -323,8 +334,14 @@ pub fn Calls.forget(edit self, call: CallId) -> Job? {
     other == call or is_before(other, call) or @keeps(old self, other)
   }
 
-  if @ledger.stage(call) is :refused(_) | :stopped | :forgotten { return none }
-  @close(call, :forgotten)
+  match @ledger.stage(call) {
+    :unseen | :arriving(_) | :started(_) => return @close(call, :forgotten)
+    // This may have overtaken its request, which mustn't run once there's room for its caller.
+    :refused(_) => @ledger.uphold_refusal(call)
+    :stopped | :forgotten => {}
+  }
+
+  none
 }
 
 pub fn Calls.request(self, job: Job) -> [u8] fails JobError {

@@ -6,6 +6,7 @@
 import ./packet { CallId, Refusal }
 import ./shelf { Unit }
 import ./store { Slot }
+import ./turned_away { TurnedAway }
 
 // Where a call is kept. Only one that has been answered can be on the shelf.
 pub type Place = slot(Slot) | shelf(Unit)
@@ -55,7 +56,7 @@ fn Entry.is_vacant(self) -> Bool { @stage == 0 }
 
 fn Entry.ends_search(self, caller: u32) -> Bool { @is_vacant() or @caller == caller }
 
-pub type Ledger { entries: List<Entry>, pub readonly room: u32 }
+pub type Ledger { entries: List<Entry>, pub readonly room: u32, turned_away: TurnedAway }
   // Some entry is always vacant, so every search ends.
   claim @entries.size > 0 and @entries.count(entry => entry.is_vacant()) > @room
   // The search for a caller that has an entry never stops short of it.
@@ -69,7 +70,8 @@ pub fn Ledger.new(max_callers: u32) -> Ledger {
 
   claim result.room == max_callers and every caller: u32 { result.latest(caller) is none }
 
-  Ledger { entries: List.filled(Int(max_callers) * 5 / 4 + 1, Entry {}), room: max_callers }
+  entries = List.filled(Int(max_callers) * 5 / 4 + 1, Entry {})
+  Ledger { entries, room: max_callers, turned_away: TurnedAway.new() }
 }
 
 pub fn Ledger.stage(self, call: CallId) -> Stage {
@@ -77,9 +79,11 @@ pub fn Ledger.stage(self, call: CallId) -> Stage {
 
   entry = @entries[@position(call.caller)]
 
-  // A full ledger stays full, so this refusal holds for late copies too, with nothing stored.
+  // A caller only gets an entry for a later call than any that it had turned away, so those are
+  // forgotten from then on.
   if entry.is_vacant() {
-    return if @room > 0 { :unseen } else { :refused(:too_many_callers) }
+    is_welcome = @room > 0 and not @turned_away.may_have(call)
+    return if is_welcome { :unseen } else { :refused(:too_many_callers) }
   }
 
   if call.number == entry.number { return unpack(entry.stage) }
@@ -117,6 +121,18 @@ pub fn Ledger.record(edit self, call: CallId, stage: Stage) {
   @entries[at] = Entry { number: call.number, caller: call.caller, stage: pack(stage) }
 }
 
+// Makes a call's refusal final. One for lack of an entry would otherwise end with that lack.
+pub fn Ledger.uphold_refusal(edit self, call: CallId) {
+  proved require @stage_of(call) is :refused(_)
+
+  claim not @may_start(call)
+  claim every other: CallId { (old self).may_start(other) or not @may_start(other) }
+  claim every other: CallId { @stage_of(other) == (old self).stage_of(other) }
+  claim every caller: u32 { @latest(caller) == (old self).latest(caller) }
+
+  if @room == 0 and @entries[@position(call.caller)].is_vacant() { @turned_away.add(call) }
+}
+
 // Returns where a caller's entry is, or the vacant one where it would go.
 fn Ledger.position(self, caller: u32) -> Size {
   claim result < @entries.size and is_reached(@entries, caller, result)
@@ -141,14 +157,19 @@ fn home(caller: u32, size: Size) -> Size {
   Size((u64(caller) *% 0x9e37_79b9_7f4a_7c15).mul_high(u64(size)))
 }
 
-// Whether a call's handler could still be started.
+// Whether a call's handler could still be started, now or once there's room for its caller.
 pub spec fn Ledger.may_start(self, call: CallId) -> Bool {
+  if @latest(call.caller) is none { return not @turned_away.may_have(call) }
   @stage_of(call) is :unseen | :arriving(_)
 }
 
 pub spec fn Ledger.stage_of(self, call: CallId) -> Stage {
   match @latest(call.caller) {
-    none => if @room > 0 { :unseen } else { :refused(:too_many_callers) }
+    none => if @room > 0 and not @turned_away.may_have(call) {
+      :unseen
+    } else {
+      :refused(:too_many_callers)
+    }
     some((number, _)) if call.number > number => :unseen
     some((number, _)) if call.number < number => :forgotten
     some((_, stage)) => stage

@@ -20,6 +20,15 @@ test "a full ledger refuses strangers, and still serves those that it knows" {
   expect ledger.stage(CallId { caller: 1, number: 6 }) == :unseen
 }
 
+test "a refusal is only added to the summary if its caller has no entry" {
+  var ledger = Ledger.new(1)
+  known = CallId { caller: 1, number: 5 }
+  stranger = CallId { caller: 2, number: 5 }
+  ledger.record(known, :refused(:no_room))
+  for call in [known, stranger] { ledger.uphold_refusal(call) }
+  expect ledger.turned_away.may_have(stranger) and not ledger.turned_away.may_have(known)
+}
+
 test "the highest slot or unit is kept whole" {
   var ledger = Ledger.new(1)
   call = CallId { caller: 0xffff_ffff, number: 0xffff_ffff_ffff_ffff }

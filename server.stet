@@ -270,7 +270,10 @@ fn Server.report(edit self, call: CallId, have: Progress, to: Address, send: fn(
   stage = @calls.stage(call)
   match stage {
     :unseen => @tell(header, :received(Progress {}), to, send)
-    :refused(refusal) => @tell(header, :refused(refusal), to, send)
+    :refused(refusal) => {
+      @calls.uphold_refusal(call)
+      @tell(header, :refused(refusal), to, send)
+    }
     :stopped => @tell(header, :stopped, to, send)
     :forgotten => @tell(header, :forgotten, to, send)
     :arriving(_) | :started(_) => if stage.place() is some(place) {

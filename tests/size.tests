@@ -57,6 +57,19 @@ test "a server doesn't grow as it meets callers" {
   expect bytes.memory_size(world.server) == before
 }
 
+test "a server doesn't grow as it turns callers away" {
+  var world = World(callers: 1000, limits: Limits { max_callers: 1 })
+  _ = world.call(0, "call 0")
+  before = try bytes.memory_size(world.server)
+  for id in 1..1000 {
+    expect world.call(id, "call {id}") == :refused(:too_many_callers)
+  }
+
+  // The estimate counts the last packet that was sent, so that's an answer both times.
+  _ = world.call(0, "call 0 again")
+  expect bytes.memory_size(world.server) == before
+}
+
 test "a server sets aside its shelf at the start" {
   var world = World(callers: 1000)
   _ = world.call(0, "call 0")
