@@ -74,6 +74,20 @@ pub fn Ledger.new(max_callers: u32) -> Ledger {
   Ledger { entries, room: max_callers, turned_away: TurnedAway.new() }
 }
 
+// Makes room for more callers. It rebuilds the table, so both are in memory until it returns.
+pub fn Ledger.grow(edit self, max_callers: u32) {
+  proved require max_callers >= @callers()
+
+  var larger = Ledger.new(max_callers)
+  for entry in @entries {
+    if entry.is_vacant() { continue }
+    larger.record(CallId { caller: entry.caller, number: entry.number }, unpack(entry.stage))
+  }
+
+  @entries = take larger.entries
+  @room = larger.room
+}
+
 pub fn Ledger.stage(self, call: CallId) -> Stage {
   claim result == @stage_of(call)
 
@@ -156,6 +170,9 @@ fn home(caller: u32, size: Size) -> Size {
 
   Size((u64(caller) *% 0x9e37_79b9_7f4a_7c15).mul_high(u64(size)))
 }
+
+// How many callers it remembers.
+pub spec fn Ledger.callers(self) -> Int { @entries.count(entry => not entry.is_vacant()) }
 
 // Whether a call's handler could still be started, now or once there's room for its caller.
 pub spec fn Ledger.may_start(self, call: CallId) -> Bool {

@@ -37,6 +37,15 @@ test "the highest slot or unit is kept whole" {
   expect ledger.stage(call) == :started(place)
 }
 
+test "a call that was turned away stays refused when the ledger grows" {
+  var ledger = Ledger.new(0)
+  for number in [u64(5), 3] { ledger.uphold_refusal(CallId { caller: 2, number }) }
+  ledger.grow(2)
+  expect ledger.stage(CallId { caller: 2, number: u64(each(3, 5)) }) == :refused(:too_many_callers)
+  expect ledger.stage(CallId { caller: 2, number: 6 }) == :unseen
+  expect ledger.stage(CallId { caller: 3, number: 1 }) == :unseen and ledger.room == 2
+}
+
 type Few = u32 where it < 24
 
 // The plain version: a list of every call that was recorded.
@@ -74,4 +83,24 @@ test "a full ledger finds every caller, though their entries collide" (seed: u32
   }
 
   for slot, caller in callers { expect ledger.place_held_by(caller) == :slot(Slot(slot)) }
+}
+
+test "a ledger that grows as it fills keeps every caller's call and stage" (
+  stride: u32,
+  steps: List<(u64, Stage, Few)>,
+) {
+  var ledger = Ledger.new(1), max_callers: u32 = 1, records = List<(CallId, Stage)>()
+  for n, (number, stage, added) in steps {
+    if stage is :unseen { continue }
+    call = CallId { caller: u32(n) *% (stride | 1), number }
+    ledger.record(call, stage)
+    records.push((call, stage))
+    if ledger.room == 0 or added % 4 == 0 {
+      max_callers += 1 + added / 8
+      ledger.grow(max_callers)
+    }
+
+    expect ledger.room == max_callers - records.size
+    expect records.all(((kept, its_stage)) => ledger.stage(kept) == its_stage)
+  }
 }
