@@ -127,6 +127,7 @@ pub fn wake(id: u32, reading: [u8], edit retained: Save) -> Outcome {
 | `sweep(now, send)` | Takes back room from callers that have gone quiet, and then shelves the answers that now fit. |
 | `free_slots()`, `free_units()` | Say how much room is left in the slots, and on the shelf. |
 | `room_for_callers()` | Says how many more callers it can remember. |
+| `raise_max_callers(max_callers)` | Sets a higher limit on callers. The same number changes nothing, and a lower one fails with `below_present_limit`. |
 
 `Limits` has `slots` (256), `max_request` and `max_answer` (4096 bytes), and `max_callers` (4096 different ids in one run). A call that finds no slot, is too large or comes from one caller too many is refused before it runs. An incomplete request loses its slot after `stall_after` (1 minute).
 

@@ -18,7 +18,7 @@ pub data Limits {
   slots: SlotCount = 256,
   max_request: u32 = 4096,
   max_answer: u32 = 4096,
-  // How many different callers one run of the server can remember.
+  // How many different callers one run of the server can remember. It can be raised as that runs.
   max_callers: u32 = 4096,
   // How long an incomplete request keeps its slot once its caller has gone quiet.
   stall_after: Duration = 1m,
@@ -52,6 +52,12 @@ pub JobError is Shown {
       :answer_too_large => "the answer is longer than the server's max_answer"
     }
   }
+}
+
+pub type LimitError = below_present_limit
+
+pub LimitError is Shown {
+  fn text(self) -> Text { "a running server's max_callers can't be lowered" }
 }
 
 pub type State = arriving(Progress) | running | canceled | answered
@@ -157,10 +163,9 @@ pub type Calls {
   }
   // Once a call can't start, it never can again.
   claim every method {
-    @boot == old @boot
-      and @limits == old @limits
-      and every call: CallId { (old self).may_start(call) or not @may_start(call) }
+    @boot == old @boot and every call: CallId { (old self).may_start(call) or not @may_start(call) }
   }
+  claim every method except [raise_max_callers] { @limits == old @limits }
   // Only a piece can start a call.
   claim every method except [add_piece] { @started == old @started }
   claim every method except [add_piece, shelve] {
@@ -200,6 +205,14 @@ pub fn Calls.free_units(self) -> Size {
 }
 
 pub fn Calls.room_for_callers(self) -> u32 { @ledger.room }
+
+// The same limit leaves the ledger as it is, which spares rebuilding it.
+pub fn Calls.raise_max_callers(edit self, max_callers: u32) fails LimitError {
+  if max_callers < @limits.max_callers { fail :below_present_limit }
+  if max_callers == @limits.max_callers { return }
+  @ledger.grow(max_callers)
+  @limits.max_callers = max_callers
+}
 
 pub fn Calls.shelf_reach(self) -> UnitCount { @room.shelf.reach }
 

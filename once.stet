@@ -32,6 +32,7 @@ pub type RestoreError = saved.RestoreError
 pub type Server<Address: Copy + Owned> = server.Server<Address>
 pub type ServerBoot = calls.ServerBoot
 pub type Limits = calls.Limits
+pub type LimitError = calls.LimitError
 pub type SlotCount = store.SlotCount
 pub type UnitCount = shelf.UnitCount
 pub type Work = server.Work

@@ -1,6 +1,6 @@
 // The side that answers calls. It never resends by itself: a caller asks for whatever it lacks.
 
-import ./calls { Calls, Job, JobError, Limits, ServerBoot, Shortage, is_before }
+import ./calls { Calls, Job, JobError, LimitError, Limits, ServerBoot, Shortage, is_before }
 import ./ledger { Place }
 import ./packet { Body, CallId, Header, decode, encode }
 import ./peers { Peers }
@@ -75,6 +75,13 @@ pub fn Server.free_units(self) -> Size {
 
 // How many more callers the server has room to remember.
 pub fn Server.room_for_callers(self) -> u32 { @calls.room_for_callers() }
+
+// Lets the server remember as many as `max_callers`, and sets aside the memory for them. Each raise
+// takes time in proportion to the new limit, so raise it in large steps.
+pub fn Server.raise_max_callers(edit self, max_callers: u32) fails LimitError {
+  @calls.raise_max_callers(max_callers)
+  @limits = @calls.limits
+}
 
 // Takes in a packet, and returns what it gives you to do.
 pub fn Server.receive(edit self, source: Address, bytes: [u8], send: fn(Address, [u8])) -> Work {

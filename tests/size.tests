@@ -47,6 +47,14 @@ test "a server sets aside 20 bytes for each caller" {
   expect (try server_size(2 * 4096)) - (try server_size(4096)) == 20 * 4096
 }
 
+test "a raised limit sets aside its memory at once, and no more than if it had started there" {
+  var server = Server<Int>.new(1, Limits { slots: 1 })
+  for max_callers in [u32(4097), 8192, 8192, 100_000] {
+    server.raise_max_callers(max_callers)
+    expect bytes.memory_size(server) == (try server_size(max_callers))
+  }
+}
+
 test "a server doesn't grow as it meets callers" {
   var world = World(callers: 100, limits: Limits { slots: 1 })
   _ = world.call(0, "call 0")
