@@ -134,3 +134,94 @@ test "a fleet whose sensors are replaced is never refused, once the limit is rai
   expect world.server.room_for_callers() == 600
   expect world.server.free_slots() == 256 and world.server.free_units() == 3792
 }
+
+test "the 304 sensors that were turned away are all answered once the limit is raised" {
+  var world = world_with(4420, Limits {})
+  expect run_fleet(edit world, raise_on_day: 20) == 2464
+
+  // Every packet comes again first, and runs nothing.
+  for number in 0..world.packets() { world.replay(number) }
+  world.run_for(1s)
+  expect world.runs.size == 84_000 - 2464 and world.server.room_for_callers() == 904
+
+  // The last 20 are the next day's new sensors.
+  for id in 420..4420 { expect_short_call(edit world, id, "21 {id}") }
+  expect world.server.room_for_callers() == 580
+}
+
+test "late copies of calls that were turned away never run, in any order" {
+  var world = world_with(2, Limits { max_callers: 0 })
+  for n in 0..3 { expect world.call(0, "too soon {n}") == too_many }
+  world.server.raise_max_callers(1)
+  world.server.raise_max_callers(2)
+  copies = each([0, 2, 4], [4, 2, 0], [2, 0, 4])
+  for number in copies { world.replay(number) }
+  world.run_for(1s)
+  expect world.runs.is_empty() and world.server.room_for_callers() == 2
+
+  // This one's number is the same as one of those.
+  expect_short_call(edit world, 1, "newcomer")
+  expect_short_call(edit world, 0, "again")
+  for number in copies { world.replay(number) }
+  world.run_for(1s)
+  expect world.runs.size == 2
+}
+
+test "a call whose refusal was lost is refused again after a raise" {
+  var world = world_with(1, Limits { max_callers: 0 })
+  world.net.lose = [1]
+  world.start(0, "too soon")
+  world.run_for(100ms)
+  world.server.raise_max_callers(1)
+  world.run_for(1s)
+  expect world.outcomes["too soon"] == too_many and world.runs.is_empty()
+}
+
+test "a request that was overtaken at a full server doesn't run after a raise" {
+  var world = world_with(1, Limits { max_callers: 0 })
+  request = "x".repeat(2000)
+  world.net.lose = [0, 1]
+  world.start(0, request)
+  ending = each("probe", "cancel", "give up")
+  if ending == "cancel" { world.cancel(0) }
+  if ending == "give up" { world.give_up(0) }
+  world.run_for(1s)
+  expect world.outcomes[request] == if ending == "give up" { :unknown(:gave_up) } else { too_many }
+
+  world.server.raise_max_callers(1)
+  for number in 0..2 { world.replay(number) }
+  world.run_for(1s)
+  expect world.runs.is_empty() and world.room_in_use() == (0, 0)
+}
+
+test "a request that only arrives after a raise is answered, though the server had been full" {
+  var world = world_with(2, Limits { max_callers: 0 })
+  expect world.call(0, "too soon") == too_many
+  world.start(1, "on its way")
+  world.server.raise_max_callers(1)
+  world.run_for(1s)
+  expect world.was_answered("on its way")
+}
+
+test "a raise doesn't put off an ask, or the end of a stalled request or an abandoned answer" {
+  limits = Limits { slots: 2, shelf_units: 0, stall_after: 20s, abandon_after: 40s }
+  var plain = world_with(2, limits), raised = world_with(2, limits)
+  start_and_sleep(edit plain)
+  start_and_sleep(edit raised)
+  for second in 1..=45 {
+    raised.server.raise_max_callers(u32(4096 + second))
+    plain.run_for(1s)
+    raised.run_for(1s)
+    expect raised.net.tape == plain.net.tape and raised.room_in_use() == plain.room_in_use()
+  }
+
+  expect raised.packets_to(1) == 1 + 5 and raised.room_in_use() == (0, 0)
+}
+
+// Leaves the server with half of one request, and the answer to another.
+fn start_and_sleep(edit world: World) {
+  world.net.lose = [1]
+  world.start(0, "x".repeat(2000))
+  world.start(1, "sleepy")
+  world.asleep.extend([0, 1])
+}
