@@ -278,6 +278,10 @@ test "answers are kept, shelved, asked for and abandoned just as a plain model s
       // These aren't about the answer that's kept.
       7 => _ = rig.hear(caller, number - 1, :probe(Progress {}))
       8 => _ = rig.hear(caller, number, :probe(Progress {}), server_boot: 2)
+      9 if rng.chance(0.05) => {
+        model.limits.max_callers += u32(rng.below(2))
+        rig.server.raise_max_callers(model.limits.max_callers)
+      }
       else => {
         now += [0s, 1us, 1s - 1us, 1s, 1s, 1s, 2s, 5s, 1m, 24h][rng.below(10)]
         expect rig.sweep(now) == model.sweep(now)
@@ -286,6 +290,44 @@ test "answers are kept, shelved, asked for and abandoned just as a plain model s
 
     expect rig.server.free_slots() == limits.slots - model.slots_used()
     expect rig.server.free_units() == limits.shelf_units - model.units_used()
+  }
+}
+
+test "callers are taken and turned away just as a plain model says" (seed: u32) {
+  var rng = random.new(seed), limit = u32(rng.below(3)), rig = Rig(Limits { max_callers: limit })
+  var latest = Map<u32, u64>(), turned_away = List<CallId>()
+  for _ in 0..300 {
+    if rng.chance(0.1) {
+      wanted = u32(rng.between(0, limit + 3))
+      if wanted < limit {
+        expect rig.server.raise_max_callers(wanted) fails :below_present_limit
+      } else {
+        rig.server.raise_max_callers(wanted)
+        limit = wanted
+      }
+    }
+
+    caller = u32(rng.below(12))
+    number = u64(rng.below(8))
+    is_spent = turned_away.any(call => call.caller == caller and call.number >= number)
+    job = rig.hear(caller, number, piece("a"))
+    if latest.get(caller) is some(last) {
+      expect (job is not none) == (number > last)
+    } else if latest.size == limit or is_spent {
+      expect job is none and rig.said.last() == "too_many_callers"
+      turned_away.push(CallId { caller, number })
+    } else {
+      expect job is not none
+    }
+
+    if job is some(started) {
+      expect not is_spent
+      latest[caller] = number
+      rig.answer(started, "A")
+    }
+
+    expect rig.server.limits.max_callers == limit
+    expect rig.server.room_for_callers() == limit - latest.size
   }
 }
 

@@ -1,9 +1,9 @@
 // A summary of the calls that a full ledger has turned away, so that they stay refused if it grows.
 //
 // There can be any number of those, and its memory is fixed, so it keeps no ids. A caller's id
-// picks one mark in each row, and a mark holds the highest number that was turned away among the
-// callers that share it. So it never misses a call, and only takes another for one of them if all
-// of that caller's marks are shared.
+// picks one mark in each row, and a mark is just above the highest number that was turned away
+// among the callers that share it. So it never misses a call, and only takes another caller's for
+// one of them if all of that caller's marks are shared.
 
 import ./packet { CallId }
 
@@ -11,14 +11,17 @@ import ./packet { CallId }
 const rows = 8
 const row_size = 2048
 
+// Nothing is above the last number, so a mark that reaches it covers them all.
+const last_number = u64.max_value()
+
 type Row = Int where 0 <= it < rows
 
-pub type TurnedAway { marks: List<u64>, is_empty: Bool } where marks.size == rows * row_size
+pub type TurnedAway { marks: List<u64> } where marks.size == rows * row_size
 
 pub fn TurnedAway.new() -> TurnedAway {
   claim every call: CallId { not result.may_have(call) }
 
-  TurnedAway { marks: List.filled(rows * row_size, u64(0)), is_empty: true }
+  TurnedAway { marks: List.filled(rows * row_size, u64(0)) }
 }
 
 pub fn TurnedAway.add(edit self, call: CallId) {
@@ -27,18 +30,17 @@ pub fn TurnedAway.add(edit self, call: CallId) {
     if (old self).may_have(other) { @may_have(other) }
   }
 
-  @is_empty = false
   for row in 0..rows {
     edit mark = @marks[position(call.caller, row)]
-    mark = max(mark, call.number)
+    mark = max(mark, call.number.saturating_add(1))
   }
 }
 
 // It's true of each call that was added, and of its caller's earlier ones.
 pub fn TurnedAway.may_have(self, call: CallId) -> Bool {
-  if @is_empty { return false }
   for row in 0..rows {
-    if @marks[position(call.caller, row)] < call.number { return false }
+    mark = @marks[position(call.caller, row)]
+    if mark <= call.number and mark != last_number { return false }
   }
 
   true

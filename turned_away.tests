@@ -12,7 +12,8 @@ test "it has a caller's earlier calls, but not its next, or another caller's" {
   summary.add(CallId { caller: 0xffff_ffff, number: u64.max_value() })
   expect summary.may_have(CallId { caller: 1, number: u64(each(0..=5)) })
   expect not summary.may_have(CallId { caller: 1, number: 6 })
-  expect not summary.may_have(CallId { caller: 2, number: 1 })
+  expect not summary.may_have(CallId { caller: 2, number: u64(each(0, 1)) })
+  expect summary.may_have(CallId { caller: 0xffff_ffff, number: u64.max_value() })
 }
 
 // README.md gives these rates. They're the worst, since every call here has the same number.

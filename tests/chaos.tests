@@ -9,7 +9,7 @@ const caller_count = 5
 
 // Does random things to a world on a bad wire, and then mends the wire and lets it all settle.
 // Returns the requests that were made, less those whose callers restarted before they ended.
-fn stir(edit world: World, edit rng: random.Rng) -> List<List<u8>> {
+fn stir(edit world: World, edit rng: random.Rng, raises_limit: Bool) -> List<List<u8>> {
   var requests = List<List<u8>>(), pending = Map<Int, List<u8>>()
   for turn in 1..=330 {
     id = rng.below(caller_count)
@@ -47,6 +47,10 @@ fn stir(edit world: World, edit rng: random.Rng) -> List<List<u8>> {
       }
     }
 
+    if raises_limit and rng.chance(0.02) {
+      world.server.raise_max_callers(world.server.limits.max_callers + u32(rng.below(3)))
+    }
+
     world.run_for(rng.below(400) * 1ms)
   }
 
@@ -56,13 +60,13 @@ fn stir(edit world: World, edit rng: random.Rng) -> List<List<u8>> {
 }
 
 // Returns the names of the outcomes that came up.
-fn check_rules(seed: Int) -> Set<Text> {
+fn check_rules(seed: Int, raises_limit: Bool = false) -> Set<Text> {
   var rng = random.new(seed)
   limits = Limits {
     slots: u32(rng.between(1, 6)),
     max_request: 600,
     max_answer: 600,
-    max_callers: u32(rng.between(4, 8)),
+    max_callers: u32(if raises_limit { rng.below(3) } else { rng.between(4, 8) }),
     stall_after: 2s,
     abandon_after: if rng.chance(0.3) { 1s } else { none },
     shelf_units: u32([0, 1, 3, 20, 40][rng.below(5)]),
@@ -74,7 +78,7 @@ fn check_rules(seed: Int) -> Set<Text> {
   var world = World(caller_count, limits, faults, seed)
   world.settings.give_up_after = 8s
   world.settings.trusts_clock = rng.chance(0.5)
-  requests = stir(edit world, edit rng)
+  requests = stir(edit world, edit rng, raises_limit)
 
   // Every packet that was ever sent comes once more.
   for number in 0..world.packets() { world.replay(number) }
@@ -122,6 +126,11 @@ fn check_rules(seed: Int) -> Set<Text> {
 test "whatever goes wrong, no call runs twice, and every outcome is true" (seed: u32) {
   set_time_limit(120s)
   expect not check_rules(seed).is_empty()
+}
+
+test "that holds too if the limit on callers starts too low, and is raised" (seed: u32) {
+  set_time_limit(120s)
+  expect not check_rules(seed, raises_limit: true).is_empty()
 }
 
 test "those runs reach every outcome" {
