@@ -20,3 +20,7 @@ tmp/bench 1 1 1048576 32768 | grep -x '1 of 1 calls answered in 2110 packets'
 
 # Each way takes 65,536 pieces, and 2,047 reports between their batches.
 tmp/bench 1 1 67108864 | grep -x '1 of 1 calls answered in 135166 packets'
+
+# A full server's limit is raised. Only new callers' requests run, and not one that it turned away.
+stet build bench/raise.stet -o tmp/raise
+tmp/raise 1000000 3000000 | grep -x '1000000 ran before the raise, and 2000000 after it'
