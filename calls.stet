@@ -139,6 +139,8 @@ pub type Calls {
     @ledger.stage_of(call) is :started(_) | :stopped | :forgotten
   }
   claim @room.store.slots() == @limits.slots and @room.shelf.units() == @limits.shelf_units
+  // The callers that are remembered, and the room for more, add up to the limit.
+  claim @ledger.callers() + @ledger.room == @limits.max_callers
   // Every slot has room for the largest request, and for the largest answer.
   claim @room.store.buffer_size >= @limits.max_request
     and @room.store.buffer_size >= @limits.max_answer
@@ -208,6 +210,11 @@ pub fn Calls.room_for_callers(self) -> u32 { @ledger.room }
 
 // The same limit leaves the ledger as it is, which spares rebuilding it.
 pub fn Calls.raise_max_callers(edit self, max_callers: u32) fails LimitError {
+  claim fails == (max_callers < old @limits.max_callers)
+  claim if max_callers <= old @limits.max_callers { identical(self, old self) }
+  claim if succeeds { @limits == Limits { ..old @limits, max_callers } }
+  claim @holds_the_same(old self)
+
   if max_callers < @limits.max_callers { fail :below_present_limit }
   if max_callers == @limits.max_callers { return }
   @ledger.grow(max_callers)
@@ -584,6 +591,18 @@ pub spec fn Calls.keeps(self, before: Calls, call: CallId) -> Bool {
 
 pub spec fn Calls.keeps_answer(self, before: Calls, call: CallId) -> Bool {
   @kept_answer(call) == before.kept_answer(call)
+}
+
+// How many callers are remembered.
+pub spec fn Calls.callers(self) -> Int { @ledger.callers() }
+
+// Whether the same callers are remembered with the same calls, and every slot and unit is as it
+// was, down to its bytes and its waits.
+pub spec fn Calls.holds_the_same(self, before: Calls) -> Bool {
+  identical(@room, before.room)
+    and @was_crowded == before.was_crowded
+    and @callers() == before.callers()
+    and every caller: u32 { @ledger.latest(caller) == before.ledger.latest(caller) }
 }
 
 // Whether two calls have the same caller, which made them in this order.

@@ -22,7 +22,7 @@ pub fn Stage.place(self) -> Place? {
 }
 
 // A Stage in four bytes: its case in the low three bits, and what the case holds above them.
-type PackedStage = u32 where it % 8 != 3 or it / 8 < Refusal.all.size
+type PackedStage = u32 where (it % 8 != 0 or it == 0) and (it % 8 != 3 or it / 8 < Refusal.all.size)
 
 fn pack(stage: Stage) -> PackedStage {
   claim unpack(result) == stage
@@ -69,6 +69,7 @@ pub fn Ledger.new(max_callers: u32) -> Ledger {
   }
 
   claim result.room == max_callers and every caller: u32 { result.latest(caller) is none }
+  claim result.callers() == 0 and every call: CallId { result.may_start(call) }
 
   entries = List.filled(Int(max_callers) * 5 / 4 + 1, Entry {})
   Ledger { entries, room: max_callers, turned_away: TurnedAway.new() }
@@ -78,8 +79,20 @@ pub fn Ledger.new(max_callers: u32) -> Ledger {
 pub fn Ledger.grow(edit self, max_callers: u32) {
   proved require max_callers >= @callers()
 
+  claim @callers() == (old self).callers() and @callers() + @room == max_callers
+  claim every caller: u32 { @latest(caller) == (old self).latest(caller) }
+  claim every call: CallId { @may_start(call) == (old self).may_start(call) }
+
   var larger = Ledger.new(max_callers)
-  for entry in @entries {
+  for at, entry in @entries {
+    invariant larger.callers() == @entries[..at].count(done => not done.is_vacant())
+    invariant larger.callers() + larger.room == max_callers
+    invariant every call: CallId { not larger.turned_away.may_have(call) }
+    invariant every caller: u32 {
+      is_moved = place_of(@entries, caller) is some(place) and place < at
+      larger.latest(caller) == if is_moved { @latest(caller) } else { none }
+    }
+
     if entry.is_vacant() { continue }
     larger.record(CallId { caller: entry.caller, number: entry.number }, unpack(entry.stage))
   }
@@ -129,6 +142,7 @@ pub fn Ledger.record(edit self, call: CallId, stage: Stage) {
   }
 
   claim @room == old @room - if (old self).latest(call.caller) is none { 1 } else { 0 }
+  claim @callers() + @room == (old self).callers() + old @room
 
   at = @position(call.caller)
   if @entries[at].is_vacant() { @room -= 1 }

@@ -9,7 +9,12 @@ import ./server { Server }
 
 // ## A server
 
-pub type Step = receive(List<u8>) | answer(Job, List<u8>) | stop(Job) | sweep(MonotonicTime)
+pub type Step =
+  | receive(List<u8>)
+  | answer(Job, List<u8>)
+  | stop(Job)
+  | sweep(MonotonicTime)
+  | raise_max_callers(u32)
 
 // Whatever a server is given between two packets, they don't both start the same call.
 pub fn starts_twice(edit server: Server<Int>, first: [u8], steps: [Step], second: [u8]) -> Bool {
@@ -25,6 +30,7 @@ pub fn starts_twice(edit server: Server<Int>, first: [u8], steps: [Step], second
       :answer(other, answer) => server.answer(other, answer, (_, _) => {}) catch _ {}
       :stop(other) => server.stop(other, (_, _) => {}) catch _ {}
       :sweep(now) => server.sweep(now, (_, _) => {})
+      :raise_max_callers(max_callers) => server.raise_max_callers(max_callers) catch _ {}
     }
   }
 
@@ -97,6 +103,7 @@ fn take_step(edit server: Server<Int>, step: Step, send: fn(Int, [u8])) -> Job? 
     :answer(job, answer) => server.answer(job, answer, send) catch _ {}
     :stop(job) => server.stop(job, send) catch _ {}
     :sweep(now) => server.sweep(now, send)
+    :raise_max_callers(max_callers) => server.raise_max_callers(max_callers) catch _ {}
   }
 
   none

@@ -74,11 +74,21 @@ pub fn Server.free_units(self) -> Size {
 }
 
 // How many more callers the server has room to remember.
-pub fn Server.room_for_callers(self) -> u32 { @calls.room_for_callers() }
+pub fn Server.room_for_callers(self) -> u32 {
+  // So it never remembers more than its limit.
+  claim result == @limits.max_callers - @calls.callers()
+
+  @calls.room_for_callers()
+}
 
 // Lets the server remember as many as `max_callers`, and sets aside the memory for them. Each raise
 // takes time in proportion to the new limit, so raise it in large steps.
 pub fn Server.raise_max_callers(edit self, max_callers: u32) fails LimitError {
+  claim fails == (max_callers < old @limits.max_callers)
+  claim if max_callers <= old @limits.max_callers { identical(self, old self) }
+  claim if succeeds { @limits == Limits { ..old @limits, max_callers } }
+  claim @calls.holds_the_same(old @calls) and identical(@peers, old @peers)
+
   @calls.raise_max_callers(max_callers)
   @limits = @calls.limits
 }
