@@ -129,7 +129,55 @@ pub fn wake(id: u32, reading: [u8], edit retained: Save) -> Outcome {
 | `room_for_callers()` | Says how many more callers it can remember. |
 | `raise_max_callers(max_callers)` | Sets a higher limit on callers. The same number changes nothing, and a lower one fails with `below_present_limit`. |
 
-`Limits` has `slots` (256), `max_request` and `max_answer` (4096 bytes), and `max_callers` (4096 different ids in one run). A call that finds no slot, is too large or comes from one caller too many is refused before it runs. An incomplete request loses its slot after `stall_after` (1 minute).
+`Limits` has `slots` (256), `max_request` and `max_answer` (4096 bytes), and `max_callers` (4096 different ids in one run, until you raise it). A call that finds no slot, is too large or comes from one caller too many is refused before it runs. An incomplete request loses its slot after `stall_after` (1 minute).
+
+### Making room for more callers
+A server remembers every id that has called in its run, even a device that has since been replaced. So watch `room_for_callers()`, and raise the limit before that reaches 0. This is demo/hub.stet:
+
+```stet
+import acme/once { Server, Work }
+
+// Takes in a packet, and makes more room if it's running low. A packet brings at most one new
+// caller, so nobody is turned away until the limit has reached `ceiling`.
+pub fn receive(
+  edit server: Server<Int>,
+  ceiling: u32,
+  source: Int,
+  packet: [u8],
+  send: fn(Int, [u8]),
+) -> Work {
+  limit = server.limits.max_callers
+  if server.room_for_callers() <= limit / 10 and limit < ceiling {
+    server.raise_max_callers(limit + min(limit / 4 + 1, ceiling - limit))
+    Log.line("raised the limit to {server.limits.max_callers} callers, of at most {ceiling}")
+  }
+
+  server.receive(source, packet, send)
+}
+```
+
+A raise sends nothing, restarts no wait, and leaves every call and answer as it was. It's the same run, so no caller needs a new greeting. `server.limits` has the new limit, and whether there's a slot for every caller goes by it. The slots and the shelf don't grow, so size the shelf for the callers that you expect. The next run starts with whatever `Limits` you give it.
+
+**Its memory** is 20 bytes for each added caller, set aside by the raise, though the system may only supply the pages as they're used. The table of callers is rebuilt, so until the raise returns it also needs the old one, at 20 bytes for each caller of the old limit, and 128 KB more. A limit that there's no memory for stops the program, as it would in `Server.new`, so keep a ceiling.
+
+**Its time** goes by the size of the whole table, and not by how much is added, and the server does nothing else meanwhile. So raise it in large steps. Setting the same number costs nothing.
+
+| A full server's limit, raised | Time | Added memory | Both tables at once |
+|-|-|-|-|
+| from 4,096 to 5,120 | 0.3 ms | 20 KB | 184 KB |
+| from 1 million to 1.25 million | 19 ms | 5 MB | 45 MB |
+| from 100 million to 125 million | 2.7 s | 500 MB | 4.5 GB |
+
+**If callers were turned away first,** those calls stay refused, however late a copy comes, and the callers' next calls are taken. For that, every server keeps a 128 KB summary of the calls that it has turned away in its run. It has no ids, so it can take a new caller for one of them, and refuse it as `too_many_callers` although there's room. A server that's raised before it turns anyone away never does.
+
+| Different callers turned away | Callers that are then mistaken for them, at worst |
+|-|-|
+| 304 | about 1 in 7 million |
+| 1,000 | about 1 in 2,000 |
+| 4,000 | about 3 in 10 |
+| 10,000 | nearly all |
+
+Such a caller is refused until its call's number passes theirs, which goes by its `boot`, and then by its count of calls. So making it again with a higher `boot` than any of theirs lets it in. Callers that the server already remembers are never affected.
 
 ### The shelf
 `Limits` also has `shelf_units` (8192 units of 32 bytes) and `max_shelved` (512 bytes). An answer that's no longer than `max_shelved` is shelved before it's sent, which frees its slot. It takes its length rounded up to whole units, and at least one, and any free units will do. If too few are free, it stays in its slot until a sweep finds room for it. A new call always needs a free slot. With no units, every answer keeps its slot.
@@ -152,8 +200,10 @@ These hold for any packets, in any order, and any use of the methods between the
 
 **The server**
 - One run never starts the same call twice, and only starts a call whose packet names its own boot number.
-- One run never both starts a call and sends a refusal of it, in either order.
-- A new call that's within `max_request` gets a slot if one is free and its caller can be remembered.
+- One run never both starts a call and sends a refusal of it, in either order, however its limit on callers is raised in between.
+- A new call that's within `max_request` gets a slot if one is free, unless its caller is new and there's no room for it, or it's taken for one that was turned away.
+- It never remembers more callers than its present limit, and `room_for_callers()` is exactly the difference.
+- Raising the limit fails just if the number is lower, and a lower or equal one changes nothing. A higher one sets that limit and no other, and leaves every remembered call, slot, unit, address and wait as it was.
 - A job can be answered until it has been, or is stopped, and any answer within `max_answer` is accepted.
 - That answer is kept, byte for byte, in its slot or on the shelf, until a packet from its caller acknowledges it or names a later call. Otherwise only `abandon_after` drops it.
 - Each piece of an answer that it sends is cut from what the handler gave to that call.
@@ -183,16 +233,16 @@ These hold for any packets, in any order, and any use of the methods between the
 - A program's release proves a few of these claims again for its own types, which can add up to a minute the first time.
 
 ## What's only tested
-Mostly with several callers, on a wire that loses, repeats, reorders and damages packets while both ends restart, and callers change address and are saved and restored:
+Mostly with several callers, on a wire that loses, repeats, reorders and damages packets while both ends restart, the limit on callers is raised, and callers change address and are saved and restored:
 - calls getting through at all, including a kept answer being sent again, and a restarted server saying so
 - a request reaching the handler whole, cancellation, and that `stopped` is true
-- that the server remembers as many as `max_callers`
+- that the server takes as many as `max_callers`, and how seldom it mistakes a new caller for one that it turned away
 - which address a packet goes to
 - the packet counts, and how often the server asks
 - when `stall_after` and `abandon_after` run out
 - that shelving is tried for each new answer, and at the end of each sweep
 - the caller's retries and giving up, and whole calls with `trusts_clock`
-- the size of an idle caller at each end, and of the shelf, by the runtime's estimate
+- the size of an idle caller at each end, of the shelf, and of a server after a raise, by the runtime's estimate
 
 ## Speed
-bench/main.stet runs both ends on one core, with no network. On the machine where this was written, a 16-byte call took about 0.2 µs, or 0.4 µs among a million callers, and a call of 64 KiB each way took 35 µs. Those are without the shelf. Shelving adds about 0.03 µs to a call with a 16-byte answer, and 0.1 µs with a 500-byte one.
+bench/main.stet runs both ends on one core, with no network. On the machine where this was written, a 16-byte call took about 0.2 µs, or 0.4 µs among a million callers, and a call of 64 KiB each way took 35 µs. Those are without the shelf. Shelving adds about 0.03 µs to a call with a 16-byte answer, and 0.1 µs with a 500-byte one. bench/raise.stet times raising the limit on callers.
