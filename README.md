@@ -230,7 +230,7 @@ These hold for any packets, in any order, and any use of the methods between the
 - Each end is proved alone. That the two halves add up to a rule takes what you have to provide, above. With `trusts_clock`, it also takes a caller's clock that runs at half speed or better, and is read after each packet arrives.
 - A packet or a save that passes its checksum is taken to be what was written. Damage is only tested, and about one in 2^32 badly damaged ones would pass.
 - The laws in proved.stet, and the claims on methods that take `send`, are checked for `Int` addresses and this folder's closures. The ledger, the store and the shelf don't depend on either. The guards that were proved from claims are still checked at run time too.
-- A program's release proves a few of these claims again for its own types, which can add up to a minute the first time.
+- A program's release proves a few of these claims again for its own types, which can add about a minute the first time. slow/importer.sh tries one.
 
 ## What's only tested
 Mostly with several callers, on a wire that loses, repeats, reorders and damages packets while both ends restart, the limit on callers is raised, and callers change address and are saved and restored:

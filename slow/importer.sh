@@ -1,6 +1,8 @@
 #!/bin/sh
 # Adds the package to a new program, and releases that. A guard that's proved from claims can pass
 # here and still refuse an importer's release, if it's in code that's generic or takes a closure.
+#
+# It takes over a minute, so the gate leaves it out. Run `sh slow/importer.sh` from the package's top.
 set -e
 package=$PWD
 program=$(mktemp -d)
@@ -21,6 +23,8 @@ fn main() {
   now = Clock.monotonic()
   caller.start("ping", now, packet => up.extend(packet))
   job = server.receive("gate", up, (_, _) => panic("it's too soon")).run else panic("it runs")
+  server.raise_max_callers(5000)
+  if server.room_for_callers() != 4999 { panic("the limit was raised") }
   server.answer(job, "pong", (to, packet) => if to == "gate" { down.extend(packet) })
   server.sweep(now, (_, _) => panic("there's nothing to ask for"))
   outcome = caller.receive(down, now, packet => { _ = server.receive("gate", packet, (_, _) => {}) })
