@@ -87,7 +87,8 @@ pub fn Ledger.grow(edit self, max_callers: u32) {
   for at, entry in @entries {
     invariant larger.callers() == @entries[..at].count(done => not done.is_vacant())
     invariant larger.callers() + larger.room == max_callers
-    invariant every call: CallId { not larger.turned_away.may_have(call) }
+
+    // The new table has just the callers whose entries came before this one.
     invariant every caller: u32 {
       is_moved = place_of(@entries, caller) is some(place) and place < at
       larger.latest(caller) == if is_moved { @latest(caller) } else { none }

@@ -176,6 +176,8 @@ pub fn Server.answer(edit self, job: Job, answer: [u8], send: fn(Address, [u8]))
 
   if not @calls.answer(job, answer) { return }
   place = @shelve(job.slot)
+
+  // Shelving leaves the answer as it was given.
   prove @kept_answer(job.call()) == answer
   if @peer_of(place) is some(peer) { @send_answer(job.call(), place, Progress {}, peer, send) }
 }
@@ -318,6 +320,8 @@ fn Server.send_answer(
   asks = @calls.crowding().affects(place)
   if place is :shelf(unit) { @calls.gather(unit, edit @gathered) }
   (answer, shape) = @calls.answer_in(place, @gathered)
+
+  // So each piece that's sent is cut from the call's own answer.
   prove @kept_answer(call) == answer
   have.each_missing(shape, index => {
     piece = Piece.of(answer, shape, index)
