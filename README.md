@@ -201,19 +201,19 @@ These hold for any packets, in any order, and any use of the methods between the
 **The server**
 - One run never starts the same call twice, and only starts a call whose packet names its own boot number.
 - One run never both starts a call and sends a refusal of it, in either order, however its limit on callers is raised in between.
-- A new call that's within `max_request` gets a slot if one is free, unless its caller is new and there's no room for it, or it's taken for one that was turned away.
+- A new call that's within `max_request` gets a slot if one is free, provided that the server already remembers its caller. That a new caller is let in while there's room for it is only tested, and [can fail once callers have been turned away](#making-room-for-more-callers).
 - It never remembers more callers than its present limit, and `room_for_callers()` is exactly the difference.
 - Raising the limit fails just if the number is lower, and a lower or equal one changes nothing. A higher one sets that limit and no other, and leaves every remembered call, slot, unit, address and wait as it was.
 - A job can be answered until it has been, or is stopped, and any answer within `max_answer` is accepted.
 - That answer is kept, byte for byte, in its slot or on the shelf, until a packet from its caller acknowledges it or names a later call. Otherwise only `abandon_after` drops it.
 - Each piece of an answer that it sends is cut from what the handler gave to that call.
 - When it tries to shelve an answer, that works just if the answer is within `max_shelved` and enough units are free, however scattered. It takes exactly that many, and frees a slot.
-- No room is lost. An acknowledgment closes its call, and once every job has ended and every call is closed, all slots and units are free.
+- Once every job has ended, and every call has been acknowledged, refused or stopped, all slots and units are free. A caller that never acknowledges can keep its room for the whole run.
 - The uptime that it reports is never more than the time from its first sweep to its latest.
 
 **The caller**
 - Its calls' numbers only go up, and stay within those of its boot number, however often it's saved and restored.
-- Saving works just when it's idle, and restoring those bytes always gives back the very same caller. So does a save that fails.
+- Saving works just when it's idle, and restoring those bytes always gives back the very same caller. A save that fails hands the caller back unchanged.
 - Restoring leaves its bytes all zero, and refuses bytes that are.
 - When another run of the server responds to a call that has been sent, the outcome is `unknown(server_restarted)`, and the call is sent no further. The one exception needs `trusts_clock`, no earlier response to the call, and an uptime of more than twice the call's age plus two seconds.
 - Even then, a request never goes back to a run with a lower boot number.
@@ -224,10 +224,11 @@ These hold for any packets, in any order, and any use of the methods between the
 
 **Both**
 - Nothing in them panics or loops for ever, unless memory runs out or your own `send` does.
-- A packet reads back as it was written, if any piece in it fits its message.
+- A well-formed packet reads back as it was written.
 
 **Where the proofs stop**
-- Each end is proved alone. That the two halves add up to a rule takes what you have to provide, above. With `trusts_clock`, it also takes a caller's clock that runs at half speed or better, and is read after each packet arrives.
+- Each end is proved alone. A rule about both, such as that a call never runs twice across a restart, also needs what you have to provide, above.
+- With `trusts_clock`, that rule also needs a caller's clock that runs at half speed or better, and is read after each packet arrives. It's then only tested that a call reported as `refused` never runs.
 - A packet or a save that passes its checksum is taken to be what was written. Damage is only tested, and about one in 2^32 badly damaged ones would pass.
 - The laws in proved.stet, and the claims on methods that take `send`, are checked for `Int` addresses and this folder's closures. The ledger, the store and the shelf don't depend on either. The guards that were proved from claims are still checked at run time too.
 - A program's release proves a few of these claims again for its own types, which can add about a minute the first time. slow/importer.sh tries one.
@@ -236,7 +237,7 @@ These hold for any packets, in any order, and any use of the methods between the
 Mostly with several callers, on a wire that loses, repeats, reorders and damages packets while both ends restart, the limit on callers is raised, and callers change address and are saved and restored:
 - calls getting through at all, including a kept answer being sent again, and a restarted server saying so
 - a request reaching the handler whole, cancellation, and that `stopped` is true
-- that the server takes as many as `max_callers`, and how seldom it mistakes a new caller for one that it turned away
+- that the server takes new callers up to `max_callers`, before or after a raise, and how often it mistakes one for a caller that it turned away
 - which address a packet goes to
 - the packet counts, and how often the server asks
 - when `stall_after` and `abandon_after` run out
