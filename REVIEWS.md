@@ -25,3 +25,22 @@ README.md warns of each, and each was seen. The worst come first.
 - **One packet from a stranger locks a caller out for the whole run.** After an acknowledgment with id 7 and boot 2^32 - 1, the real caller 7 gets `unknown(forgotten)`, even with a new boot number.
 - **Too high a raise stops the server, and loses every kept answer.** `raise_max_callers(4294967295)` ended the program with "out of memory" on a machine with 23 GB. And a raise that succeeds doesn't show that the memory is there: after one to 100 million, which needs 2 GB, the process held 14 MB.
 - **A very large answer is slow from the shelf.** With `max_shelved` raised to fit, a call with a 30 MB answer took 10 s. From a slot, one with 100 MB took 0.6 s.
+
+## 2027-01-07, of 6c30269
+Tried, from importers that aren't committed: a released server and six callers at once over real UDP, with loss and raises; six other types of address; 100,000 runs with sizes at the edges of a piece, a batch and the shelf, the lowest and highest ids and boot numbers, slow handlers and cancellations; the shortest and longest waits; a million ids that come in groups; the memory held after 30 million calls, and while growing to 30 million callers as demo/hub.stet does; links of limited speed; four years of a fleet on a lossy wire; and the named gaps that the review above didn't list.
+
+### Bugs
+None new. The code hasn't changed, so the two above are still open.
+
+### More named gaps that could hurt, for the owner to decide
+README.md or NOTES.md names each, and each was seen. The worst come first. Limits and settings are the defaults, except as stated.
+
+- **A reused server boot number runs a call twice, with no warning.** A server with boot 1 starts "pay", and is made again with boot 1. The caller's retry starts it again, and the outcome is a plain `answered`. With `trusts_clock`, a standby with boot 2 that had been swept for a minute also started a call that the first run had started.
+- **On a slow link, retries crowd out the answers, and calls that ran end as unknown.** NOTES.md only says that the waits don't adapt, and README.md doesn't say to set `retry_after` by the link's speed. The links here carried packets in order, and only lost those that overflowed their queue.
+  - At 4,800 bit/s with a queue of 64 packets, one caller made ten calls in a row with 4,096-byte answers. All ten ran, and nine ended as `unknown(timed_out)`. With `retry_after` at 2 s, all were answered.
+  - At 9,600 bit/s, with `max_answer` raised to fit, a 64 KiB answer of 64 pieces was sent as 1,602 packets, and the call timed out. With `retry_after` at 2 s, it took 64.
+  - 100 callers shared 250 kbit/s with a queue of 1,000 packets, and each made three calls with 4,096-byte answers. 164 of the 300 timed out. With `retry_after` and `max_wait` at 10 s, none did.
+- **Raising the limit doesn't keep the ticket's fleet going, since replaced sensors fill the shelf.** This is the gap above about devices that leave, with short answers. 4,000 sensors call daily and sleep once they have an outcome, 20 are replaced each day, `max_callers` is a million, and 15% of packets are lost. With 2-byte answers, calls were refused as `no_room` from day 1,257, and 1,918 were on day 1,499. With 100-byte answers, that began on day 418. The shelf can't grow, so only a restart cures it. With 2-byte answers, none was refused if `abandon_after` was 48 hours, or if nothing was lost.
+- **Sleeping sensors with long answers shut each other out, though none has left.** With 1,000-byte answers and 5% loss, 2,691 of 4,000 were refused as `no_room` on the first day, and 1,403 on the second. Each lost acknowledgment holds a slot until that sensor next wakes. With `abandon_after` at 5 minutes, none was refused.
+- **A job that's never ended keeps its caller awake for ever.** A handler's 4,097-byte answer fails, and it gives no other. After 30 days the call had no outcome, and had taken 2.6 million packets. No setting limits a whole call, and demo/sensor.stet has no limit of its own, so it would run its battery down.
+- **After a restart, demo/sensor.stet loses a reading from every sensor.** An hour after the restart, 4,000 callers with its settings each made a call. None ran, and all ended as `unknown`, so they can't safely be repeated. With `trusts_clock`, all ran.
