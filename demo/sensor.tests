@@ -1,39 +1,90 @@
 import once { Server }
+import once/wire { Datagram, Wire }
 
-// A board whose radio reaches a server that echoes each request.
+const server_station = -1
+
+// What a sensor keeps while it sleeps. Its memory starts out erased.
+type Sensor { id: u32, boot_count: u32 = 0, retained: Save = [255; once.save_size] }
+
+// The board of whichever sensor is awake, with a wire to a server that's swept once a second. The
+// handler notes each reading, and answers at once.
 unique type FakeBoard {
+  id: u32 = 0,
   boot_count: u32 = 0,
+  flash_writes: Int = 0,
+  wire: Wire = Wire.new(1),
   server: Server<Int> = Server<Int>.new(1),
-  inbox: List<List<u8>> = [],
+  next_sweep: MonotonicTime = MonotonicTime.distant_past() + 1s,
+  runs: Map<List<u8>, Int> = Map(),
 }
 
 FakeBoard is Board {
   fn raise_boot_count(edit self) -> u32 {
+    @flash_writes += 1
     @boot_count += 1
     @boot_count
   }
 
-  fn now(self) -> MonotonicTime { MonotonicTime.distant_past() }
-  fn listen(edit self, _deadline: MonotonicTime) -> List<u8>? { @inbox.pop() }
+  fn now(self) -> MonotonicTime { @wire.now }
+  fn send(edit self, packet: [u8]) { @wire.send(@id, server_station, packet) }
 
-  fn send(edit self, packet: [u8]) {
-    job = @server.receive(0, packet, (_, reply) => @inbox.push(copy reply)).run else return
-    @server.answer(job, copy @server.request(job), (_, reply) => @inbox.push(copy reply)) catch _ {
-      panic("the job is running")
+  fn listen(edit self, deadline: MonotonicTime) -> List<u8>? {
+    while @wire.now < deadline {
+      if @step(deadline) is some(got) and got.target == @id { return got.bytes }
     }
+
+    none
   }
 }
 
-test "a sensor only writes to flash when it has no save" with Board = FakeBoard {} {
-  var retained = [u8(255); once.save_size]
+// Runs up to the next arrival or sweep, but not past `limit`. Returns what arrives for a sensor.
+fn FakeBoard.step(edit self, limit: MonotonicTime) -> Datagram? {
+  if @wire.now >= @next_sweep {
+    @server.sweep(@wire.now, (to, packet) => @wire.send(server_station, to, packet))
+    @next_sweep = @wire.now + 1s
+  }
+
+  got = try @wire.receive(min(limit, @next_sweep))
+  if got.target != server_station { return got }
+  @serve(got.source, got.bytes)
+  none
+}
+
+fn FakeBoard.serve(edit self, source: Int, packet: [u8]) {
+  work = @server.receive(source, packet, (to, reply) => @wire.send(server_station, to, reply))
+  job = work.run else return
+  {
+    @runs.increment(@server.request(job))
+    @server.answer(job, "ok", (to, reply) => @wire.send(server_station, to, reply))
+  } catch _ {
+    panic("the job is running")
+  }
+}
+
+fn Sensor.report(edit self, edit board: FakeBoard, reading: Str) -> Outcome {
+  board.id = @id
+  board.boot_count = @boot_count
+  outcome = with Board = edit board { wake(@id, reading, edit @retained) }
+  @boot_count = board.boot_count
+  outcome
+}
+
+fn Sensor.expect_answer(edit self, edit board: FakeBoard, reading: Str) {
+  expect @report(edit board, reading) == :answered(copy "ok".bytes)
+  expect board.runs.get(reading) == 1
+}
+
+test "a sensor only writes to flash when it has no save" {
+  var board = FakeBoard {}, sensor = Sensor { id: 7 }
   for reading in ["a", "b", "c"] {
-    expect wake(7, reading, edit retained) == :answered(copy reading.bytes)
-    expect Board.boot_count == 1
+    sensor.expect_answer(edit board, reading)
+    expect board.flash_writes == 1
   }
 
   // The power fails during a call.
-  var caller = Caller.restore(edit retained)
-  caller.start("lost", Board.now(), packet => Board.send(packet))
+  var caller = Caller.restore(edit sensor.retained)
+  caller.start("lost", board.wire.now, packet => board.wire.send(7, server_station, packet))
 
-  expect wake(7, "d", edit retained) == :answered(copy "d".bytes) and Board.boot_count == 2
+  sensor.expect_answer(edit board, "d")
+  expect board.flash_writes == 2
 }
