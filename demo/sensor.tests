@@ -16,6 +16,8 @@ unique type FakeBoard {
   server: Server<Int> = Server<Int>.new(1),
   next_sweep: MonotonicTime = MonotonicTime.distant_past() + 1s,
   runs: Map<List<u8>, Int> = Map(),
+  // Every packet that a sensor has sent.
+  tape: List<List<u8>> = [],
 }
 
 FakeBoard is Board {
@@ -26,7 +28,11 @@ FakeBoard is Board {
   }
 
   fn now(self) -> MonotonicTime { @wire.now }
-  fn send(edit self, packet: [u8]) { @wire.send(@id, server_station, packet) }
+
+  fn send(edit self, packet: [u8]) {
+    @wire.send(@id, server_station, packet)
+    @tape.push(copy packet)
+  }
 
   fn listen(edit self, deadline: MonotonicTime) -> List<u8>? {
     while @wire.now < deadline {
@@ -61,6 +67,28 @@ fn FakeBoard.serve(edit self, source: Int, packet: [u8]) {
   }
 }
 
+// The sensors miss whatever is sent meanwhile. A long sleep is cut to its first and last two
+// seconds, since the sweeps between them would find nothing to do.
+fn FakeBoard.sleep(edit self, time: Duration) {
+  end = @wire.now + time
+  @run_until(min(@wire.now + 2s, end))
+  @next_sweep = max(@next_sweep, end - 2s)
+  @run_until(end)
+}
+
+fn FakeBoard.run_until(edit self, end: MonotonicTime) {
+  while @wire.now < end { _ = @step(end) }
+}
+
+// Whether a late copy of any packet that has been sent would start a job.
+fn FakeBoard.runs_a_late_copy(edit self) -> Bool {
+  for packet in @tape {
+    if @server.receive(0, packet, (_, _) => {}).run is not none { return true }
+  }
+
+  false
+}
+
 fn Sensor.report(edit self, edit board: FakeBoard, reading: Str) -> Outcome {
   board.id = @id
   board.boot_count = @boot_count
@@ -87,4 +115,28 @@ test "a sensor only writes to flash when it has no save" {
 
   sensor.expect_answer(edit board, "d")
   expect board.flash_writes == 2
+}
+
+test "a fleet whose limit on callers is raised late has every reading answered" {
+  set_time_limit(120s)
+  var board = FakeBoard {}, fleet = List.filled_by(4000 + 202 * 20, id => Sensor { id: u32(id) })
+  for day in 0..=200 {
+    for edit sensor in fleet[day * 20..day * 20 + 4000] { _ = sensor.report(edit board, "early") }
+    board.sleep(24h)
+  }
+
+  board.server.raise_max_callers(100_000)
+  expect not board.runs_a_late_copy()
+  for day in [201, 202] {
+    for edit sensor in fleet[day * 20..day * 20 + 4000] {
+      before = board.flash_writes
+      sensor.expect_answer(edit board, "{day} {sensor.id}")
+      is_new = sensor.id >= day * 20 + 3980
+      if day == 202 { expect (board.flash_writes > before) == is_new }
+    }
+
+    board.sleep(24h)
+  }
+
+  expect not board.runs_a_late_copy()
 }
