@@ -338,6 +338,8 @@ fn Server.tell(edit self, header: Header, body: Body, to: Address, send: fn(Addr
     header.server_boot == @boot and not @started().has(header.call) and not @may_start(header.call)
   }
 
+  // A caller is only told that it's one too many if that's so.
+  proved require if body is :refused(:too_many_callers) { @room_for_callers() == 0 }
   proved require if body is :other_boot(boot, uptime) { boot == @boot and uptime == @uptime }
 
   encode(header, body, edit @outgoing)

@@ -1,4 +1,5 @@
-import once { Server }
+import once { Limits, Server }
+import random
 import once/wire { Datagram, Wire }
 
 const server_station = -1
@@ -139,4 +140,37 @@ test "a fleet whose limit on callers is raised late has every reading answered" 
   }
 
   expect not board.runs_a_late_copy()
+}
+
+test "whoever was turned away before, a sensor is only refused while the server is full" (
+  seed: u32,
+) {
+  set_time_limit(120s)
+  var rng = random.new(seed)
+  highest_boot = [0, 20, 0xffff_0000][rng.below(3)]
+  var board = FakeBoard { server: Server<Int>.new(1, Limits { max_callers: u32(rng.below(3)) }) }
+  var fleet = List.filled_by(rng.between(3000, 9000), n => Sensor {
+    id: u32(n) * 1009,
+    boot_count: u32(rng.between(0, highest_boot)),
+  })
+
+  var admitted = Set<u32>()
+  for day in 0..4 {
+    rng.shuffle(edit fleet)
+    for edit sensor in fleet {
+      if rng.chance(0.2) { continue }
+      reading = "{day} {sensor.id}"
+      if admitted.has(sensor.id) or admitted.size < board.server.limits.max_callers {
+        before = board.flash_writes
+        sensor.expect_answer(edit board, reading)
+        expect board.flash_writes - before <= if admitted.has(sensor.id) { 0 } else { 2 }
+        admitted.add(sensor.id)
+      } else {
+        expect sensor.report(edit board, reading) == :refused(:too_many_callers)
+      }
+    }
+
+    board.server.raise_max_callers(board.server.limits.max_callers + u32(rng.below(3000)))
+    expect not board.runs_a_late_copy()
+  }
 }
