@@ -1,10 +1,10 @@
 # Notes
 
 ## Open questions about the spec
-- **May a raised limit still refuse a new caller, if thousands were turned away before?** The ticket has the server take new callers up to the new limit. But rule 2 says that a call which was refused as one caller too many never runs, and a late copy of it looks just like a new caller's. Fixed memory can't tell them apart exactly, for any number of callers. As built, rule 2 wins: the server keeps a 128 KB summary of the calls that it turned away, with no ids in it, and refuses whatever the summary can't rule out. That wrongly catches at most about one new caller in 7 million after 304 were turned away, one in 2,000 after 1,000, and three in ten after 4,000. A server that's raised before it turns anyone away catches none. To be exact, it would have to remember callers beyond its limit, or take a new boot number.
+None.
 
 ## Rules that always hold
-1. My handler never runs twice for one call, however often its packets are repeated.
+1. My handler never runs twice for one call, however often its packets are repeated, or for one of the sample sensor's readings.
 2. If I'm told that my call was refused, its handler hasn't run and never will, even if the limit on callers is raised.
 3. An answer that I get is the one that the handler gave to that call, byte for byte.
 4. If a server restart interrupts my call, I'm told that its outcome is unknown.
@@ -16,6 +16,7 @@
 10. However often I save and restore, no two of my calls are taken for the same call.
 11. Raising the limit on callers never disturbs my call in progress, or the answer that's kept for me.
 12. The server never remembers more callers than its present limit.
+13. I'm only told that I'm one caller too many if the server is full. If it has room and can't rule out my call, it tells me a boot number to pass, and my next call then gets in while there's room.
 
 ## Other rules
 - Messages go in batches of 32 pieces, and each batch waits until the one before has all arrived. A lost piece is sent again at the next retry, and the waits don't adapt to the network.
@@ -27,7 +28,7 @@
 - Restoring fills the bytes that it's given with zeros, even if it refuses them, so that they can't be used after the device has started afresh.
 - A restored caller goes on counting calls under its old boot number, so one that had run out of numbers still has none.
 - A refusal is final for that call. To try again, start a new one.
-- A call that was turned away as one caller too many takes none of the room for callers, before or after the limit is raised. Any other refusal takes its caller's place, as an answer does.
+- A call that's refused as `too_many_callers` or `boot_too_low` takes none of the room for callers. Which of the two it's told goes by the room when each packet arrives. Any other refusal takes its caller's place, as an answer does.
 - A call is also turned away if just its probe, cancellation or acknowledgment reaches a server that has no room for its caller.
 - A caller's new call, `give_up` or `acknowledge` cancels a job that it left running, and timing out doesn't. A canceled job holds its slot until it ends, so that new call needs another. The job's answer is dropped.
 - An answer that's too large fails, and leaves its job running, so that the handler can give a shorter one.

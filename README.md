@@ -79,14 +79,15 @@ A server that keeps running also calls `sweep` about once a second, as demo/main
 After a server restart, each caller's next call is unknown, since it looks like one that the restart interrupted. With `trusts_clock`, it goes ahead if the server's uptime shows that the restart came well before it. Set that only if the caller's clock keeps counting while it's suspended, or a call could run twice.
 
 ## A sensor that sleeps
-A restored caller sends just the packets that the saved one would have, even in another process with a fresh clock. It needs no new boot count, so a sensor only writes to flash when it has no save to restore. This is demo/sensor.stet:
+A restored caller sends just the packets that the saved one would have, even in another process with a fresh clock. It needs no new boot count, so a sensor only writes to flash when it has no save to restore, or is refused as [`boot_too_low`](#making-room-for-more-callers). This is demo/sensor.stet:
 
 ```stet
 import acme/once { Caller, Outcome, Save }
 
 pub port Board {
-  // Adds one to a count in flash, and returns it once it's safely written.
-  raise_boot_count() -> u32
+  // Sets a count in flash to one more than itself or `past`, whichever is higher. Returns it once
+  // it's safely written.
+  raise_boot_count(past: u32) -> u32
   now() -> MonotonicTime
   send(packet: [u8])
 
@@ -97,8 +98,20 @@ pub port Board {
 // `retained` is the memory that lasts through sleep, and not a copy of it.
 pub fn wake(id: u32, reading: [u8], edit retained: Save) -> Outcome {
   // This falls back at the first waking, or if the power failed during the last.
-  var caller = Caller.restore(edit retained) catch _ { Caller.new(id, Board.raise_boot_count()) }
+  var caller = Caller.restore(edit retained) catch _ { Caller.new(id, Board.raise_boot_count(0)) }
+  var outcome = call(edit caller, reading)
 
+  // A refused call never runs, so it's safe to send its reading again.
+  if outcome is :refused(:boot_too_low(boot)) and boot < u32.max_value() {
+    caller = Caller.new(id, Board.raise_boot_count(past: boot))
+    outcome = call(edit caller, reading)
+  }
+
+  retained = caller.save()
+  outcome
+}
+
+fn call(edit caller: Caller, reading: [u8]) -> Outcome {
   var outcome: Outcome? = none
   caller.start(reading, Board.now(), packet => Board.send(packet))
   while caller.deadline() is some(deadline) {
@@ -108,7 +121,6 @@ pub fn wake(id: u32, reading: [u8], edit retained: Save) -> Outcome {
     }
   }
 
-  retained = caller.save()
   outcome else panic("a call ends with an outcome")
 }
 ```
@@ -168,7 +180,7 @@ A raise sends nothing, restarts no wait, and leaves every call and answer as it 
 | from 1 million to 1.25 million | 19 ms | 5 MB | 45 MB |
 | from 100 million to 125 million | 2.7 s | 500 MB | 4.5 GB |
 
-**If callers were turned away first,** those calls stay refused, however late a copy comes, and the callers' next calls are taken. For that, every server keeps a 128 KB summary of the calls that it has turned away in its run. It has no ids, so it can take a new caller for one of them, and refuse it as `too_many_callers` although there's room. A server that's raised before it turns anyone away never does.
+**If callers were turned away first,** those calls stay refused, however late a copy comes. For that, every server keeps a 128 KB summary of the calls that it has turned away in its run. It has no ids, so it can take another call for one of them, whether that's a new caller's, or the next call of one that was turned away. A server that's raised before it turns anyone away never does, and callers that it already remembers are never affected.
 
 | Different callers turned away | Callers that are then mistaken for them, at worst |
 |-|-|
@@ -177,7 +189,9 @@ A raise sends nothing, restarts no wait, and leaves every call and answer as it 
 | 4,000 | about 3 in 10 |
 | 10,000 | nearly all |
 
-Such a caller is refused until its call's number passes theirs, which goes by its `boot`, and then by its count of calls. So making it again with a higher `boot` than any of theirs lets it in. Callers that the server already remembers are never affected.
+Such a call is refused as `boot_too_low(boot)`, and only a full server says `too_many_callers`. **The way in** is to save a boot count that's higher than that `boot`, make the caller again with it, and call again, as [the sample sensor](#a-sensor-that-sleeps) does. Just adding one to the count may not be enough, and nor may calling again under the same one. The new call gets in unless the server has run out of room for callers since the refusal. Like any call, it also needs a slot.
+
+**There's no way in** if that `boot` is 2^32 - 1, since no count is higher. That only happens once callers with that very boot number have been turned away. The caller then needs another id, or the server a restart. So keep boot counts well below it, and don't take erased flash for a count.
 
 ### The shelf
 `Limits` also has `shelf_units` (8192 units of 32 bytes) and `max_shelved` (512 bytes). An answer that's no longer than `max_shelved` is shelved before it's sent, which frees its slot. It takes its length rounded up to whole units, and at least one, and any free units will do. If too few are free, it stays in its slot until a sweep finds room for it. A new call always needs a free slot. With no units, every answer keeps its slot.
@@ -201,7 +215,8 @@ These hold for any packets, in any order, and any use of the methods between the
 **The server**
 - One run never starts the same call twice, and only starts a call whose packet names its own boot number.
 - One run never both starts a call and sends a refusal of it, in either order, however its limit on callers is raised in between.
-- A new call that's within `max_request` gets a slot if one is free, provided that the server already remembers its caller. That a new caller is let in while there's room for it is only tested, and [can fail once callers have been turned away](#making-room-for-more-callers).
+- A new call that's within `max_request` gets a slot if one is free, provided that the server already remembers its caller. That a new caller is let in while there's room for it is only tested, and [can take a new boot number](#making-room-for-more-callers).
+- It only says `too_many_callers` when it has no room for one. When it says `boot_too_low(boot)`, it would then take any call of that caller's with a higher boot number as a new one. That this lasts until the call arrives is only tested.
 - It never remembers more callers than its present limit, and `room_for_callers()` is exactly the difference.
 - Raising the limit fails just if the number is lower, and a lower or equal one changes nothing. A higher one sets that limit and no other, and leaves every remembered call, slot, unit, address and wait as it was.
 - A job can be answered until it has been, or is stopped, and any answer within `max_answer` is accepted.

@@ -539,6 +539,7 @@ pub fn Calls.is_awaited(self, call: CallId) -> Bool { @ledger.stage(call) is :st
 // Ends a call, and releases the place that its caller holds. Returns a job that this cancels.
 fn Calls.close(edit self, call: CallId, ending: Stage) -> Job? {
   proved require @ledger.stage_of(call) is :unseen | :arriving(_) | :started(_)
+  proved require ending.fits_an_entry()
   proved require ending is :forgotten or (ending is :refused(_) and @may_start(call))
   claim every other: CallId {
     other == call or is_before(other, call) or @keeps(old self, other)
@@ -551,6 +552,13 @@ fn Calls.close(edit self, call: CallId, ending: Stage) -> Job? {
 
 // Whether this run of the server could still start a call's handler.
 pub spec fn Calls.may_start(self, call: CallId) -> Bool { @ledger.may_start(call) }
+
+// Whether each call that a caller makes with a boot number higher than this is taken as a new one.
+pub spec fn Calls.welcomes(self, caller: u32, boot: u32) -> Bool {
+  every call: CallId {
+    if call.caller == caller and call.boot() > boot { @ledger.stage_of(call) is :unseen }
+  }
+}
 
 // Whether a call has been given room, and hasn't been released, refused or stopped since.
 pub spec fn Calls.is_open(self, call: CallId) -> Bool {

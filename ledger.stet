@@ -21,17 +21,26 @@ pub fn Stage.place(self) -> Place? {
   }
 }
 
+// The other refusals are for a caller that gets no entry.
+const recorded_refusals: [Refusal; 4] = [:no_room, :too_large, :canceled, :stalled]
+
+pub fn Stage.fits_an_entry(self) -> Bool {
+  self is not :unseen | :refused(:too_many_callers | :boot_too_low(_))
+}
+
 // A Stage in four bytes: its case in the low three bits, and what the case holds above them.
-type PackedStage = u32 where (it % 8 != 0 or it == 0) and (it % 8 != 3 or it / 8 < Refusal.all.size)
+type PackedStage = u32
+  where (it % 8 != 0 or it == 0) and (it % 8 != 3 or it / 8 < recorded_refusals.size)
 
 fn pack(stage: Stage) -> PackedStage {
+  proved require stage.fits_an_entry()
   claim unpack(result) == stage
 
   match stage {
-    :unseen => 0
+    :unseen => never
     :arriving(slot) => slot * 8 + 1
     :started(:slot(slot)) => slot * 8 + 2
-    :refused(refusal) => u32(Int(refusal)) * 8 + 3
+    :refused(refusal) => u32(recorded_refusals.find(refusal) else never) * 8 + 3
     :stopped => 4
     :forgotten => 5
     :started(:shelf(unit)) => unit * 8 + 6
@@ -43,7 +52,7 @@ fn unpack(packed: PackedStage) -> Stage {
     0 => :unseen
     1 => :arriving(packed / 8)
     2 => :started(:slot(packed / 8))
-    3 => :refused(Refusal.all[packed / 8])
+    3 => :refused(recorded_refusals[packed / 8])
     4 => :stopped
     6 => :started(:shelf(packed / 8))
     else => :forgotten
@@ -110,8 +119,9 @@ pub fn Ledger.stage(self, call: CallId) -> Stage {
   // A caller only gets an entry for a later call than any that it had turned away, so those are
   // forgotten from then on.
   if entry.is_vacant() {
-    is_welcome = @room > 0 and not @turned_away.may_have(call)
-    return if is_welcome { :unseen } else { :refused(:too_many_callers) }
+    if @room == 0 { return :refused(:too_many_callers) }
+    if not @turned_away.may_have(call) { return :unseen }
+    return :refused(:boot_too_low(@turned_away.highest_boot(call.caller)))
   }
 
   if call.number == entry.number { return unpack(entry.stage) }
@@ -130,7 +140,7 @@ pub fn Ledger.place_held_by(self, caller: u32) -> Place? {
 
 // Moves on a call that hasn't ended. The caller's earlier calls are forgotten.
 pub fn Ledger.record(edit self, call: CallId, stage: Stage) {
-  proved require stage is not :unseen and @stage_of(call) is :unseen | :arriving(_) | :started(_)
+  proved require stage.fits_an_entry() and @stage_of(call) is :unseen | :arriving(_) | :started(_)
 
   claim @stage_of(call) == stage
   claim every other: CallId {
@@ -197,11 +207,10 @@ pub spec fn Ledger.may_start(self, call: CallId) -> Bool {
 
 pub spec fn Ledger.stage_of(self, call: CallId) -> Stage {
   match @latest(call.caller) {
-    none => if @room > 0 and not @turned_away.may_have(call) {
-      :unseen
-    } else {
-      :refused(:too_many_callers)
-    }
+    none if @room == 0 => :refused(:too_many_callers)
+    none if @turned_away.may_have(call) =>
+      :refused(:boot_too_low(@turned_away.highest_boot(call.caller)))
+    none => :unseen
     some((number, _)) if call.number > number => :unseen
     some((number, _)) if call.number < number => :forgotten
     some((_, stage)) => stage

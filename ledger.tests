@@ -41,7 +41,7 @@ test "a call that was turned away stays refused when the ledger grows" {
   var ledger = Ledger.new(0)
   for number in [u64(5), 3] { ledger.uphold_refusal(CallId { caller: 2, number }) }
   ledger.grow(2)
-  expect ledger.stage(CallId { caller: 2, number: u64(each(3, 5)) }) == :refused(:too_many_callers)
+  expect ledger.stage(CallId { caller: 2, number: u64(each(3, 5)) }) == :refused(:boot_too_low(0))
   expect ledger.stage(CallId { caller: 2, number: 6 }) == :unseen
   expect ledger.stage(CallId { caller: 3, number: 1 }) == :unseen and ledger.room == 2
 }
@@ -61,7 +61,7 @@ test "it agrees with a plain list" (max_callers: Few, stride: u32, steps: List<(
   var ledger = Ledger.new(max_callers), records = List<(CallId, Stage)>()
   for (caller, number, stage) in steps {
     call = CallId { caller: caller *% stride, number }
-    if stage is not :unseen and ledger.stage(call) is :unseen | :arriving(_) | :started(_) {
+    if stage.fits_an_entry() and ledger.stage(call) is :unseen | :arriving(_) | :started(_) {
       ledger.record(call, stage)
       records.push((call, stage))
     }
@@ -91,7 +91,7 @@ test "a ledger that grows as it fills keeps every caller's call and stage" (
 ) {
   var ledger = Ledger.new(1), max_callers: u32 = 1, records = List<(CallId, Stage)>()
   for n, (number, stage, added) in steps {
-    if stage is :unseen { continue }
+    if not stage.fits_an_entry() { continue }
     call = CallId { caller: u32(n) *% (stride | 1), number }
     ledger.record(call, stage)
     records.push((call, stage))

@@ -18,13 +18,21 @@ fn forged(edit rng: random.Rng) -> List<u8> {
   (start, end) = shape.span(index)
   piece = Piece { shape, index, bytes: filler[..end - start] }
   progress = Progress { batch: number(edit rng), mask: number(edit rng) }
+  refusals: List<Refusal> = [
+    :no_room,
+    :too_many_callers,
+    :too_large,
+    :canceled,
+    :stalled,
+    :boot_too_low(number(edit rng)),
+  ]
   body: Body = match rng.below(24) {
     0 => :probe(progress)
     1 => :cancel(progress)
     2 => :done
     3 => :received(progress)
     4 => :working
-    5 => :refused(Refusal.all[rng.below(Refusal.all.size)])
+    5 => :refused(refusals[rng.below(refusals.size)])
     6 => :forgotten
     7 => :other_boot(number(edit rng), number(edit rng))
     8 => :stopped

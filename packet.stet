@@ -17,12 +17,36 @@ pub const overhead = header_size + piece_header_size + checksum_size
 // A caller's numbers only go up, even across its own restarts.
 pub data CallId { caller: u32, number: u64 }
 
+// That's because a number has its caller's boot number in its high half.
+pub fn CallId.boot(self) -> u32 { u32(@number >> 32) }
+
 // `server_boot` is the run of the server that the caller meant, or 0 if it doesn't know one yet. A
 // response repeats the header that it responds to.
 pub data Header { call: CallId, server_boot: u32 }
 
-// Why a server didn't run a call, and never will. A case's position is its byte in a packet.
-pub type Refusal = no_room | too_many_callers | too_large | canceled | stalled
+// Why a server didn't run a call, and never will.
+pub type Refusal =
+  | no_room
+  | too_many_callers
+  | too_large
+  | canceled
+  | stalled
+  // There's room for the caller, but the call may be one that was turned away when there wasn't.
+  // The caller gets in if it's made again with a boot number that's higher than this one.
+  | boot_too_low(u32)
+
+// A refusal's byte in a packet.
+table code_of(refusal: Refusal) -> u8 {
+  :no_room          => 0
+  :too_many_callers => 1
+  :too_large        => 2
+  :canceled         => 3
+  :stalled          => 4
+  :boot_too_low(_)  => 5
+}
+
+// The refusals that hold nothing, by their codes.
+const plain_refusals: [Refusal; 5] = [:no_room, :too_many_callers, :too_large, :canceled, :stalled]
 
 pub type Body =
   // From a caller. A probe asks how the call is going, and says how much of the answer has come.
@@ -96,7 +120,10 @@ pub fn encode(header: Header, body: Body, edit out: List<u8>) {
       out.put_le32(progress.batch)
       out.put_le32(progress.mask)
     }
-    :refused(refusal) => out.push(u8(Int(refusal)))
+    :refused(refusal) => {
+      out.push(code_of(refusal))
+      if refusal is :boot_too_low(boot) { out.put_le32(boot) }
+    }
     :other_boot(boot, uptime) => {
       out.put_le32(boot)
       out.put_le32(uptime)
@@ -130,7 +157,8 @@ fn decode_body(kind: u8, bytes: [u8]) -> Body? {
     (0x81, _) => :answer(try decode_piece(bytes))
     (0x82, 8) => :received(try decode_progress(bytes))
     (0x83, 0) => :working
-    (0x84, 1) => :refused(try Refusal.all.get(try bytes.first()))
+    (0x84, 1) => :refused(try plain_refusals.get(try bytes.first()))
+    (0x84, 5) if bytes.first() == 5 => :refused(:boot_too_low(try bytes.le32(1)))
     (0x85, 0) => :forgotten
     (0x86, 8) => :other_boot(try bytes.le32(0), try bytes.le32(4))
     (0x87, 0) => :stopped

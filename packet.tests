@@ -31,7 +31,8 @@ test "every kind of packet reads back" (header: Header, progress: Progress, mess
     :answer(piece),
     :received(progress),
     :working,
-    :refused(each(Refusal.all)),
+    :refused(each(plain_refusals)),
+    :refused(:boot_too_low(progress.mask)),
     :forgotten,
     :stopped,
     :answer_and_ask(piece),

@@ -340,6 +340,12 @@ fn Server.tell(edit self, header: Header, body: Body, to: Address, send: fn(Addr
 
   // A caller is only told that it's one too many if that's so.
   proved require if body is :refused(:too_many_callers) { @room_for_callers() == 0 }
+
+  // And the way in that it's shown is open.
+  proved require if body is :refused(:boot_too_low(boot)) {
+    @calls.welcomes(header.call.caller, boot)
+  }
+
   proved require if body is :other_boot(boot, uptime) { boot == @boot and uptime == @uptime }
 
   encode(header, body, edit @outgoing)

@@ -313,9 +313,11 @@ test "callers are taken and turned away just as a plain model says" (seed: u32) 
     job = rig.hear(caller, number, piece("a"))
     if latest.get(caller) is some(last) {
       expect (job is not none) == (number > last)
-    } else if latest.size == limit or is_spent {
+    } else if latest.size == limit {
       expect job is none and rig.said.last() == "too_many_callers"
       turned_away.push(CallId { caller, number })
+    } else if is_spent {
+      expect job is none and rig.said.last() == "boot_too_low"
     } else {
       expect job is not none
     }

@@ -46,6 +46,19 @@ pub fn TurnedAway.may_have(self, call: CallId) -> Bool {
   true
 }
 
+// Returns the highest boot number with which it may have a call of this caller's, or else 0.
+pub fn TurnedAway.highest_boot(self, caller: u32) -> u32 {
+  claim every call: CallId {
+    if call.caller == caller and call.boot() > result { not @may_have(call) }
+  }
+
+  claim result == 0 or @may_have(CallId { caller, number: u64(result) << 32 })
+
+  var lowest = last_number
+  for row in 0..rows { lowest = min(lowest, @marks[position(caller, row)]) }
+  if lowest == 0 { 0 } else { CallId { caller, number: lowest - 1 }.boot() }
+}
+
 // This mixes as SplitMix64 does, so that ids which meet in one row are no likelier to in another.
 fn position(caller: u32, row: Row) -> Size {
   claim result < rows * row_size

@@ -28,3 +28,12 @@ test "it seldom takes another caller for one that was turned away" {
 
   expect mistaken <= most_mistaken
 }
+
+test "it has a caller's calls up to the boot number that it gives, and no further" {
+  var summary = TurnedAway.new()
+  (number, boot) = each((0, 0), (0xffff_ffff, 0), (0x1_0000_0000, 1), (0x14_0000_0007, 20))
+  summary.add(CallId { caller: 1, number: u64(number) })
+  expect summary.highest_boot(1) == boot and summary.highest_boot(2) == 0
+  summary.add(CallId { caller: 1, number: u64.max_value() })
+  expect summary.highest_boot(1) == u32.max_value()
+}

@@ -3,8 +3,9 @@
 import once { Caller, Outcome, Save }
 
 pub port Board {
-  // Adds one to a count in flash, and returns it once it's safely written.
-  raise_boot_count() -> u32
+  // Sets a count in flash to one more than itself or `past`, whichever is higher. Returns it once
+  // it's safely written.
+  raise_boot_count(past: u32) -> u32
   now() -> MonotonicTime
   send(packet: [u8])
 
@@ -15,8 +16,20 @@ pub port Board {
 // `retained` is the memory that lasts through sleep, and not a copy of it.
 pub fn wake(id: u32, reading: [u8], edit retained: Save) -> Outcome {
   // This falls back at the first waking, or if the power failed during the last.
-  var caller = Caller.restore(edit retained) catch _ { Caller.new(id, Board.raise_boot_count()) }
+  var caller = Caller.restore(edit retained) catch _ { Caller.new(id, Board.raise_boot_count(0)) }
+  var outcome = call(edit caller, reading)
 
+  // A refused call never runs, so it's safe to send its reading again.
+  if outcome is :refused(:boot_too_low(boot)) and boot < u32.max_value() {
+    caller = Caller.new(id, Board.raise_boot_count(past: boot))
+    outcome = call(edit caller, reading)
+  }
+
+  retained = caller.save()
+  outcome
+}
+
+fn call(edit caller: Caller, reading: [u8]) -> Outcome {
   var outcome: Outcome? = none
   caller.start(reading, Board.now(), packet => Board.send(packet))
   while caller.deadline() is some(deadline) {
@@ -26,6 +39,5 @@ pub fn wake(id: u32, reading: [u8], edit retained: Save) -> Outcome {
     }
   }
 
-  retained = caller.save()
   outcome else panic("a call ends with an outcome")
 }

@@ -22,9 +22,9 @@ unique type FakeBoard {
 }
 
 FakeBoard is Board {
-  fn raise_boot_count(edit self) -> u32 {
+  fn raise_boot_count(edit self, past: u32) -> u32 {
     @flash_writes += 1
-    @boot_count += 1
+    @boot_count = max(@boot_count, past) + 1
     @boot_count
   }
 
@@ -172,5 +172,20 @@ test "whoever was turned away before, a sensor is only refused while the server 
 
     board.server.raise_max_callers(board.server.limits.max_callers + u32(rng.below(3000)))
     expect not board.runs_a_late_copy()
+  }
+}
+
+test "a sensor with no way in keeps its boot count and its save" {
+  var board = FakeBoard { server: Server<Int>.new(1, Limits { max_callers: 0 }) }
+
+  // Every mark that this id has is left at the last boot number.
+  var last = Sensor { id: 7, boot_count: u32.max_value() - 1 }
+  expect last.report(edit board, "too soon") == :refused(:too_many_callers)
+  board.server.raise_max_callers(1)
+
+  var sensor = Sensor { id: 7 }
+  for _ in 0..2 {
+    expect sensor.report(edit board, "shut out") == :refused(:boot_too_low(u32.max_value()))
+    expect sensor.boot_count == 1 and board.runs.is_empty()
   }
 }

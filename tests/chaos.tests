@@ -137,7 +137,9 @@ test "those runs reach every outcome" {
   set_time_limit(120s)
   var seen = Set<Text>()
   for seed in 0..40 { seen.add_all(check_rules(seed)) }
-  expect seen.has_all(Set.of(once.Refusal.all.map(refusal => copy refusal.name)))
+  for seed in 0..10 { seen.add_all(check_rules(seed, raises_limit: true)) }
+  refusals = ["no_room", "too_many_callers", "too_large", "canceled", "stalled", "boot_too_low"]
+  expect refusals.all(name => seen.has(name))
   expect seen.has_all(Set.of(once.Doubt.all.map(doubt => copy doubt.name)))
   expect seen.has("answered") and seen.has("stopped") and seen.has("unreachable")
 }

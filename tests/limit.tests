@@ -174,7 +174,7 @@ test "a call whose refusal was lost is refused again after a raise" {
   world.run_for(100ms)
   world.server.raise_max_callers(1)
   world.run_for(1s)
-  expect world.outcomes["too soon"] == too_many and world.runs.is_empty()
+  expect world.outcomes["too soon"] == :refused(:boot_too_low(0)) and world.runs.is_empty()
 }
 
 test "a request that was overtaken at a full server doesn't run after a raise" {
@@ -224,4 +224,31 @@ fn start_and_sleep(edit world: World) {
   world.start(0, "x".repeat(2000))
   world.start(1, "sleepy")
   world.asleep.extend([0, 1])
+}
+
+test "after a late raise, a caller is answered or is shown a way in that works" {
+  var world = world_with(4001, Limits { max_callers: 1 }), refused = 0
+  expect_short_call(edit world, 0, "first")
+  for id in 1..=4000 {
+    world.callers[id] = Caller.new(u32(id), u32(1 + id % 20), server_boot: 1)
+    expect world.call(id, "too soon {id}") == too_many
+  }
+
+  world.server.raise_max_callers(1_000_000)
+  for id in 1..=4000 {
+    :refused(why) = world.call(id, "again {id}") else {
+      expect world.was_answered("again {id}")
+      continue
+    }
+
+    refused += 1
+    :boot_too_low(boot) = why else panic("the server isn't full")
+    expect 1 + id % 20 <= boot <= 20
+    world.callers[id] = Caller.new(u32(id), boot + 1, server_boot: 1)
+    expect_short_call(edit world, id, "way in {id}")
+  }
+
+  for number in 0..world.packets() { world.replay(number) }
+  world.run_for(1s)
+  expect refused > 200 and world.runs.size == 4001 and world.runs.all((_, count) => count == 1)
 }
