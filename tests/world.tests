@@ -8,12 +8,42 @@ import once/wire { Datagram, Faults, Wire }
 // A caller's id is its position in `callers`, and so is its station until it moves.
 const server_station = -1
 
+// One way of a slow link. It carries packets in order, and only loses those that find it full.
+type Lane { bits_per_second: Int, capacity: Int, arrivals: Deque<MonotonicTime> = Deque() }
+
+// Returns how long a packet will take, or none if it's lost.
+fn Lane.enter(edit self, size: Size, now: MonotonicTime) -> Duration? {
+  while @arrivals.first() is some(first) and first <= now { _ = @arrivals.pop_front() }
+  if @arrivals.size == @capacity { return none }
+  arrival = (@arrivals.last() else now) + 1s * (size * 8) / @bits_per_second
+  @arrivals.push_back(arrival)
+  arrival - now
+}
+
 // A wire that keeps a copy of everything sent, and loses the packets whose numbers are in `lose`.
-pub type TappedWire { pub wire: Wire, pub tape: List<Datagram> = [], pub lose: List<Int> = [] }
+pub type TappedWire {
+  pub wire: Wire,
+  pub tape: List<Datagram> = [],
+  pub lose: List<Int> = [],
+  // The ways to and from the server, if the link is slow.
+  lanes: [Lane; 2]? = none,
+}
+
+// Makes it a slow link that all the callers share, with a queue of so many packets each way.
+pub fn TappedWire.slow_down(edit self, bits_per_second: Int, queue: Int) {
+  lane = Lane { bits_per_second, capacity: queue }
+  @lanes = [lane, lane]
+}
 
 fn TappedWire.send(edit self, source: Int, target: Int, bytes: [u8]) {
-  if not @lose.has(@tape.size) { @wire.send(source, target, bytes) }
   @tape.push(Datagram { source, target, bytes: copy bytes })
+  if @lose.has(@tape.size - 1) { return }
+  if edit @lanes is some(lanes) {
+    delay = lanes[Int(source == server_station)].enter(bytes.size, @wire.now) else return
+    @wire.faults.delay = delay
+  }
+
+  @wire.send(source, target, bytes)
 }
 
 type Task { job: Job, due: MonotonicTime }
@@ -60,6 +90,7 @@ pub fn World.new(
 
 pub fn World.now(self) -> MonotonicTime { @net.wire.now }
 pub fn World.packets(self) -> Size { @net.tape.size }
+pub fn World.bytes_sent(self) -> Int { @net.tape.sum(sent => sent.bytes.size) }
 pub fn World.packets_to(self, id: Int) -> Size { @net.tape.count(sent => sent.target == id) }
 pub fn World.run_count(self, request: [u8]) -> Int { @runs.get(request) else 0 }
 
@@ -138,6 +169,23 @@ pub fn World.call(edit self, id: Int, request: [u8]) -> Outcome {
   @start(id, request)
   while @deadline(id) is some(deadline) { @step(deadline) }
   @outcomes[request]
+}
+
+// Has every caller make so many calls in a row, all at once. Returns how many were answered.
+pub fn World.call_together(edit self, calls: Int, request_size: Size = 16) -> Int {
+  var made = List.filled(@callers.size, 0), requests = List<Text>()
+  loop {
+    for id in 0..@callers.size {
+      if made[id] == calls or @deadline(id) is not none { continue }
+      made[id] += 1
+      request = "{id} {made[id]}".pad_end(request_size)
+      @start(id, request)
+      requests.push(request)
+    }
+
+    if @open_requests.is_empty() { return requests.count(request => @was_answered(request)) }
+    @step(MonotonicTime.distant_future())
+  }
 }
 
 pub fn World.run_for(edit self, time: Duration) {
