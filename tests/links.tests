@@ -1,6 +1,7 @@
 // Links that are slow, shared or lossy, and messages of several pieces.
 
 import once { Limits, Settings }
+import random
 import once/wire { Faults }
 import ./world { World }
 
@@ -44,4 +45,37 @@ test "at 15% loss, 1,000 calls with 4,096-byte answers take under 650 s" {
   start = world.now()
   expect world.call_together(1000) == 1000
   expect world.now() - start < 650s
+}
+
+// This is what lets a message through however slow the link is.
+test "on a link that keeps packets in order, a piece is only sent again if it was lost" (
+  seed: u32,
+) {
+  var rng = random.new(seed)
+  piece_size = [16, 100, 1024][rng.below(3)]
+  request_size = [16, piece_size * rng.between(2, 100)][rng.below(2)]
+  limits = Limits { slots: 4, max_request: 102_400, max_answer: 102_400, stall_after: 24h }
+  var world = World(rng.between(1, 4), limits, seed: seed)
+  world.settings = Settings { piece_size: u16(piece_size), give_up_after: 24h }
+  world.answer_size = piece_size * rng.between(1, 100) + 1
+  world.work_time = [0s, 1s][rng.below(2)]
+  world.net.slow_down([2400, 9600, 50_000, 1_000_000][rng.below(4)], queue: 1_000_000)
+  world.net.lose = List.filled_by([0, 5, 50][rng.below(3)], _ => rng.below(500))
+  expect world.call_together(2, request_size) == 2 * world.callers.size
+
+  var carried = Set<(Int, List<u8>)>()
+  for number, sent in world.net.tape {
+    // These are the kinds of a request's piece, and of an answer's. A short request is its own
+    // probe, so that's repeated.
+    is_piece = if sent.bytes[0] == 0x01 {
+      request_size > piece_size
+    } else {
+      sent.bytes[0] is 0x81 | 0x88
+    }
+
+    if not is_piece or world.net.lose.has(number) { continue }
+    piece = (sent.source, copy sent.bytes[1..once.packet_overhead - 4])
+    expect not carried.has(piece)
+    carried.add(piece)
+  }
 }
