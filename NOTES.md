@@ -17,9 +17,11 @@ None.
 11. Raising the limit on callers never disturbs my call in progress, or the answer that's kept for me.
 12. The server never remembers more callers than its present limit.
 13. I'm only told that I'm one caller too many if the server is full. If it has room and can't rule out my call, it tells me a boot number to pass, and my next call then gets in while there's room.
+14. On a link that keeps packets in order, a piece of my request or answer is only sent again if it was lost, unless it's the whole message.
 
 ## Other rules
-- Messages go in batches of 32 pieces, and each batch waits until the one before has all arrived. A lost piece is sent again at the next retry, and the waits don't adapt to the network.
+- Messages go in batches of 32 pieces, and each batch waits until the one before has all arrived. The waits don't adapt to the network's speed.
+- A caller probes at once if the last piece that it's waiting for comes before the others. Once a probe has shown that pieces of an answer were lost, it goes back to its shortest wait, and each later retry in that call is two probes. That news isn't progress, so it doesn't put off giving up.
 - An answer is cut to the caller's piece size.
 - A caller may change its address during a call. Its answer and any asks go to the address that the server last heard from about that call.
 - A sweep ends by shelving the short answers that are still in slots, lowest slot first. One that doesn't fit is passed over, and doesn't hold up a shorter one. That sweep's asks go by where each answer was before it moved.
@@ -29,7 +31,7 @@ None.
 - A restored caller goes on counting calls under its old boot number, so one that had run out of numbers still has none.
 - A refusal is final for that call. To try again, start a new one.
 - A call that's refused as `too_many_callers` or `boot_too_low` takes none of the room for callers. Which of the two it's told goes by the room when each packet arrives. Any other refusal takes its caller's place, as an answer does.
-- A call is also turned away if just its probe, cancellation or acknowledgment reaches a server that has no room for its caller.
+- A call is also turned away if just its probe, fetch, cancellation or acknowledgment reaches a server that has no room for its caller.
 - A caller's new call, `give_up` or `acknowledge` cancels a job that it left running, and timing out doesn't. A canceled job holds its slot until it ends, so that new call needs another. The job's answer is dropped.
 - An answer that's too large fails, and leaves its job running, so that the handler can give a shorter one.
 - A caller's patience only runs down while it's being ticked, so one that wakes from a long sleep tries again before it gives up, unless it had already made its last try.
@@ -37,5 +39,5 @@ None.
 - With `trusts_clock`, a call only goes ahead if no run of the server has responded to it yet, the server's boot number is higher than the one that the call named, and the uptime is more than twice the call's age plus two seconds.
 - A server's waits, and its uptime, are counted between sweeps.
 - The wait after an ask runs from when it was sent, however long it had been due. It's the wait that doubles, so a gap that was stretched by a spell with enough room can be followed by a shorter one.
-- A caller is heard from about a call when a request, probe or cancellation arrives that names that call and this run of the server, even if it's a late copy. That restarts `abandon_after` as well as the waits between asks. An ask doesn't restart it.
+- A caller is heard from about a call when a request, probe, fetch or cancellation arrives that names that call and this run of the server, even if it's a late copy. That restarts `abandon_after` as well as the waits between asks. An ask doesn't restart it.
 - The format limits a message to 2^32 - 1 bytes, and a caller to 2^32 - 1 calls for each boot number. A store has at most 2^29 slots, and a shelf at most 2^29 units.

@@ -78,6 +78,19 @@ A server that keeps running also calls `sweep` about once a second, as demo/main
 
 After a server restart, each caller's next call is unknown, since it looks like one that the restart interrupted. With `trusts_clock`, it goes ahead if the server's uptime shows that the restart came well before it. Set that only if the caller's clock keeps counting while it's suspended, or a call could run twice.
 
+### Slow and shared links
+A message of several pieces is never sent again on a guess. A retry is a 29-byte probe, whose response comes in behind the pieces, and only those that are still missing then are sent again. But a message of one piece is sent whole at every retry, and on a slow link those copies can crowd out later calls, which then run and end as unknown.
+
+**The defaults serve a link of 6,000 bit/s** or more each way, that one caller has to itself, with messages of up to 4,096 bytes. That doesn't count your network's own headers. Below about 5,000, calls in a row with a full piece each way time out.
+
+**On a slower or shared link,** allow the time that it takes to carry two full packets, or 17,000 bits, for each caller that may be calling at once. Add the link's own delay there and back, and scale the 17,000 up if you raise `piece_size`.
+- Set `retry_after` and `max_wait` to at least that time.
+- Set `give_up_after`, and the server's `stall_after`, to at least 40 times it.
+
+So one caller at 4,800 bit/s waits 3.6 s and gives up after 144 s, and 100 that share 250 kbit/s wait 7 s and give up after 280 s. Use that rule for longer requests too, since one shows no progress until a batch of 32 pieces has arrived.
+
+Both ends need this version of the package for a message of several pieces. A call of one piece each way also works with an earlier one, unless it's refused as `boot_too_low`.
+
 ## A sensor that sleeps
 A restored caller sends just the packets that the saved one would have, even in another process with a fresh clock. It needs no new boot count, so a sensor only writes to flash when it has no save to restore, or is refused as [`boot_too_low`](#making-room-for-more-callers). This is demo/sensor.stet:
 
@@ -255,6 +268,7 @@ Mostly with several callers, on a wire that loses, repeats, reorders and damages
 - that the server takes new callers up to `max_callers`, before or after a raise, and how often it mistakes one for a caller that it turned away
 - which address a packet goes to
 - the packet counts, and how often the server asks
+- slow and shared links, and that a piece is only sent again if it was lost, on a link that keeps packets in order
 - when `stall_after` and `abandon_after` run out
 - that shelving is tried for each new answer, and at the end of each sweep
 - the caller's retries and giving up, and whole calls with `trusts_clock`

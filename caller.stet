@@ -1,6 +1,6 @@
 // The side that makes calls, one at a time, to one server. All resending is driven from here.
 
-import ./packet { Body, CallId, Header, Refusal, decode, encode }
+import ./packet { Body, CallId, Header, Refusal, Round, decode, encode }
 import ./pieces { Arrival, Piece, PieceSize, Progress, Shape }
 import ./saved { RestoreError, Save, read_save, write_save }
 
@@ -270,8 +270,8 @@ type Call {
   phase: Phase = :sending,
   request: Request,
   delivered: Progress = Progress {},
-  // Set until a probe gets a report, so that a repeated report doesn't repeat the resending.
-  is_probing: Bool = false,
+  round: Round = 0,
+  has_lost_pieces: Bool = false,
   is_canceled: Bool = false,
   // Whether any run of the server has responded to this call.
   has_heard: Bool = false,
@@ -306,12 +306,13 @@ fn Call.receive(edit self, body: Body, now: MonotonicTime, send: fn([u8])) -> Ou
     :refused(refusal) => return :refused(refusal)
     :stopped => return :stopped
     :forgotten => return :unknown(:forgotten)
-    :received(report) => if @is_sending() { @take_report(report, now, send) }
+    :received(report, round) => if @is_sending() { @take_report(report, round, now, send) }
+    :sent(round) => if round == @round { @fetch_lost(now, send) }
     :working => if @phase is not :receiving(_) {
       @phase = :waiting
       @timer.patience = @settings.give_up_after
     }
-    :ask | :other_boot(_, _) | :request(_) | :probe(_) | :cancel(_) | :done => {}
+    :ask | :other_boot(_, _) | :request(_) | :probe(_) | :cancel(_) | :fetch(_) | :done => {}
   }
 
   none
@@ -325,6 +326,9 @@ fn Call.tick(edit self, now: MonotonicTime, send: fn([u8])) -> Outcome? {
 
   // A short request is its own probe, which saves a round trip if it was lost.
   if @is_sending() and @shape().count() == 1 { @send_missing(send) } else { @probe(send) }
+
+  // Getting a piece back takes four packets in a row, so a wire that loses them gets two chances.
+  if @has_lost_pieces { @probe(send) }
   none
 }
 
@@ -373,10 +377,13 @@ fn Call.began_after_restart(self, boot: u32, uptime: Duration, now: MonotonicTim
     and uptime > (now - @started + 1s) * 2
 }
 
-fn Call.take_report(edit self, report: Progress, now: MonotonicTime, send: fn([u8])) {
+fn Call.take_report(edit self, report: Progress, round: Round, now: MonotonicTime, send: fn([u8])) {
   is_news = @delivered.merge(report)
   if is_news { @timer = Timer(@settings, now) }
-  if is_news or @is_probing { @send_missing(send) }
+  if is_news or round == @round {
+    @round = @round +% 1
+    @send_missing(send)
+  }
 }
 
 fn Call.take_piece(edit self, piece: Piece, now: MonotonicTime, send: fn([u8])) -> Outcome? {
@@ -387,8 +394,23 @@ fn Call.take_piece(edit self, piece: Piece, now: MonotonicTime, send: fn([u8])) 
   if arrival is :ends_message { return :answered(@answer.take()) }
 
   @timer = Timer(@settings, now)
-  if arrival is :ends_batch { @probe(send) }
+  if arrival is :ends_batch {
+    @fetch(send)
+  } else if not @have.lacks_any_after(piece.shape, piece.index) {
+    // The others were lost or overtaken, and a probe finds out which without waiting for a retry.
+    @probe(send)
+  }
+
   none
+}
+
+// The link works, and none of the answer is left on it, so there's no need to back off. But this
+// isn't progress, or a link that lost every piece would keep the call going for ever.
+fn Call.fetch_lost(edit self, now: MonotonicTime, send: fn([u8])) {
+  if @phase is :sending { @phase = :waiting }
+  @has_lost_pieces = true
+  @timer.hurry(@settings.retry_after, now)
+  @fetch(send)
 }
 
 // This takes no closure, so that its guard is proved here and not in each importer's build.
@@ -413,7 +435,6 @@ fn Call.add_piece(edit self, piece: Piece) -> Arrival {
 }
 
 fn Call.send_missing(edit self, send: fn([u8])) {
-  @is_probing = false
   shape = @shape()
   @delivered.each_missing(shape, index => {
     encode(@header, :request(Piece.of(@request, shape, index)), edit @outgoing)
@@ -422,8 +443,13 @@ fn Call.send_missing(edit self, send: fn([u8])) {
 }
 
 fn Call.probe(edit self, send: fn([u8])) {
-  @is_probing = true
-  encode(@header, if @is_canceled { :cancel(@have) } else { :probe(@have) }, edit @outgoing)
+  encode(@header, if @is_canceled { :cancel(@round) } else { :probe(@round) }, edit @outgoing)
+  send(@outgoing)
+}
+
+fn Call.fetch(edit self, send: fn([u8])) {
+  @round = @round +% 1
+  encode(@header, :fetch(@have), edit @outgoing)
   send(@outgoing)
 }
 

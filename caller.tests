@@ -105,7 +105,7 @@ test "a repeated report doesn't repeat the resending" {
   var caller = Caller.new(7, 0, server_boot: 1), report = List<u8>(), resent = 0
   caller.start("abc", start_time, _ => {}, Settings { piece_size: 1 })
   expect caller.tick(start_time + 1s, _ => {}) is none
-  encode(caller.header(), :received(Progress { mask: 0b101 }), edit report)
+  encode(caller.header(), :received(Progress { mask: 0b101 }, 0), edit report)
   for _ in 0..3 {
     expect caller.receive(report, start_time + 1s, _ => { resent += 1 }) is none
   }

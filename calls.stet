@@ -466,6 +466,13 @@ pub fn Calls.shelve(edit self, slot: Slot) -> Unit? {
   unit
 }
 
+// How many pieces a kept answer is cut into.
+pub fn Calls.pieces_in(self, place: Place) -> u32 {
+  proved require @state_of(place) is some(:answered)
+
+  (@room.get(place) else never).shape.count()
+}
+
 // Puts a shelved answer together in `out`.
 pub fn Calls.gather(self, unit: Unit, edit out: List<u8>) {
   proved require @state_of(:shelf(unit)) is not none

@@ -18,6 +18,7 @@ fn forged(edit rng: random.Rng) -> List<u8> {
   (start, end) = shape.span(index)
   piece = Piece { shape, index, bytes: filler[..end - start] }
   progress = Progress { batch: number(edit rng), mask: number(edit rng) }
+  round = u64(number(edit rng))
   refusals: List<Refusal> = [
     :no_room,
     :too_many_callers,
@@ -26,11 +27,11 @@ fn forged(edit rng: random.Rng) -> List<u8> {
     :stalled,
     :boot_too_low(number(edit rng)),
   ]
-  body: Body = match rng.below(24) {
-    0 => :probe(progress)
-    1 => :cancel(progress)
+  body: Body = match rng.below(26) {
+    0 => :probe(round)
+    1 => :cancel(round)
     2 => :done
-    3 => :received(progress)
+    3 => :received(progress, round)
     4 => :working
     5 => :refused(refusals[rng.below(refusals.size)])
     6 => :forgotten
@@ -39,6 +40,8 @@ fn forged(edit rng: random.Rng) -> List<u8> {
     9 => :ask
     10 => :answer_and_ask(piece)
     11..=14 => :answer(piece)
+    15 => :fetch(progress)
+    16 => :sent(round)
     else => :request(piece)
   }
 

@@ -48,18 +48,27 @@ table code_of(refusal: Refusal) -> u8 {
 // The refusals that hold nothing, by their codes.
 const plain_refusals: [Refusal; 5] = [:no_room, :too_many_callers, :too_large, :canceled, :stalled]
 
+// A call starts in round 0, and moves to the next each time that its caller is led to send or fetch
+// more pieces. A response repeats its probe's round. If that's the present one, the probe has
+// followed the latest pieces through the network, so any that are still missing were lost.
+pub type Round = u64
+
 pub type Body =
-  // From a caller. A probe asks how the call is going, and says how much of the answer has come.
+  // From a caller. A probe asks how the call is going.
   | request(Piece)
-  | probe(Progress)
+  | probe(Round)
   // A probe for a call that's no longer wanted.
-  | cancel(Progress)
+  | cancel(Round)
+  // Says how much of an answer has come, and asks for the rest of that batch.
+  | fetch(Progress)
   // The caller has finished with this call, and wants nothing more of it.
   | done
   // From a server. `received` says how much of the request has come.
   | answer(Piece)
-  | received(Progress)
+  | received(Progress, Round)
   | working
+  // There's an answer of several pieces, and all that have been asked for were sent before this.
+  | sent(Round)
   | refused(Refusal)
   | forgotten
   // The server's boot number, and how many seconds it has been up, at least.
@@ -76,8 +85,9 @@ table kind_of(body: Body) -> u8 {
   :probe(_)          => 0x02
   :cancel(_)         => 0x03
   :done              => 0x04
+  :fetch(_)          => 0x05
   :answer(_)         => 0x81
-  :received(_)       => 0x82
+  :received(_, _)    => 0x82
   :working           => 0x83
   :refused(_)        => 0x84
   :forgotten         => 0x85
@@ -85,6 +95,7 @@ table kind_of(body: Body) -> u8 {
   :stopped           => 0x87
   :answer_and_ask(_) => 0x88
   :ask               => 0x89
+  :sent(_)           => 0x8a
 }
 
 pub fn Body.is_from_caller(self) -> Bool { kind_of(self) < 0x80 }
@@ -116,9 +127,15 @@ pub fn encode(header: Header, body: Body, edit out: List<u8>) {
       out.put_le32(piece.index)
       out.extend(piece.bytes)
     }
-    :probe(progress) | :cancel(progress) | :received(progress) => {
+    :probe(round) | :cancel(round) | :sent(round) => out.put_le64(round)
+    :fetch(progress) => {
       out.put_le32(progress.batch)
       out.put_le32(progress.mask)
+    }
+    :received(progress, round) => {
+      out.put_le32(progress.batch)
+      out.put_le32(progress.mask)
+      out.put_le64(round)
     }
     :refused(refusal) => {
       out.push(code_of(refusal))
@@ -151,11 +168,12 @@ pub fn decode(bytes: [u8]) -> Packet? {
 fn decode_body(kind: u8, bytes: [u8]) -> Body? {
   match (kind, bytes.size) {
     (0x01, _) => :request(try decode_piece(bytes))
-    (0x02, 8) => :probe(try decode_progress(bytes))
-    (0x03, 8) => :cancel(try decode_progress(bytes))
+    (0x02, 8) => :probe(try bytes.le64(0))
+    (0x03, 8) => :cancel(try bytes.le64(0))
     (0x04, 0) => :done
+    (0x05, 8) => :fetch(try decode_progress(bytes))
     (0x81, _) => :answer(try decode_piece(bytes))
-    (0x82, 8) => :received(try decode_progress(bytes))
+    (0x82, 16) => :received(try decode_progress(bytes), try bytes.le64(8))
     (0x83, 0) => :working
     (0x84, 1) => :refused(try plain_refusals.get(try bytes.first()))
     (0x84, 5) if bytes.first() == 5 => :refused(:boot_too_low(try bytes.le32(1)))
@@ -164,6 +182,7 @@ fn decode_body(kind: u8, bytes: [u8]) -> Body? {
     (0x87, 0) => :stopped
     (0x88, _) => :answer_and_ask(try decode_piece(bytes))
     (0x89, 0) => :ask
+    (0x8a, 8) => :sent(try bytes.le64(0))
     else => none
   }
 }

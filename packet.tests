@@ -20,16 +20,23 @@ test "a request's bytes are as the format says" {
   expect sample_request().size == overhead + 2
 }
 
-test "every kind of packet reads back" (header: Header, progress: Progress, message: List<u8>) {
+test "every kind of packet reads back" (
+  header: Header,
+  progress: Progress,
+  round: Round,
+  message: List<u8>,
+) {
   shape = Shape { size: u32(message.size), piece_size: 3 }
   piece = Piece.of(message, shape, shape.count() - 1)
   bodies: List<Body> = [
     :request(piece),
-    :probe(progress),
-    :cancel(progress),
+    :probe(round),
+    :cancel(round),
+    :fetch(progress),
+    :sent(round),
     :done,
     :answer(piece),
-    :received(progress),
+    :received(progress, round),
     :working,
     :refused(each(plain_refusals)),
     :refused(:boot_too_low(progress.mask)),
@@ -64,7 +71,7 @@ test "a piece that doesn't fit its message is dropped" {
 }
 
 test "whatever is accepted is written back the same" (rest: List<u8>) {
-  kind = each(0, 1, 2, 3, 4, 5, 0x81, 0x82, 0x83, 0x84, 0x85, 0x86, 0x87, 0x88, 0x89, 0x8a)
+  kind = each(0, 1, 2, 3, 4, 5, 6, 0x81, 0x82, 0x83, 0x84, 0x85, 0x86, 0x87, 0x88, 0x89, 0x8a, 0x8b)
   bytes = with_checksum(concat([[u8(kind)], [u8(0); 16], rest]))
   expect decode(bytes).map(packet => encoded(packet.header, packet.body) == bytes) != false
 }

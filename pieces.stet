@@ -100,6 +100,13 @@ pub fn Progress.each_missing(self, shape: Shape, visit: fn(u32)) {
   }
 }
 
+// Whether the batch that the receiver is waiting for lacks a piece that's sent after this one.
+pub fn Progress.lacks_any_after(self, shape: Shape, index: u32) -> Bool {
+  var lacks = false
+  @each_missing(shape, missing => if missing > index { lacks = true })
+  lacks
+}
+
 // Whether the receiver has a piece.
 pub spec fn Progress.has(self, index: Int) -> Bool {
   index / batch_size < @batch

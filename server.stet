@@ -2,7 +2,7 @@
 
 import ./calls { Calls, Job, JobError, LimitError, Limits, ServerBoot, Shortage, is_before }
 import ./ledger { Place }
-import ./packet { Body, CallId, Header, decode, encode }
+import ./packet { Body, CallId, Header, Round, decode, encode }
 import ./peers { Peers }
 import ./pieces { Piece, Progress }
 import ./shelf { unit_size }
@@ -147,11 +147,12 @@ pub fn Server.receive(edit self, source: Address, bytes: [u8], send: fn(Address,
       work.cancel = @calls.admit(call, piece.shape)
       work.run = @take_piece(call, piece, source, send)
     }
-    :probe(have) => @report(call, have, source, send)
-    :cancel(have) => {
+    :probe(round) => @report(call, round, source, send)
+    :cancel(round) => {
       work.cancel = @calls.cancel(call)
-      @report(call, have, source, send)
+      @report(call, round, source, send)
     }
+    :fetch(have) => @report(call, 0, source, send, fetched: have)
     :done => work.cancel = @calls.forget(call)
     else => {}
   }
@@ -271,9 +272,9 @@ fn Server.take_piece(
 
   match @calls.add_piece(call, piece) {
     :nothing_to_say => {}
-    :ended_batch(have) => @tell(@header(call), :received(have), source, send)
-    // Each repeated piece brings back only the first piece of an answer, and not a whole batch.
-    :not_arriving => @report(call, Progress { mask: ~u32(1) }, source, send)
+    :ended_batch(have) => @tell(@header(call), :received(have, 0), source, send)
+    // A repeated piece serves as a probe. One that's a whole request is only sent in round 0.
+    :not_arriving => @report(call, 0, source, send)
     :started(job) => {
       @peers.set(:slot(job.slot), source)
       return job
@@ -283,12 +284,19 @@ fn Server.take_piece(
   none
 }
 
-// Tells a caller how its call stands. `have` is how much it has of the answer.
-fn Server.report(edit self, call: CallId, have: Progress, to: Address, send: fn(Address, [u8])) {
+// Tells a caller how its call stands. If it's fetching an answer, `fetched` is how much it has.
+fn Server.report(
+  edit self,
+  call: CallId,
+  round: Round,
+  to: Address,
+  send: fn(Address, [u8]),
+  fetched: Progress? = none,
+) {
   header = @header(call)
   stage = @calls.stage(call)
   match stage {
-    :unseen => @tell(header, :received(Progress {}), to, send)
+    :unseen => @tell(header, :received(Progress {}, round), to, send)
     :refused(refusal) => {
       @calls.uphold_refusal(call)
       @tell(header, :refused(refusal), to, send)
@@ -298,9 +306,14 @@ fn Server.report(edit self, call: CallId, have: Progress, to: Address, send: fn(
     :arriving(_) | :started(_) => if stage.place() is some(place) {
       @peers.set(place, to)
       match @calls.hear_about(place) {
-        :arriving(progress) => @tell(header, :received(progress), to, send)
+        :arriving(progress) => @tell(header, :received(progress, round), to, send)
         :running | :canceled => @tell(header, :working, to, send)
-        :answered => @send_answer(call, place, have, to, send)
+        // Unless they're fetched, several pieces aren't sent again, as they may be on their way.
+        :answered => if fetched is none and @calls.pieces_in(place) > 1 {
+          @tell(header, :sent(round), to, send)
+        } else {
+          @send_answer(call, place, fetched else Progress {}, to, send)
+        }
       }
     }
   }

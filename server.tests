@@ -14,8 +14,9 @@ fn Rig.new(limits: Limits = Limits {}) -> Rig { Rig { server: Server<Int>.new(1,
 fn describe(bytes: [u8]) -> Text {
   match (decode(bytes) else panic("a server sends sound packets")).body {
     :answer(piece) | :answer_and_ask(piece) => "answer {piece.bytes.utf8_lossy()}"
-    :received(have) => "received {have.batch} {have.mask}"
+    :received(have, _) => "received {have.batch} {have.mask}"
     :working => "working"
+    :sent(round) => "sent {round}"
     :refused(refusal) => refusal.name
     :forgotten => "forgotten"
     :other_boot(boot, _) => "boot {boot}"
@@ -90,17 +91,19 @@ test "a request for another run of the server isn't run" {
   expect rig.said == ["boot 1"]
 }
 
-test "pieces come in any order, and a probe gets what's missing" {
+test "pieces come in any order, and a fetch gets what's missing" {
   var rig = Rig()
   expect rig.hear(7, 1, piece("abcdefghi", 2)) is none
   expect rig.hear(7, 1, piece("another shape", 1)) is none
   expect rig.hear(7, 1, piece("abcdefghi", 0)) is none
-  _ = rig.hear(7, 1, :probe(Progress {}))
+  _ = rig.hear(7, 1, :probe(0))
   job = try rig.hear(7, 1, piece("abcdefghi", 1))
   expect rig.server.request(job) == "abcdefghi"
   rig.answer(job, "ABCDE")
-  _ = rig.hear(7, 1, :probe(Progress { mask: 1 }))
-  expect rig.said == ["received 0 5", "answer ABCD", "answer E", "answer E"]
+  _ = rig.hear(7, 1, :probe(3))
+  _ = rig.hear(7, 1, piece("abcdefghi", 1))
+  _ = rig.hear(7, 1, :fetch(Progress { mask: 1 }))
+  expect rig.said == ["received 0 5", "answer ABCD", "answer E", "sent 3", "sent 0", "answer E"]
 }
 
 test "a job is answered once, within the limit, by the server that started it" {
@@ -271,13 +274,13 @@ test "answers are kept, shelved, asked for and abandoned just as a plain model s
       }
       6 => if edit model.kept.get(caller) is some(kept) {
         kept = Kept { answer: kept.answer, address: turn, slot: kept.slot }
-        bodies: [Body; 3] = [request, :probe(Progress {}), :cancel(Progress {})]
+        bodies: [Body; 3] = [request, :probe(0), :cancel(0)]
         expect rig.hear(caller, number, bodies[rng.below(3)]) is none
         expect rig.last_packet == (turn, model.packet(caller, number))
       }
       // These aren't about the answer that's kept.
-      7 => _ = rig.hear(caller, number - 1, :probe(Progress {}))
-      8 => _ = rig.hear(caller, number, :probe(Progress {}), server_boot: 2)
+      7 => _ = rig.hear(caller, number - 1, :probe(0))
+      8 => _ = rig.hear(caller, number, :probe(0), server_boot: 2)
       9 if rng.chance(0.05) => {
         model.limits.max_callers += u32(rng.below(2))
         rig.server.raise_max_callers(model.limits.max_callers)

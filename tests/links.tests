@@ -40,11 +40,11 @@ test "100 callers that share 250 kbit/s all get their 4,096-byte answers" {
   expect world.call_together(3) == 300
 }
 
-test "at 15% loss, 1,000 calls with 4,096-byte answers take under 650 s" {
+test "at 15% loss, 1,000 calls with 4,096-byte answers take under 290 s" {
   var world = world_with(1, 4096, Faults { loss: 0.15, delay: 10ms })
   start = world.now()
   expect world.call_together(1000) == 1000
-  expect world.now() - start < 650s
+  expect world.now() - start < 290s
 }
 
 // This is what lets a message through however slow the link is.
@@ -54,7 +54,7 @@ test "on a link that keeps packets in order, a piece is only sent again if it wa
   var rng = random.new(seed)
   piece_size = [16, 100, 1024][rng.below(3)]
   request_size = [16, piece_size * rng.between(2, 100)][rng.below(2)]
-  limits = Limits { slots: 4, max_request: 102_400, max_answer: 102_400, stall_after: 24h }
+  limits = Limits { slots: 4, max_request: 102_400, max_answer: 102_401, stall_after: 24h }
   var world = World(rng.between(1, 4), limits, seed: seed)
   world.settings = Settings { piece_size: u16(piece_size), give_up_after: 24h }
   world.answer_size = piece_size * rng.between(1, 100) + 1
@@ -78,4 +78,92 @@ test "on a link that keeps packets in order, a piece is only sent again if it wa
     expect not carried.has(piece)
     carried.add(piece)
   }
+}
+
+test "a lost piece is fetched as soon as the last has come, and a probe has found it gone" {
+  var world = world_with(1, 4096)
+  world.net.lose = [2]
+  start = world.now()
+  expect world.call_together(1) == 1 and world.now() - start == 6ms
+
+  // The request, four pieces, a probe, its response, a fetch and the lost piece.
+  expect world.packets() == 9
+}
+
+test "a link that loses every piece of an answer, and nothing else, is given up on" {
+  var world = world_with(1, 4096)
+  world.net.longest = 100
+  start = world.now()
+  expect world.call(0, "call") == :unknown(:timed_out) and world.now() - start == 30s
+}
+
+test "a canceled call still gets an answer whose pieces were all lost" {
+  var world = world_with(1, 4096)
+  world.net.lose = [1, 2, 3, 4]
+  world.start(0, "call")
+  world.run_for(100ms)
+  world.cancel(0)
+  world.run_for(10ms)
+  expect world.was_answered("call")
+}
+
+test "a call of one piece each way only sends its request, plain probes and their responses" {
+  var world = world_with(1, 1024)
+  world.callers[0] = once.Caller.new(0, 0)
+  world.work_time = 2s
+  world.net.lose = [2, 8]
+  expect world.call_together(1, request_size: 1024) == 1
+
+  kinds = world.net.tape.map(sent => sent.bytes[0])
+  expect kinds == [0x02, 0x86, 0x01, 0x01, 0x01, 0x83, 0x02, 0x83, 0x81, 0x02, 0x81]
+  for sent in world.net.tape.filter(sent => sent.bytes[0] == 0x02) {
+    expect sent.bytes[17..sent.bytes.size - 4] == [u8(0); 8]
+  }
+}
+
+// Makes calls in a row, whose requests and answers have any of these sizes.
+fn expect_answers(edit world: World, sizes: [Size], seed: u32) {
+  var rng = random.new(seed)
+  for _ in 0..4 {
+    world.answer_size = sizes[rng.below(sizes.size)]
+    request_size = sizes[rng.below(sizes.size)]
+    calls = rng.between(1, 12)
+    world.runs.clear()
+    expect world.call_together(calls, request_size) == calls * world.callers.size
+  }
+}
+
+test "the defaults serve 6,000 bit/s, as README.md says" (seed: u32) {
+  var world = world_with(1, 0)
+  world.net.slow_down(6000, queue: 64)
+  expect_answers(edit world, [16, 1024, 1024, 1025, 4096], seed)
+}
+
+test "README.md's rule for the waits serves a slower or shared link" (seed: u32) {
+  set_time_limit(120s)
+  var rng = random.new(seed)
+  callers = rng.between(1, 4)
+  piece_size = [16, 64, 1024][rng.below(3)]
+  bits_per_second = piece_size * [3, 20, 300][rng.below(3)]
+
+  // This doesn't shrink with the pieces, since a crowded server's asks need room on the link too.
+  wait = max(200ms, 17_000s * callers / bits_per_second)
+  patience = max(30s, wait * 40)
+
+  var world = World(callers, Limits {
+    slots: 4,
+    max_request: 33_792,
+    max_answer: 33_792,
+    stall_after: patience,
+  })
+
+  world.settings = Settings {
+    piece_size: u16(piece_size),
+    retry_after: wait,
+    max_wait: max(2s, wait),
+    give_up_after: patience,
+  }
+
+  world.net.slow_down(bits_per_second, queue: 64 * callers)
+  expect_answers(edit world, [16, piece_size, piece_size + 1, piece_size * 33], seed)
 }

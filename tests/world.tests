@@ -25,6 +25,8 @@ pub type TappedWire {
   pub wire: Wire,
   pub tape: List<Datagram> = [],
   pub lose: List<Int> = [],
+  // Any packet that's longer than this is lost too.
+  pub longest: Int = Int.max_value(),
   // The ways to and from the server, if the link is slow.
   lanes: [Lane; 2]? = none,
 }
@@ -37,7 +39,7 @@ pub fn TappedWire.slow_down(edit self, bits_per_second: Int, queue: Int) {
 
 fn TappedWire.send(edit self, source: Int, target: Int, bytes: [u8]) {
   @tape.push(Datagram { source, target, bytes: copy bytes })
-  if @lose.has(@tape.size - 1) { return }
+  if @lose.has(@tape.size - 1) or bytes.size > @longest { return }
   if edit @lanes is some(lanes) {
     delay = lanes[Int(source == server_station)].enter(bytes.size, @wire.now) else return
     @wire.faults.delay = delay
