@@ -1,0 +1,55 @@
+// Changing the time after which answers are abandoned, while the server runs.
+
+import once { Limits, Settings }
+import ./world { World }
+
+// At second 0, 256 callers each get a long answer that's lost, and go silent. At second 3,600 a new
+// call is refused, and answers are set to be abandoned after two hours. This runs to second 7,000.
+fn world_shut_out() -> World {
+  var world = World(callers: 257)
+  world.settings = Settings {}
+  world.answer_size = 1000
+  start = world.now()
+  for id in 0..256 {
+    world.start(id, "call {id}")
+    world.asleep.add(id)
+  }
+
+  world.run_for(3600s)
+  expect world.call(256, "too soon") == :refused(:no_room)
+  change(edit world, 2h)
+  world.run_for(start + 7000s - world.now())
+  expect world.server.free_slots() == 0
+  world
+}
+
+fn change(edit world: World, abandon_after: Duration?) {
+  before = (world.packets(), world.room_in_use())
+  world.set_abandon_after(abandon_after)
+  expect world.server.limits == Limits { abandon_after }
+  expect (world.packets(), world.room_in_use()) == before
+}
+
+test "a shorter time frees the slots of silent callers at the next sweep" {
+  var world = world_shut_out()
+  change(edit world, 30m)
+  world.run_for(999ms)
+  expect world.server.free_slots() == 0
+  world.run_for(1ms)
+  expect world.server.free_slots() == 256
+
+  _ = world.call(256, "new")
+  expect world.was_answered("new")
+  _ = world.asleep.swap_remove(0)
+  world.run_for(1s)
+  expect world.outcomes["call 0"] == :unknown(:forgotten) and world.run_count("call 0") == 1
+}
+
+test "once abandoning is turned off, a caller gets its answer a day later" {
+  var world = world_shut_out()
+  change(edit world, none)
+  world.run_for(24h)
+  _ = world.asleep.swap_remove(0)
+  world.run_for(1s)
+  expect world.was_answered("call 0")
+}
