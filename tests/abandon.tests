@@ -1,6 +1,7 @@
 // Changing the time after which answers are abandoned, while the server runs.
 
 import once { Limits, Settings }
+import random
 import ./world { World }
 
 // At second 0, 256 callers each get a long answer that's lost, and go silent. At second 3,600 a new
@@ -52,4 +53,40 @@ test "once abandoning is turned off, a caller gets its answer a day later" {
   _ = world.asleep.swap_remove(0)
   world.run_for(1s)
   expect world.was_answered("call 0")
+}
+
+test "however the time changes, an answer goes once the one in force has passed, and no sooner" (
+  seed: u32,
+) {
+  var rng = random.new(seed), world = World(callers: 30), answered_at = Map<Int, MonotonicTime>()
+  world.run_for(500ms)
+  for id in 0..30 {
+    // It stays in its slot, or goes to the shelf.
+    world.answer_size = [8, 600][rng.below(2)]
+    world.start(id, "call {id}")
+    world.asleep.add(id)
+    answered_at[id] = world.now()
+
+    limit: Duration? = if rng.chance(0.3) { none } else { rng.below(20) * 1s }
+    change(edit world, limit)
+    for _ in 0..rng.between(1, 3) {
+      world.run_for(1s)
+
+      // The sweep was half a second ago, and silence is counted from the first after an answer.
+      if limit is some(time) {
+        answered_at.retain((_, at) => world.now() - at < max(time, 1s) + 1s)
+      }
+
+      (slots, units) = world.room_in_use()
+      expect slots + units == answered_at.size
+    }
+  }
+
+  change(edit world, none)
+  world.asleep.clear()
+  world.run_for(1s)
+  for id in 0..30 {
+    expect world.run_count("call {id}") == 1
+    expect world.was_answered("call {id}") == answered_at.has(id)
+  }
 }
