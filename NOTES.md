@@ -8,7 +8,7 @@ None.
 2. If I'm told that my call was refused, its handler hasn't run and never will, even if the limit on callers is raised.
 3. An answer that I get is the one that the handler gave to that call, byte for byte.
 4. If a server restart interrupts my call, I'm told that its outcome is unknown.
-5. A server only runs a handler when it has room for the answer, and keeps the answer until I'm done with it, however many asks I've missed. In a slot or on the shelf, it stays mine, byte for byte. Only a limit that's set with `abandon_after` drops it sooner.
+5. A server only runs a handler when it has room for the answer, and keeps the answer until I'm done with it, however many asks I've missed. In a slot or on the shelf, it stays mine, byte for byte. It's only dropped sooner for my silence, once the `abandon_after` that's then in force has passed.
 6. A short call takes two packets, and an idle caller a few bytes. A caller's first call may take four, and an answer that's kept in a crowded place adds one.
 7. No packet, however damaged, crashes a caller or a server.
 8. A device that stays silent is asked less and less often, however busy the others are.
@@ -37,7 +37,7 @@ None.
 - A caller's patience only runs down while it's being ticked, so one that wakes from a long sleep tries again before it gives up, unless it had already made its last try.
 - Canceling a call doesn't change when its caller gives up.
 - With `trusts_clock`, a call only goes ahead if no run of the server has responded to it yet, the server's boot number is higher than the one that the call named, and the uptime is more than twice the call's age plus two seconds.
-- A server's waits, and its uptime, are counted between sweeps.
+- A server's waits, and its uptime, are counted between sweeps. So an answer always outlasts its first sweep, even if `abandon_after` is zero.
 - The wait after an ask runs from when it was sent, however long it had been due. It's the wait that doubles, so a gap that was stretched by a spell with enough room can be followed by a shorter one.
 - A caller is heard from about a call when a request, probe, fetch or cancellation arrives that names that call and this run of the server, even if it's a late copy. That restarts `abandon_after` as well as the waits between asks. An ask doesn't restart it.
 - The format limits a message to 2^32 - 1 bytes, and a caller to 2^32 - 1 calls for each boot number. A store has at most 2^29 slots, and a shelf at most 2^29 units.

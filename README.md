@@ -153,6 +153,7 @@ fn call(edit caller: Caller, reading: [u8]) -> Outcome {
 | `free_slots()`, `free_units()` | Say how much room is left in the slots, and on the shelf. |
 | `room_for_callers()` | Says how many more callers it can remember. |
 | `raise_max_callers(max_callers)` | Sets a higher limit on callers. The same number changes nothing, and a lower one fails with `below_present_limit`. |
+| `set_abandon_after(time)` | Sets the time after which a silent caller's answer is dropped, or turns that off with `none`. |
 
 `Limits` has `slots` (256), `max_request` and `max_answer` (4096 bytes), and `max_callers` (4096 different ids in one run, until you raise it). A call that finds no slot, is too large or comes from one caller too many is refused before it runs. An incomplete request loses its slot after `stall_after` (1 minute).
 
@@ -209,7 +210,9 @@ Such a call is refused as `boot_too_low(boot)`, and only a full server says `too
 ### The shelf
 `Limits` also has `shelf_units` (8192 units of 32 bytes) and `max_shelved` (512 bytes). An answer that's no longer than `max_shelved` is shelved before it's sent, which frees its slot. It takes its length rounded up to whole units, and at least one, and any free units will do. If too few are free, it stays in its slot until a sweep finds room for it. A new call always needs a free slot. With no units, every answer keeps its slot.
 
-**To size it,** multiply the callers that sleep without acknowledging by the units in an answer, and add a third, so that it's never crowded. So 2,000 sensors with answers of up to 32 bytes need 2,667 units, and the default is enough for 6,144. Raise `max_callers` to match. The slots then only have to hold the calls in progress, and the longer answers.
+**To size it,** count the answers that won't be acknowledged, multiply by the units in one, and add a third, so that it's never crowded. So 2,000 sensors with answers of up to 32 bytes need 2,667 units, and the default is enough for 6,144.
+- **Count replaced devices too.** There's one such answer for each caller that sleeps without acknowledging, and one for each that has left during the server's run. So 4,000 sensors, with 20 replaced a day, leave 11,300 after a year, and no fixed size lasts for ever. [Abandoning answers](#abandoning-answers) stops that growth, but `max_callers` still has to count every id.
+- **An answer that's longer than `max_shelved` holds a slot instead.** Asking doesn't get them all back, since one lost acknowledgment keeps a slot until its device next wakes, or for good. So add a slot for each such answer to those for the calls in progress, or raise `max_shelved` and count 32 units for a 1,000-byte answer, or abandon them.
 
 **Its memory** is set aside at the start, and never grows. Allow 144 bytes a unit with `Int` addresses, or 1.2 MB by default, since each unit has room for a call's record and an address beside its 32 bytes. A larger address adds to that, and so does any memory that an address owns. There's also one buffer of at most `max_shelved` bytes. A shelved answer is copied there whole for each batch that's sent, so leave answers of over 100 KB or so in slots.
 
@@ -222,6 +225,13 @@ The slots and the shelf are each crowded when over three quarters full, unless t
 
 However many asks a caller misses, an unacknowledged answer keeps its slot or its units for the server's whole run, unless you set `abandon_after`.
 
+### Abandoning answers
+`abandon_after` is off by default. Give it in `Limits`, or call `set_abandon_after` to set it, change it or turn it off while the server runs, and `server.limits` reports it. The change sends and drops nothing. The next sweep drops each answer whose caller has been silent for the new time, counting from before the change too. A caller that then retries gets `unknown(forgotten)`, and its handler doesn't run again.
+
+**To choose the time,** keep it between these two:
+- **Longer than a caller may be silent and still want its answer.** That's twice its `give_up_after`, plus any time that it may sleep in the middle of a call. The sleep between calls doesn't count, so five minutes is plenty for the sample sensor, even if it reports once a day.
+- **Short enough that all the answers given in that time fit.** Size the shelf and the slots for those, at the busiest time, in place of one for every caller. 4,000 sensors that are spread over a day are given 14 in five minutes, but if they all wake together it's 4,000.
+
 ## What's proved
 These hold for any packets, in any order, and any use of the methods between them. proved.stet has the laws about whole runs, and calls.stet, server.stet and caller.stet have the claims on single methods.
 
@@ -233,7 +243,8 @@ These hold for any packets, in any order, and any use of the methods between the
 - It never remembers more callers than its present limit, and `room_for_callers()` is exactly the difference.
 - Raising the limit fails just if the number is lower, and a lower or equal one changes nothing. A higher one sets that limit and no other, and leaves every remembered call, slot, unit, address and wait as it was.
 - A job can be answered until it has been, or is stopped, and any answer within `max_answer` is accepted.
-- That answer is kept, byte for byte, in its slot or on the shelf, until a packet from its caller acknowledges it or names a later call. Otherwise only `abandon_after` drops it.
+- That answer is kept, byte for byte, in its slot or on the shelf, until a packet from its caller acknowledges it or names a later call. Otherwise only a sweep drops it, once the silence that's recorded for it has reached the `abandon_after` then in force. Recording that silence is only tested.
+- Setting `abandon_after` changes no other limit, and leaves every remembered call, slot, unit, address and wait as it was.
 - Each piece of an answer that it sends is cut from what the handler gave to that call.
 - When it tries to shelve an answer, that works just if the answer is within `max_shelved` and enough units are free, however scattered. It takes exactly that many, and frees a slot.
 - Once every job has ended, and every call has been acknowledged, refused or stopped, all slots and units are free. A caller that never acknowledges can keep its room for the whole run.

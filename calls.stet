@@ -23,7 +23,7 @@ pub data Limits {
   // How long an incomplete request keeps its slot once its caller has gone quiet.
   stall_after: Duration = 1m,
   // The same for an answer. With none, it's kept until its caller is known to have finished with
-  // it.
+  // it. It can be changed as the server runs.
   abandon_after: Duration? = none,
   // The size of the shelf, in units of 32 bytes. A short answer moves there, and frees its slot.
   shelf_units: UnitCount = 8192,
@@ -167,7 +167,7 @@ pub type Calls {
   claim every method {
     @boot == old @boot and every call: CallId { (old self).may_start(call) or not @may_start(call) }
   }
-  claim every method except [raise_max_callers] { @limits == old @limits }
+  claim every method except [raise_max_callers, set_abandon_after] { @limits == old @limits }
   // Only a piece can start a call.
   claim every method except [add_piece] { @started == old @started }
   claim every method except [add_piece, shelve] {
@@ -219,6 +219,14 @@ pub fn Calls.raise_max_callers(edit self, max_callers: u32) fails LimitError {
   if max_callers == @limits.max_callers { return }
   @ledger.grow(max_callers)
   @limits.max_callers = max_callers
+}
+
+// Silence is counted whether or not there's a limit on it, so the next sweep has all that it needs.
+pub fn Calls.set_abandon_after(edit self, abandon_after: Duration?) {
+  claim @limits == Limits { ..old @limits, abandon_after }
+  claim @holds_the_same(old self)
+
+  @limits.abandon_after = abandon_after
 }
 
 pub fn Calls.shelf_reach(self) -> UnitCount { @room.shelf.reach }
@@ -510,7 +518,7 @@ pub fn Calls.begin_sweep(edit self) -> Shortage {
 pub fn Calls.sweep(edit self, place: Place, now: MonotonicTime, shortage: Shortage) -> CallId? {
   claim every call: CallId {
     @keeps(old self, call)
-      or (@limits.abandon_after is not none and (old self).kept_answer(call) is not none)
+      or ((old self).kept_answer(call) is not none and (old self).is_overdue(place, now))
   }
 
   edit record = try @room.get(place)
@@ -627,6 +635,14 @@ pub spec fn is_before(first: CallId, second: CallId) -> Bool {
 
 // It's none for a place that's free.
 pub spec fn Calls.state_of(self, place: Place) -> State? { @room.get(place)?.state }
+
+// Whether there's a time after which answers are abandoned, and a place has been silent for it.
+spec fn Calls.is_overdue(self, place: Place, now: MonotonicTime) -> Bool {
+  @limits.abandon_after is some(limit)
+    and @room.get(place) is some(record)
+    and record.silence is some(silence)
+    and now - silence.since >= limit
+}
 
 // Whether a place holds a running job, or its answer.
 pub spec fn Calls.holds_started(self, place: Place) -> Bool {

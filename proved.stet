@@ -15,6 +15,7 @@ pub type Step =
   | stop(Job)
   | sweep(MonotonicTime)
   | raise_max_callers(u32)
+  | set_abandon_after(Duration?)
 
 // Whatever a server is given between two packets, they don't both start the same call.
 pub fn starts_twice(edit server: Server<Int>, first: [u8], steps: [Step], second: [u8]) -> Bool {
@@ -31,6 +32,7 @@ pub fn starts_twice(edit server: Server<Int>, first: [u8], steps: [Step], second
       :stop(other) => server.stop(other, (_, _) => {}) catch _ {}
       :sweep(now) => server.sweep(now, (_, _) => {})
       :raise_max_callers(max_callers) => server.raise_max_callers(max_callers) catch _ {}
+      :set_abandon_after(time) => server.set_abandon_after(time)
     }
   }
 
@@ -104,6 +106,7 @@ fn take_step(edit server: Server<Int>, step: Step, send: fn(Int, [u8])) -> Job? 
     :stop(job) => server.stop(job, send) catch _ {}
     :sweep(now) => server.sweep(now, send)
     :raise_max_callers(max_callers) => server.raise_max_callers(max_callers) catch _ {}
+    :set_abandon_after(time) => server.set_abandon_after(time)
   }
 
   none

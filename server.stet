@@ -93,6 +93,16 @@ pub fn Server.raise_max_callers(edit self, max_callers: u32) fails LimitError {
   @limits = @calls.limits
 }
 
+// Sets the time after which an answer is abandoned, or turns that off with none. The next sweep
+// goes by it, and counts the silence from before the change too.
+pub fn Server.set_abandon_after(edit self, abandon_after: Duration?) {
+  claim @limits == Limits { ..old @limits, abandon_after }
+  claim @calls.holds_the_same(old @calls) and identical(@peers, old @peers)
+
+  @calls.set_abandon_after(abandon_after)
+  @limits = @calls.limits
+}
+
 // Takes in a packet, and returns what it gives you to do.
 pub fn Server.receive(edit self, source: Address, bytes: [u8], send: fn(Address, [u8])) -> Work {
   // A job is the call that the packet names, for this run of the server, and it can't start again.

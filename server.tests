@@ -203,7 +203,7 @@ fn Model.sweep(edit self, now: MonotonicTime) -> List<Int> {
   is_shelf_short = replace(edit @was_shelf_crowded, false) or @is_crowded(on_shelf: true)
   for _, edit kept in @kept { kept.sweeps.push(now) }
   if @limits.abandon_after is some(limit) {
-    @kept.retain((_, kept) => now - kept.sweeps[0] < limit)
+    @kept.retain((_, kept) => kept.sweeps.size == 1 or now - kept.sweeps[0] < limit)
   }
 
   var asked = List<Int>(), in_slots = List<(Slot, u32)>()
@@ -284,6 +284,10 @@ test "answers are kept, shelved, asked for and abandoned just as a plain model s
       9 if rng.chance(0.05) => {
         model.limits.max_callers += u32(rng.below(2))
         rig.server.raise_max_callers(model.limits.max_callers)
+      }
+      10 if rng.chance(0.05) => {
+        model.limits.abandon_after = if rng.chance(0.5) { none } else { [0s, 5s, 1h][rng.below(3)] }
+        rig.server.set_abandon_after(model.limits.abandon_after)
       }
       else => {
         now += [0s, 1us, 1s - 1us, 1s, 1s, 1s, 2s, 5s, 1m, 24h][rng.below(10)]

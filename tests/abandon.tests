@@ -26,7 +26,7 @@ fn world_shut_out() -> World {
 
 fn change(edit world: World, abandon_after: Duration?) {
   before = (world.packets(), world.room_in_use())
-  world.set_abandon_after(abandon_after)
+  world.server.set_abandon_after(abandon_after)
   expect world.server.limits == Limits { abandon_after }
   expect (world.packets(), world.room_in_use()) == before
 }

@@ -200,11 +200,6 @@ pub fn World.restart_server(edit self) {
   @tasks.clear()
 }
 
-// A restart is the only way to change this.
-pub fn World.set_abandon_after(edit self, abandon_after: Duration?) {
-  @server = Server<Int>.new(@server.boot + 1, Limits { ..@server.limits, abandon_after })
-}
-
 // Puts a copy of an earlier packet on the wire.
 pub fn World.replay(edit self, number: Int) {
   datagram = @net.tape[number]
