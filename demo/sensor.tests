@@ -17,6 +17,8 @@ unique type FakeBoard {
   server: Server<Int> = Server<Int>.new(1),
   next_sweep: MonotonicTime = MonotonicTime.distant_past() + 1s,
   runs: Map<List<u8>, Int> = Map(),
+  // The server restarts as soon as it has started on one of these readings.
+  crashes_on: Set<List<u8>> = Set(),
   // Every packet that a sensor has sent.
   tape: List<List<u8>> = [],
 }
@@ -60,12 +62,16 @@ fn FakeBoard.step(edit self, limit: MonotonicTime) -> Datagram? {
 fn FakeBoard.serve(edit self, source: Int, packet: [u8]) {
   work = @server.receive(source, packet, (to, reply) => @wire.send(server_station, to, reply))
   job = work.run else return
-  {
-    @runs.increment(@server.request(job))
-    @server.answer(job, "ok", (to, reply) => @wire.send(server_station, to, reply))
-  } catch _ {
+  reading = copy (@server.request(job) catch _ { panic("the job is running") })
+  @runs.increment(reading)
+  if @crashes_on.has(reading) { return @restart_server() }
+  @server.answer(job, "ok", (to, reply) => @wire.send(server_station, to, reply)) catch _ {
     panic("the job is running")
   }
+}
+
+fn FakeBoard.restart_server(edit self) {
+  @server = Server<Int>.new(@server.boot + 1, @server.limits)
 }
 
 // The sensors miss whatever is sent meanwhile. A long sleep is cut to its first and last two
@@ -188,4 +194,17 @@ test "a sensor with no way in keeps its boot count and its save" {
     expect sensor.report(edit board, "shut out") == :refused(:boot_too_low(u32.max_value()))
     expect sensor.boot_count == 1 and board.runs.is_empty()
   }
+}
+
+test "a restart while a sensor sleeps costs no reading, and one during its call is unknown" {
+  var board = FakeBoard {}, sensor = Sensor { id: 7 }
+  sensor.expect_answer(edit board, "before")
+  board.restart_server()
+  board.sleep(1h)
+  sensor.expect_answer(edit board, "after")
+
+  board.sleep(1h)
+  board.crashes_on.add("during")
+  expect sensor.report(edit board, "during") == :unknown(:server_restarted)
+  expect board.runs["during"] == 1 and not board.runs_a_late_copy()
 }
