@@ -1,6 +1,6 @@
 import once { Limits, Server }
 import random
-import once/wire { Datagram, Wire }
+import once/wire { Datagram, Faults, Wire }
 
 const server_station = -1
 
@@ -207,4 +207,31 @@ test "a restart while a sensor sleeps costs no reading, and one during its call 
   board.crashes_on.add("during")
   expect sensor.report(edit board, "during") == :unknown(:server_restarted)
   expect board.runs["during"] == 1 and not board.runs_a_late_copy()
+}
+
+test "only a restart near its waking costs a sensor a reading, and none runs twice" (seed: u32) {
+  var rng = random.new(seed), fleet = List.filled_by(4, id => Sensor { id: u32(id) })
+  faults = Faults { loss: 0.2, repeat: 0.2, jitter: [0s, 1s][rng.below(2)] }
+  var board = FakeBoard { wire: Wire.new(seed, faults) }, restarted_at = board.wire.now
+  for turn in 0..60 {
+    if rng.chance(0.2) {
+      board.restart_server()
+      restarted_at = board.wire.now
+    }
+
+    board.sleep([0s, 3s, 2m, 1h][rng.below(4)])
+    edit sensor = fleet[rng.below(fleet.size)]
+    reading = "reading {turn}"
+    if rng.chance(0.1) {
+      board.crashes_on.add(reading)
+      expect sensor.report(edit board, reading) == :unknown(:server_restarted)
+      restarted_at = board.wire.now
+    } else if board.wire.now - restarted_at >= 2m {
+      sensor.expect_answer(edit board, reading)
+    } else {
+      expect sensor.report(edit board, reading) is :answered(_) | :unknown(:server_restarted)
+    }
+  }
+
+  expect board.runs.all((_, count) => count == 1) and not board.runs_a_late_copy()
 }
