@@ -95,12 +95,21 @@ Both ends need this version of the package for a message of several pieces. A ca
 A restored caller sends just the packets that the saved one would have, even in another process with a fresh clock. It needs no new boot count, so a sensor only writes to flash when it has no save to restore, or is refused as [`boot_too_low`](#making-room-for-more-callers). This is demo/sensor.stet:
 
 ```stet
-import acme/once { Caller, Outcome, Save }
+import acme/once { Caller, Outcome, Save, Settings }
+
+// Trusting the clock gets a reading through to a server that restarted while the sensor slept.
+// A reading could run twice unless `Board.now` is as it says below, and each run of the server has
+// a higher boot number than the last, and is only made once that one has ended. The server also has
+// to be swept, since that's how it counts its uptime.
+const settings = Settings { trusts_clock: true }
 
 pub port Board {
   // Sets a count in flash to one more than itself or `past`, whichever is higher. Returns it once
   // it's safely written.
   raise_boot_count(past: u32) -> u32
+
+  // From the start of a waking to its end, this keeps counting at half speed or better, even if
+  // the board dozes in `listen`. It's right to the nearest second. It may restart between wakings.
   now() -> MonotonicTime
   send(packet: [u8])
 
@@ -126,7 +135,7 @@ pub fn wake(id: u32, reading: [u8], edit retained: Save) -> Outcome {
 
 fn call(edit caller: Caller, reading: [u8]) -> Outcome {
   var outcome: Outcome? = none
-  caller.start(reading, Board.now(), packet => Board.send(packet))
+  caller.start(reading, Board.now(), packet => Board.send(packet), settings)
   while caller.deadline() is some(deadline) {
     outcome = match Board.listen(deadline) {
       some(got) => caller.receive(got, Board.now(), packet => Board.send(packet))
@@ -138,6 +147,7 @@ fn call(edit caller: Caller, reading: [u8]) -> Outcome {
 }
 ```
 
+- A restart of the server costs a reading only if it interrupts the call, or comes just before it: within about 3 seconds, or up to about a minute if packets are being lost. That reading is `unknown`, and isn't sent again.
 - If you have to copy a save out of where it's kept, erase it there before the restored caller sends anything. Otherwise a power failure would leave a second copy.
 - A caller that has run out of numbers fails at `start`. That leaves `retained` wiped, so the next waking starts afresh.
 - `save` takes the caller, so code that uses it afterward doesn't compile. If a call may be in progress, catch the failure as `busy`, and go on with `take busy.caller`, whose call is undisturbed.

@@ -1,11 +1,20 @@
 // A sensor's whole cycle, as README.md shows it.
 
-import once { Caller, Outcome, Save }
+import once { Caller, Outcome, Save, Settings }
+
+// Trusting the clock gets a reading through to a server that restarted while the sensor slept.
+// A reading could run twice unless `Board.now` is as it says below, and each run of the server has
+// a higher boot number than the last, and is only made once that one has ended. The server also has
+// to be swept, since that's how it counts its uptime.
+const settings = Settings { trusts_clock: true }
 
 pub port Board {
   // Sets a count in flash to one more than itself or `past`, whichever is higher. Returns it once
   // it's safely written.
   raise_boot_count(past: u32) -> u32
+
+  // From the start of a waking to its end, this keeps counting at half speed or better, even if
+  // the board dozes in `listen`. It's right to the nearest second. It may restart between wakings.
   now() -> MonotonicTime
   send(packet: [u8])
 
@@ -31,7 +40,7 @@ pub fn wake(id: u32, reading: [u8], edit retained: Save) -> Outcome {
 
 fn call(edit caller: Caller, reading: [u8]) -> Outcome {
   var outcome: Outcome? = none
-  caller.start(reading, Board.now(), packet => Board.send(packet))
+  caller.start(reading, Board.now(), packet => Board.send(packet), settings)
   while caller.deadline() is some(deadline) {
     outcome = match Board.listen(deadline) {
       some(got) => caller.receive(got, Board.now(), packet => Board.send(packet))
