@@ -19,6 +19,9 @@ unique type FakeBoard {
   runs: Map<List<u8>, Int> = Map(),
   // The server restarts as soon as it has started on one of these readings.
   crashes_on: Set<List<u8>> = Set(),
+  // The handler never ends its job for one of these.
+  hangs_on: Set<List<u8>> = Set(),
+  woke_at: MonotonicTime = MonotonicTime.distant_past(),
   // Every packet that a sensor has sent.
   tape: List<List<u8>> = [],
 }
@@ -38,6 +41,7 @@ FakeBoard is Board {
   }
 
   fn listen(edit self, deadline: MonotonicTime) -> List<u8>? {
+    if @wire.now - @woke_at > 10m { panic("the battery has run down") }
     while @wire.now < deadline {
       if @step(deadline) is some(got) and got.target == @id { return got.bytes }
     }
@@ -65,6 +69,7 @@ fn FakeBoard.serve(edit self, source: Int, packet: [u8]) {
   reading = copy (@server.request(job) catch _ { panic("the job is running") })
   @runs.increment(reading)
   if @crashes_on.has(reading) { return @restart_server() }
+  if @hangs_on.has(reading) { return }
   @server.answer(job, "ok", (to, reply) => @wire.send(server_station, to, reply)) catch _ {
     panic("the job is running")
   }
@@ -98,6 +103,7 @@ fn FakeBoard.runs_a_late_copy(edit self) -> Bool {
 
 fn Sensor.report(edit self, edit board: FakeBoard, reading: Str) -> Outcome {
   board.id = @id
+  board.woke_at = board.wire.now
   board.boot_count = @boot_count
   outcome = with Board = edit board { wake(@id, reading, edit @retained) }
   @boot_count = board.boot_count
@@ -234,4 +240,16 @@ test "only a restart near its waking costs a sensor a reading, and none runs twi
   }
 
   expect board.runs.all((_, count) => count == 1) and not board.runs_a_late_copy()
+}
+
+test "a handler that never answers keeps a sensor awake for just a minute" {
+  var board = FakeBoard {}, sensor = Sensor { id: 7 }
+  board.hangs_on.add("stuck")
+  expect sensor.report(edit board, "stuck") == :unknown(:timed_out)
+  expect board.wire.now - board.woke_at == 60s and board.runs["stuck"] == 1
+
+  // It has a good save, so it needs no new boot count.
+  board.sleep(1h)
+  sensor.expect_answer(edit board, "next")
+  expect board.flash_writes == 1
 }
