@@ -21,6 +21,8 @@ unique type FakeBoard {
   crashes_on: Set<List<u8>> = Set(),
   // The handler never ends its job for one of these.
   hangs_on: Set<List<u8>> = Set(),
+  // On a busy channel, there's always another packet to hear.
+  is_busy: Bool = false,
   woke_at: MonotonicTime = MonotonicTime.distant_past(),
   // Every packet that a sensor has sent.
   tape: List<List<u8>> = [],
@@ -42,11 +44,12 @@ FakeBoard is Board {
 
   fn listen(edit self, deadline: MonotonicTime) -> List<u8>? {
     if @wire.now - @woke_at > 10m { panic("the battery has run down") }
+    if @is_busy and @wire.now >= deadline { @run_until(@wire.now + 100ms) }
     while @wire.now < deadline {
       if @step(deadline) is some(got) and got.target == @id { return got.bytes }
     }
 
-    none
+    if @is_busy { copy "noise".bytes } else { none }
   }
 }
 
@@ -252,4 +255,25 @@ test "a handler that never answers keeps a sensor awake for just a minute" {
   board.sleep(1h)
   sensor.expect_answer(edit board, "next")
   expect board.flash_writes == 1
+}
+
+test "whatever the server and the channel do, a sensor's call is over in a minute" (seed: u32) {
+  var rng = random.new(seed), board = FakeBoard { wire: Wire.new(seed) }, sensor = Sensor { id: 7 }
+  for turn in 0..20 {
+    reading = "{turn}".pad_end([16, 4096][rng.below(2)])
+    if rng.chance(0.5) { board.hangs_on.add(reading) }
+    if rng.chance(0.2) { board.restart_server() }
+    board.is_busy = rng.chance(0.3)
+    board.wire.faults = Faults {
+      loss: [0.0, 0.3, 0.7, 1.0][rng.below(4)],
+      repeat: 0.2,
+      delay: [1ms, 1s, 14s][rng.below(3)],
+    }
+
+    board.sleep(1h)
+    _ = sensor.report(edit board, reading)
+    expect board.wire.now - board.woke_at <= 60s and board.flash_writes == 1
+  }
+
+  expect board.runs.all((_, count) => count == 1)
 }
