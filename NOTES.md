@@ -18,6 +18,7 @@ None.
 12. The server never remembers more callers than its present limit.
 13. I'm only told that I'm one caller too many if the server is full. If it has room and can't rule out my call, it tells me a boot number to pass, and my next call then gets in while there's room.
 14. On a link that keeps packets in order, a piece of my request or answer is only sent again if it was lost, unless it's the whole message.
+15. If I set a limit on a whole call, nothing keeps it going past the first tick at or after that time.
 
 ## Other rules
 - Messages go in batches of 32 pieces, and each batch waits until the one before has all arrived. The waits don't adapt to the network's speed.
@@ -34,7 +35,8 @@ None.
 - A call is also turned away if just its probe, fetch, cancellation or acknowledgment reaches a server that has no room for its caller.
 - A caller's new call, `give_up` or `acknowledge` cancels a job that it left running, and timing out doesn't. A canceled job holds its slot until it ends, so that new call needs another. The job's answer is dropped.
 - An answer that's too large fails, and leaves its job running, so that the handler can give a shorter one.
-- A caller's patience only runs down while it's being ticked, so one that wakes from a long sleep tries again before it gives up, unless it had already made its last try.
+- A caller's patience only runs down while it's being ticked, so one that wakes from a long sleep tries again before it gives up, unless it had already made its last try, or its `time_limit` has passed.
+- Only a tick ends a call at its `time_limit`, so an answer that's passed to the caller before that tick still counts. A limit of zero or less lets the call start, and ends it at the first tick.
 - Canceling a call doesn't change when its caller gives up.
 - With `trusts_clock`, a call only goes ahead if no run of the server has responded to it yet, the server's boot number is higher than the one that the call named, and the uptime is more than twice the call's age plus two seconds.
 - A server's waits, and its uptime, are counted between sweeps. So an answer always outlasts its first sweep, even if `abandon_after` is zero.

@@ -74,7 +74,9 @@ A server that keeps running also calls `sweep` about once a second, as demo/main
 | `stopped` | started, and stopped without an answer |
 | `unknown(why)` | may have run, or may yet run, but not twice |
 
-`Settings` has `piece_size` (1024 bytes, to which a packet adds 31), `retry_after` (200 ms, doubling up to `max_wait`, 2 s) and `give_up_after` (30 s with no progress). A slow handler is probed for as long as it takes. The waits also stop doubling at a quarter of `give_up_after`, to leave time for several tries. Keep `retry_after` well under `give_up_after`, or the caller gives up before it has retried or probed.
+`Settings` has `piece_size` (1024 bytes, to which a packet adds 31), `retry_after` (200 ms, doubling up to `max_wait`, 2 s) and `give_up_after` (30 s with no progress). A slow handler is probed for as long as it takes, unless you set `time_limit`. The waits also stop doubling at a quarter of `give_up_after`, to leave time for several tries. Keep `retry_after` well under `give_up_after`, or the caller gives up before it has retried or probed.
+
+`time_limit` is off by default. It limits a whole call, by the caller's clock from `start`. Progress, a greeting and canceling don't extend it, and `deadline()` is never later. The first tick at or after it sends nothing, and ends the call as a timeout does: `unknown(timed_out)`, or `unreachable` if the request was never sent.
 
 After a server restart, each caller's next call is unknown, since it looks like one that the restart interrupted. With `trusts_clock`, it goes ahead if the server's uptime shows that the restart came well before it. Set that only if the caller's clock keeps counting while it's suspended, or a call could run twice.
 
@@ -87,7 +89,7 @@ A message of several pieces is never sent again on a guess. A retry is a 29-byte
 - Set `retry_after` and `max_wait` to at least that time.
 - Set `give_up_after`, and the server's `stall_after`, to at least 40 times it.
 
-So one caller at 4,800 bit/s waits 3.6 s and gives up after 144 s, and 100 that share 250 kbit/s wait 7 s and give up after 280 s. Use that rule for longer requests too, since one shows no progress until a batch of 32 pieces has arrived.
+So one caller at 4,800 bit/s waits 3.6 s and gives up after 144 s, and 100 that share 250 kbit/s wait 7 s and give up after 280 s. Any `time_limit` has to allow for those waits too. Use that rule for longer requests too, since one shows no progress until a batch of 32 pieces has arrived.
 
 Both ends need this version of the package for a message of several pieces. A call of one piece each way also works with an earlier one, unless it's refused as `boot_too_low`.
 
@@ -101,7 +103,9 @@ import acme/once { Caller, Outcome, Save, Settings }
 // A reading could run twice unless `Board.now` is as it says below, and each run of the server has
 // a higher boot number than the last, and is only made once that one has ended. The server also has
 // to be swept, since that's how it counts its uptime.
-const settings = Settings { trusts_clock: true }
+//
+// The time limit keeps a job that's never ended from running the battery down.
+const settings = Settings { trusts_clock: true, time_limit: 1m }
 
 pub port Board {
   // Sets a count in flash to one more than itself or `past`, whichever is higher. Returns it once
@@ -137,10 +141,12 @@ fn call(edit caller: Caller, reading: [u8]) -> Outcome {
   var outcome: Outcome? = none
   caller.start(reading, Board.now(), packet => Board.send(packet), settings)
   while caller.deadline() is some(deadline) {
-    outcome = match Board.listen(deadline) {
-      some(got) => caller.receive(got, Board.now(), packet => Board.send(packet))
-      none => caller.tick(Board.now(), packet => Board.send(packet))
+    if Board.listen(deadline) is some(got) {
+      outcome = caller.receive(got, Board.now(), packet => Board.send(packet))
     }
+
+    // It ticks after a packet too, or a busy channel could keep it from ever doing so.
+    outcome = outcome else caller.tick(Board.now(), packet => Board.send(packet))
   }
 
   outcome else panic("a call ends with an outcome")
@@ -148,6 +154,7 @@ fn call(edit caller: Caller, reading: [u8]) -> Outcome {
 ```
 
 - A restart of the server costs a reading only if it interrupts the call, or comes just before it: within about 3 seconds, or up to about a minute if packets are being lost. That reading is `unknown`, and isn't sent again.
+- Each call takes at most a minute. A waking makes one, or two if the first is refused as `boot_too_low`.
 - If you have to copy a save out of where it's kept, erase it there before the restored caller sends anything. Otherwise a power failure would leave a second copy.
 - A caller that has run out of numbers fails at `start`. That leaves `retained` wiped, so the next waking starts afresh.
 - `save` takes the caller, so code that uses it afterward doesn't compile. If a call may be in progress, catch the failure as `busy`, and go on with `take busy.caller`, whose call is undisturbed.
@@ -268,6 +275,7 @@ These hold for any packets, in any order, and any use of the methods between the
 - Even then, a request never goes back to a run with a lower boot number.
 - Without `trusts_clock`, every piece of a request names the same run, so no other run can start it.
 - Without `trusts_clock`, it only reports `refused` or `unreachable` if it never sends the request, or the run that it was sent to has refused it.
+- With a `time_limit`, its deadline is never later than that, and any tick from then on ends the call as a timeout, and sends nothing.
 - If the pieces that come for a call are all cut from one answer, it returns that answer or none.
 - It only sends an acknowledgment, or a later call, when it has finished with the call that this releases, and never for another caller.
 

@@ -25,6 +25,8 @@ pub data Settings {
   // Lets a call go ahead if the server's uptime shows that it restarted well before the call began.
   // Set it only if `now` keeps counting while the caller is suspended, or a call could run twice.
   trusts_clock: Bool = false,
+  // How long a whole call may take, by `now` from its start. Nothing extends it.
+  time_limit: Duration? = none,
 } where retry_after > 0s and max_wait > 0s and give_up_after > 0s
 
 // The waits don't grow so long that one lost packet would use up a caller's patience.
@@ -183,6 +185,13 @@ pub fn Caller.receive(edit self, bytes: [u8], now: MonotonicTime, send: fn([u8])
 
 // Retries or probes if it's time to, and returns the call's outcome if it's time to give up.
 pub fn Caller.tick(edit self, now: MonotonicTime, send: fn([u8])) -> Outcome? {
+  // Once a call's time is up, it ends as a timeout, and nothing is sent.
+  claim if old @call is some(call) and call.settings.time_limit is some(limit) {
+    if now >= call.started + limit {
+      result == call.silent_outcome(:timed_out) and @call is none and encode never called
+    }
+  }
+
   edit call = try @call
   outcome = try call.tick(now, send)
   @end_call()
@@ -213,7 +222,15 @@ pub fn Caller.acknowledge(self, send: fn([u8])) {
 }
 
 // When `tick` is next needed. It's none for an idle caller, which has no timers.
-pub fn Caller.deadline(self) -> MonotonicTime? { @call?.timer.due }
+pub fn Caller.deadline(self) -> MonotonicTime? {
+  claim (result is none) == (@call is none)
+  claim if @call is some(call) and call.settings.time_limit is some(limit) {
+    result is some(deadline) and deadline <= call.started + limit
+  }
+
+  call = try @call
+  min(call.timer.due, call.cutoff() else call.timer.due)
+}
 
 internal fn Caller.header(self) -> Header {
   Header { call: CallId { caller: @id, number: @number }, server_boot: @server_boot }
@@ -285,6 +302,8 @@ fn Call.shape(self) -> Shape {
   Shape { size: u32(@request.size), piece_size: @settings.piece_size }
 }
 
+fn Call.cutoff(self) -> MonotonicTime? { @started + (try @settings.time_limit) }
+
 // Until a call knows the server's boot number, it only sends probes, so it can't have run.
 fn Call.is_greeting(self) -> Bool { @header.server_boot == unknown_boot }
 
@@ -319,6 +338,7 @@ fn Call.receive(edit self, body: Body, now: MonotonicTime, send: fn([u8])) -> Ou
 }
 
 fn Call.tick(edit self, now: MonotonicTime, send: fn([u8])) -> Outcome? {
+  if @cutoff() is some(cutoff) and now >= cutoff { return @silent_outcome(:timed_out) }
   if now < @timer.due { return none }
   if @timer.patience <= 0s { return @silent_outcome(:timed_out) }
 

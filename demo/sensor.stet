@@ -6,7 +6,9 @@ import once { Caller, Outcome, Save, Settings }
 // A reading could run twice unless `Board.now` is as it says below, and each run of the server has
 // a higher boot number than the last, and is only made once that one has ended. The server also has
 // to be swept, since that's how it counts its uptime.
-const settings = Settings { trusts_clock: true }
+//
+// The time limit keeps a job that's never ended from running the battery down.
+const settings = Settings { trusts_clock: true, time_limit: 1m }
 
 pub port Board {
   // Sets a count in flash to one more than itself or `past`, whichever is higher. Returns it once
@@ -42,10 +44,12 @@ fn call(edit caller: Caller, reading: [u8]) -> Outcome {
   var outcome: Outcome? = none
   caller.start(reading, Board.now(), packet => Board.send(packet), settings)
   while caller.deadline() is some(deadline) {
-    outcome = match Board.listen(deadline) {
-      some(got) => caller.receive(got, Board.now(), packet => Board.send(packet))
-      none => caller.tick(Board.now(), packet => Board.send(packet))
+    if Board.listen(deadline) is some(got) {
+      outcome = caller.receive(got, Board.now(), packet => Board.send(packet))
     }
+
+    // It ticks after a packet too, or a busy channel could keep it from ever doing so.
+    outcome = outcome else caller.tick(Board.now(), packet => Board.send(packet))
   }
 
   outcome else panic("a call ends with an outcome")

@@ -78,6 +78,7 @@ fn check_rules(seed: Int, raises_limit: Bool = false) -> Set<Text> {
   var world = World(caller_count, limits, faults, seed)
   world.settings.give_up_after = 8s
   world.settings.trusts_clock = rng.chance(0.5)
+  if rng.chance(0.2) { world.settings.time_limit = 3s }
   requests = stir(edit world, edit rng, raises_limit)
 
   // Every packet that was ever sent comes once more.
