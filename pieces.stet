@@ -71,13 +71,19 @@ pub fn Progress.add(edit self, shape: Shape, index: u32) -> Arrival {
   if index / batch_size != @batch or (@mask & bit) != 0 { return :unwanted }
 
   @mask |= bit
-  left = Int(shape.count()) - Int(@batch) * batch_size
-  whole = u32((u64(1) << left.clamp(0, batch_size)) - 1)
-  if (@mask & whole) != whole { return :kept }
+  if @missing(shape) != 0 { return :kept }
 
   @batch += 1
   @mask = 0
-  if left > batch_size { :ends_batch } else { :ends_message }
+  if @left(shape) > 0 { :ends_batch } else { :ends_message }
+}
+
+// How many pieces the message has from the start of the present batch.
+fn Progress.left(self, shape: Shape) -> Int { Int(shape.count()) - Int(@batch) * batch_size }
+
+// A bit for each piece that the present batch lacks.
+fn Progress.missing(self, shape: Shape) -> u32 {
+  u32((u64(1) << @left(shape).clamp(0, batch_size)) - 1) & ~@mask
 }
 
 // Takes in a receiver's report, which may be late or repeated. Returns whether it had any news.
@@ -100,11 +106,9 @@ pub fn Progress.each_missing(self, shape: Shape, visit: fn(u32)) {
   }
 }
 
-// Whether the batch that the receiver is waiting for lacks a piece that's sent after this one.
+// Whether the present batch lacks a piece that's sent after this one of its pieces.
 pub fn Progress.lacks_any_after(self, shape: Shape, index: u32) -> Bool {
-  var lacks = false
-  @each_missing(shape, missing => if missing > index { lacks = true })
-  lacks
+  (@missing(shape) >> (index % batch_size)) > 1
 }
 
 // Whether the receiver has a piece.

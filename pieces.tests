@@ -21,6 +21,11 @@ test "a message survives being cut up, shuffled, repeated and partly lost" (seed
       expect piece.fits()
       arrival = progress.add(shape, index)
       if arrival != :unwanted { piece.copy_to(edit rebuilt) }
+      if arrival is :kept {
+        lacks = missing(progress, shape).any(other => other > index)
+        expect progress.lacks_any_after(shape, index) == lacks
+      }
+
       if arrival is :ends_batch | :ends_message { endings.push(arrival) }
     }
   }
