@@ -518,7 +518,9 @@ pub fn Calls.begin_sweep(edit self) -> Shortage {
 pub fn Calls.sweep(edit self, place: Place, now: MonotonicTime, shortage: Shortage) -> CallId? {
   claim every call: CallId {
     @keeps(old self, call)
-      or ((old self).kept_answer(call) is not none and (old self).is_overdue(place, now))
+      or ((old self).kept_answer(call) is not none
+        and (old self).stage(call) == :started(place)
+        and (old self).is_overdue(place, now))
   }
 
   edit record = try @room.get(place)
