@@ -153,7 +153,7 @@ fn call(edit caller: Caller, reading: [u8]) -> Outcome {
 }
 ```
 
-- A restart of the server costs a reading only if it interrupts the call, or comes just before it: within about 3 seconds, or up to about a minute if packets are being lost. That reading is `unknown`, and isn't sent again.
+- A restart of the server costs a reading only if it interrupts the call, or comes just before it: within about 4 seconds, or up to about a minute if packets are being lost. That reading is `unknown`, and isn't sent again.
 - Each call takes at most a minute. A waking makes one, or two if the first is refused as `boot_too_low`.
 - If you have to copy a save out of where it's kept, erase it there before the restored caller sends anything. Otherwise a power failure would leave a second copy.
 - A caller that has run out of numbers fails at `start`. That leaves `retained` wiped, so the next waking starts afresh.
@@ -288,7 +288,7 @@ These hold for any packets, in any order, and any use of the methods between the
 - With `trusts_clock`, that rule also needs a caller's clock that runs at half speed or better, and is read after each packet arrives. It's then only tested that a call reported as `refused` never runs.
 - A packet or a save that passes its checksum is taken to be what was written. Damage is only tested, and about one in 2^32 badly damaged ones would pass.
 - The laws in proved.stet, and the claims on methods that take `send`, are checked for `Int` addresses and this folder's closures. The ledger, the store and the shelf don't depend on either. The guards that were proved from claims are still checked at run time too.
-- A program's release proves a few of these claims again for its own types, which can add about a minute the first time. slow/importer.sh tries one.
+- A program's release proves a few of these claims again for its own types, which can add a minute or two the first time. slow/importer.sh tries one.
 
 ## What's only tested
 Mostly with several callers, on a wire that loses, repeats, reorders and damages packets while both ends restart, the limit on callers is raised, and callers change address and are saved and restored:
@@ -301,6 +301,7 @@ Mostly with several callers, on a wire that loses, repeats, reorders and damages
 - when `stall_after` and `abandon_after` run out
 - that shelving is tried for each new answer, and at the end of each sweep
 - the caller's retries and giving up, and whole calls with `trusts_clock`
+- the sample sensor, including that none of its readings runs twice
 - the size of an idle caller at each end, of the shelf, and of a server after a raise, by the runtime's estimate
 
 ## Speed

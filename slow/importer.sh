@@ -15,17 +15,19 @@ if grep -E 'panic|unproved|terminate' added.txt; then exit 1; fi
 
 # This program has its own type of address, and its closures may panic or call the other end.
 cat > src/main.stet <<'PROGRAM'
-import acme/once { Caller, Server }
+import acme/once { Caller, Server, Settings }
 
 fn main() {
   var server = Server<Text>.new(1), caller = Caller.new(7, 1, server_boot: 1)
   var up = List<u8>(), down = List<u8>()
   now = Clock.monotonic()
-  caller.start("ping", now, packet => up.extend(packet))
+  caller.start("ping", now, packet => up.extend(packet), Settings { time_limit: 1m })
+  if caller.tick(now, _ => panic("it's too soon")) is not none { panic("it has time left") }
   job = server.receive("gate", up, (_, _) => panic("it's too soon")).run else panic("it runs")
   server.raise_max_callers(5000)
   if server.room_for_callers() != 4999 { panic("the limit was raised") }
   server.answer(job, "pong", (to, packet) => if to == "gate" { down.extend(packet) })
+  server.set_abandon_after(5m)
   server.sweep(now, (_, _) => panic("there's nothing to ask for"))
   outcome = caller.receive(down, now, packet => { _ = server.receive("gate", packet, (_, _) => {}) })
   _ = server.receive("gate", up, (_, packet) => { _ = caller.receive(packet, now, _ => {}) })
