@@ -1,15 +1,13 @@
 // Changing the time after which answers are abandoned, while the server runs.
 
-import once { Limits, Settings }
+import once { Limits }
 import random
-import ./world { World }
+import ./world { World, small_pieces }
 
 // At second 0, 256 callers each get a long answer that's lost, and go silent. At second 3,600 a new
 // call is refused, and answers are set to be abandoned after two hours. This runs to second 7,000.
 fn world_shut_out() -> World {
-  var world = World(callers: 257)
-  world.settings = Settings {}
-  world.answer_size = 1000
+  var world = World(callers: 257, answer_size: 1000)
   start = world.now()
   for id in 0..256 {
     world.start(id, "call {id}")
@@ -58,7 +56,8 @@ test "once abandoning is turned off, a caller gets its answer a day later" {
 test "however the time changes, an answer goes once the one in force has passed, and no sooner" (
   seed: u32,
 ) {
-  var rng = random.new(seed), world = World(callers: 30), answered_at = Map<Int, MonotonicTime>()
+  var rng = random.new(seed), world = World(callers: 30, settings: small_pieces)
+  var answered_at = Map<Int, MonotonicTime>()
   world.run_for(500ms)
   for id in 0..30 {
     // It stays in its slot, or goes to the shelf.

@@ -1,7 +1,7 @@
 import once { Caller, Limits, Settings }
 import random
 import once/wire { Faults }
-import ./world { World }
+import ./world { World, small_pieces }
 
 test "each short call takes two packets, with nothing sent afterward" {
   var world = World()
@@ -21,7 +21,7 @@ test "a caller that doesn't know the server's boot number asks for it once" {
 }
 
 test "a long call takes a packet for each piece, and one between batches" {
-  var world = World()
+  var world = World(settings: small_pieces)
   world.answer_size = 16 * 70
   request = "x".repeat(16 * 64)
   _ = world.call(0, request)
@@ -31,7 +31,7 @@ test "a long call takes a packet for each piece, and one between batches" {
 
 test "messages of every awkward size cross a bad wire" (seed: u32) {
   faults = Faults { loss: 0.2, repeat: 0.2, damage: 0.05, jitter: 50ms }
-  var world = World(faults: faults, seed: seed), rng = random.new(seed)
+  var world = World(faults: faults, seed: seed, settings: small_pieces), rng = random.new(seed)
   world.settings.give_up_after = 1h
   for size in [0, 1, 16, 17, 512, 513, 4096] {
     world.answer_size = 4096 - size
@@ -45,7 +45,7 @@ test "a call survives the loss of any three of its first packets" {
   for a in 0..10 {
     for b in 0..a {
       for c in 0..b {
-        var world = World()
+        var world = World(settings: small_pieces)
         world.callers[0] = Caller.new(0, 0)
         world.net.lose = [a, b, c]
         world.answer_size = 40
@@ -57,7 +57,7 @@ test "a call survives the loss of any three of its first packets" {
 }
 
 test "only the piece that was lost is sent again" {
-  var world = World()
+  var world = World(settings: small_pieces)
   world.net.lose = [3]
   _ = world.call(0, "x".repeat(16 * 10))
 
@@ -85,7 +85,7 @@ test "a silent server is given up on, and the outcome says whether the call may 
 }
 
 test "a server that responds but never gets the request is given up on" {
-  var world = World()
+  var world = World(settings: small_pieces)
 
   // Both pieces are lost each time, and the probes and reports between them aren't.
   world.net.lose = List.filled_by(200, n => n).filter(n => n % 4 < 2)

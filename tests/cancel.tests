@@ -1,6 +1,6 @@
 import once { Caller, Settings }
 import once/wire { Faults }
-import ./world { World }
+import ./world { World, small_pieces }
 
 // A world whose one call has been running for a second, and needs ten.
 fn slow_call() -> World {
@@ -29,7 +29,7 @@ test "a handler hears of a cancellation once, and may answer anyway" {
 }
 
 test "a cancellation that overtakes its request keeps it from running" {
-  var world = World()
+  var world = World(settings: small_pieces)
   request = each("short", "a request of two pieces")
   world.net.lose = [0]
   world.start(0, request)

@@ -3,7 +3,7 @@
 import once { Caller, Limits }
 import random
 import once/wire { Faults }
-import ./world { World }
+import ./world { World, small_pieces }
 
 const caller_count = 5
 
@@ -75,7 +75,7 @@ fn check_rules(seed: Int, raises_limit: Bool = false) -> Set<Text> {
 
   jitter = [0s, 20ms, 2s][rng.below(3)]
   faults = Faults { loss: 0.2, repeat: 0.2, damage: 0.05, jitter }
-  var world = World(caller_count, limits, faults, seed)
+  var world = World(caller_count, limits, faults, seed, settings: small_pieces)
   world.settings.give_up_after = 8s
   world.settings.trusts_clock = rng.chance(0.5)
   if rng.chance(0.2) { world.settings.time_limit = 3s }

@@ -5,14 +5,6 @@ import ./world { World }
 
 const too_many = once.Outcome.refused(:too_many_callers)
 
-// Each answer has two bytes, and a short call fits in one packet each way.
-fn world_with(callers: Size, limits: Limits) -> World {
-  var world = World(callers, limits)
-  world.settings.piece_size = 1024
-  world.answer_size = 2
-  world
-}
-
 fn expect_short_call(edit world: World, id: Int, request: Str) {
   before = world.packets()
   _ = world.call(id, request)
@@ -20,7 +12,7 @@ fn expect_short_call(edit world: World, id: Int, request: Str) {
 }
 
 test "a caller takes room once, and never gives it back" {
-  var world = world_with(3, Limits { max_callers: 2, max_request: 20 })
+  var world = World(3, Limits { max_callers: 2, max_request: 20 })
   expect world.server.room_for_callers() == 2
 
   expect_short_call(edit world, 0, "first")
@@ -36,7 +28,7 @@ test "a caller takes room once, and never gives it back" {
 }
 
 test "a raised limit takes new callers, up to that number" {
-  var world = world_with(5, Limits { max_callers: 2 })
+  var world = World(5, Limits { max_callers: 2 })
   for id in 0..2 { expect_short_call(edit world, id, "call {id}") }
   expect world.server.room_for_callers() == 0
 
@@ -47,7 +39,7 @@ test "a raised limit takes new callers, up to that number" {
 }
 
 test "a caller that was turned away is answered once the limit is raised" {
-  var world = world_with(2, Limits { max_callers: 1 })
+  var world = World(2, Limits { max_callers: 1 })
   expect_short_call(edit world, 0, "first")
   expect world.call(1, "too soon") == too_many
   world.server.raise_max_callers(2)
@@ -55,7 +47,7 @@ test "a caller that was turned away is answered once the limit is raised" {
 }
 
 test "raising the limit disturbs no call, at any stage" {
-  var world = world_with(4, Limits { max_callers: 4 })
+  var world = World(4, Limits { max_callers: 4 }, answer_size: 2)
   requests = ["a".repeat(2000), "running", "short answer", "long answer"]
 
   // These are the first request's second piece, and the last two calls' answers.
@@ -83,7 +75,7 @@ test "raising the limit disturbs no call, at any stage" {
 }
 
 test "a lower limit fails, the same one succeeds, and neither changes anything" {
-  var world = world_with(1, Limits { max_callers: 3 })
+  var world = World(1, Limits { max_callers: 3 })
   expect_short_call(edit world, 0, "call")
   expect world.server.raise_max_callers(u32(each(0, 2))) fails :below_present_limit
   expect world.server.limits.max_callers == 3 and world.server.room_for_callers() == 2
@@ -92,7 +84,7 @@ test "a lower limit fails, the same one succeeds, and neither changes anything" 
 }
 
 test "whether there's a slot for every caller goes by the new limit" {
-  var world = world_with(4, Limits { slots: 4, shelf_units: 0, max_callers: 4 })
+  var world = World(4, Limits { slots: 4, shelf_units: 0, max_callers: 4 })
   for id in 0..4 { expect_short_call(edit world, id, "call {id}") }
   world.run_for(10.5s)
   expect world.packets() == 8
@@ -128,7 +120,7 @@ fn run_fleet(edit world: World, raise_on_day: Int) -> Int {
 }
 
 test "a fleet whose sensors are replaced is never refused, once the limit is raised" {
-  var world = world_with(4400, Limits {})
+  var world = World(callers: 4400, answer_size: 2)
   expect run_fleet(edit world, raise_on_day: 0) == 0
   expect world.runs.size == 84_000 and world.packets() == 168_000
   expect world.server.room_for_callers() == 600
@@ -136,7 +128,7 @@ test "a fleet whose sensors are replaced is never refused, once the limit is rai
 }
 
 test "the 304 sensors that were turned away are all answered once the limit is raised" {
-  var world = world_with(4420, Limits {})
+  var world = World(callers: 4420, answer_size: 2)
   expect run_fleet(edit world, raise_on_day: 20) == 2464
 
   // Every packet comes again first, and runs nothing.
@@ -150,7 +142,7 @@ test "the 304 sensors that were turned away are all answered once the limit is r
 }
 
 test "late copies of calls that were turned away never run, in any order" {
-  var world = world_with(2, Limits { max_callers: 0 })
+  var world = World(2, Limits { max_callers: 0 })
   for n in 0..3 { expect world.call(0, "too soon {n}") == too_many }
   world.server.raise_max_callers(1)
   world.server.raise_max_callers(2)
@@ -168,7 +160,7 @@ test "late copies of calls that were turned away never run, in any order" {
 }
 
 test "a call whose refusal was lost is refused again after a raise" {
-  var world = world_with(1, Limits { max_callers: 0 })
+  var world = World(1, Limits { max_callers: 0 })
   world.net.lose = [1]
   world.start(0, "too soon")
   world.run_for(100ms)
@@ -178,7 +170,7 @@ test "a call whose refusal was lost is refused again after a raise" {
 }
 
 test "a request that was overtaken at a full server doesn't run after a raise" {
-  var world = world_with(1, Limits { max_callers: 0 })
+  var world = World(1, Limits { max_callers: 0 })
   request = "x".repeat(2000)
   world.net.lose = [0, 1]
   world.start(0, request)
@@ -195,7 +187,7 @@ test "a request that was overtaken at a full server doesn't run after a raise" {
 }
 
 test "a request that only arrives after a raise is answered, though the server had been full" {
-  var world = world_with(2, Limits { max_callers: 0 })
+  var world = World(2, Limits { max_callers: 0 })
   expect world.call(0, "too soon") == too_many
   world.start(1, "on its way")
   world.server.raise_max_callers(1)
@@ -205,7 +197,7 @@ test "a request that only arrives after a raise is answered, though the server h
 
 test "a raise doesn't put off an ask, or the end of a stalled request or an abandoned answer" {
   limits = Limits { slots: 2, shelf_units: 0, stall_after: 20s, abandon_after: 40s }
-  var plain = world_with(2, limits), raised = world_with(2, limits)
+  var plain = World(2, limits), raised = World(2, limits)
   start_and_sleep(edit plain)
   start_and_sleep(edit raised)
   for second in 1..=45 {
@@ -227,7 +219,7 @@ fn start_and_sleep(edit world: World) {
 }
 
 test "after a late raise, a caller is answered or is shown a way in that works" {
-  var world = world_with(4001, Limits { max_callers: 1 }), refused = 0
+  var world = World(4001, Limits { max_callers: 1 }), refused = 0
   expect_short_call(edit world, 0, "first")
   for id in 1..=4000 {
     world.callers[id] = Caller.new(u32(id), u32(1 + id % 20), server_boot: 1)

@@ -5,43 +5,38 @@ import random
 import once/wire { Faults }
 import ./world { World }
 
-// The settings are the defaults, and the limits fit the largest message here.
-fn world_with(callers: Size, answer_size: Size, faults: Faults = Faults {}) -> World {
-  var world = World(callers, Limits { max_request: 131_072, max_answer: 131_072 }, faults)
-  world.settings = Settings {}
-  world.answer_size = answer_size
-  world
-}
+// These fit the largest message here.
+const long_messages = Limits { max_request: 131_072, max_answer: 131_072 }
 
 test "at 4,800 bit/s, ten calls with 4,096-byte answers or requests are all answered" {
   (request_size, answer_size) = each((16, 4096), (4096, 2))
-  var world = world_with(1, answer_size)
+  var world = World(answer_size: answer_size)
   world.net.slow_down(4800, queue: 64)
   expect world.call_together(10, request_size) == 10
   expect world.bytes_sent() < 70_000
 }
 
 test "at 9,600 bit/s, a 64 KiB answer arrives" {
-  var world = world_with(1, 65_536)
+  var world = World(limits: long_messages, answer_size: 65_536)
   world.net.slow_down(9600, queue: 64)
   expect world.call_together(1) == 1
   expect world.bytes_sent() < 300_000
 }
 
 test "at 9,600 bit/s, a 128 KiB request arrives" {
-  var world = world_with(1, 2)
+  var world = World(limits: long_messages, answer_size: 2)
   world.net.slow_down(9600, queue: 64)
   expect world.call_together(1, request_size: 131_072) == 1
 }
 
 test "100 callers that share 250 kbit/s all get their 4,096-byte answers" {
-  var world = world_with(100, 4096)
+  var world = World(callers: 100, answer_size: 4096)
   world.net.slow_down(250_000, queue: 1000)
   expect world.call_together(3) == 300
 }
 
 test "at 15% loss, 1,000 calls with 4,096-byte answers take under 290 s" {
-  var world = world_with(1, 4096, Faults { loss: 0.15, delay: 10ms })
+  var world = World(faults: Faults { loss: 0.15, delay: 10ms }, answer_size: 4096)
   start = world.now()
   expect world.call_together(1000) == 1000
   expect world.now() - start < 290s
@@ -81,7 +76,7 @@ test "on a link that keeps packets in order, a piece is only sent again if it wa
 }
 
 test "a lost piece is fetched as soon as the last has come, and a probe has found it gone" {
-  var world = world_with(1, 4096)
+  var world = World(answer_size: 4096)
   world.net.lose = [2]
   start = world.now()
   expect world.call_together(1) == 1 and world.now() - start == 6ms
@@ -91,14 +86,14 @@ test "a lost piece is fetched as soon as the last has come, and a probe has foun
 }
 
 test "a link that loses every piece of an answer, and nothing else, is given up on" {
-  var world = world_with(1, 4096)
+  var world = World(answer_size: 4096)
   world.net.longest = 100
   start = world.now()
   expect world.call(0, "call") == :unknown(:timed_out) and world.now() - start == 30s
 }
 
 test "a canceled call still gets an answer whose pieces were all lost" {
-  var world = world_with(1, 4096)
+  var world = World(answer_size: 4096)
   world.net.lose = [1, 2, 3, 4]
   world.start(0, "call")
   world.run_for(100ms)
@@ -108,7 +103,7 @@ test "a canceled call still gets an answer whose pieces were all lost" {
 }
 
 test "a call of one piece each way only sends its request, plain probes and their responses" {
-  var world = world_with(1, 1024)
+  var world = World(answer_size: 1024)
   world.callers[0] = once.Caller.new(0, 0)
   world.work_time = 2s
   world.net.lose = [2, 8]
@@ -134,7 +129,7 @@ fn expect_answers(edit world: World, sizes: [Size], seed: u32) {
 }
 
 test "the defaults serve 6,000 bit/s, as README.md says" (seed: u32) {
-  var world = world_with(1, 0)
+  var world = World()
   world.net.slow_down(6000, queue: 64)
   expect_answers(edit world, [16, 1024, 1024, 1025, 4096], seed)
 }

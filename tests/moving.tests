@@ -1,10 +1,10 @@
 // Callers whose address changes in the middle of a call.
 
 import once { Limits }
-import ./world { World }
+import ./world { World, small_pieces }
 
 test "a caller that moves partway through its request needs no extra packets" {
-  var world = World()
+  var world = World(settings: small_pieces)
   world.net.lose = [1]
   world.start(0, "a request of two pieces")
   world.run_for(100ms)
@@ -16,7 +16,7 @@ test "a caller that moves partway through its request needs no extra packets" {
 }
 
 test "an answer goes to the address of the piece that completed its request" {
-  var world = World()
+  var world = World(settings: small_pieces)
   request = "x".repeat(16 * 33)
   world.start(0, request)
   world.run_for(2ms)
@@ -31,7 +31,7 @@ test "an answer goes to the address of the piece that completed its request" {
 }
 
 test "an answer follows a caller that moved while its job ran" {
-  var world = World()
+  var world = World(settings: small_pieces)
   world.work_time = 1s
   request = each("short", "a request of two pieces")
   world.start(0, request)

@@ -1,7 +1,7 @@
 // How slots are kept and taken back. Where there's no shelf, that's so that answers stay in them.
 
 import once { Caller, Limits }
-import ./world { World }
+import ./world { World, small_pieces }
 
 test "many callers take turns with a few slots, for one more packet each" {
   var world = World(callers: 50, limits: Limits { slots: 4, shelf_units: 0 })
@@ -64,7 +64,7 @@ test "with abandon_after, an answer is dropped, and its call still isn't run aga
 }
 
 test "an incomplete request loses its slot once its caller goes quiet" {
-  var world = World()
+  var world = World(settings: small_pieces)
   world.settings.retry_after = 1h
   world.settings.give_up_after = 2h
   world.net.lose = [1]
@@ -111,7 +111,7 @@ test "every slot has room for the largest request and the largest answer" {
     shelf_units: 0,
   }
 
-  var world = World(callers: 3, limits)
+  var world = World(callers: 3, limits, settings: small_pieces)
   world.answer_size = Size(max_answer)
   world.work_time = 1s
 

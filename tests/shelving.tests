@@ -3,13 +3,6 @@
 import once { Limits }
 import ./world { World }
 
-// Each answer fits in one packet.
-fn world_with(limits: Limits) -> World {
-  var world = World(callers: 5, limits)
-  world.settings.piece_size = 1024
-  world
-}
-
 // Makes a call, and loses any acknowledgment. Returns the number of the request's packet, and
 // whether the answer asked to be acknowledged.
 fn call_and_sleep(edit world: World, id: Int, answer_size: Size) -> (Int, Bool) {
@@ -42,7 +35,7 @@ fn check_late_copy(edit world: World, id: Int, request: Int) {
 }
 
 test "an answer takes whole units, and one that's too long keeps its slot" {
-  var world = world_with(Limits {})
+  var world = World(callers: 5)
   for id, (size, free) in [(0, 8191), (32, 8190), (33, 8188), (512, 8172), (513, 8172)] {
     _ = call_and_sleep(edit world, id, size)
     expect world.server.free_units() == free
@@ -51,7 +44,7 @@ test "an answer takes whole units, and one that's too long keeps its slot" {
 }
 
 test "only a crowded shelf asks, and scattered units hold an answer" {
-  var world = world_with(Limits { slots: 1, shelf_units: 4 }), requests = List<Int>()
+  var world = World(5, Limits { slots: 1, shelf_units: 4 }), requests = List<Int>()
   for id in 0..4 {
     (request, was_asked) = call_and_sleep(edit world, id, 32)
     requests.push(request)
@@ -65,7 +58,7 @@ test "only a crowded shelf asks, and scattered units hold an answer" {
 }
 
 test "a shelved answer is asked for, and then abandoned" {
-  var world = world_with(Limits { slots: 1, shelf_units: 1, abandon_after: 60s })
+  var world = World(5, Limits { slots: 1, shelf_units: 1, abandon_after: 60s })
   world.net.lose = [1]
   world.answer_size = 2
   world.start(0, "sleepy")
@@ -82,21 +75,21 @@ test "a shelved answer is asked for, and then abandoned" {
 }
 
 test "with a slot for every caller, a full shelf never asks" {
-  var world = world_with(Limits { slots: 2, max_callers: 2, shelf_units: 2 })
+  var world = World(5, Limits { slots: 2, max_callers: 2, shelf_units: 2 })
   for id in 0..2 { _ = world.call(id, "call {id}") }
   world.run_for(1m)
   expect world.packets() == 4 and world.room_in_use() == (0, 2)
 }
 
 test "a new call needs a free slot, and releases a shelved answer even if it gets none" {
-  var world = world_with(Limits { slots: 1 })
+  var world = World(5, Limits { slots: 1 })
   _ = world.call(0, "first")
   _ = call_and_sleep(edit world, 1, 513)
   expect world.call(0, "second") == :refused(:no_room) and world.room_in_use() == (1, 0)
 }
 
 test "a sweep shelves an answer once there's room for it" {
-  var world = world_with(Limits { slots: 1, shelf_units: 1 })
+  var world = World(5, Limits { slots: 1, shelf_units: 1 })
   _ = call_and_sleep(edit world, 0, 2)
   (kept, _) = call_and_sleep(edit world, 1, 2)
   refused = world.packets()
@@ -115,7 +108,7 @@ test "a sweep shelves an answer once there's room for it" {
 }
 
 test "a sweep shelves in the order of the slots, and passes over an answer that doesn't fit" {
-  var world = world_with(Limits { shelf_units: 3 })
+  var world = World(5, Limits { shelf_units: 3 })
   for id, size in [96, 64, 64, 32, 32] { _ = call_and_sleep(edit world, id, size) }
   acknowledge(edit world, 0)
   world.run_for(1s)

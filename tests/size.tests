@@ -2,7 +2,7 @@
 
 import bytes
 import once { Caller, Limits, Server }
-import ./world { World }
+import ./world { World, small_pieces }
 
 // The 24 bytes that README.md allows. Callers are compared with this and not with a number, since
 // `memory_size` is an estimate, which counts an optional Box as 16 bytes where a build takes 8.
@@ -16,7 +16,7 @@ fn is_within_allowance(callers: List<Caller>) -> Bool {
 
 test "an idle caller takes 24 bytes and has no timer, however its last call ended" {
   // With this many, a single byte more isn't lost in the rounding.
-  var world = World(callers: 16)
+  var world = World(callers: 16, settings: small_pieces)
   expect is_within_allowance(world.callers)
 
   world.answer_size = 1000

@@ -3,7 +3,7 @@
 import once { Limits }
 import random
 import once/wire { Faults }
-import ./world { World }
+import ./world { World, small_pieces }
 
 // Wakes a device for one call, and switches it off as soon as that has an outcome.
 fn call_and_sleep(edit world: World, id: Int, request: Str) {
@@ -138,7 +138,7 @@ test "however busy the others are, a silent device is sent little, and keeps its
   var rng = random.new(seed)
   others = 6
   limits = Limits { slots: u32(rng.between(1, 6)), shelf_units: u32([0, 1, 4][rng.below(3)]) }
-  var world = World(callers: 1 + others, limits)
+  var world = World(callers: 1 + others, limits, settings: small_pieces)
   world.answer_size = [0, 8, 50, 600][rng.below(4)]
   world.work_time = [0s, 100ms][rng.below(2)]
 

@@ -1,19 +1,14 @@
 // A limit on the time that a whole call may take.
 
-import once { Caller }
+import once { Caller, Settings }
 import random
 import once/wire { Faults }
 import ./world { World }
 
-fn world_with_limit(work_time: Duration) -> World {
-  var world = World()
-  world.settings.time_limit = 10s
-  world.work_time = work_time
-  world
-}
+const ten_seconds = Settings { time_limit: 10s }
 
 test "a call whose handler never answers ends just at its limit, and that tick sends nothing" {
-  var world = world_with_limit(work_time: 24h)
+  var world = World(settings: ten_seconds, work_time: 24h)
 
   // With the second, a probe is due at that very moment.
   world.settings.retry_after = each(200ms, 2s)
@@ -27,7 +22,7 @@ test "a call whose handler never answers ends just at its limit, and that tick s
 }
 
 test "a call that's answered within its limit isn't affected" {
-  var world = world_with_limit(work_time: 9s)
+  var world = World(settings: ten_seconds, work_time: 9s)
   for request in ["first", "second"] {
     _ = world.call(0, request)
     expect world.was_answered(request)
@@ -35,7 +30,7 @@ test "a call that's answered within its limit isn't affected" {
 }
 
 test "a call that never met the server is unreachable at its limit" {
-  var world = world_with_limit(work_time: 0s)
+  var world = World(settings: ten_seconds)
   world.callers[0] = Caller.new(0, 0)
   world.net.wire.faults.loss = 1.0
   start = world.now()
@@ -50,7 +45,7 @@ test "with no limit, a handler that takes an hour is still answered" {
 }
 
 test "a caller that slept past its limit doesn't try again" {
-  var world = world_with_limit(work_time: 0s)
+  var world = World(settings: ten_seconds)
   world.net.lose = [0]
   world.start(0, "sleepy")
   world.asleep.add(0)

@@ -8,6 +8,9 @@ import once/wire { Datagram, Faults, Wire }
 // A caller's id is its position in `callers`, and so is its station until it moves.
 const server_station = -1
 
+// With these, a message of a few words has several pieces, and one of 513 bytes has two batches.
+pub const small_pieces = Settings { piece_size: 16 }
+
 // One way of a slow link. It carries packets in order, and only loses those that find it full.
 type Lane { bits_per_second: Int, capacity: Int, arrivals: Deque<MonotonicTime> = Deque() }
 
@@ -59,9 +62,9 @@ pub unique type World {
   // With this, each caller is saved in `saves` as soon as it has an outcome.
   pub saves_when_idle: Bool = false,
   pub saves: Map<Int, Save> = Map(),
-  pub settings: Settings = Settings { piece_size: 16 },
-  pub work_time: Duration = 0s,
-  pub answer_size: Size = 8,
+  pub settings: Settings,
+  pub work_time: Duration,
+  pub answer_size: Size,
   pub obeys_cancel: Bool = true,
   pub cancels: Map<List<u8>, Int> = Map(),
   pub runs: Map<List<u8>, Int> = Map(),
@@ -81,11 +84,17 @@ pub fn World.new(
   limits: Limits = Limits {},
   faults: Faults = Faults {},
   seed: Int = 1,
+  settings: Settings = Settings {},
+  work_time: Duration = 0s,
+  answer_size: Size = 8,
 ) -> World {
   World {
     net: TappedWire { wire: Wire.new(seed, faults) },
     server: Server<Int>.new(1, limits),
     callers: List.filled_by(callers, id => Caller.new(u32(id), 0, server_boot: 1)),
+    settings,
+    work_time,
+    answer_size,
     rng: random.new(seed),
   }
 }
