@@ -11,7 +11,7 @@ fn world_shut_out() -> World {
   start = world.now()
   for id in 0..256 {
     world.start(id, "call {id}")
-    world.asleep.add(id)
+    world.sleep(id)
   }
 
   world.run_for(3600s)
@@ -39,7 +39,7 @@ test "a shorter time frees the slots of silent callers at the next sweep" {
 
   _ = world.call(256, "new")
   expect world.was_answered("new")
-  _ = world.asleep.swap_remove(0)
+  world.wake(0)
   world.run_for(1s)
   expect world.outcomes["call 0"] == :unknown(:forgotten) and world.run_count("call 0") == 1
 }
@@ -48,7 +48,7 @@ test "once abandoning is turned off, a caller gets its answer a day later" {
   var world = world_shut_out()
   change(edit world, none)
   world.run_for(24h)
-  _ = world.asleep.swap_remove(0)
+  world.wake(0)
   world.run_for(1s)
   expect world.was_answered("call 0")
 }
@@ -63,7 +63,7 @@ test "however the time changes, an answer goes once the one in force has passed,
     // It stays in its slot, or goes to the shelf.
     world.answer_size = [8, 600][rng.below(2)]
     world.start(id, "call {id}")
-    world.asleep.add(id)
+    world.sleep(id)
     answered_at[id] = world.now()
 
     limit: Duration? = if rng.chance(0.3) { none } else { rng.below(20) * 1s }
@@ -82,7 +82,7 @@ test "however the time changes, an answer goes once the one in force has passed,
   }
 
   change(edit world, none)
-  world.asleep.clear()
+  world.wake_all()
   world.run_for(1s)
   for id in 0..30 {
     expect world.run_count("call {id}") == 1

@@ -100,7 +100,7 @@ test "whether there's a slot for every caller goes by the new limit" {
 // On day 0, 4,000 sensors each make a call. On each of 20 more, 20 of those are replaced, and then
 // all 4,000 make one. A day is cut to its calls and five more sweeps, since the rest would find
 // nothing to do. Returns how many calls were refused.
-fn run_fleet(edit world: World, raise_on_day: Int) -> Int {
+fn replace_sensors_daily(edit world: World, raise_on_day: Int) -> Int {
   var refused = 0
   for day in 0..=20 {
     for id in day * 20..day * 20 + 4000 {
@@ -121,7 +121,7 @@ fn run_fleet(edit world: World, raise_on_day: Int) -> Int {
 
 test "a fleet whose sensors are replaced is never refused, once the limit is raised" {
   var world = World(callers: 4400, answer_size: 2)
-  expect run_fleet(edit world, raise_on_day: 0) == 0
+  expect replace_sensors_daily(edit world, raise_on_day: 0) == 0
   expect world.runs.size == 84_000 and world.packets() == 168_000
   expect world.server.room_for_callers() == 600
   expect world.server.free_slots() == 256 and world.server.free_units() == 3792
@@ -129,7 +129,7 @@ test "a fleet whose sensors are replaced is never refused, once the limit is rai
 
 test "the 304 sensors that were turned away are all answered once the limit is raised" {
   var world = World(callers: 4420, answer_size: 2)
-  expect run_fleet(edit world, raise_on_day: 20) == 2464
+  expect replace_sensors_daily(edit world, raise_on_day: 20) == 2464
 
   // Every packet comes again first, and runs nothing.
   for number in 0..world.packets() { world.replay(number) }
@@ -215,7 +215,7 @@ fn start_and_sleep(edit world: World) {
   world.net.lose = [1]
   world.start(0, "x".repeat(2000))
   world.start(1, "sleepy")
-  world.asleep.extend([0, 1])
+  for id in 0..2 { world.sleep(id) }
 }
 
 test "after a late raise, a caller is answered or is shown a way in that works" {

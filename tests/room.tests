@@ -131,7 +131,7 @@ test "abandon_after counts from the answer, however long the job ran in silence"
   var world = World(limits: Limits { abandon_after: 1m, shelf_units: 0 })
   world.work_time = 10m
   world.start(0, "slow")
-  world.asleep.add(0)
+  world.sleep(0)
   world.run_for(11m)
   expect world.answers.has("slow") and world.server.free_slots() == 255
   world.run_for(2s)
@@ -145,7 +145,7 @@ test "a caller that overhears an ask for another doesn't release that one's answ
   for n in 0..each(1, 2) { _ = world.call(1, "other {n}") }
   world.run_for(1s)
   world.start(0, "sleepy")
-  world.asleep.add(0)
+  world.sleep(0)
   world.run_for(10s)
 
   // These are the answer, which asks too, and the asks that followed it.
@@ -155,7 +155,7 @@ test "a caller that overhears an ask for another doesn't release that one's answ
   world.run_for(100ms)
   expect overheard.size > 1 and world.packets() == before
 
-  world.asleep.clear()
+  world.wake_all()
   world.run_for(1s)
   expect world.was_answered("sleepy")
 }

@@ -3,16 +3,14 @@
 import once { Limits }
 import ./world { World }
 
-// Makes a call, and loses any acknowledgment. Returns the number of the request's packet, and
-// whether the answer asked to be acknowledged.
-fn call_and_sleep(edit world: World, id: Int, answer_size: Size) -> (Int, Bool) {
+// Leaves an answer with the server, by losing any acknowledgment. Returns the number of the
+// request's packet, and whether the answer asked to be acknowledged.
+fn leave_answer(edit world: World, id: Int, answer_size: Size) -> (Int, Bool) {
   request = world.packets()
   world.answer_size = answer_size
   world.net.lose = [request + 2]
-  _ = world.call(id, "call {id}")
+  world.call_and_sleep(id, "call {id}")
   world.net.lose.clear()
-  world.asleep.add(id)
-  expect world.was_answered("call {id}")
   (request, world.packets() == request + 3)
 }
 
@@ -37,7 +35,7 @@ fn check_late_copy(edit world: World, id: Int, request: Int) {
 test "an answer takes whole units, and one that's too long keeps its slot" {
   var world = World(callers: 5)
   for id, (size, free) in [(0, 8191), (32, 8190), (33, 8188), (512, 8172), (513, 8172)] {
-    _ = call_and_sleep(edit world, id, size)
+    _ = leave_answer(edit world, id, size)
     expect world.server.free_units() == free
     expect world.server.free_slots() == if size == 513 { 255 } else { 256 }
   }
@@ -46,13 +44,13 @@ test "an answer takes whole units, and one that's too long keeps its slot" {
 test "only a crowded shelf asks, and scattered units hold an answer" {
   var world = World(5, Limits { slots: 1, shelf_units: 4 }), requests = List<Int>()
   for id in 0..4 {
-    (request, was_asked) = call_and_sleep(edit world, id, 32)
+    (request, was_asked) = leave_answer(edit world, id, 32)
     requests.push(request)
     expect was_asked == (id == 3)
   }
 
   for id in [0, 2] { acknowledge(edit world, id) }
-  requests.push(call_and_sleep(edit world, 4, 64).0)
+  requests.push(leave_answer(edit world, 4, 64).0)
   expect world.room_in_use() == (0, 4)
   for id in [1, 3, 4] { check_late_copy(edit world, id, requests[id]) }
 }
@@ -62,14 +60,14 @@ test "a shelved answer is asked for, and then abandoned" {
   world.net.lose = [1]
   world.answer_size = 2
   world.start(0, "sleepy")
-  world.asleep.add(0)
+  world.sleep(0)
   for second in 1..=61 {
     world.run_for(1s)
     expect world.room_in_use() == (0, if second < 61 { 1 } else { 0 })
   }
 
   expect world.packets_to(0) == 1 + 6  // Its answer, and the asks.
-  world.asleep.clear()
+  world.wake_all()
   world.run_for(1s)
   expect world.outcomes["sleepy"] == :unknown(:forgotten) and world.run_count("sleepy") == 1
 }
@@ -84,14 +82,14 @@ test "with a slot for every caller, a full shelf never asks" {
 test "a new call needs a free slot, and releases a shelved answer even if it gets none" {
   var world = World(5, Limits { slots: 1 })
   _ = world.call(0, "first")
-  _ = call_and_sleep(edit world, 1, 513)
+  _ = leave_answer(edit world, 1, 513)
   expect world.call(0, "second") == :refused(:no_room) and world.room_in_use() == (1, 0)
 }
 
 test "a sweep shelves an answer once there's room for it" {
   var world = World(5, Limits { slots: 1, shelf_units: 1 })
-  _ = call_and_sleep(edit world, 0, 2)
-  (kept, _) = call_and_sleep(edit world, 1, 2)
+  _ = leave_answer(edit world, 0, 2)
+  (kept, _) = leave_answer(edit world, 1, 2)
   refused = world.packets()
   expect world.call(2, "too soon") == :refused(:no_room)
 
@@ -104,12 +102,12 @@ test "a sweep shelves an answer once there's room for it" {
   world.replay(refused)
   world.run_for(2ms)
   expect world.net.tape.last() == world.net.tape[refused + 1] and world.run_count("too soon") == 0
-  _ = call_and_sleep(edit world, 2, 4096)
+  _ = leave_answer(edit world, 2, 4096)
 }
 
 test "a sweep shelves in the order of the slots, and passes over an answer that doesn't fit" {
   var world = World(5, Limits { shelf_units: 3 })
-  for id, size in [96, 64, 64, 32, 32] { _ = call_and_sleep(edit world, id, size) }
+  for id, size in [96, 64, 64, 32, 32] { _ = leave_answer(edit world, id, size) }
   acknowledge(edit world, 0)
   world.run_for(1s)
   expect world.room_in_use() == (2, 3)

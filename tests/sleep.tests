@@ -5,26 +5,18 @@ import random
 import once/wire { Faults }
 import ./world { World, small_pieces }
 
-// Wakes a device for one call, and switches it off as soon as that has an outcome.
-fn call_and_sleep(edit world: World, id: Int, request: Str) {
-  _ = world.asleep.swap_remove(id)
-  _ = world.call(id, request)
-  world.asleep.add(id)
-  expect world.was_answered(request)
-}
-
 // The store's only slot holds the answer of a sleeping device, whose acknowledgment was lost.
 fn world_with_lost_acknowledgment(limits: Limits = Limits { slots: 1, shelf_units: 0 }) -> World {
   var world = World(limits: limits)
   world.net.lose = [2]
-  call_and_sleep(edit world, 0, "call")
+  world.call_and_sleep(0, "call")
   world
 }
 
 test "a busy device doesn't make the server fill the channel with asks" {
   sleepers = 192
   var world = World(callers: sleepers + 1, limits: Limits { shelf_units: 0 })
-  for id in 0..sleepers { call_and_sleep(edit world, id, "sleeper {id}") }
+  for id in 0..sleepers { world.call_and_sleep(id, "sleeper {id}") }
 
   before = world.packets()
   start = world.now()
@@ -47,7 +39,7 @@ test "a device that listens again after ten minutes is asked by minute 18" {
   var world = world_with_lost_acknowledgment()
   world.run_for(10m)
   expect world.server.free_slots() == 0
-  world.asleep.clear()
+  world.wake_all()
   world.run_for(8m)
   expect world.server.free_slots() == 1
 }
@@ -66,12 +58,12 @@ test "a device that sleeps in the middle of its call gets its answer when it wak
   var world = World(callers: 2, limits: Limits { slots: 1, shelf_units: 0 })
   world.net.lose = [1]
   world.start(0, "sleepy")
-  world.asleep.add(0)
+  world.sleep(0)
   world.run_for(30m)
   expect world.call(1, "other") == :refused(:no_room)
   world.run_for(30m)
   expect not world.outcomes.has("sleepy")
-  world.asleep.clear()
+  world.wake_all()
   world.run_for(1s)
   expect world.was_answered("sleepy")
 }
@@ -82,7 +74,7 @@ test "with no shelf, 2,000 sensors that sleep between calls take fewer than five
   var world = World(callers: sensors, limits: Limits { shelf_units: 0 })
   start = world.now()
   for turn in 0..calls {
-    call_and_sleep(edit world, turn % sensors, "reading {turn}")
+    world.call_and_sleep(turn % sensors, "reading {turn}")
     world.run_for(start + 10m / sensors * (turn + 1) - world.now())
   }
 
@@ -91,7 +83,7 @@ test "with no shelf, 2,000 sensors that sleep between calls take fewer than five
 
 // 2,000 sensors each call every ten minutes, four times, and are saved in between. Their calls
 // overlap if packets are lost.
-fn run_fleet(faults: Faults) -> World {
+fn run_saved_sensors(faults: Faults) -> World {
   sensors = 2000
   var world = World(callers: sensors, faults: faults)
   world.answer_size = 2
@@ -112,11 +104,11 @@ fn run_fleet(faults: Faults) -> World {
 }
 
 test "2,000 sensors that are saved between calls take two packets a call" {
-  expect run_fleet(Faults {}).packets() == 16_000
+  expect run_saved_sensors(Faults {}).packets() == 16_000
 }
 
 test "at 15% loss, those sensors are all answered, and never asked to acknowledge" {
-  world = run_fleet(Faults { loss: 0.15 })
+  world = run_saved_sensors(Faults { loss: 0.15 })
 
   // These are the kinds of a request, and of an answer that doesn't ask.
   expect world.packets() > 16_000 and world.net.tape.all(sent => sent.bytes[0] is 0x01 | 0x81)
@@ -145,7 +137,7 @@ test "however busy the others are, a silent device is sent little, and keeps its
   // The request arrives, and the device falls asleep before its answer does.
   request = "sleepy".repeat(rng.between(1, 10))
   world.start(0, request)
-  world.asleep.add(0)
+  world.sleep(0)
   start = world.now()
   world.run_for(200ms)
   before = world.packets_to(0)
@@ -155,8 +147,8 @@ test "however busy the others are, a silent device is sent little, and keeps its
     id = rng.between(1, others)
     match rng.below(6) {
       0..=2 => if world.callers[id].deadline() is none { world.start(id, "call {turn}") }
-      3 => world.asleep.add(id)
-      4 => _ = world.asleep.swap_remove(id)
+      3 => world.sleep(id)
+      4 => world.wake(id)
       else => world.acknowledge(id)
     }
 
@@ -168,7 +160,7 @@ test "however busy the others are, a silent device is sent little, and keeps its
   }
 
   world.net.wire.faults = Faults {}
-  world.asleep.clear()
+  world.wake_all()
   world.run_for(10s)
   expect world.was_answered(request)
 }

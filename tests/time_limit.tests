@@ -48,9 +48,9 @@ test "a caller that slept past its limit doesn't try again" {
   var world = World(settings: ten_seconds)
   world.net.lose = [0]
   world.start(0, "sleepy")
-  world.asleep.add(0)
+  world.sleep(0)
   world.run_for(1h)
-  world.asleep.clear()
+  world.wake_all()
   world.run_for(1s)
   expect world.outcomes["sleepy"] == :unknown(:timed_out) and world.packets() == 1
 }

@@ -57,8 +57,6 @@ pub unique type World {
   pub net: TappedWire,
   pub server: Server<Int>,
   pub callers: List<Caller>,
-  // A sleeping caller isn't ticked, and misses whatever arrives for it.
-  pub asleep: Set<Int> = Set(),
   // With this, each caller is saved in `saves` as soon as it has an outcome.
   pub saves_when_idle: Bool = false,
   pub saves: Map<Int, Save> = Map(),
@@ -70,8 +68,9 @@ pub unique type World {
   pub runs: Map<List<u8>, Int> = Map(),
   pub answers: Map<List<u8>, List<u8>> = Map(),
   pub outcomes: Map<List<u8>, Outcome> = Map(),
+  asleep: Set<Int> = Set(),
   stations: Map<Int, Int> = Map(),
-  woke_at: Map<Int, MonotonicTime> = Map(),
+  restored_at: Map<Int, MonotonicTime> = Map(),
   open_requests: Map<Int, List<u8>> = Map(),
   tasks: List<Task> = [],
   next_sweep: MonotonicTime = MonotonicTime.distant_past(),
@@ -121,29 +120,54 @@ fn World.station(self, id: Int) -> Int { @stations.get(id) else id }
 // Gives a caller a new address. Whatever is sent to its old one is lost.
 pub fn World.move(edit self, id: Int) { @stations[id] = @station(id) + @callers.size }
 
-pub fn World.start(edit self, id: Int, request: [u8]) {
+// A sleeping caller isn't ticked, and misses whatever arrives for it.
+pub fn World.sleep(edit self, id: Int) { @asleep.add(id) }
+pub fn World.wake(edit self, id: Int) { _ = @asleep.swap_remove(id) }
+pub fn World.wake_all(edit self) { @asleep.clear() }
+
+// Has a caller do something, by its own clock and from its present address, and notes any outcome.
+fn World.drive_caller<E>(
+  edit self,
+  id: Int,
+  action: fn(edit Caller, MonotonicTime, fn([u8])) -> Outcome? fails E,
+) fails E {
   now = @clock(id)
   station = @station(id)
-  @callers[id].start(request, now, packet => @net.send(station, server_station, packet), @settings)
+  outcome = action(edit @callers[id], now, packet => @net.send(station, server_station, packet))
+  @note(id, outcome)
+}
+
+// Has the server do something that may send packets.
+fn World.drive_server<R, E>(
+  edit self,
+  action: fn(edit Server<Int>, fn(Int, [u8])) -> R fails E,
+) -> R fails E {
+  action(edit @server, (to, packet) => @net.send(server_station, to, packet))
+}
+
+pub fn World.start(edit self, id: Int, request: [u8]) {
+  settings = @settings
+  @drive_caller(id, (edit caller, now, send) => {
+    caller.start(request, now, send, settings)
+    none
+  })
+
   @open_requests[id] = copy request
 }
 
 pub fn World.cancel(edit self, id: Int) {
-  now = @clock(id)
-  station = @station(id)
-  outcome = @callers[id].cancel(now, packet => @net.send(station, server_station, packet))
-  @note(id, outcome)
+  @drive_caller(id, (edit caller, now, send) => caller.cancel(now, send))
 }
 
 pub fn World.give_up(edit self, id: Int) {
-  station = @station(id)
-  outcome = @callers[id].give_up(packet => @net.send(station, server_station, packet))
-  @note(id, outcome)
+  @drive_caller(id, (edit caller, _, send) => caller.give_up(send))
 }
 
 pub fn World.acknowledge(edit self, id: Int) {
-  station = @station(id)
-  @callers[id].acknowledge(packet => @net.send(station, server_station, packet))
+  @drive_caller(id, (edit caller, _, send) => {
+    caller.acknowledge(send)
+    none
+  })
 }
 
 // Saves a caller and switches it off. During a call, it returns none.
@@ -154,20 +178,20 @@ pub fn World.save(edit self, id: Int) -> Save? {
     return none
   }
 
-  @asleep.add(id)
+  @sleep(id)
   saved
 }
 
 pub fn World.restore(edit self, id: Int, edit saved: [u8]) {
   @callers[id] = Caller.restore(edit saved)
-  _ = @asleep.swap_remove(id)
-  @woke_at[id] = @now()
+  @wake(id)
+  @restored_at[id] = @now()
 }
 
 // A caller's clock starts again from zero each time that it's restored.
 fn World.clock(self, id: Int) -> MonotonicTime {
-  woke_at = @woke_at.get(id) else return @now()
-  MonotonicTime.distant_past() + (@now() - woke_at)
+  restored_at = @restored_at.get(id) else return @now()
+  MonotonicTime.distant_past() + (@now() - restored_at)
 }
 
 // A caller's deadline, by the wire's clock.
@@ -180,6 +204,14 @@ pub fn World.call(edit self, id: Int, request: [u8]) -> Outcome {
   @start(id, request)
   while @deadline(id) is some(deadline) { @step(deadline) }
   @outcomes[request]
+}
+
+// Wakes a caller for one call, which has to be answered, and switches it off as soon as it is.
+pub fn World.call_and_sleep(edit self, id: Int, request: [u8]) {
+  @wake(id)
+  _ = @call(id, request)
+  @sleep(id)
+  expect @was_answered(request)
 }
 
 // Has every caller make so many calls in a row, all at once. Returns how many were answered.
@@ -226,42 +258,30 @@ fn World.step(edit self, limit: MonotonicTime) {
   now = @now()
   while @tasks.find_where(task => task.due <= now) is some(at) { @finish(@tasks.remove(at).job) }
   if now >= @next_sweep {
-    @server.sweep(now, (to, packet) => @net.send(server_station, to, packet))
+    @drive_server((edit server, send) => server.sweep(now, send))
     @next_sweep = now + 1s
   }
 
   for id in ticking {
-    station = @station(id)
-    clock = @clock(id)
-    outcome = @callers[id].tick(clock, packet => @net.send(station, server_station, packet))
-    @note(id, outcome)
+    @drive_caller(id, (edit caller, clock, send) => caller.tick(clock, send))
   }
 }
 
 fn World.deliver(edit self, datagram: Datagram) {
-  now = @now()
   station = datagram.target
   if station != server_station {
     id = station % @callers.size
     if @asleep.has(id) or station != @station(id) { return }
-    clock = @clock(id)
-    outcome = @callers[id].receive(datagram.bytes, clock, packet => {
-      @net.send(station, server_station, packet)
-    })
-
-    @note(id, outcome)
+    @drive_caller(id, (edit caller, now, send) => caller.receive(datagram.bytes, now, send))
     return
   }
 
-  work = @server.receive(datagram.source, datagram.bytes, (to, packet) => {
-    @net.send(server_station, to, packet)
-  })
-
+  work = @drive_server((edit server, send) => server.receive(datagram.source, datagram.bytes, send))
   if work.cancel is some(job) { @take_cancel(job) }
   if work.run is some(job) {
     expect not @server.is_canceled(job)
     @runs.increment(@server.request(job))
-    @tasks.push(Task { job, due: now + @work_time })
+    @tasks.push(Task { job, due: @now() + @work_time })
   }
 }
 
@@ -271,13 +291,13 @@ fn World.take_cancel(edit self, job: Job) {
   if not @obeys_cancel { return }
 
   @tasks.retain(task => task.job != job)
-  @server.stop(job, (to, packet) => @net.send(server_station, to, packet))
+  @drive_server((edit server, send) => server.stop(job, send))
 }
 
 fn World.finish(edit self, job: Job) {
   answer = @rng.bytes(@answer_size)
   @answers[@server.request(job)] = answer
-  @server.answer(job, answer, (to, packet) => @net.send(server_station, to, packet))
+  @drive_server((edit server, send) => server.answer(job, answer, send))
 }
 
 fn World.note(edit self, id: Int, outcome: Outcome?) {
