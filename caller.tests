@@ -1,4 +1,5 @@
 import random
+import ./tests/packets { packet_of, piece_of }
 
 const start_time = MonotonicTime.distant_past()
 
@@ -8,13 +9,11 @@ fn Caller.hear(
   number: u64 = 1,
   now: MonotonicTime = start_time,
 ) -> Outcome? {
-  var bytes = List<u8>()
-  encode(Header { call: CallId { caller: 7, number }, server_boot: 1 }, body, edit bytes)
-  @receive(bytes, now, _ => {})
+  @receive(packet_of(7, number, body), now, _ => {})
 }
 
-fn piece(answer: Str, index: u32, piece_size: PieceSize = 2) -> Body {
-  :answer(Piece.of(answer, Shape { size: u32(answer.size), piece_size }, index))
+fn answer_piece(answer: Str, index: u32, piece_size: PieceSize = 2) -> Body {
+  :answer(piece_of(answer, index, piece_size))
 }
 
 test "a caller makes one call at a time, and never reuses a number" {
@@ -28,12 +27,12 @@ test "a caller makes one call at a time, and never reuses a number" {
 test "pieces of another call or another shape are left out of an answer" {
   var caller = Caller.new(7, 0, server_boot: 1)
   caller.start("a", start_time, _ => {}, Settings { piece_size: 2 })
-  expect caller.hear(piece("no", 0), number: 2) is none
-  expect caller.hear(piece("no", 0, piece_size: 3)) is none
-  expect caller.hear(piece("yes!", 1)) is none
-  expect caller.hear(piece("no", 0)) is none
-  expect caller.hear(piece("yes!", 0)) == :answered(copy "yes!".bytes)
-  expect caller.hear(piece("yes!", 0)) is none and caller.call is none
+  expect caller.hear(answer_piece("no", 0), number: 2) is none
+  expect caller.hear(answer_piece("no", 0, piece_size: 3)) is none
+  expect caller.hear(answer_piece("yes!", 1)) is none
+  expect caller.hear(answer_piece("no", 0)) is none
+  expect caller.hear(answer_piece("yes!", 0)) == :answered(copy "yes!".bytes)
+  expect caller.hear(answer_piece("yes!", 0)) is none and caller.call is none
 }
 
 test "a caller that slept through its patience still tries again" {
@@ -88,7 +87,7 @@ test "a caller gives up just when it has had no progress for give_up_after" (see
           silent_since = deadline
         }
         1 => {
-          expect caller.hear(piece("a long answer", pieces, piece_size: 1), now: now) is none
+          expect caller.hear(answer_piece("a long answer", pieces, piece_size: 1), now: now) is none
           pieces += 1
           silent_since = now
         }
@@ -102,10 +101,10 @@ test "a caller gives up just when it has had no progress for give_up_after" (see
 }
 
 test "a repeated report doesn't repeat the resending" {
-  var caller = Caller.new(7, 0, server_boot: 1), report = List<u8>(), resent = 0
+  var caller = Caller.new(7, 0, server_boot: 1), resent = 0
   caller.start("abc", start_time, _ => {}, Settings { piece_size: 1 })
   expect caller.tick(start_time + 1s, _ => {}) is none
-  encode(caller.header(), :received(Progress { mask: 0b101 }, 0), edit report)
+  report = packet_of(7, 1, :received(Progress { mask: 0b101 }, 0))
   for _ in 0..3 {
     expect caller.receive(report, start_time + 1s, _ => { resent += 1 }) is none
   }

@@ -1,8 +1,9 @@
 // Packets with good checksums and any contents, which no honest peer would send.
 
 import random
-import ./packet { Body, CallId, Header, encode }
+import ./packet { Body }
 import ./pieces { Piece, Progress, Shape }
+import ./tests/packets { packet_of }
 
 const filler = [u8(7); 0xffff]
 
@@ -45,10 +46,9 @@ fn forged(edit rng: random.Rng) -> List<u8> {
     else => :request(piece)
   }
 
-  call = CallId { caller: number(edit rng), number: u64(rng.below(4)) }
-  var bytes = List<u8>()
-  encode(Header { call, server_boot: if rng.chance(0.9) { 1 } else { 0 } }, body, edit bytes)
-  bytes
+  caller = number(edit rng)
+  call_number = u64(rng.below(4))
+  packet_of(caller, call_number, body, server_boot: if rng.chance(0.9) { 1 } else { 0 })
 }
 
 test "forged packets can't crash a server, or start a job twice" (seed: u32) {

@@ -20,6 +20,38 @@ test "a request's bytes are as the format says" {
   expect sample_request().size == overhead + 2
 }
 
+// A device may talk to one that has an earlier version of this package.
+test "each kind of packet keeps its first byte" {
+  piece = Piece.of("", Shape { size: 0, piece_size: 1 }, 0)
+  kinds: List<(Body, u8)> = [
+    (:request(piece), 0x01),
+    (:probe(0), 0x02),
+    (:cancel(0), 0x03),
+    (:done, 0x04),
+    (:fetch(Progress {}), 0x05),
+    (:answer(piece), 0x81),
+    (:received(Progress {}, 0), 0x82),
+    (:working, 0x83),
+    (:refused(:no_room), 0x84),
+    (:forgotten, 0x85),
+    (:other_boot(1, 0), 0x86),
+    (:stopped, 0x87),
+    (:answer_and_ask(piece), 0x88),
+    (:ask, 0x89),
+    (:sent(0), 0x8a),
+  ]
+
+  for (body, kind) in kinds { expect encoded(sample_header, body)[0] == kind }
+}
+
+// Returns a packet's body in hex.
+fn hex_of(body: Body) -> Text {
+  bytes = encoded(sample_header, body)
+  codec.hex(bytes[header_size..bytes.size - checksum_size])
+}
+
+expect hex_of(:probe(0)) == "0000000000000000"
+
 test "every kind of packet reads back" (
   header: Header,
   progress: Progress,

@@ -1,5 +1,5 @@
 import random
-import ./pieces { Shape }
+import ./tests/packets { body_of, packet_of, piece_of }
 
 // A server, and a line for each packet that it has sent. Packets come to it from `address`.
 unique type Rig {
@@ -12,7 +12,7 @@ unique type Rig {
 fn Rig.new(limits: Limits = Limits {}) -> Rig { Rig { server: Server<Int>.new(1, limits) } }
 
 fn describe(bytes: [u8]) -> Text {
-  match (decode(bytes) else panic("a server sends sound packets")).body {
+  match body_of(bytes) {
     :answer(piece) | :answer_and_ask(piece) => "answer {piece.bytes.utf8_lossy()}"
     :received(have, _) => "received {have.batch} {have.mask}"
     :working => "working"
@@ -22,12 +22,6 @@ fn describe(bytes: [u8]) -> Text {
     :other_boot(boot, _) => "boot {boot}"
     else => panic("only a caller sends that")
   }
-}
-
-fn packet_of(caller: u32, number: u64, body: Body, server_boot: u32 = 1) -> List<u8> {
-  var bytes = List<u8>()
-  encode(Header { call: CallId { caller, number }, server_boot }, body, edit bytes)
-  bytes
 }
 
 fn Rig.hear(edit self, caller: u32, number: u64, body: Body, server_boot: u32 = 1) -> Job? {
@@ -47,82 +41,84 @@ fn Rig.answer(edit self, job: Job, answer: [u8]) {
 }
 
 // One piece of a request that's cut into fours.
-fn piece(request: Str, index: u32 = 0) -> Body {
-  :request(Piece.of(request, Shape { size: u32(request.size), piece_size: 4 }, index))
-}
+fn request_piece(request: Str, index: u32 = 0) -> Body { :request(piece_of(request, index, 4)) }
 
 test "a repeated request starts one job, and gets the same answer again" {
   var rig = Rig()
-  job = try rig.hear(7, 1, piece("ping"))
+  job = try rig.hear(7, 1, request_piece("ping"))
   expect rig.server.request(job) == "ping" and job.caller == 7 and rig.said.is_empty()
-  expect rig.hear(7, 1, piece("ping")) is none
+  expect rig.hear(7, 1, request_piece("ping")) is none
   rig.answer(job, "pong")
-  expect rig.hear(7, 1, piece("ping")) is none
+  expect rig.hear(7, 1, request_piece("ping")) is none
   expect rig.said == ["working", "answer pong", "answer pong"]
 }
 
 test "the next call acknowledges an answer, and takes over its slot" {
   var rig = Rig(Limits { slots: 1, shelf_units: 0 })
-  rig.answer(try rig.hear(7, 1, piece("a")), "A")
-  rig.answer(try rig.hear(7, 2, piece("b")), "B")
-  expect rig.hear(7, 1, piece("a")) is none
+  rig.answer(try rig.hear(7, 1, request_piece("a")), "A")
+  rig.answer(try rig.hear(7, 2, request_piece("b")), "B")
+  expect rig.hear(7, 1, request_piece("a")) is none
   expect rig.said == ["answer A", "answer B", "forgotten"]
 }
 
 test "a call that found no room stays refused once there is room" {
   var rig = Rig(Limits { slots: 1, max_request: 4, shelf_units: 0 })
-  rig.answer(try rig.hear(7, 1, piece("a")), "A")
-  expect rig.hear(8, 1, piece("b")) is none
-  expect rig.hear(7, 2, piece("large")) is none and rig.server.free_slots() == 1
-  expect rig.hear(8, 1, piece("b")) is none
+  rig.answer(try rig.hear(7, 1, request_piece("a")), "A")
+  expect rig.hear(8, 1, request_piece("b")) is none
+  expect rig.hear(7, 2, request_piece("large")) is none and rig.server.free_slots() == 1
+  expect rig.hear(8, 1, request_piece("b")) is none
   expect rig.said == ["answer A", "no_room", "too_large", "no_room"]
-  expect rig.hear(8, 2, piece("b")) is not none
+  expect rig.hear(8, 2, request_piece("b")) is not none
 }
 
 test "a caller that can't be remembered is refused" {
   var rig = Rig(Limits { max_callers: 1 })
-  expect rig.hear(7, 1, piece("a")) is not none and rig.hear(8, 1, piece("b")) is none
+  expect rig.hear(7, 1, request_piece("a")) is not none
+    and rig.hear(8, 1, request_piece("b")) is none
   expect rig.said == ["too_many_callers"]
 }
 
 test "a request for another run of the server isn't run" {
   var rig = Rig()
-  expect rig.hear(7, 1, piece("a"), server_boot: u32(each(0, 2))) is none
+  expect rig.hear(7, 1, request_piece("a"), server_boot: u32(each(0, 2))) is none
   expect rig.said == ["boot 1"]
 }
 
 test "pieces come in any order, and a fetch gets what's missing" {
   var rig = Rig()
-  expect rig.hear(7, 1, piece("abcdefghi", 2)) is none
-  expect rig.hear(7, 1, piece("another shape", 1)) is none
-  expect rig.hear(7, 1, piece("abcdefghi", 0)) is none
+  expect rig.hear(7, 1, request_piece("abcdefghi", 2)) is none
+  expect rig.hear(7, 1, request_piece("another shape", 1)) is none
+  expect rig.hear(7, 1, request_piece("abcdefghi", 0)) is none
   _ = rig.hear(7, 1, :probe(0))
-  job = try rig.hear(7, 1, piece("abcdefghi", 1))
+  job = try rig.hear(7, 1, request_piece("abcdefghi", 1))
   expect rig.server.request(job) == "abcdefghi"
   rig.answer(job, "ABCDE")
   _ = rig.hear(7, 1, :probe(3))
-  _ = rig.hear(7, 1, piece("abcdefghi", 1))
+  _ = rig.hear(7, 1, request_piece("abcdefghi", 1))
   _ = rig.hear(7, 1, :fetch(Progress { mask: 1 }))
   expect rig.said == ["received 0 5", "answer ABCD", "answer E", "sent 3", "sent 0", "answer E"]
 }
 
 test "a job is answered once, within the limit, by the server that started it" {
   var rig = Rig(Limits { max_answer: 2 })
-  job = try rig.hear(7, 1, piece("a"))
+  job = try rig.hear(7, 1, request_piece("a"))
   var other_run = Rig { server: Server<Int>.new(2) }
-  expect rig.answer(try other_run.hear(7, 1, piece("a"), server_boot: 2), "A") fails :not_running
+  expect rig.answer(
+    try other_run.hear(7, 1, request_piece("a"), server_boot: 2),
+    "A",
+  ) fails :not_running
   expect rig.answer(job, "ABC") fails :answer_too_large
   rig.answer(job, "AB")
   expect rig.answer(job, "A") fails :not_running
-  expect rig.hear(7, 2, piece("b")) is not none
+  expect rig.hear(7, 2, request_piece("b")) is not none
   expect rig.server.request(job) fails :not_running
   expect rig.said == ["answer AB"]
 }
 
 test "a job whose caller has moved on keeps its slot until it ends" {
   var rig = Rig(Limits { slots: 2 })
-  first = try rig.hear(7, 1, piece("a"))
-  expect rig.hear(7, 2, piece("b")) is not none
+  first = try rig.hear(7, 1, request_piece("a"))
+  expect rig.hear(7, 2, request_piece("b")) is not none
   expect rig.server.request(first) == "a" and rig.server.free_slots() == 0
   rig.answer(first, "A")
   expect rig.said.is_empty() and rig.server.free_slots() == 1
@@ -135,7 +131,7 @@ test "a server doesn't respond to another server's packets" {
 
 test "a stopped job is over" {
   var rig = Rig()
-  job = try rig.hear(7, 1, piece("a"))
+  job = try rig.hear(7, 1, request_piece("a"))
   rig.server.stop(job, (_, _) => {})
   expect rig.server.stop(job, (_, _) => {}) fails :not_running
   expect rig.server.is_canceled(job) fails :not_running
@@ -146,7 +142,7 @@ test "a stopped job is over" {
 fn Rig.sweep(edit self, now: MonotonicTime) -> List<Int> {
   var asked = List<Int>()
   @server.sweep(now, (to, packet) => {
-    expect decode(packet)?.body is some(:ask)
+    expect body_of(packet) is :ask
     asked.push(to)
   })
 
@@ -224,13 +220,9 @@ fn Model.sweep(edit self, now: MonotonicTime) -> List<Int> {
 // The one packet that carries a caller's answer.
 fn Model.packet(self, caller: u32, number: u64) -> List<u8> {
   kept = @kept[caller]
-  whole = one_piece(kept.answer)
+  whole = piece_of(kept.answer)
   body: Body = if @is_crowded(kept.slot is none) { :answer_and_ask(whole) } else { :answer(whole) }
   packet_of(caller, number, body)
-}
-
-fn one_piece(message: [u8]) -> Piece {
-  Piece { shape: Shape { size: u32(message.size), piece_size: 1024 }, index: 0, bytes: message }
 }
 
 test "answers are kept, shelved, asked for and abandoned just as a plain model says" (seed: u32) {
@@ -245,7 +237,7 @@ test "answers are kept, shelved, asked for and abandoned just as a plain model s
   }
 
   var rig = Rig(limits), model = Model { limits }, numbers = [u64(1); 6]
-  request: Body = :request(one_piece("a"))
+  request: Body = :request(piece_of("a"))
   for turn in 0..1000 {
     // Every packet comes from a new address.
     rig.address = turn
@@ -317,7 +309,7 @@ test "callers are taken and turned away just as a plain model says" (seed: u32) 
     caller = u32(rng.below(12))
     number = u64(rng.below(8))
     is_spent = turned_away.any(call => call.caller == caller and call.number >= number)
-    job = rig.hear(caller, number, piece("a"))
+    job = rig.hear(caller, number, request_piece("a"))
     if latest.get(caller) is some(last) {
       expect (job is not none) == (number > last)
     } else if latest.size == limit {
@@ -343,7 +335,7 @@ test "callers are taken and turned away just as a plain model says" (seed: u32) 
 test "the waits are still doubling after thousands of years" {
   var rig = Rig(Limits { slots: 1, shelf_units: u32(each(0, 1)) })
   var now = MonotonicTime.distant_past()
-  rig.answer(try rig.hear(7, 1, piece("a")), "A")
+  rig.answer(try rig.hear(7, 1, request_piece("a")), "A")
   expect rig.sweep(now).is_empty() and rig.sweep(now) == [7]
   for doublings in 0..40 {
     now += 1s * Int(2).pow(doublings)
@@ -353,14 +345,14 @@ test "the waits are still doubling after thousands of years" {
   // The clock has no room for another wait.
   now += 1s * Int(2).pow(40)
   expect rig.sweep(now).is_empty()
-  expect rig.hear(7, 1, piece("a")) is none and rig.said == ["answer A", "answer A"]
+  expect rig.hear(7, 1, request_piece("a")) is none and rig.said == ["answer A", "answer A"]
 }
 
 test "the uptime that's reported is the whole seconds from the first sweep to the latest" (
   gaps: List<u32>,
 ) {
-  var server = Server<Int>.new(2, Limits { slots: 1 }), stale = List<u8>(), elapsed = 0
-  encode(Header { call: CallId { caller: 7, number: 1 }, server_boot: 1 }, :done, edit stale)
+  var server = Server<Int>.new(2, Limits { slots: 1 }), elapsed = 0
+  stale = packet_of(7, 1, :done)
   first = MonotonicTime.distant_past() + 24h
   server.sweep(first, (_, _) => {})
   for gap in [0, 999, 1] + gaps {
@@ -368,7 +360,7 @@ test "the uptime that's reported is the whole seconds from the first sweep to th
     server.sweep(first + elapsed * 1ms, (_, _) => {})
     var reported = List<Int>()
     _ = server.receive(0, stale, (_, packet) => {
-      if decode(packet)?.body is some(:other_boot(2, uptime)) { reported.push(uptime) }
+      if body_of(packet) is :other_boot(2, uptime) { reported.push(uptime) }
     })
 
     expect reported == [elapsed / 1000]

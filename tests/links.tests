@@ -3,6 +3,7 @@
 import once { Limits, Settings }
 import random
 import once/wire { Faults }
+import ./packets { body_of, header_of }
 import ./world { World }
 
 // These fit the largest message here.
@@ -58,20 +59,15 @@ test "on a link that keeps packets in order, a piece is only sent again if it wa
   world.net.lose = List.filled_by([0, 5, 50][rng.below(3)], _ => rng.below(500))
   expect world.call_together(2, request_size) == 2 * world.callers.size
 
-  var carried = Set<(Int, List<u8>)>()
+  var carried = Set<(Int, Int, u64, u32)>()
   for number, sent in world.net.tape {
-    // These are the kinds of a request's piece, and of an answer's. A short request is its own
-    // probe, so that's repeated.
-    is_piece = if sent.bytes[0] == 0x01 {
-      request_size > piece_size
-    } else {
-      sent.bytes[0] is 0x81 | 0x88
-    }
+    :request(piece) | :answer(piece) | :answer_and_ask(piece) = body_of(sent.bytes) else continue
 
-    if not is_piece or world.net.lose.has(number) { continue }
-    piece = (sent.source, copy sent.bytes[1..once.packet_overhead - 4])
-    expect not carried.has(piece)
-    carried.add(piece)
+    // A short request is its own probe, so that's repeated.
+    if piece.shape.count() == 1 or world.net.lose.has(number) { continue }
+    identity = (sent.source, sent.target, header_of(sent.bytes).call.number, piece.index)
+    expect not carried.has(identity)
+    carried.add(identity)
   }
 }
 
@@ -109,10 +105,10 @@ test "a call of one piece each way only sends its request, plain probes and thei
   world.net.lose = [2, 8]
   expect world.call_together(1, request_size: 1024) == 1
 
-  kinds = world.net.tape.map(sent => sent.bytes[0])
-  expect kinds == [0x02, 0x86, 0x01, 0x01, 0x01, 0x83, 0x02, 0x83, 0x81, 0x02, 0x81]
-  for sent in world.net.tape.filter(sent => sent.bytes[0] == 0x02) {
-    expect sent.bytes[17..sent.bytes.size - 4] == [u8(0); 8]
+  expect world.kinds_sent().join(" ")
+    == "probe other_boot request request request working probe working answer probe answer"
+  for sent in world.net.tape {
+    if body_of(sent.bytes) is :probe(round) { expect round == 0 }
   }
 }
 

@@ -1,6 +1,7 @@
 // Short answers, which move to the shelf and free their slots.
 
 import once { Limits }
+import ./packets { body_of }
 import ./world { World }
 
 // Leaves an answer with the server, by losing any acknowledgment. Returns the number of the
@@ -26,10 +27,10 @@ fn check_late_copy(edit world: World, id: Int, request: Int) {
   world.run_for(2ms)
   expect world.packets() == before + 1 and world.run_count("call {id}") == 1
 
-  // The answer comes just before the checksum.
   sent = world.net.tape[before]
   expect sent.target == id
-  expect sent.bytes[once.packet_overhead - 4..sent.bytes.size - 4] == world.answers["call {id}"]
+  expect body_of(sent.bytes) is :answer(piece) | :answer_and_ask(piece)
+    and piece.bytes == world.answers["call {id}"]
 }
 
 test "an answer takes whole units, and one that's too long keeps its slot" {

@@ -109,9 +109,7 @@ test "2,000 sensors that are saved between calls take two packets a call" {
 
 test "at 15% loss, those sensors are all answered, and never asked to acknowledge" {
   world = run_saved_sensors(Faults { loss: 0.15 })
-
-  // These are the kinds of a request, and of an answer that doesn't ask.
-  expect world.packets() > 16_000 and world.net.tape.all(sent => sent.bytes[0] is 0x01 | 0x81)
+  expect world.packets() > 16_000 and world.kinds_sent().all(kind => kind is "request" | "answer")
 }
 
 test "asks don't put off abandon_after" {

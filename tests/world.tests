@@ -1,9 +1,10 @@
-// Callers and a server on a simulated wire, using only what the package makes public. It notes each
-// time that the handler runs and each outcome, by request, so a test gives every call its own.
+// Callers and a server on a simulated wire, driven only by public calls. It notes each run of the
+// handler and each outcome, by request, so a test gives every call its own.
 
 import once { Caller, Job, Limits, Outcome, Save, Server, Settings }
 import random
 import once/wire { Datagram, Faults, Wire }
+import ./packets { body_of }
 
 // A caller's id is its position in `callers`, and so is its station until it moves.
 const server_station = -1
@@ -103,6 +104,9 @@ pub fn World.packets(self) -> Size { @net.tape.size }
 pub fn World.bytes_sent(self) -> Int { @net.tape.sum(sent => sent.bytes.size) }
 pub fn World.packets_to(self, id: Int) -> Size { @net.tape.count(sent => sent.target == id) }
 pub fn World.run_count(self, request: [u8]) -> Int { @runs.get(request) else 0 }
+
+// The kind of each packet that has been sent, such as "probe".
+pub fn World.kinds_sent(self) -> List<Text> { @net.tape.map(sent => copy body_of(sent.bytes).name) }
 
 // How many of the server's slots and units aren't free.
 pub fn World.room_in_use(self) -> (Int, Int) {
