@@ -1,8 +1,62 @@
-// Changing the time after which answers are abandoned, while the server runs.
+// Answers that are dropped once their callers have been silent for `abandon_after`.
 
 import once { Limits }
 import random
 import ./world { World, small_pieces }
+
+test "with abandon_after, an answer is dropped, and its call still isn't run again" {
+  var world = World(limits: Limits { abandon_after: 10m, shelf_units: 0 })
+  world.settings.retry_after = 1h
+  world.settings.give_up_after = 2h
+  world.net.lose = [1]
+  world.start(0, "patient")
+  world.run_for(10m)
+  expect world.server.free_slots() == 255
+  world.run_for(2s)
+  expect world.server.free_slots() == 256
+  world.run_for(1h)
+  expect world.outcomes["patient"] == :unknown(:forgotten) and world.run_count("patient") == 1
+}
+
+test "abandon_after counts from the answer, however long the job ran in silence" {
+  var world = World(limits: Limits { abandon_after: 1m, shelf_units: 0 })
+  world.work_time = 10m
+  world.start(0, "slow")
+  world.sleep(0)
+  world.run_for(11m)
+  expect world.answers.has("slow") and world.server.free_slots() == 255
+  world.run_for(2s)
+  expect world.server.free_slots() == 256
+}
+
+test "a shelved answer is asked for, and then abandoned" {
+  var world = World(5, Limits { slots: 1, shelf_units: 1, abandon_after: 60s })
+  world.net.lose = [1]
+  world.answer_size = 2
+  world.start(0, "sleepy")
+  world.sleep(0)
+  for second in 1..=61 {
+    world.run_for(1s)
+    expect world.room_in_use() == (0, if second < 61 { 1 } else { 0 })
+  }
+
+  expect world.packets_to(0) == 1 + 6  // Its answer, and the asks.
+  world.wake_all()
+  world.run_for(1s)
+  expect world.outcomes["sleepy"] == :unknown(:forgotten) and world.run_count("sleepy") == 1
+}
+
+test "asks don't put off abandon_after" {
+  var world = World(limits: Limits { slots: 1, abandon_after: 10m, shelf_units: 0 })
+  world.net.lose = [2]
+  world.call_and_sleep(0, "call")
+  world.run_for(10m)
+  expect world.server.free_slots() == 0
+  world.run_for(2s)
+  expect world.server.free_slots() == 1
+}
+
+// ## Changing the time while the server runs
 
 // At second 0, 256 callers each get a long answer that's lost, and go silent. At second 3,600 a new
 // call is refused, and answers are set to be abandoned after two hours. This runs to second 7,000.

@@ -1,3 +1,5 @@
+// Calls that are canceled, and the jobs that they leave.
+
 import once { Caller, Settings }
 import once/wire { Faults }
 import ./world { World, small_pieces }

@@ -1,7 +1,65 @@
-// A caller that trusts its clock, and a server that restarts. Each end has its own clock here.
+// A caller that trusts its clock, and a server that restarts.
 
 import once { Caller, Limits, Outcome, Server, Settings }
 import random
+import ./world { World }
+
+test "a restart before a call only spoils it if the caller doesn't trust its clock" {
+  var world = World()
+  world.settings.trusts_clock = each(false, true)
+  world.restart_server()
+  world.run_for(1m)
+  outcome = world.call(0, "first")
+  if world.settings.trusts_clock {
+    expect world.was_answered("first") and world.packets() == 4
+  } else {
+    expect outcome == :unknown(:server_restarted) and world.runs.is_empty()
+  }
+
+  expect world.call(0, "second") is :answered(_)
+}
+
+test "trusting the clock doesn't rerun a call that a restart interrupted long ago" {
+  var world = World()
+  world.settings = Settings { retry_after: 1h, give_up_after: 2h, trusts_clock: true }
+  world.run_for(3h)
+  world.net.lose = [1]
+  world.start(0, "pay")
+  world.run_for(2ms)
+  world.restart_server()
+  world.run_for(2h)
+  expect world.outcomes["pay"] == :unknown(:server_restarted) and world.run_count("pay") == 1
+}
+
+test "a canceled call isn't sent on to a restarted server" {
+  var world = World()
+  world.settings.trusts_clock = true
+  world.restart_server()
+  world.run_for(1m)
+  world.start(0, "pay")
+  world.cancel(0)
+  world.run_for(1s)
+  expect world.outcomes["pay"] == :refused(:canceled) and world.runs.is_empty()
+}
+
+test "a call that names a run that has yet to start isn't also run by an earlier one" {
+  var world = World()
+  world.settings.trusts_clock = true
+  world.callers[0] = Caller.new(0, 0, server_boot: 2)
+  world.run_for(1m)
+  world.start(0, "pay")
+  if each(false, true) { world.cancel(0) }
+  world.run_for(1s)
+
+  // Run 2 starts, and gets a late copy of the request.
+  world.restart_server()
+  world.replay(0)
+  world.run_for(1m)
+  expect world.run_count("pay") == 1 and world.outcomes["pay"] == :unknown(:server_restarted)
+  expect world.call(0, "next") is :answered(_)
+}
+
+// ## With a clock for each end
 
 const zero = MonotonicTime.distant_past()
 const trusting = Settings { piece_size: 4, retry_after: 1us, max_wait: 1us, trusts_clock: true }

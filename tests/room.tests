@@ -1,41 +1,7 @@
 // How slots are kept and taken back. Where there's no shelf, that's so that answers stay in them.
 
-import once { Caller, Limits }
+import once { Limits }
 import ./world { World, small_pieces }
-
-test "many callers take turns with a few slots, for one more packet each" {
-  var world = World(callers: 50, limits: Limits { slots: 4, shelf_units: 0 })
-  for id in 0..50 { expect world.call(id, "call {id}") is :answered(_) }
-  expect world.packets() == 3 * 2 + 47 * 3
-}
-
-test "a store with a slot for every caller never asks" {
-  var world = World(callers: 4, limits: Limits { slots: 4, max_callers: 4, shelf_units: 0 })
-  for id in 0..4 { _ = world.call(id, "call {id}") }
-  world.run_for(1m)
-  expect world.packets() == 8 and world.server.free_slots() == 0
-}
-
-test "a lost acknowledgment is asked for again, even of a caller that has restarted" {
-  var world = World(limits: Limits { slots: 1, shelf_units: 0 })
-  world.net.lose = [2, 3, 5]
-  _ = world.call(0, "call")
-  if each(false, true) { world.callers[0] = Caller.new(0, 1) }
-  world.run_for(1s)
-  expect world.server.free_slots() == 0
-  world.run_for(1m)
-  expect world.server.free_slots() == 1 and world.packets() == 8
-}
-
-test "a brief crowd makes the server take back the slots of idle callers" {
-  var world = World(callers: 4, limits: Limits { slots: 4, shelf_units: 0 })
-  for id in 0..3 { _ = world.call(id, "call {id}") }
-  world.run_for(1m)
-  expect world.server.free_slots() == 1
-  _ = world.call(3, "call 3")
-  world.run_for(2s)
-  expect world.server.free_slots() == 4
-}
 
 test "an answer that hasn't arrived is kept, however much its slot is needed" {
   var world = World(callers: 2, limits: Limits { slots: 1, shelf_units: 0 })
@@ -47,20 +13,6 @@ test "an answer that hasn't arrived is kept, however much its slot is needed" {
   expect world.call(1, "other") == :refused(:no_room)
   world.run_for(31m)
   expect world.was_answered("patient")
-}
-
-test "with abandon_after, an answer is dropped, and its call still isn't run again" {
-  var world = World(limits: Limits { abandon_after: 10m, shelf_units: 0 })
-  world.settings.retry_after = 1h
-  world.settings.give_up_after = 2h
-  world.net.lose = [1]
-  world.start(0, "patient")
-  world.run_for(10m)
-  expect world.server.free_slots() == 255
-  world.run_for(2s)
-  expect world.server.free_slots() == 256
-  world.run_for(1h)
-  expect world.outcomes["patient"] == :unknown(:forgotten) and world.run_count("patient") == 1
 }
 
 test "an incomplete request loses its slot once its caller goes quiet" {
@@ -127,34 +79,15 @@ test "every slot has room for the largest request and the largest answer" {
   expect requests.all(request => world.was_answered(request))
 }
 
-test "abandon_after counts from the answer, however long the job ran in silence" {
-  var world = World(limits: Limits { abandon_after: 1m, shelf_units: 0 })
-  world.work_time = 10m
-  world.start(0, "slow")
-  world.sleep(0)
-  world.run_for(11m)
-  expect world.answers.has("slow") and world.server.free_slots() == 255
-  world.run_for(2s)
-  expect world.server.free_slots() == 256
-}
-
-test "a caller that overhears an ask for another doesn't release that one's answer" {
+test "a device that sleeps in the middle of its call gets its answer when it wakes" {
   var world = World(callers: 2, limits: Limits { slots: 1, shelf_units: 0 })
-
-  // Caller 1 has finished a call with the same number as caller 0's, or a later one too.
-  for n in 0..each(1, 2) { _ = world.call(1, "other {n}") }
-  world.run_for(1s)
+  world.net.lose = [1]
   world.start(0, "sleepy")
   world.sleep(0)
-  world.run_for(10s)
-
-  // These are the answer, which asks too, and the asks that followed it.
-  overheard = world.net.tape.filter(sent => sent.target == 0)
-  before = world.packets()
-  for sent in overheard { world.net.wire.send(sent.source, 1, sent.bytes) }
-  world.run_for(100ms)
-  expect overheard.size > 1 and world.packets() == before
-
+  world.run_for(30m)
+  expect world.call(1, "other") == :refused(:no_room)
+  world.run_for(30m)
+  expect not world.outcomes.has("sleepy")
   world.wake_all()
   world.run_for(1s)
   expect world.was_answered("sleepy")

@@ -56,23 +56,6 @@ test "only a crowded shelf asks, and scattered units hold an answer" {
   for id in [1, 3, 4] { check_late_copy(edit world, id, requests[id]) }
 }
 
-test "a shelved answer is asked for, and then abandoned" {
-  var world = World(5, Limits { slots: 1, shelf_units: 1, abandon_after: 60s })
-  world.net.lose = [1]
-  world.answer_size = 2
-  world.start(0, "sleepy")
-  world.sleep(0)
-  for second in 1..=61 {
-    world.run_for(1s)
-    expect world.room_in_use() == (0, if second < 61 { 1 } else { 0 })
-  }
-
-  expect world.packets_to(0) == 1 + 6  // Its answer, and the asks.
-  world.wake_all()
-  world.run_for(1s)
-  expect world.outcomes["sleepy"] == :unknown(:forgotten) and world.run_count("sleepy") == 1
-}
-
 test "with a slot for every caller, a full shelf never asks" {
   var world = World(5, Limits { slots: 2, max_callers: 2, shelf_units: 2 })
   for id in 0..2 { _ = world.call(id, "call {id}") }

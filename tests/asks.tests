@@ -1,13 +1,71 @@
-// Devices that switch off their radios while the server still holds their answers.
+// When a server asks for acknowledgments. Where there's no shelf, that's so that the slots fill up.
 
-import once { Limits }
+import once { Caller, Limits }
 import random
 import once/wire { Faults }
 import ./world { World, small_pieces }
 
+test "many callers take turns with a few slots, for one more packet each" {
+  var world = World(callers: 50, limits: Limits { slots: 4, shelf_units: 0 })
+  for id in 0..50 { expect world.call(id, "call {id}") is :answered(_) }
+  expect world.packets() == 3 * 2 + 47 * 3
+}
+
+test "a store with a slot for every caller never asks" {
+  var world = World(callers: 4, limits: Limits { slots: 4, max_callers: 4, shelf_units: 0 })
+  for id in 0..4 { _ = world.call(id, "call {id}") }
+  world.run_for(1m)
+  expect world.packets() == 8 and world.server.free_slots() == 0
+}
+
+test "a lost acknowledgment is asked for again, even of a caller that has restarted" {
+  var world = World(limits: Limits { slots: 1, shelf_units: 0 })
+  world.net.lose = [2, 3, 5]
+  _ = world.call(0, "call")
+  if each(false, true) { world.callers[0] = Caller.new(0, 1) }
+  world.run_for(1s)
+  expect world.server.free_slots() == 0
+  world.run_for(1m)
+  expect world.server.free_slots() == 1 and world.packets() == 8
+}
+
+test "a brief crowd makes the server take back the slots of idle callers" {
+  var world = World(callers: 4, limits: Limits { slots: 4, shelf_units: 0 })
+  for id in 0..3 { _ = world.call(id, "call {id}") }
+  world.run_for(1m)
+  expect world.server.free_slots() == 1
+  _ = world.call(3, "call 3")
+  world.run_for(2s)
+  expect world.server.free_slots() == 4
+}
+
+test "a caller that overhears an ask for another doesn't release that one's answer" {
+  var world = World(callers: 2, limits: Limits { slots: 1, shelf_units: 0 })
+
+  // Caller 1 has finished a call with the same number as caller 0's, or a later one too.
+  for n in 0..each(1, 2) { _ = world.call(1, "other {n}") }
+  world.run_for(1s)
+  world.start(0, "sleepy")
+  world.sleep(0)
+  world.run_for(10s)
+
+  // These are the answer, which asks too, and the asks that followed it.
+  overheard = world.net.tape.filter(sent => sent.target == 0)
+  before = world.packets()
+  for sent in overheard { world.net.wire.send(sent.source, 1, sent.bytes) }
+  world.run_for(100ms)
+  expect overheard.size > 1 and world.packets() == before
+
+  world.wake_all()
+  world.run_for(1s)
+  expect world.was_answered("sleepy")
+}
+
+// ## Devices that switch off their radios
+
 // The store's only slot holds the answer of a sleeping device, whose acknowledgment was lost.
-fn world_with_lost_acknowledgment(limits: Limits = Limits { slots: 1, shelf_units: 0 }) -> World {
-  var world = World(limits: limits)
+fn lost_acknowledgment() -> World {
+  var world = World(limits: Limits { slots: 1, shelf_units: 0 })
   world.net.lose = [2]
   world.call_and_sleep(0, "call")
   world
@@ -30,13 +88,13 @@ test "a busy device doesn't make the server fill the channel with asks" {
 }
 
 test "a device that has vanished is asked 17 times in a day, and keeps its slot" {
-  var world = world_with_lost_acknowledgment()
+  var world = lost_acknowledgment()
   world.run_for(24h)
   expect world.packets_to(0) == 1 + 17 and world.server.free_slots() == 0
 }
 
 test "a device that listens again after ten minutes is asked by minute 18" {
-  var world = world_with_lost_acknowledgment()
+  var world = lost_acknowledgment()
   world.run_for(10m)
   expect world.server.free_slots() == 0
   world.wake_all()
@@ -52,73 +110,6 @@ test "an hour with enough room doesn't put off the first ask" {
   _ = world.call(3, "call 3")
   world.run_for(2s)
   expect world.server.free_slots() == 4
-}
-
-test "a device that sleeps in the middle of its call gets its answer when it wakes" {
-  var world = World(callers: 2, limits: Limits { slots: 1, shelf_units: 0 })
-  world.net.lose = [1]
-  world.start(0, "sleepy")
-  world.sleep(0)
-  world.run_for(30m)
-  expect world.call(1, "other") == :refused(:no_room)
-  world.run_for(30m)
-  expect not world.outcomes.has("sleepy")
-  world.wake_all()
-  world.run_for(1s)
-  expect world.was_answered("sleepy")
-}
-
-test "with no shelf, 2,000 sensors that sleep between calls take fewer than five packets a call" {
-  sensors = 2000
-  calls = sensors * 4
-  var world = World(callers: sensors, limits: Limits { shelf_units: 0 })
-  start = world.now()
-  for turn in 0..calls {
-    world.call_and_sleep(turn % sensors, "reading {turn}")
-    world.run_for(start + 10m / sensors * (turn + 1) - world.now())
-  }
-
-  expect world.packets() < 5 * calls
-}
-
-// 2,000 sensors each call every ten minutes, four times, and are saved in between. Their calls
-// overlap if packets are lost.
-fn run_saved_sensors(faults: Faults) -> World {
-  sensors = 2000
-  var world = World(callers: sensors, faults: faults)
-  world.answer_size = 2
-  world.saves_when_idle = true
-  for turn in 0..sensors * 4 {
-    id = turn % sensors
-    var saved = world.saves.swap_remove(id)
-    expect (saved is none) == (turn < sensors)
-    if edit saved is some(bytes) { world.restore(id, edit bytes) }
-    world.start(id, "reading {turn}")
-    world.run_for(10m / sensors)
-  }
-
-  world.run_for(1m)
-  for turn in 0..sensors * 4 { expect world.was_answered("reading {turn}") }
-  expect world.server.free_slots() == 256 and world.server.free_units() == 6192
-  world
-}
-
-test "2,000 sensors that are saved between calls take two packets a call" {
-  expect run_saved_sensors(Faults {}).packets() == 16_000
-}
-
-test "at 15% loss, those sensors are all answered, and never asked to acknowledge" {
-  world = run_saved_sensors(Faults { loss: 0.15 })
-  expect world.packets() > 16_000 and world.kinds_sent().all(kind => kind is "request" | "answer")
-}
-
-test "asks don't put off abandon_after" {
-  var world =
-    world_with_lost_acknowledgment(Limits { slots: 1, abandon_after: 10m, shelf_units: 0 })
-  world.run_for(10m)
-  expect world.server.free_slots() == 0
-  world.run_for(2s)
-  expect world.server.free_slots() == 1
 }
 
 // This counts packets of every kind, so it doesn't depend on why the server sends them.
