@@ -49,6 +49,19 @@ test "a caller that sleeps after its last try gives up when it wakes" {
   expect caller.tick(start_time + 1h, _ => {}) == :unknown(:timed_out)
 }
 
+test "an answer that comes after the time limit counts, if no tick has come first" {
+  var caller = Caller.new(7, 0, server_boot: 1)
+  caller.start("a", start_time, _ => {}, Settings { piece_size: 2, time_limit: 10s })
+  expect caller.hear(answer_piece("ok", 0), now: start_time + 11s) == :answered(copy "ok".bytes)
+}
+
+test "a time limit below zero lets a call start, and ends it at the first tick" {
+  var caller = Caller.new(7, 0, server_boot: 1), sent = List<List<u8>>()
+  caller.start("a", start_time, packet => sent.push(copy packet), Settings { time_limit: -1s })
+  expect caller.tick(start_time, packet => sent.push(copy packet)) == :unknown(:timed_out)
+  expect sent == [packet_of(7, 1, :request(piece_of("a")))]
+}
+
 test "a boot number that no server can have is ignored" {
   var caller = Caller.new(7, 0, server_boot: 1)
   caller.start("a", start_time, _ => {}, Settings { trusts_clock: true })

@@ -50,7 +50,19 @@ fn hex_of(body: Body) -> Text {
   codec.hex(bytes[header_size..bytes.size - checksum_size])
 }
 
-expect hex_of(:probe(0)) == "0000000000000000"
+test hex_of {
+  :refused(:no_room)               => "00"
+  :refused(:too_many_callers)      => "01"
+  :refused(:too_large)             => "02"
+  :refused(:canceled)              => "03"
+  :refused(:stalled)               => "04"
+  :refused(:boot_too_low(20))      => "0514000000"
+  :probe(0)                        => "0000000000000000"
+  :probe(2)                        => "0200000000000000"
+  :sent(2)                         => "0200000000000000"
+  :received(Progress {}, 2)        => "00000000000000000200000000000000"
+  :fetch(Progress { mask: 0b101 }) => "0000000005000000"
+}
 
 test "every kind of packet reads back" (
   header: Header,

@@ -99,6 +99,15 @@ test "pieces come in any order, and a fetch gets what's missing" {
   expect rig.said == ["received 0 5", "answer ABCD", "answer E", "sent 3", "sent 0", "answer E"]
 }
 
+test "a response repeats its probe's round" {
+  var rig = Rig()
+  expect rig.hear(7, 1, :probe(2)) is none
+  expect rig.last_packet == (7, packet_of(7, 1, :received(Progress {}, 2)))
+
+  rig.answer(try rig.hear(7, 1, request_piece("a")), "ABCDE")
+  expect rig.hear(7, 1, :probe(2)) is none and rig.last_packet == (7, packet_of(7, 1, :sent(2)))
+}
+
 test "a job is answered once, within the limit, by the server that started it" {
   var rig = Rig(Limits { max_answer: 2 })
   job = try rig.hear(7, 1, request_piece("a"))

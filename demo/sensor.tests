@@ -1,3 +1,4 @@
+import codec
 import once { Limits, Server }
 import random
 import once/wire { Datagram, Faults, Wire }
@@ -13,6 +14,7 @@ unique type FakeBoard {
   id: u32 = 0,
   boot_count: u32 = 0,
   flash_writes: Int = 0,
+  wrote_flash_at: MonotonicTime? = none,
   wire: Wire = Wire.new(1),
   server: Server<Int> = Server<Int>.new(1),
   next_sweep: MonotonicTime = MonotonicTime.distant_past() + 1s,
@@ -23,6 +25,10 @@ unique type FakeBoard {
   hangs_on: Set<List<u8>> = Set(),
   // On a busy channel, there's always another packet to hear.
   is_busy: Bool = false,
+  // Whatever a sensor sends before this time is lost.
+  jammed_until: MonotonicTime = MonotonicTime.distant_past(),
+  // The caller with this id makes a call while a sensor is writing to flash.
+  rival: u32? = none,
   woke_at: MonotonicTime = MonotonicTime.distant_past(),
   // Every packet that a sensor has sent.
   tape: List<List<u8>> = [],
@@ -30,7 +36,9 @@ unique type FakeBoard {
 
 FakeBoard is Board {
   fn raise_boot_count(edit self, past: u32) -> u32 {
+    if @rival.take() is some(id) { @serve_first_call(id, boot: 1, "rival") }
     @flash_writes += 1
+    @wrote_flash_at = @wire.now
     @boot_count = max(@boot_count, past) + 1
     @boot_count
   }
@@ -38,7 +46,7 @@ FakeBoard is Board {
   fn now(self) -> MonotonicTime { @wire.now }
 
   fn send(edit self, packet: [u8]) {
-    @wire.send(@id, server_station, packet)
+    if @wire.now >= @jammed_until { @wire.send(@id, server_station, packet) }
     @tape.push(copy packet)
   }
 
@@ -76,6 +84,12 @@ fn FakeBoard.serve(edit self, source: Int, packet: [u8]) {
   @server.answer(job, "ok", (to, reply) => @wire.send(server_station, to, reply)) catch _ {
     panic("the job is running")
   }
+}
+
+// Hands the server a new caller's request, at once.
+fn FakeBoard.serve_first_call(edit self, id: u32, boot: u32, reading: Str) {
+  var caller = Caller.new(id, boot, server_boot: @server.boot)
+  caller.start(reading, @wire.now, packet => @serve(id, packet)) catch _ { panic("it's idle") }
 }
 
 fn FakeBoard.restart_server(edit self) {
@@ -203,6 +217,45 @@ test "a sensor with no way in keeps its boot count and its save" {
     expect sensor.report(edit board, "shut out") == :refused(:boot_too_low(u32.max_value()))
     expect sensor.boot_count == 1 and board.runs.is_empty()
   }
+}
+
+// The server turned away a call with id 7 and boot 20, and now has room for one caller. Sensor 7
+// has a save with boot 1.
+fn sensor_with_low_boot() -> (FakeBoard, Sensor) {
+  var board = FakeBoard { server: Server<Int>.new(1, Limits { max_callers: 0 }) }
+  board.serve_first_call(7, boot: 20, "too soon")
+  board.server.raise_max_callers(1)
+  (board, Sensor { id: 7, boot_count: 1, retained: Caller.new(7, 1, server_boot: 1).save() })
+}
+
+test "a sensor that loses the last room on its way in needs no other boot count later" {
+  var (board, sensor) = sensor_with_low_boot()
+  board.rival = 8
+  expect sensor.report(edit board, "first") == :refused(:too_many_callers)
+  expect sensor.boot_count == 21 and not board.runs.has("first") and board.runs.has("rival")
+
+  board.server.raise_max_callers(2)
+  sensor.expect_answer(edit board, "second")
+  expect board.flash_writes == 1
+}
+
+test "the call that takes the way in has its own minute" {
+  var (board, sensor) = sensor_with_low_boot()
+  board.jammed_until = board.wire.now + 20s
+  board.hangs_on.add("stuck")
+  expect sensor.report(edit board, "stuck") == :unknown(:timed_out)
+  expect board.wrote_flash_at == board.woke_at + 21.002s
+  expect board.wire.now - board.woke_at == 81.002s and board.runs["stuck"] == 1
+}
+
+test "a sensor whose save has no numbers left starts afresh at its next waking" {
+  var board = FakeBoard {}, sensor = Sensor { id: 7, boot_count: 1 }
+  sensor.retained.copy_from(try codec.from_hex("5307000000ffffffff0100000001000000efc6bffd"))
+  expect sensor.report(edit board, "first") fails :out_of_numbers
+  expect board.wire.sent == 0 and sensor.retained == [u8(0); once.save_size]
+
+  sensor.expect_answer(edit board, "second")
+  expect sensor.boot_count == 2 and board.flash_writes == 1 and board.wire.sent == 4
 }
 
 test "a restart while a sensor sleeps costs no reading, and one during its call is unknown" {

@@ -2,6 +2,7 @@
 
 import once { Limits }
 import random
+import once/wire { Faults }
 import ./world { World, small_pieces }
 
 test "with abandon_after, an answer is dropped, and its call still isn't run again" {
@@ -54,6 +55,18 @@ test "asks don't put off abandon_after" {
   expect world.server.free_slots() == 0
   world.run_for(2s)
   expect world.server.free_slots() == 1
+}
+
+test "fetches keep an answer from being abandoned" {
+  var world = World(limits: Limits { abandon_after: 2s }, faults: Faults { delay: 50ms })
+  world.settings.piece_size = 1
+  world.answer_size = 2048
+  start = world.now()
+  _ = world.call(0, "a")
+  expect world.was_answered("a") and world.now() - start == 6.4s
+
+  kinds = world.kinds_sent().filter(kind => kind != "answer")
+  expect kinds.size == 1 + 63 and kinds[1..].all(kind => kind == "fetch")
 }
 
 // ## Changing the time while the server runs

@@ -81,6 +81,31 @@ test "a lost piece is fetched as soon as the last has come, and a probe has foun
   expect world.packets() == 9
 }
 
+test "after a lost fetch, a caller sends two probes, and one fetch for both responses" {
+  var world = World(answer_size: 4096)
+  world.net.lose = [2, 7]  // The answer's second piece, and the first fetch.
+  world.start(0, "a")
+  expect world.kinds_sent_at(4ms) == ["fetch"] and world.packets() == 8
+  expect world.kinds_sent_at(202ms) == ["probe", "probe"]
+  expect world.kinds_sent_at(203ms) == ["sent", "sent"]
+  expect world.kinds_sent_at(204ms) == ["fetch"]
+  expect world.kinds_sent_at(205ms) == ["answer"] and world.outcomes.is_empty()
+  expect world.kinds_sent_at(206ms).is_empty() and world.was_answered("a")
+  expect world.packets() == 14
+}
+
+test "a caller that has heard of an answer probes for it, though none of its pieces has come" {
+  var world = World(answer_size: 4096)
+  world.net.lose = [1, 2, 3, 4, 7]  // All four pieces, and the first fetch.
+  world.start(0, "a")
+  expect world.kinds_sent_at(200ms) == ["request"]
+  expect world.kinds_sent_at(202ms) == ["fetch"] and world.packets() == 8
+  expect world.kinds_sent_at(402ms) == ["probe", "probe"]
+  expect world.kinds_sent_at(405ms).size == 4 and world.outcomes.is_empty()
+  expect world.kinds_sent_at(406ms).is_empty() and world.was_answered("a")
+  expect world.packets() == 17
+}
+
 test "a link that loses every piece of an answer, and nothing else, is given up on" {
   var world = World(answer_size: 4096)
   world.net.longest = 100

@@ -108,6 +108,18 @@ pub fn World.run_count(self, request: [u8]) -> Int { @runs.get(request) else 0 }
 // The kind of each packet that has been sent, such as "probe".
 pub fn World.kinds_sent(self) -> List<Text> { @net.tape.map(sent => copy body_of(sent.bytes).name) }
 
+// Runs until this long after the world began, and returns the kinds of packet that were sent at
+// that very moment.
+pub fn World.kinds_sent_at(edit self, time: Duration) -> List<Text> {
+  @run_for(MonotonicTime.distant_past() + time - 1us - @now())
+  before = @packets()
+  @run_for(1us)
+
+  // Several packets may arrive at once, and a step only takes one.
+  while @net.wire.receive(@now()) is some(datagram) { @deliver(datagram) }
+  copy @kinds_sent()[before..]
+}
+
 // How many of the server's slots and units aren't free.
 pub fn World.room_in_use(self) -> (Int, Int) {
   (@server.limits.slots - @server.free_slots(), @server.limits.shelf_units - @server.free_units())
