@@ -1,8 +1,11 @@
 // The side that makes calls, one at a time, to one server. All resending is driven from here.
 
-import ./packet { Body, CallId, Header, Refusal, Round, decode, encode }
-import ./pieces { Arrival, Piece, PieceSize, Progress, Shape }
+import ./outcome { Doubt, Outcome }
+import ./packet { Body, CallId, Header, Round, decode, encode }
+import ./pieces { Arrival, Piece, Progress, Shape }
 import ./saved { RestoreError, Save, read_save, write_save }
+import ./settings { Settings }
+import ./timer { Timer }
 
 // Stands for the server's boot number until the caller has learned it.
 const unknown_boot: u32 = 0
@@ -12,38 +15,6 @@ const last_count: u64 = 0xffff_ffff
 
 // A packet has 32 bits for a message's size.
 const max_request = 0xffff_ffff
-
-pub data Settings {
-  // The most bytes of a request or an answer that go in one packet.
-  piece_size: PieceSize = 1024,
-  // The wait before the first retry or probe. It doubles each time, up to `max_wait` or a quarter
-  // of `give_up_after`. Unless it's shorter than `give_up_after`, nothing is retried or probed.
-  retry_after: Duration = 200ms,
-  max_wait: Duration = 2s,
-  // How long to go on trying with no sign of progress. A slow handler counts as progress.
-  give_up_after: Duration = 30s,
-  // Lets a call go ahead if the server's uptime shows that it restarted well before the call began.
-  // Set it only if `now` keeps counting while the caller is suspended, or a call could run twice.
-  trusts_clock: Bool = false,
-  // How long a whole call may take, by `now` from its start. Nothing extends it.
-  time_limit: Duration? = none,
-} where retry_after > 0s and max_wait > 0s and give_up_after > 0s
-
-// The waits don't grow so long that one lost packet would use up a caller's patience.
-fn Settings.longest_wait(self) -> Duration { min(@max_wait, max(@retry_after, @give_up_after / 4)) }
-
-pub type Outcome =
-  // The handler ran once.
-  | answered(List<u8>)
-  // In these two, the handler hasn't run and never will, so it's safe to call again.
-  | refused(Refusal)
-  | unreachable
-  // The handler started, and then stopped without an answer, as it may when it's canceled.
-  | stopped
-  // The handler may have run, or may yet run, but not twice.
-  | unknown(Doubt)
-
-pub type Doubt = server_restarted | timed_out | gave_up | forgotten
 
 pub type StartError = call_in_progress | request_too_large | out_of_numbers
 
@@ -250,29 +221,6 @@ fn send_done(header: Header, send: fn([u8])) {
   send(outgoing)
 }
 
-// Patience is spent by whole waits and not by the clock, so a caller that was asleep tries again
-// before it gives up.
-type Timer { due: MonotonicTime, wait: Duration, patience: Duration }
-
-fn Timer.new(settings: Settings, now: MonotonicTime) -> Timer {
-  wait = min(settings.retry_after, settings.give_up_after)
-  Timer { due: now + wait, wait, patience: settings.give_up_after - wait }
-}
-
-fn Timer.back_off(edit self, longest_wait: Duration, now: MonotonicTime) {
-  @wait = min(min(@wait * 2, longest_wait), @patience)
-  @patience -= @wait
-  @due = now + @wait
-}
-
-// Goes back to the shortest wait. What's cut from the present one goes back into the patience.
-fn Timer.hurry(edit self, retry_after: Duration, now: MonotonicTime) {
-  @wait = min(@wait, retry_after)
-  due = min(@due, now + @wait)
-  @patience += @due - due
-  @due = due
-}
-
 // Whether a call is still sending its request, has heard that it's all there, or has part of an
 // answer of this size.
 type Phase = sending | waiting | receiving(u32)
@@ -329,7 +277,7 @@ fn Call.receive(edit self, body: Body, now: MonotonicTime, send: fn([u8])) -> Ou
     :sent(round) => if round == @round { @fetch_lost(now, send) }
     :working => if @phase is not :receiving(_) {
       @phase = :waiting
-      @timer.patience = @settings.give_up_after
+      @timer.renew_patience(@settings)
     }
     :ask | :other_boot(_, _) | :request(_) | :probe(_) | :cancel(_) | :fetch(_) | :done => {}
   }
@@ -340,9 +288,9 @@ fn Call.receive(edit self, body: Body, now: MonotonicTime, send: fn([u8])) -> Ou
 fn Call.tick(edit self, now: MonotonicTime, send: fn([u8])) -> Outcome? {
   if @cutoff() is some(cutoff) and now >= cutoff { return @silent_outcome(:timed_out) }
   if now < @timer.due { return none }
-  if @timer.patience <= 0s { return @silent_outcome(:timed_out) }
+  if @timer.is_out_of_patience() { return @silent_outcome(:timed_out) }
 
-  @timer.back_off(@settings.longest_wait(), now)
+  @timer.back_off(@settings, now)
 
   // A short request is its own probe, which saves a round trip if it was lost.
   if @is_sending() and @shape().count() == 1 { @send_missing(send) } else { @probe(send) }
@@ -357,7 +305,7 @@ fn Call.cancel(edit self, now: MonotonicTime, send: fn([u8])) -> Outcome? {
   if @is_canceled { return none }
 
   @is_canceled = true
-  @timer.hurry(@settings.retry_after, now)
+  @timer.hurry(@settings, now)
   @probe(send)
   none
 }
@@ -429,7 +377,7 @@ fn Call.take_piece(edit self, piece: Piece, now: MonotonicTime, send: fn([u8])) 
 fn Call.fetch_lost(edit self, now: MonotonicTime, send: fn([u8])) {
   if @phase is :sending { @phase = :waiting }
   @has_lost_pieces = true
-  @timer.hurry(@settings.retry_after, now)
+  @timer.hurry(@settings, now)
   @fetch(send)
 }
 

@@ -1,4 +1,5 @@
 import random
+import ./pieces { PieceSize }
 import ./tests/packets { packet_of, piece_of }
 
 const start_time = MonotonicTime.distant_past()

@@ -11,19 +11,21 @@ must terminate
 
 import ./caller
 import ./calls
+import ./outcome
 import ./packet
 import ./pieces
 import ./saved
 import ./server
+import ./settings
 import ./shelf
 import ./store
 
 pub type Caller = caller.Caller
-pub type Settings = caller.Settings
+pub type Settings = settings.Settings
 pub type PieceSize = pieces.PieceSize
-pub type Outcome = caller.Outcome
+pub type Outcome = outcome.Outcome
 pub type Refusal = packet.Refusal
-pub type Doubt = caller.Doubt
+pub type Doubt = outcome.Doubt
 pub type StartError = caller.StartError
 pub type Save = saved.Save
 pub type Busy = caller.Busy

@@ -2,10 +2,12 @@
 //
 // Each law watches one call, which may be any, and returns whether it came to some harm.
 
-import ./caller { Caller, Outcome, Settings }
+import ./caller { Caller }
 import ./calls { Job, Limits, ServerBoot }
+import ./outcome { Outcome }
 import ./packet { CallId, decode }
 import ./server { Server }
+import ./settings { Settings }
 
 // ## A server
 
