@@ -1,20 +1,14 @@
-// The side that makes calls, one at a time, to one server. All resending is driven from here.
+// The side that makes calls, one at a time, to one server. This file has the public methods, and
+// what lasts from one call to the next. The call in progress is in exchange.stet.
 
-import ./outcome { Doubt, Outcome }
-import ./packet { Body, CallId, Header, Round, decode, encode }
-import ./pieces { Arrival, Piece, Progress, Shape }
+import ./exchange { Exchange, max_request }
+import ./outcome { Outcome }
+import ./packet { CallId, Header, decode, encode, unknown_boot }
 import ./saved { RestoreError, Save, read_save, write_save }
 import ./settings { Settings }
-import ./timer { Timer }
-
-// Stands for the server's boot number until the caller has learned it.
-const unknown_boot: u32 = 0
 
 // A call's number has the caller's boot number in its high half, and a count in its low half.
 const last_count: u64 = 0xffff_ffff
-
-// A packet has 32 bits for a message's size.
-const max_request = 0xffff_ffff
 
 pub type StartError = call_in_progress | request_too_large | out_of_numbers
 
@@ -33,7 +27,7 @@ pub unique type Caller {
   pub readonly id: u32,
   server_boot: u32,
   number: u64,
-  call: Box<Call>? = none,
+  call: Box<Exchange>? = none,
 }
   claim @call is none or @call?.header.call == CallId { caller: @id, number: @number }
   // No number is used twice, so a call that has ended never starts again.
@@ -106,16 +100,7 @@ pub fn Caller.start(
   if (@number & last_count) == last_count { fail :out_of_numbers }
 
   @number += 1
-  var call = Call {
-    header: @header(),
-    settings,
-    request: copy request,
-    started: now,
-    timer: Timer(settings, now),
-  }
-
-  if call.is_greeting() { call.probe(send) } else { call.send_missing(send) }
-  @call = Box.of(call)
+  @call = Box.of(Exchange.begin(@header(), request, settings, now, send))
 }
 
 // Takes in a packet, and returns the call's outcome if that ends it.
@@ -199,8 +184,7 @@ pub fn Caller.deadline(self) -> MonotonicTime? {
     result is some(deadline) and deadline <= call.started + limit
   }
 
-  call = try @call
-  min(call.timer.due, call.cutoff() else call.timer.due)
+  (try @call).deadline()
 }
 
 internal fn Caller.header(self) -> Header {
@@ -219,220 +203,6 @@ fn send_done(header: Header, send: fn([u8])) {
   var outgoing = List<u8>()
   encode(header, :done, edit outgoing)
   send(outgoing)
-}
-
-// Whether a call is still sending its request, has heard that it's all there, or has part of an
-// answer of this size.
-type Phase = sending | waiting | receiving(u32)
-
-type Request = List<u8> where it.size <= max_request
-
-type Call {
-  header: Header,
-  settings: Settings,
-  started: MonotonicTime,
-  timer: Timer,
-  phase: Phase = :sending,
-  request: Request,
-  delivered: Progress = Progress {},
-  round: Round = 0,
-  has_lost_pieces: Bool = false,
-  is_canceled: Bool = false,
-  // Whether any run of the server has responded to this call.
-  has_heard: Bool = false,
-  answer: List<u8> = [],
-  have: Progress = Progress {},
-  outgoing: List<u8> = [],
-}
-  claim every method { @follows(old self) }
-
-fn Call.shape(self) -> Shape {
-  Shape { size: u32(@request.size), piece_size: @settings.piece_size }
-}
-
-fn Call.cutoff(self) -> MonotonicTime? { @started + (try @settings.time_limit) }
-
-// Until a call knows the server's boot number, it only sends probes, so it can't have run.
-fn Call.is_greeting(self) -> Bool { @header.server_boot == unknown_boot }
-
-fn Call.is_sending(self) -> Bool {
-  @phase is :sending and not @is_greeting() and not @is_canceled
-}
-
-fn Call.receive(edit self, body: Body, now: MonotonicTime, send: fn([u8])) -> Outcome? {
-  proved require body.is_sound()
-
-  if body.is_from_caller() { return none }
-  if body is :other_boot(boot, uptime) and boot != unknown_boot {
-    return @meet(boot, Duration.from_seconds(uptime), now, send)
-  }
-
-  @has_heard = true
-  match body {
-    :answer(piece) | :answer_and_ask(piece) => return @take_piece(piece, now, send)
-    :refused(refusal) => return :refused(refusal)
-    :stopped => return :stopped
-    :forgotten => return :unknown(:forgotten)
-    :received(report, round) => if @is_sending() { @take_report(report, round, now, send) }
-    :sent(round) => if round == @round { @fetch_lost(now, send) }
-    :working => if @phase is not :receiving(_) {
-      @phase = :waiting
-      @timer.renew_patience(@settings)
-    }
-    :ask | :other_boot(_, _) | :request(_) | :probe(_) | :cancel(_) | :fetch(_) | :done => {}
-  }
-
-  none
-}
-
-fn Call.tick(edit self, now: MonotonicTime, send: fn([u8])) -> Outcome? {
-  if @cutoff() is some(cutoff) and now >= cutoff { return @silent_outcome(:timed_out) }
-  if now < @timer.due { return none }
-  if @timer.is_out_of_patience() { return @silent_outcome(:timed_out) }
-
-  @timer.back_off(@settings, now)
-
-  // A short request is its own probe, which saves a round trip if it was lost.
-  if @is_sending() and @shape().count() == 1 { @send_missing(send) } else { @probe(send) }
-
-  // Getting a piece back takes four packets in a row, so a wire that loses them gets two chances.
-  if @has_lost_pieces { @probe(send) }
-  none
-}
-
-fn Call.cancel(edit self, now: MonotonicTime, send: fn([u8])) -> Outcome? {
-  if @is_greeting() { return :refused(:canceled) }
-  if @is_canceled { return none }
-
-  @is_canceled = true
-  @timer.hurry(@settings, now)
-  @probe(send)
-  none
-}
-
-fn Call.silent_outcome(self, doubt: Doubt) -> Outcome {
-  if @is_greeting() { :unreachable } else { :unknown(doubt) }
-}
-
-// Learns the server's boot number. A request that may have reached one run of the server is never
-// sent to another, which couldn't know whether the first had run it.
-fn Call.meet(
-  edit self,
-  boot: u32,
-  uptime: Duration,
-  now: MonotonicTime,
-  send: fn([u8]),
-) -> Outcome? {
-  may_have_run = not @is_greeting() and not @began_after_restart(boot, uptime, now)
-  @header.server_boot = boot
-  @has_heard = true
-  if may_have_run { return :unknown(:server_restarted) }
-  if @is_canceled { return :refused(:canceled) }
-
-  @timer = Timer(@settings, now)
-  @send_missing(send)
-  none
-}
-
-// If the server was already up when the call began, no earlier run of it saw the call. The margin
-// allows for a caller's clock that runs at half speed, and is read to the nearest second. But a
-// run that has responded was up after the call began, whatever the clock says. And if the request
-// names a later run than this one, that run may yet start, and get a late copy.
-fn Call.began_after_restart(self, boot: u32, uptime: Duration, now: MonotonicTime) -> Bool {
-  @settings.trusts_clock
-    and not @has_heard
-    and boot > @header.server_boot
-    and uptime > (now - @started + 1s) * 2
-}
-
-fn Call.take_report(edit self, report: Progress, round: Round, now: MonotonicTime, send: fn([u8])) {
-  is_news = @delivered.merge(report)
-  if is_news { @timer = Timer(@settings, now) }
-  if is_news or round == @round {
-    @round = @round +% 1
-    @send_missing(send)
-  }
-}
-
-fn Call.take_piece(edit self, piece: Piece, now: MonotonicTime, send: fn([u8])) -> Outcome? {
-  proved require piece.fits()
-
-  arrival = @add_piece(piece)
-  if arrival is :unwanted { return none }
-  if arrival is :ends_message { return :answered(@answer.take()) }
-
-  @timer = Timer(@settings, now)
-  if arrival is :ends_batch {
-    @fetch(send)
-  } else if not @have.lacks_any_after(piece.shape, piece.index) {
-    // The others were lost or overtaken, and a probe finds out which without waiting for a retry.
-    @probe(send)
-  }
-
-  none
-}
-
-// The link works, and none of the answer is left on it, so there's no need to back off. But this
-// isn't progress, or a link that lost every piece would keep the call going for ever.
-fn Call.fetch_lost(edit self, now: MonotonicTime, send: fn([u8])) {
-  if @phase is :sending { @phase = :waiting }
-  @has_lost_pieces = true
-  @timer.hurry(@settings, now)
-  @fetch(send)
-}
-
-// This takes no closure, so that its guard is proved here and not in each importer's build.
-fn Call.add_piece(edit self, piece: Piece) -> Arrival {
-  proved require piece.fits()
-  claim every message: List<u8> {
-    if (old self).has_part_of(message) and piece.is_of(message) {
-      @has_part_of(message) and if result is :ends_message { @answer == message }
-    }
-  }
-
-  if piece.shape.piece_size != @settings.piece_size { return :unwanted }
-  if @phase is :receiving(size) and size != piece.shape.size { return :unwanted }
-  arrival = @have.add(piece.shape, piece.index)
-  if arrival is :unwanted { return :unwanted }
-
-  // The answer grows as its pieces come, so a false size can't make it take much memory.
-  @answer.grow_to(piece.shape.span(piece.index).1, 0)
-  piece.copy_to(edit @answer)
-  @phase = :receiving(piece.shape.size)
-  arrival
-}
-
-fn Call.send_missing(edit self, send: fn([u8])) {
-  shape = @shape()
-  @delivered.each_missing(shape, index => {
-    encode(@header, :request(Piece.of(@request, shape, index)), edit @outgoing)
-    send(@outgoing)
-  })
-}
-
-fn Call.probe(edit self, send: fn([u8])) {
-  encode(@header, if @is_canceled { :cancel(@round) } else { :probe(@round) }, edit @outgoing)
-  send(@outgoing)
-}
-
-fn Call.fetch(edit self, send: fn([u8])) {
-  @round = @round +% 1
-  encode(@header, :fetch(@have), edit @outgoing)
-  send(@outgoing)
-}
-
-spec fn Call.follows(self, earlier: Call) -> Bool {
-  @header.call == earlier.header.call
-    and @settings == earlier.settings
-    and @started == earlier.started
-    and (@has_heard or not earlier.has_heard)
-}
-
-// Whether the run that reports this uptime has to have been up since before the call began. The
-// call's true age may be as much as twice what the caller's clock shows, plus two seconds.
-spec fn Call.may_go_ahead(self, uptime_seconds: u32, now: MonotonicTime) -> Bool {
-  greatest_age = 2 * ((now - @started).micros() + 1_000_000)
-  @settings.trusts_clock and not @has_heard and uptime_seconds * 1_000_000 > greatest_age
 }
 
 // Whether a call has ended, or is tied to one run of the server for as long as it lasts.
@@ -462,10 +232,4 @@ internal spec fn Caller.run(self) -> u32 { @call?.header.server_boot else @serve
 // Whether all that has come of a call's answer is as this message has it.
 internal spec fn Caller.has_part_of(self, call: CallId, message: [u8]) -> Bool {
   if @call is some(open) and open.header.call == call { open.has_part_of(message) } else { true }
-}
-
-spec fn Call.has_part_of(self, message: [u8]) -> Bool {
-  @answer.size <= message.size and every at in 0..message.size {
-    if @have.has(at / @settings.piece_size) { at < @answer.size and @answer[at] == message[at] }
-  }
 }

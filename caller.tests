@@ -1,5 +1,6 @@
 import random
-import ./pieces { PieceSize }
+import ./packet { Body }
+import ./pieces { PieceSize, Progress }
 import ./tests/packets { packet_of, piece_of }
 
 const start_time = MonotonicTime.distant_past()

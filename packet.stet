@@ -20,9 +20,12 @@ pub data CallId { caller: u32, number: u64 }
 // That's because a number has its caller's boot number in its high half.
 pub fn CallId.boot(self) -> u32 { u32(@number >> 32) }
 
-// `server_boot` is the run of the server that the caller meant, or 0 if it doesn't know one yet. A
-// response repeats the header that it responds to.
+// `server_boot` is the run of the server that the caller meant. A response repeats the header that
+// it responds to.
 pub data Header { call: CallId, server_boot: u32 }
+
+// Stands for the server's boot number until the caller has learned it.
+pub const unknown_boot: u32 = 0
 
 // Why a server didn't run a call, and never will.
 pub type Refusal =
