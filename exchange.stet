@@ -1,8 +1,10 @@
 // One call in progress, as its caller sees it: meeting the server, sending the request, and putting
-// the answer together.
+// the answer together. recovery.stet has all that it does about lost pieces.
+
+part recovery
 
 import ./outcome { Doubt, Outcome }
-import ./packet { Body, Header, Round, encode, unknown_boot }
+import ./packet { Body, Header, Round, encode, first_round, unknown_boot }
 import ./pieces { Arrival, Piece, Progress, Shape }
 import ./settings { Settings }
 import ./timer { Timer }
@@ -25,13 +27,12 @@ pub type Exchange {
   request: Request,
   // How much of the request the server has reported.
   request_progress: Progress = Progress {},
-  round: Round = 0,
-  has_lost_pieces: Bool = false,
   is_canceled: Bool = false,
   // Whether any run of the server has responded to this call.
   pub readonly has_heard: Bool = false,
   answer: List<u8> = [],
   answer_progress: Progress = Progress {},
+  recovery: Recovery = Recovery {},
   outgoing: List<u8> = [],
 }
   claim every method { @follows(old self) }
@@ -81,8 +82,8 @@ pub fn Exchange.receive(edit self, body: Body, now: MonotonicTime, send: fn([u8]
     :refused(refusal) => return :refused(refusal)
     :stopped => return :stopped
     :forgotten => return :unknown(:forgotten)
-    :received(report, round) => if @is_sending() { @take_report(report, round, now, send) }
-    :sent(round) => if round == @round { @fetch_lost(now, send) }
+    :received(report, round) => @take_report(report, round, now, send)
+    :sent(round) => @fetch_lost(round, now, send)
     :working => if @phase is not :receiving(_) {
       @phase = :waiting
       @timer.renew_patience(@settings)
@@ -99,12 +100,7 @@ pub fn Exchange.tick(edit self, now: MonotonicTime, send: fn([u8])) -> Outcome? 
   if @timer.is_out_of_patience() { return @silent_outcome(:timed_out) }
 
   @timer.back_off(@settings, now)
-
-  // A short request is its own probe, which saves a round trip if it was lost.
-  if @is_sending() and @request_shape().count() == 1 { @send_missing(send) } else { @probe(send) }
-
-  // Getting a piece back takes four packets in a row, so a wire that loses them gets two chances.
-  if @has_lost_pieces { @probe(send) }
+  @retry(send)
   none
 }
 
@@ -153,21 +149,6 @@ fn Exchange.began_after_restart(self, boot: u32, uptime: Duration, now: Monotoni
     and uptime > (now - @started + 1s) * 2
 }
 
-fn Exchange.take_report(
-  edit self,
-  report: Progress,
-  round: Round,
-  now: MonotonicTime,
-  send: fn([u8]),
-) {
-  is_news = @request_progress.merge(report)
-  if is_news { @timer = Timer(@settings, now) }
-  if is_news or round == @round {
-    @round = @round +% 1
-    @send_missing(send)
-  }
-}
-
 fn Exchange.take_piece(edit self, piece: Piece, now: MonotonicTime, send: fn([u8])) -> Outcome? {
   proved require piece.fits()
 
@@ -176,23 +157,8 @@ fn Exchange.take_piece(edit self, piece: Piece, now: MonotonicTime, send: fn([u8
   if arrival is :ends_message { return :answered(@answer.take()) }
 
   @timer = Timer(@settings, now)
-  if arrival is :ends_batch {
-    @fetch(send)
-  } else if not @answer_progress.lacks_any_after(piece.shape, piece.index) {
-    // The others were lost or overtaken, and a probe finds out which without waiting for a retry.
-    @probe(send)
-  }
-
+  if arrival is :ends_batch { @fetch(send) } else { @probe_for_gaps(piece, send) }
   none
-}
-
-// The link works, and none of the answer is left on it, so there's no need to back off. But this
-// isn't progress, or a link that lost every piece would keep the call going for ever.
-fn Exchange.fetch_lost(edit self, now: MonotonicTime, send: fn([u8])) {
-  if @phase is :sending { @phase = :waiting }
-  @has_lost_pieces = true
-  @timer.hurry(@settings, now)
-  @fetch(send)
 }
 
 // This takes no closure, so that its guard is proved here and not in each importer's build.
@@ -222,17 +188,6 @@ fn Exchange.send_missing(edit self, send: fn([u8])) {
     encode(@header, :request(Piece.of(@request, shape, index)), edit @outgoing)
     send(@outgoing)
   })
-}
-
-fn Exchange.probe(edit self, send: fn([u8])) {
-  encode(@header, if @is_canceled { :cancel(@round) } else { :probe(@round) }, edit @outgoing)
-  send(@outgoing)
-}
-
-fn Exchange.fetch(edit self, send: fn([u8])) {
-  @round = @round +% 1
-  encode(@header, :fetch(@answer_progress), edit @outgoing)
-  send(@outgoing)
 }
 
 pub spec fn Exchange.follows(self, earlier: Exchange) -> Bool {

@@ -51,10 +51,11 @@ table code_of(refusal: Refusal) -> u8 {
 // The refusals that hold nothing, by their codes.
 const plain_refusals: [Refusal; 5] = [:no_room, :too_many_callers, :too_large, :canceled, :stalled]
 
-// A call starts in round 0, and moves to the next each time that its caller is led to send or fetch
-// more pieces. A response repeats its probe's round. If that's the present one, the probe has
-// followed the latest pieces through the network, so any that are still missing were lost.
+// A call moves to its next round each time that its caller is led to send or fetch more pieces, and
+// a response repeats its probe's round. recovery.stet says what that's for.
 pub type Round = u64
+
+pub const first_round: Round = 0
 
 pub type Body =
   // From a caller. A probe asks how the call is going.
