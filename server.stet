@@ -2,11 +2,16 @@
 
 import ./calls { Calls, Job, JobError, LimitError, Limits, ServerBoot, Shortage, is_before }
 import ./ledger { Place }
-import ./packet { Body, CallId, Header, Round, decode, encode }
+import ./packet { Body, CallId, Header, Round, decode, encode, first_round }
 import ./peers { Peers }
 import ./pieces { Piece, Progress }
 import ./shelf { unit_size }
 import ./store { Slot }
+
+// Fills the round in a report that no probe asked for. It can't be taken for the caller's present
+// round. A caller has left the first one by the time that it fetches. And the report that ends a
+// batch is either news, which is acted on in any round, or comes after news, which began a new one.
+const no_round = first_round
 
 // What a packet gives you to do: a job to run, and a job that its caller no longer wants. Each is
 // reported once. A packet can bring both, if a caller moves on from a call that's still running.
@@ -157,12 +162,12 @@ pub fn Server.receive(edit self, source: Address, bytes: [u8], send: fn(Address,
       work.cancel = @calls.admit(call, piece.shape)
       work.run = @take_piece(call, piece, source, send)
     }
-    :probe(round) => @report(call, round, source, send)
+    :probe(round) => @respond_to_probe(call, round, source, send)
     :cancel(round) => {
       work.cancel = @calls.cancel(call)
-      @report(call, round, source, send)
+      @respond_to_probe(call, round, source, send)
     }
-    :fetch(have) => @report(call, 0, source, send, fetched: have)
+    :fetch(have) => @serve_fetch(call, have, source, send)
     :done => work.cancel = @calls.forget(call)
     else => {}
   }
@@ -282,9 +287,10 @@ fn Server.take_piece(
 
   match @calls.add_piece(call, piece) {
     :nothing_to_say => {}
-    :ended_batch(have) => @tell(@header(call), :received(have, 0), source, send)
-    // A repeated piece serves as a probe. One that's a whole request is only sent in round 0.
-    :not_arriving => @report(call, 0, source, send)
+    :ended_batch(have) => @tell(@header(call), :received(have, no_round), source, send)
+    // A repeated piece serves as a probe. One that's a whole request is only sent in the first
+    // round. If any other was sent in a later round, its caller takes the response for a late one.
+    :not_arriving => @respond_to_probe(call, first_round, source, send)
     :started(job) => {
       @peers.set(:slot(job.slot), source)
       return job
@@ -294,15 +300,47 @@ fn Server.take_piece(
   none
 }
 
-// Tells a caller how its call stands. If it's fetching an answer, `fetched` is how much it has.
-fn Server.report(
+// Unless they're fetched, several pieces aren't sent again, as they may be on their way.
+fn Server.respond_to_probe(
   edit self,
   call: CallId,
   round: Round,
   to: Address,
   send: fn(Address, [u8]),
-  fetched: Progress? = none,
 ) {
+  place = @find_answer_or_report(call, round, to, send) else return
+  if @calls.pieces_in(place) > 1 {
+    @tell(@header(call), :sent(round), to, send)
+  } else {
+    @send_answer(call, place, Progress {}, to, send)
+  }
+}
+
+// Sends the pieces of an answer that its caller lacks.
+fn Server.serve_fetch(
+  edit self,
+  call: CallId,
+  have: Progress,
+  to: Address,
+  send: fn(Address, [u8]),
+) {
+  place = @find_answer_or_report(call, no_round, to, send) else return
+  @send_answer(call, place, have, to, send)
+}
+
+// Notes that a call's caller has been heard from, and returns where its answer is kept. If there's
+// none, it tells the caller how the call stands.
+fn Server.find_answer_or_report(
+  edit self,
+  call: CallId,
+  round: Round,
+  to: Address,
+  send: fn(Address, [u8]),
+) -> Place? {
+  claim if result is some(place) {
+    @calls.stage(call) == :started(place) and @calls.state_of(place) is some(:answered)
+  }
+
   header = @header(call)
   stage = @calls.stage(call)
   match stage {
@@ -318,15 +356,12 @@ fn Server.report(
       match @calls.hear_about(place) {
         :arriving(progress) => @tell(header, :received(progress, round), to, send)
         :running | :canceled => @tell(header, :working, to, send)
-        // Unless they're fetched, several pieces aren't sent again, as they may be on their way.
-        :answered => if fetched is none and @calls.pieces_in(place) > 1 {
-          @tell(header, :sent(round), to, send)
-        } else {
-          @send_answer(call, place, fetched else Progress {}, to, send)
-        }
+        :answered => return place
       }
     }
   }
+
+  none
 }
 
 fn Server.send_answer(
