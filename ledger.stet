@@ -3,7 +3,8 @@
 //
 // It's a hash table with linear probing, which takes 20 bytes a caller where a Map takes 40.
 
-import ./packet { CallId, Refusal }
+import ./packet { CallId }
+import ./refusal { Refusal, code_of, is_recorded, refusal_of }
 import ./shelf { Unit }
 import ./store { Slot }
 import ./turned_away { TurnedAway }
@@ -21,16 +22,23 @@ pub fn Stage.place(self) -> Place? {
   }
 }
 
-// The other refusals are for a caller that gets no entry.
-const recorded_refusals: [Refusal; 4] = [:no_room, :too_large, :canceled, :stalled]
-
 pub fn Stage.fits_an_entry(self) -> Bool {
-  self is not :unseen | :refused(:too_many_callers | :boot_too_low(_))
+  if self is :refused(refusal) { is_recorded(refusal) } else { self is not :unseen }
 }
 
-// A Stage in four bytes: its case in the low three bits, and what the case holds above them.
+// A Stage in four bytes: a tag in the low three bits, and a slot, a unit or a code above them.
 type PackedStage = u32
-  where (it % 8 != 0 or it == 0) and (it % 8 != 3 or it / 8 < recorded_refusals.size)
+  where (it % tags != unseen_tag or it == 0)
+    and (it % tags != refused_tag or recorded_refusal(it / tags) is not none)
+
+const tags = 8
+const unseen_tag = 0
+const arriving_tag = 1
+const in_slot_tag = 2
+const on_shelf_tag = 3
+const refused_tag = 4
+const stopped_tag = 5
+const forgotten_tag = 6
 
 fn pack(stage: Stage) -> PackedStage {
   proved require stage.fits_an_entry()
@@ -38,25 +46,30 @@ fn pack(stage: Stage) -> PackedStage {
 
   match stage {
     :unseen => never
-    :arriving(slot) => slot * 8 + 1
-    :started(:slot(slot)) => slot * 8 + 2
-    :refused(refusal) => u32(recorded_refusals.find(refusal) else never) * 8 + 3
-    :stopped => 4
-    :forgotten => 5
-    :started(:shelf(unit)) => unit * 8 + 6
+    :arriving(slot) => slot * tags + arriving_tag
+    :started(:slot(slot)) => slot * tags + in_slot_tag
+    :started(:shelf(unit)) => unit * tags + on_shelf_tag
+    :refused(refusal) => u32(code_of(refusal)) * tags + refused_tag
+    :stopped => stopped_tag
+    :forgotten => forgotten_tag
   }
 }
 
 fn unpack(packed: PackedStage) -> Stage {
-  match packed % 8 {
-    0 => :unseen
-    1 => :arriving(packed / 8)
-    2 => :started(:slot(packed / 8))
-    3 => :refused(recorded_refusals[packed / 8])
-    4 => :stopped
-    6 => :started(:shelf(packed / 8))
+  match packed % tags {
+    ledger.unseen_tag => :unseen
+    ledger.arriving_tag => :arriving(packed / tags)
+    ledger.in_slot_tag => :started(:slot(packed / tags))
+    ledger.on_shelf_tag => :started(:shelf(packed / tags))
+    ledger.refused_tag => :refused(recorded_refusal(packed / tags) else never)
+    ledger.stopped_tag => :stopped
     else => :forgotten
   }
+}
+
+fn recorded_refusal(code: u32) -> Refusal? {
+  refusal = try refusal_of(try u8.of(code), none)
+  if is_recorded(refusal) { refusal } else { none }
 }
 
 type Entry { number: u64 = 0, caller: u32 = 0, stage: PackedStage = 0 }

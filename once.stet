@@ -14,6 +14,7 @@ import ./calls
 import ./outcome
 import ./packet
 import ./pieces
+import ./refusal
 import ./saved
 import ./server
 import ./settings
@@ -24,7 +25,7 @@ pub type Caller = caller.Caller
 pub type Settings = settings.Settings
 pub type PieceSize = pieces.PieceSize
 pub type Outcome = outcome.Outcome
-pub type Refusal = packet.Refusal
+pub type Refusal = refusal.Refusal
 pub type Doubt = outcome.Doubt
 pub type StartError = caller.StartError
 pub type Save = saved.Save

@@ -3,7 +3,7 @@
 import random
 import ./packet { Body }
 import ./pieces { Piece, Progress, Shape }
-import ./tests/packets { packet_of }
+import ./tests/packets { every_refusal, packet_of }
 
 const filler = [u8(7); 0xffff]
 
@@ -20,14 +20,7 @@ fn forged(edit rng: random.Rng) -> List<u8> {
   piece = Piece { shape, index, bytes: filler[..end - start] }
   progress = Progress { batch: number(edit rng), mask: number(edit rng) }
   round = u64(number(edit rng))
-  refusals: List<Refusal> = [
-    :no_room,
-    :too_many_callers,
-    :too_large,
-    :canceled,
-    :stalled,
-    :boot_too_low(number(edit rng)),
-  ]
+  refusals = every_refusal(boot: number(edit rng))
   body: Body = match rng.below(26) {
     0 => :probe(round)
     1 => :cancel(round)

@@ -1,6 +1,6 @@
 // How a call ended, as far as its caller can tell.
 
-import ./packet { Refusal }
+import ./refusal { Refusal }
 
 pub type Outcome =
   // The handler ran once.

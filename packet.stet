@@ -4,6 +4,7 @@
 
 import crc
 import ./pieces { Piece, PieceSize, Progress, Shape }
+import ./refusal { Refusal, boot_in, code_of, refusal_of }
 
 const header_size = 17
 const checksum_size = 4
@@ -26,30 +27,6 @@ pub data Header { call: CallId, server_boot: u32 }
 
 // Stands for the server's boot number until the caller has learned it.
 pub const unknown_boot: u32 = 0
-
-// Why a server didn't run a call, and never will.
-pub type Refusal =
-  | no_room
-  | too_many_callers
-  | too_large
-  | canceled
-  | stalled
-  // There's room for the caller, but the call may be one that was turned away when there wasn't.
-  // The caller gets in if it's made again with a boot number that's higher than this one.
-  | boot_too_low(u32)
-
-// A refusal's byte in a packet.
-table code_of(refusal: Refusal) -> u8 {
-  :no_room          => 0
-  :too_many_callers => 1
-  :too_large        => 2
-  :canceled         => 3
-  :stalled          => 4
-  :boot_too_low(_)  => 5
-}
-
-// The refusals that hold nothing, by their codes.
-const plain_refusals: [Refusal; 5] = [:no_room, :too_many_callers, :too_large, :canceled, :stalled]
 
 // A call moves to its next round each time that its caller is led to send or fetch more pieces, and
 // a response repeats its probe's round. recovery.stet says what that's for.
@@ -143,7 +120,7 @@ pub fn encode(header: Header, body: Body, edit out: List<u8>) {
     }
     :refused(refusal) => {
       out.push(code_of(refusal))
-      if refusal is :boot_too_low(boot) { out.put_le32(boot) }
+      if boot_in(refusal) is some(boot) { out.put_le32(boot) }
     }
     :other_boot(boot, uptime) => {
       out.put_le32(boot)
@@ -179,8 +156,8 @@ fn decode_body(kind: u8, bytes: [u8]) -> Body? {
     (0x81, _) => :answer(try decode_piece(bytes))
     (0x82, 16) => :received(try decode_progress(bytes), try bytes.le64(8))
     (0x83, 0) => :working
-    (0x84, 1) => :refused(try plain_refusals.get(try bytes.first()))
-    (0x84, 5) if bytes.first() == 5 => :refused(:boot_too_low(try bytes.le32(1)))
+    (0x84, 1) => :refused(try refusal_of(try bytes.first(), none))
+    (0x84, 5) => :refused(try refusal_of(try bytes.first(), try bytes.le32(1)))
     (0x85, 0) => :forgotten
     (0x86, 8) => :other_boot(try bytes.le32(0), try bytes.le32(4))
     (0x87, 0) => :stopped

@@ -1,4 +1,5 @@
 import codec
+import ./tests/packets { every_refusal }
 
 const sample_header = Header { call: CallId { caller: 7, number: 0x1_0000_0002 }, server_boot: 3 }
 
@@ -82,8 +83,7 @@ test "every kind of packet reads back" (
     :answer(piece),
     :received(progress, round),
     :working,
-    :refused(each(plain_refusals)),
-    :refused(:boot_too_low(progress.mask)),
+    :refused(each(every_refusal(boot: progress.mask))),
     :forgotten,
     :stopped,
     :answer_and_ask(piece),

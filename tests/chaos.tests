@@ -3,6 +3,7 @@
 import once { Caller, Limits }
 import random
 import once/wire { Faults }
+import ./packets { every_refusal }
 import ./world { World, small_pieces }
 
 const caller_count = 5
@@ -139,8 +140,7 @@ test "those runs reach every outcome" {
   var seen = Set<Text>()
   for seed in 0..40 { seen.add_all(check_rules(seed)) }
   for seed in 0..10 { seen.add_all(check_rules(seed, raises_limit: true)) }
-  refusals = ["no_room", "too_many_callers", "too_large", "canceled", "stalled", "boot_too_low"]
-  expect refusals.all(name => seen.has(name))
+  expect every_refusal(boot: 0).all(refusal => seen.has(refusal.name))
   expect seen.has_all(Set.of(once.Doubt.all.map(doubt => copy doubt.name)))
   expect seen.has("answered") and seen.has("stopped") and seen.has("unreachable")
 }

@@ -2,6 +2,7 @@
 
 import /packet { Body, CallId, Header, decode, encode }
 import /pieces { Piece, PieceSize, Shape }
+import /refusal { Refusal, refusal_of }
 
 pub fn packet_of(caller: u32, number: u64, body: Body, server_boot: u32 = 1) -> List<u8> {
   var bytes = List<u8>()
@@ -15,3 +16,10 @@ pub fn piece_of(message: [u8], index: u32 = 0, piece_size: PieceSize = 1024) -> 
 
 pub fn header_of(bytes: [u8]) -> Header { decode(bytes)?.header else panic("the packet is sound") }
 pub fn body_of(bytes: [u8]) -> Body { decode(bytes)?.body else panic("the packet is sound") }
+
+// One of each refusal, in the order of their codes.
+pub fn every_refusal(boot: u32) -> List<Refusal> {
+  List
+    .filled_by(256, code => u8(code))
+    .filter_map(code => refusal_of(code, none) else refusal_of(code, boot))
+}
