@@ -4,125 +4,15 @@
 // Addresses and sending are left to server.stet. Nothing here is generic or takes a closure, so
 // what's proved here holds in every program.
 
-import ./ledger { Ledger, Place, Stage }
+import ./job { Job, JobError, ServerBoot }
+import ./ledger { Ledger, Stage }
+import ./limits { LimitError, Limits }
 import ./packet { CallId }
 import ./pieces { Arrival, Piece, Progress, Shape }
+import ./places { Place, Record, Room, Shortage, State }
 import ./shelf { Shelf, Unit, UnitCount }
-import ./store { Slot, SlotCount, Store }
-
-// Tells one run of a server from all its others. Each run's has to be higher than the last's.
-pub type ServerBoot = u32 where it >= 1
-
-pub data Limits {
-  // How many calls the store can hold. Each slot has room for the largest request or answer.
-  slots: SlotCount = 256,
-  max_request: u32 = 4096,
-  max_answer: u32 = 4096,
-  // How many different callers one run of the server can remember. It can be raised as that runs.
-  max_callers: u32 = 4096,
-  // How long an incomplete request keeps its slot once its caller has gone quiet.
-  stall_after: Duration = 1m,
-  // The same for an answer. With none, it's kept until its caller is known to have finished with
-  // it. It can be changed as the server runs.
-  abandon_after: Duration? = none,
-  // The size of the shelf, in units of 32 bytes. A short answer moves there, and frees its slot.
-  shelf_units: UnitCount = 8192,
-  // The longest answer that the shelf takes.
-  max_shelved: u32 = 512,
-}
-
-// A call whose handler has been started. It holds a slot until it's answered or stopped.
-pub type Job {
-  pub readonly caller: u32,
-  number: u64,
-  server_boot: u32,
-  internal readonly slot: Slot,
-}
-
-pub Job is Equal
-
-internal fn Job.call(self) -> CallId { CallId { caller: @caller, number: @number } }
-
-pub type JobError = not_running | answer_too_large
-
-pub JobError is Shown {
-  fn text(self) -> Text {
-    match self {
-      :not_running => "the job has ended, or is from another run of the server"
-      :answer_too_large => "the answer is longer than the server's max_answer"
-    }
-  }
-}
-
-pub type LimitError = below_present_limit
-
-pub LimitError is Shown {
-  fn text(self) -> Text { "a running server's max_callers can't be lowered" }
-}
-
-pub type State = arriving(Progress) | running | canceled | answered
-
-// A time in which nothing has happened to a call. `since` is its first sweep, which spares each
-// packet a look at the clock. The next ask is due `wait` after `waiting_since`.
-type Silence { since: MonotonicTime, waiting_since: MonotonicTime, wait: Duration = 0s }
-
-fn Silence.is_ask_due(self, now: MonotonicTime) -> Bool { now - @waiting_since >= @wait }
-
-// The wait has no ceiling, or devices that are gone for good would be asked at a steady rate.
-fn Silence.back_off(edit self, now: MonotonicTime) {
-  @waiting_since = now
-  @wait = max(1s, @wait * 2)
-}
-
-// The slot's buffer holds the request, and later the answer. `shape` describes whichever it holds.
-// A record goes to the shelf with its answer, so moving restarts no wait.
-type Record { call: CallId, shape: Shape, state: State, silence: Silence? = none }
-
-fn Record.job(self, slot: Slot, server_boot: ServerBoot) -> Job {
-  Job { caller: @call.caller, number: @call.number, server_boot, slot }
-}
-
-// Returns the record's job, unless it has been canceled or answered already.
-fn Record.cancel(edit self, slot: Slot, server_boot: ServerBoot) -> Job? {
-  if @state is not :running { return none }
-  @state = :canceled
-  @job(slot, server_boot)
-}
-
-type Room { store: Store<Record>, shelf: Shelf<Record> }
-
-fn Room.get(self, place: Place) -> edit Record? {
-  match place {
-    :slot(slot) => @store.get(slot)
-    :shelf(unit) => @shelf.get(unit)
-  }
-}
-
-// Frees a place whose caller has finished with it. A running job keeps its slot, and is canceled
-// instead.
-fn Room.release(edit self, held: Place?, boot: ServerBoot) -> Job? {
-  proved require if held is some(place) { @get(place) is not none }
-
-  match try held {
-    :slot(slot) => {
-      if @store.at(slot).state is :running | :canceled { return @store.at(slot).cancel(slot, boot) }
-      @store.remove(slot)
-    }
-    :shelf(unit) => @shelf.remove(unit)
-  }
-
-  none
-}
-
-// Which of the two kinds of place are short of room.
-pub type Shortage { slots: Bool = false, shelf: Bool = false }
-
-pub fn Shortage.affects(self, place: Place) -> Bool {
-  match place {
-    :slot(_) => @slots
-    :shelf(_) => @shelf
-  }
-}
+import ./silence { Silence }
+import ./store { Slot, Store }
 
 pub type Calls {
   pub readonly boot: ServerBoot,
@@ -525,7 +415,7 @@ pub fn Calls.sweep(edit self, place: Place, now: MonotonicTime, shortage: Shorta
 
   edit record = try @room.get(place)
   edit silence = record.silence else {
-    record.silence = Silence { since: now, waiting_since: now }
+    record.silence = Silence(now)
     return none
   }
 

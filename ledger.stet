@@ -4,13 +4,10 @@
 // It's a hash table with linear probing, which takes 20 bytes a caller where a Map takes 40.
 
 import ./packet { CallId }
+import ./places { Place }
 import ./refusal { Refusal, code_of, is_recorded, refusal_of }
-import ./shelf { Unit }
 import ./store { Slot }
 import ./turned_away { TurnedAway }
-
-// Where a call is kept. Only one that has been answered can be on the shelf.
-pub type Place = slot(Slot) | shelf(Unit)
 
 pub type Stage = unseen | arriving(Slot) | started(Place) | refused(Refusal) | stopped | forgotten
 

@@ -10,7 +10,8 @@ must not panic
 must terminate
 
 import ./caller
-import ./calls
+import ./job
+import ./limits
 import ./outcome
 import ./packet
 import ./pieces
@@ -33,14 +34,14 @@ pub type Busy = caller.Busy
 pub type RestoreError = saved.RestoreError
 
 pub type Server<Address: Copy + Owned> = server.Server<Address>
-pub type ServerBoot = calls.ServerBoot
-pub type Limits = calls.Limits
-pub type LimitError = calls.LimitError
+pub type ServerBoot = job.ServerBoot
+pub type Limits = limits.Limits
+pub type LimitError = limits.LimitError
 pub type SlotCount = store.SlotCount
 pub type UnitCount = shelf.UnitCount
 pub type Work = server.Work
-pub type Job = calls.Job
-pub type JobError = calls.JobError
+pub type Job = job.Job
+pub type JobError = job.JobError
 
 // No packet is longer than its call's `piece_size` plus this.
 pub const packet_overhead = packet.overhead

@@ -1,6 +1,6 @@
 // Where each started call's caller was last heard from, by the place that the call holds.
 
-import ./ledger { Place }
+import ./places { Place }
 import ./shelf { UnitCount }
 import ./store { SlotCount }
 

@@ -3,7 +3,8 @@
 // Each law watches one call, which may be any, and returns whether it came to some harm.
 
 import ./caller { Caller }
-import ./calls { Job, Limits, ServerBoot }
+import ./job { Job, ServerBoot }
+import ./limits { Limits }
 import ./outcome { Outcome }
 import ./packet { CallId, decode }
 import ./server { Server }

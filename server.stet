@@ -1,10 +1,12 @@
 // The side that answers calls. It never resends by itself: a caller asks for whatever it lacks.
 
-import ./calls { Calls, Job, JobError, LimitError, Limits, ServerBoot, Shortage, is_before }
-import ./ledger { Place }
+import ./calls { Calls, is_before }
+import ./job { Job, JobError, ServerBoot }
+import ./limits { LimitError, Limits }
 import ./packet { Body, CallId, Header, Round, decode, encode, first_round }
 import ./peers { Peers }
 import ./pieces { Piece, Progress }
+import ./places { Place, Shortage }
 import ./shelf { unit_size }
 import ./store { Slot }
 

@@ -1,0 +1,63 @@
+// The two kinds of place where a server keeps a call: a slot of the store, and the shelf.
+
+import ./job { Job, ServerBoot }
+import ./packet { CallId }
+import ./pieces { Progress, Shape }
+import ./shelf { Shelf, Unit }
+import ./silence { Silence }
+import ./store { Slot, Store }
+
+// Where a call is kept. Only one that has been answered can be on the shelf.
+pub type Place = slot(Slot) | shelf(Unit)
+
+pub type State = arriving(Progress) | running | canceled | answered
+
+// The slot's buffer holds the request, and later the answer. `shape` describes whichever it holds.
+// A record goes to the shelf with its answer, so moving restarts no wait.
+pub data Record { call: CallId, shape: Shape, state: State, silence: Silence? = none }
+
+pub fn Record.job(self, slot: Slot, server_boot: ServerBoot) -> Job {
+  Job(@call, slot, server_boot)
+}
+
+// Returns the record's job, unless it has been canceled or answered already.
+pub fn Record.cancel(edit self, slot: Slot, server_boot: ServerBoot) -> Job? {
+  if @state is not :running { return none }
+  @state = :canceled
+  @job(slot, server_boot)
+}
+
+pub data Room { store: Store<Record>, shelf: Shelf<Record> }
+
+pub fn Room.get(self, place: Place) -> edit Record? {
+  match place {
+    :slot(slot) => @store.get(slot)
+    :shelf(unit) => @shelf.get(unit)
+  }
+}
+
+// Frees a place whose caller has finished with it. A running job keeps its slot, and is canceled
+// instead.
+pub fn Room.release(edit self, held: Place?, boot: ServerBoot) -> Job? {
+  proved require if held is some(place) { @get(place) is not none }
+
+  match try held {
+    :slot(slot) => {
+      if @store.at(slot).state is :running | :canceled { return @store.at(slot).cancel(slot, boot) }
+      @store.remove(slot)
+    }
+    :shelf(unit) => @shelf.remove(unit)
+  }
+
+  none
+}
+
+// Which of the two kinds of place are short of room.
+pub data Shortage { slots: Bool = false, shelf: Bool = false }
+
+pub fn Shortage.affects(self, place: Place) -> Bool {
+  match place {
+    :slot(_) => @slots
+    :shelf(_) => @shelf
+  }
+}
