@@ -9,7 +9,7 @@ import ./ledger { Ledger, Stage }
 import ./limits { LimitError, Limits }
 import ./packet { CallId }
 import ./pieces { Arrival, Piece, Progress, Shape }
-import ./places { Place, Record, Room, Shortage, State }
+import ./places { Place, Record, Places, Shortage, Contents }
 import ./shelf { Shelf, Unit, UnitCount }
 import ./silence { Silence }
 import ./store { Slot, Store }
@@ -18,7 +18,7 @@ pub type Calls {
   pub readonly boot: ServerBoot,
   pub readonly limits: Limits,
   ledger: Ledger,
-  room: Room,
+  places: Places,
   // What a new call, or shelving, has left crowded since the last sweep began.
   was_crowded: Shortage = Shortage {},
   // Every call that has been handed out as a job.
@@ -26,31 +26,31 @@ pub type Calls {
 }
   // The ledger never takes a call that ran for one that didn't.
   claim every call in @started {
-    @ledger.stage_of(call) is :started(_) | :stopped | :forgotten
+    @ledger.spec_stage(call) is :started(_) | :stopped | :forgotten
   }
-  claim @room.store.slots() == @limits.slots and @room.shelf.units() == @limits.shelf_units
+  claim @places.store.slots() == @limits.slots and @places.shelf.units() == @limits.shelf_units
   // The callers that are remembered, and the room for more, add up to the limit.
-  claim @ledger.callers() + @ledger.room == @limits.max_callers
+  claim @ledger.callers() + @ledger.room_for_callers == @limits.max_callers
   // Every slot has room for the largest request, and for the largest answer.
-  claim @room.store.buffer_size >= @limits.max_request
-    and @room.store.buffer_size >= @limits.max_answer
+  claim @places.store.buffer_size >= @limits.max_request
+    and @places.store.buffer_size >= @limits.max_answer
   // The ledger and the records agree on which call holds each place, and on how far it has got.
   claim every caller: u32 {
     if @ledger.latest(caller) is some((number, stage)) and stage.place() is some(place) {
-      @room.get(place) is some(record) and record.call == CallId { caller, number }
+      @places.get(place) is some(record) and record.call == CallId { caller, number }
     }
   }
   claim every slot: Slot {
-    if @room.store.get(slot) is some(record) {
-      record.shape.size <= @room.store.buffer_size
-        and is_in_step(record.state, slot, @ledger.stage_of(record.call))
+    if @places.store.get(slot) is some(record) {
+      record.shape.size <= @places.store.buffer_size
+        and is_in_step(record.contents, slot, @ledger.spec_stage(record.call))
     }
   }
   claim every unit: Unit {
-    if @room.shelf.get(unit) is some(record) {
-      record.state is :answered
-        and @ledger.stage_of(record.call) == :started(:shelf(unit))
-        and record.shape.size == @room.shelf.answer(unit).size
+    if @places.shelf.get(unit) is some(record) {
+      record.contents is :answer
+        and @ledger.spec_stage(record.call) == :started(:shelf(unit))
+        and record.shape.size == @places.shelf.answer(unit).size
     }
   }
   // Once a call can't start, it never can again.
@@ -75,28 +75,28 @@ pub fn Calls.new(boot: ServerBoot, limits: Limits) -> Calls {
 
   store = Store<Record>.new(limits.slots, max(limits.max_request, limits.max_answer))
   shelf = Shelf<Record>.new(limits.shelf_units)
-  Calls { boot, limits, ledger: Ledger.new(limits.max_callers), room: Room { store, shelf } }
+  Calls { boot, limits, ledger: Ledger.new(limits.max_callers), places: Places { store, shelf } }
 }
 
 pub fn Calls.free_slots(self) -> Size {
   claim if @is_settled() { result == @limits.slots }
 
   prove every slot: Slot {
-    if @room.store.get(slot) is some(record) {
+    if @places.store.get(slot) is some(record) {
       @is_running(record.job(slot, @boot)) or @is_open(record.call)
     }
   }
 
-  @room.store.free()
+  @places.store.free()
 }
 
 pub fn Calls.free_units(self) -> Size {
   claim if @is_settled() { result == @limits.shelf_units }
 
-  @room.shelf.free()
+  @places.shelf.free()
 }
 
-pub fn Calls.room_for_callers(self) -> u32 { @ledger.room }
+pub fn Calls.room_for_callers(self) -> u32 { @ledger.room_for_callers }
 
 // The same limit leaves the ledger as it is, which spares rebuilding it.
 pub fn Calls.raise_max_callers(edit self, max_callers: u32) fails LimitError {
@@ -119,10 +119,10 @@ pub fn Calls.set_abandon_after(edit self, abandon_after: Duration?) {
   @limits.abandon_after = abandon_after
 }
 
-pub fn Calls.shelf_reach(self) -> UnitCount { @room.shelf.reach }
+pub fn Calls.shelf_reach(self) -> UnitCount { @places.shelf.reach }
 
 pub fn Calls.stage(self, call: CallId) -> Stage {
-  claim result == @ledger.stage_of(call)
+  claim result == @ledger.spec_stage(call)
 
   @ledger.stage(call)
 }
@@ -132,8 +132,8 @@ pub fn Calls.stage(self, call: CallId) -> Stage {
 pub fn Calls.crowding(self) -> Shortage {
   if @limits.max_callers <= @limits.slots { return Shortage {} }
   Shortage {
-    slots: @room.store.free() * 4 < @limits.slots,
-    shelf: @room.shelf.free() * 4 < @limits.shelf_units,
+    slots: @places.store.free() * 4 < @limits.slots,
+    shelf: @places.shelf.free() * 4 < @limits.shelf_units,
   }
 }
 
@@ -162,12 +162,12 @@ pub fn Calls.admit(edit self, call: CallId, shape: Shape) -> Job? {
 // Releases the place that a new call's caller holds, and then gives the call a slot if one is free.
 // It's apart from `admit` since that makes both quicker to prove, in each importer's release too.
 fn Calls.seek_slot(edit self, call: CallId, shape: Shape) -> Job? {
-  proved require @ledger.stage_of(call) is :unseen and shape.size <= @limits.max_request
+  proved require @ledger.spec_stage(call) is :unseen and shape.size <= @limits.max_request
   claim (old self).free_slots() == 0 or @stage(call) is :arriving(_)
   claim every other: CallId { is_before(other, call) or @keeps(old self, other) }
 
-  unwanted = @room.release(@ledger.place_held_by(call.caller), @boot)
-  match @room.store.insert(Record { call, shape, state: :arriving(Progress {}) }) {
+  unwanted = @places.release(@ledger.place_held_by(call.caller), @boot)
+  match @places.store.insert(Record { call, shape, contents: :partial_request(Progress {}) }) {
     some(slot) => @ledger.record(call, :arriving(slot))
     none => @ledger.record(call, :refused(:no_room))
   }
@@ -206,17 +206,17 @@ pub fn Calls.add_piece(edit self, call: CallId, piece: Piece) -> Intake {
   claim every other: CallId { @keeps(old self, other) }
 
   :arriving(slot) = @ledger.stage(call) else return :not_arriving
-  edit record = @room.store.at(slot)
+  edit record = @places.store.at(slot)
   if piece.shape != record.shape { return :nothing_to_say }
-  :arriving(so_far) = record.state else never
+  :partial_request(so_far) = record.contents else never
   var have = so_far
   arrival = have.add(piece.shape, piece.index)
   if arrival is :unwanted { return :nothing_to_say }
 
   record.silence = none
-  record.state = if arrival is :ends_message { :running } else { :arriving(have) }
+  record.contents = if arrival is :ends_message { :running_job } else { :partial_request(have) }
   job = record.job(slot, @boot)
-  @room.store.write(slot, piece.shape.span(piece.index).0, piece.bytes)
+  @places.store.write(slot, piece.shape.span(piece.index).0, piece.bytes)
   if arrival is :kept { return :nothing_to_say }
   if arrival is :ends_batch { return :ended_batch(have) }
 
@@ -225,14 +225,14 @@ pub fn Calls.add_piece(edit self, call: CallId, piece: Piece) -> Intake {
   :started(job)
 }
 
-// Notes a packet from a place's caller, and returns how its call stands.
-pub fn Calls.hear_about(edit self, place: Place) -> State {
-  proved require @state_of(place) is not none
+// Notes a packet from a place's caller, and returns what the place holds.
+pub fn Calls.hear_about(edit self, place: Place) -> Contents {
+  proved require @contents_of(place) is not none
   claim every call: CallId { @keeps(old self, call) }
 
-  edit record = @room.get(place) else never
+  edit record = @places.get(place) else never
   record.silence = none
-  record.state
+  record.contents
 }
 
 // A cancellation may overtake its request, so one for an unseen call is recorded as a refusal.
@@ -241,7 +241,7 @@ pub fn Calls.cancel(edit self, call: CallId) -> Job? {
 
   match @ledger.stage(call) {
     :unseen | :arriving(_) => @close(call, :refused(:canceled))
-    :started(:slot(slot)) => @room.store.at(slot).cancel(slot, @boot)
+    :started(:slot(slot)) => @places.store.at(slot).cancel(slot, @boot)
     :started(:shelf(_)) | :refused(_) | :stopped | :forgotten => none
   }
 }
@@ -264,12 +264,12 @@ pub fn Calls.forget(edit self, call: CallId) -> Job? {
 
 pub fn Calls.request(self, job: Job) -> [u8] fails JobError {
   if not @is_running(job) { fail :not_running }
-  @room.store.bytes(job.slot, @room.store.at(job.slot).shape.size)
+  @places.store.bytes(job.slot, @places.store.at(job.slot).shape.size)
 }
 
 pub fn Calls.is_canceled(self, job: Job) -> Bool fails JobError {
   if not @is_running(job) { fail :not_running }
-  @room.store.at(job.slot).state is :canceled
+  @places.store.at(job.slot).contents is :canceled_job
 }
 
 // Ends a job, and returns whether its caller still awaits it. If so, the answer is kept.
@@ -292,14 +292,14 @@ pub fn Calls.answer(edit self, job: Job, answer: [u8]) -> Bool fails JobError {
   if not @is_running(job) { fail :not_running }
   if answer.size > @limits.max_answer { fail :answer_too_large }
   if not @is_awaited(job.call()) {
-    @room.store.remove(job.slot)
+    @places.store.remove(job.slot)
     return false
   }
 
-  @room.store.write(job.slot, 0, answer)
-  edit record = @room.store.at(job.slot)
+  @places.store.write(job.slot, 0, answer)
+  edit record = @places.store.at(job.slot)
   record.shape.size = u32(answer.size)
-  record.state = :answered
+  record.contents = :answer
   record.silence = none
   true
 }
@@ -314,7 +314,7 @@ pub fn Calls.stop(edit self, job: Job) -> Bool fails JobError {
 
   if not @is_running(job) { fail :not_running }
   is_awaited = @is_awaited(job.call())
-  @room.store.remove(job.slot)
+  @places.store.remove(job.slot)
   if is_awaited { @ledger.record(job.call(), :stopped) }
   is_awaited
 }
@@ -323,7 +323,7 @@ pub fn Calls.stop(edit self, job: Job) -> Bool fails JobError {
 // answer's first unit.
 pub fn Calls.shelve(edit self, slot: Slot) -> Unit? {
   // Only the number of free units matters, and not where they lie.
-  claim if (old @room.store).get(slot) is some(kept) and kept.state is :answered {
+  claim if (old @places.store).get(slot) is some(kept) and kept.contents is :answer {
     units = max(1, (kept.shape.size + 31) / 32)
     if kept.shape.size <= @limits.max_shelved and units <= (old self).free_units() {
       @free_units() == (old self).free_units() - units
@@ -336,7 +336,7 @@ pub fn Calls.shelve(edit self, slot: Slot) -> Unit? {
   claim match result {
     none => identical(self, old self)
     some(unit) => (old self).holds_started(:slot(slot))
-      and @state_of(:shelf(unit)) is some(:answered)
+      and @contents_of(:shelf(unit)) is some(:answer)
       and every call: CallId {
         if (old self).stage(call) == :started(:slot(slot)) {
           @stage(call) == :started(:shelf(unit))
@@ -352,45 +352,45 @@ pub fn Calls.shelve(edit self, slot: Slot) -> Unit? {
 
   claim every call: CallId { @keeps(old self, call) }
 
-  record = try @room.store.get(slot)
+  record = try @places.store.get(slot)
   size = record.shape.size
-  if record.state is not :answered or size > @limits.max_shelved { return none }
-  if not @room.shelf.has_room_for(size) { return none }
+  if record.contents is not :answer or size > @limits.max_shelved { return none }
+  if not @places.shelf.has_room_for(size) { return none }
 
-  unit = @room.shelf.insert(record, @room.store.bytes(slot, size))
+  unit = @places.shelf.insert(record, @places.store.bytes(slot, size))
   @ledger.record(record.call, :started(:shelf(unit)))
-  @room.store.remove(slot)
+  @places.store.remove(slot)
   if @crowding().shelf { @was_crowded.shelf = true }
   unit
 }
 
 // How many pieces a kept answer is cut into.
 pub fn Calls.pieces_in(self, place: Place) -> u32 {
-  proved require @state_of(place) is some(:answered)
+  proved require @contents_of(place) is some(:answer)
 
-  (@room.get(place) else never).shape.count()
+  (@places.get(place) else never).shape.count()
 }
 
 // Puts a shelved answer together in `out`.
 pub fn Calls.gather(self, unit: Unit, edit out: List<u8>) {
-  proved require @state_of(:shelf(unit)) is not none
+  proved require @contents_of(:shelf(unit)) is not none
   claim out == @shelved(unit)
 
-  @room.shelf.gather(unit, edit out)
+  @places.shelf.gather(unit, edit out)
 }
 
 // Returns a kept answer, and how it's cut into pieces. A shelved one has to be gathered first.
 pub fn Calls.answer_in(self, place: Place, gathered: [u8]) -> ([u8], Shape) {
-  proved require @state_of(place) is some(:answered)
+  proved require @contents_of(place) is some(:answer)
   proved require if place is :shelf(unit) { gathered == @shelved(unit) }
   claim result.0.size == result.1.size
   claim every call: CallId {
     if @stage(call) == :started(place) { @kept_answer(call) == result.0 }
   }
 
-  shape = (@room.get(place) else never).shape
+  shape = (@places.get(place) else never).shape
   match place {
-    :slot(slot) => (@room.store.bytes(slot, shape.size), shape)
+    :slot(slot) => (@places.store.bytes(slot, shape.size), shape)
     // That's all of it. Slicing shows its size to an importer's build, which then has no guard.
     :shelf(_) => (gathered[..shape.size], shape)
   }
@@ -413,7 +413,7 @@ pub fn Calls.sweep(edit self, place: Place, now: MonotonicTime, shortage: Shorta
         and (old self).is_overdue(place, now))
   }
 
-  edit record = try @room.get(place)
+  edit record = try @places.get(place)
   edit silence = record.silence else {
     record.silence = Silence(now)
     return none
@@ -421,23 +421,27 @@ pub fn Calls.sweep(edit self, place: Place, now: MonotonicTime, shortage: Shorta
 
   call = record.call
   quiet_for = now - silence.since
-  match record.state {
-    :arriving(_) => if quiet_for >= @limits.stall_after { _ = @close(call, :refused(:stalled)) }
-    :answered => if @limits.abandon_after is some(limit) and quiet_for >= limit {
+  match record.contents {
+    :partial_request(_) => if quiet_for >= @limits.stall_after {
+      _ = @close(call, :refused(:stalled))
+    }
+    :answer => if @limits.abandon_after is some(limit) and quiet_for >= limit {
       _ = @close(call, :forgotten)
     } else if shortage.affects(place) and silence.is_ask_due(now) {
       silence.back_off(now)
       return call
     }
-    :running | :canceled => {}
+    :running_job | :canceled_job => {}
   }
 
   none
 }
 
 pub fn Calls.is_running(self, job: Job) -> Bool {
-  record = @room.store.get(job.slot) else return false
-  job.server_boot == @boot and record.call == job.call() and record.state is :running | :canceled
+  record = @places.store.get(job.slot) else return false
+  job.server_boot == @boot
+    and record.call == job.call()
+    and record.contents is :running_job | :canceled_job
 }
 
 // Whether a call has started, and its caller still wants the answer.
@@ -445,14 +449,14 @@ pub fn Calls.is_awaited(self, call: CallId) -> Bool { @ledger.stage(call) is :st
 
 // Ends a call, and releases the place that its caller holds. Returns a job that this cancels.
 fn Calls.close(edit self, call: CallId, ending: Stage) -> Job? {
-  proved require @ledger.stage_of(call) is :unseen | :arriving(_) | :started(_)
+  proved require @ledger.spec_stage(call) is :unseen | :arriving(_) | :started(_)
   proved require ending.fits_an_entry()
   proved require ending is :forgotten or (ending is :refused(_) and @may_start(call))
   claim every other: CallId {
     other == call or is_before(other, call) or @keeps(old self, other)
   }
 
-  unwanted = @room.release(@ledger.place_held_by(call.caller), @boot)
+  unwanted = @places.release(@ledger.place_held_by(call.caller), @boot)
   @ledger.record(call, ending)
   unwanted
 }
@@ -463,13 +467,13 @@ pub spec fn Calls.may_start(self, call: CallId) -> Bool { @ledger.may_start(call
 // Whether each call that a caller makes with a boot number higher than this is taken as a new one.
 pub spec fn Calls.welcomes(self, caller: u32, boot: u32) -> Bool {
   every call: CallId {
-    if call.caller == caller and call.boot() > boot { @ledger.stage_of(call) is :unseen }
+    if call.caller == caller and call.boot() > boot { @ledger.spec_stage(call) is :unseen }
   }
 }
 
 // Whether a call has been given room, and hasn't been released, refused or stopped since.
 pub spec fn Calls.is_open(self, call: CallId) -> Bool {
-  @ledger.stage_of(call) is :arriving(_) | :started(_)
+  @ledger.spec_stage(call) is :arriving(_) | :started(_)
 }
 
 // Whether every job has ended, and no call is open.
@@ -483,24 +487,24 @@ pub spec fn Calls.is_settled(self) -> Bool {
 pub spec fn Calls.kept_answer(self, call: CallId) -> [u8]? {
   opaque
 
-  :started(place) = @ledger.stage_of(call) else return none
-  record = try @room.get(place)
-  if record.state is not :answered { return none }
+  :started(place) = @ledger.spec_stage(call) else return none
+  record = try @places.get(place)
+  if record.contents is not :answer { return none }
   match place {
-    :slot(slot) => if record.shape.size > @room.store.buffer_size {
+    :slot(slot) => if record.shape.size > @places.store.buffer_size {
       none
     } else {
-      @room.store.buffer(slot)[..record.shape.size]
+      @places.store.buffer(slot)[..record.shape.size]
     }
-    :shelf(unit) => @room.shelf.answer(unit)
+    :shelf(unit) => @places.shelf.answer(unit)
   }
 }
 
-pub spec fn Calls.shelved(self, unit: Unit) -> [u8] { @room.shelf.answer(unit) }
+pub spec fn Calls.shelved(self, unit: Unit) -> [u8] { @places.shelf.answer(unit) }
 
 // Whether a call that was awaited still is, and any answer that it had is still there.
 pub spec fn Calls.keeps(self, before: Calls, call: CallId) -> Bool {
-  (before.ledger.stage_of(call) is not :started(_) or @ledger.stage_of(call) is :started(_))
+  (before.ledger.spec_stage(call) is not :started(_) or @ledger.spec_stage(call) is :started(_))
     and (before.kept_answer(call) is none or @keeps_answer(before, call))
 }
 
@@ -514,7 +518,7 @@ pub spec fn Calls.callers(self) -> Int { @ledger.callers() }
 // Whether the same callers are remembered with the same calls, and every slot and unit is as it
 // was, down to its bytes and its waits.
 pub spec fn Calls.holds_the_same(self, before: Calls) -> Bool {
-  identical(@room, before.room)
+  identical(@places, before.places)
     and @was_crowded == before.was_crowded
     and @callers() == before.callers()
     and every caller: u32 { @ledger.latest(caller) == before.ledger.latest(caller) }
@@ -526,27 +530,27 @@ pub spec fn is_before(first: CallId, second: CallId) -> Bool {
 }
 
 // It's none for a place that's free.
-pub spec fn Calls.state_of(self, place: Place) -> State? { @room.get(place)?.state }
+pub spec fn Calls.contents_of(self, place: Place) -> Contents? { @places.get(place)?.contents }
 
 // Whether there's a time after which answers are abandoned, and a place has been silent for it.
 spec fn Calls.is_overdue(self, place: Place, now: MonotonicTime) -> Bool {
   @limits.abandon_after is some(limit)
-    and @room.get(place) is some(record)
+    and @places.get(place) is some(record)
     and record.silence is some(silence)
     and now - silence.since >= limit
 }
 
 // Whether a place holds a running job, or its answer.
 pub spec fn Calls.holds_started(self, place: Place) -> Bool {
-  @state_of(place) is some(:running | :canceled | :answered)
+  @contents_of(place) is some(:running_job | :canceled_job | :answer)
 }
 
 // Whether the ledger's stage for a call is the one that its record calls for. A canceled job
 // outlives its entry if its caller has moved on.
-spec fn is_in_step(state: State, slot: Slot, stage: Stage) -> Bool {
-  match state {
-    :arriving(_) => stage == :arriving(slot)
-    :running | :answered => stage == :started(:slot(slot))
-    :canceled => stage == :started(:slot(slot)) or stage is :forgotten
+spec fn is_in_step(contents: Contents, slot: Slot, stage: Stage) -> Bool {
+  match contents {
+    :partial_request(_) => stage == :arriving(slot)
+    :running_job | :answer => stage == :started(:slot(slot))
+    :canceled_job => stage == :started(:slot(slot)) or stage is :forgotten
   }
 }

@@ -9,6 +9,7 @@ import ./refusal { Refusal, code_of, is_recorded, refusal_of }
 import ./store { Slot }
 import ./turned_away { TurnedAway }
 
+// How far a call has got.
 pub type Stage = unseen | arriving(Slot) | started(Place) | refused(Refusal) | stopped | forgotten
 
 pub fn Stage.place(self) -> Place? {
@@ -75,37 +76,42 @@ fn Entry.is_vacant(self) -> Bool { @stage == 0 }
 
 fn Entry.ends_search(self, caller: u32) -> Bool { @is_vacant() or @caller == caller }
 
-pub type Ledger { entries: List<Entry>, pub readonly room: u32, turned_away: TurnedAway }
+pub type Ledger {
+  entries: List<Entry>,
+  pub readonly room_for_callers: u32,
+  turned_away: TurnedAway,
+}
   // Some entry is always vacant, so every search ends.
-  claim @entries.size > 0 and @entries.count(entry => entry.is_vacant()) > @room
+  claim @entries.size > 0 and @entries.count(entry => entry.is_vacant()) > @room_for_callers
   // The search for a caller that has an entry never stops short of it.
   claim every at, entry in @entries { entry.is_vacant() or is_reached(@entries, entry.caller, at) }
 
 // A fifth of the entries stay vacant, to keep searches short.
 pub fn Ledger.new(max_callers: u32) -> Ledger {
   claim every call: CallId {
-    result.stage_of(call) is :unseen | :refused(:too_many_callers)
+    result.spec_stage(call) is :unseen | :refused(:too_many_callers)
   }
 
-  claim result.room == max_callers and every caller: u32 { result.latest(caller) is none }
+  claim result.room_for_callers == max_callers
+    and every caller: u32 { result.latest(caller) is none }
   claim result.callers() == 0 and every call: CallId { result.may_start(call) }
 
   entries = List.filled(Int(max_callers) * 5 / 4 + 1, Entry {})
-  Ledger { entries, room: max_callers, turned_away: TurnedAway.new() }
+  Ledger { entries, room_for_callers: max_callers, turned_away: TurnedAway.new() }
 }
 
 // Makes room for more callers. It rebuilds the table, so both are in memory until it returns.
 pub fn Ledger.grow(edit self, max_callers: u32) {
   proved require max_callers >= @callers()
 
-  claim @callers() == (old self).callers() and @callers() + @room == max_callers
+  claim @callers() == (old self).callers() and @callers() + @room_for_callers == max_callers
   claim every caller: u32 { @latest(caller) == (old self).latest(caller) }
   claim every call: CallId { @may_start(call) == (old self).may_start(call) }
 
   var larger = Ledger.new(max_callers)
   for at, entry in @entries {
     invariant larger.callers() == @entries[..at].count(done => not done.is_vacant())
-    invariant larger.callers() + larger.room == max_callers
+    invariant larger.callers() + larger.room_for_callers == max_callers
 
     // The new table has just the callers whose entries came before this one.
     invariant every caller: u32 {
@@ -118,18 +124,18 @@ pub fn Ledger.grow(edit self, max_callers: u32) {
   }
 
   @entries = take larger.entries
-  @room = larger.room
+  @room_for_callers = larger.room_for_callers
 }
 
 pub fn Ledger.stage(self, call: CallId) -> Stage {
-  claim result == @stage_of(call)
+  claim result == @spec_stage(call)
 
   entry = @entries[@position(call.caller)]
 
   // A caller only gets an entry for a later call than any that it had turned away, so those are
   // forgotten from then on.
   if entry.is_vacant() {
-    if @room == 0 { return :refused(:too_many_callers) }
+    if @room_for_callers == 0 { return :refused(:too_many_callers) }
     if not @turned_away.may_have(call) { return :unseen }
     return :refused(:boot_too_low(@turned_away.highest_boot(call.caller)))
   }
@@ -150,9 +156,9 @@ pub fn Ledger.place_held_by(self, caller: u32) -> Place? {
 
 // Moves on a call that hasn't ended. The caller's earlier calls are forgotten.
 pub fn Ledger.record(edit self, call: CallId, stage: Stage) {
-  proved require stage.fits_an_entry() and @stage_of(call) is :unseen | :arriving(_) | :started(_)
+  proved require stage.fits_an_entry() and @spec_stage(call) is :unseen | :arriving(_) | :started(_)
 
-  claim @stage_of(call) == stage
+  claim @spec_stage(call) == stage
   claim every other: CallId {
     if other != call and not (old self).may_start(other) { not @may_start(other) }
   }
@@ -162,24 +168,27 @@ pub fn Ledger.record(edit self, call: CallId, stage: Stage) {
     other == call.caller or @latest(other) == (old self).latest(other)
   }
 
-  claim @room == old @room - if (old self).latest(call.caller) is none { 1 } else { 0 }
-  claim @callers() + @room == (old self).callers() + old @room
+  claim @room_for_callers
+    == old @room_for_callers - if (old self).latest(call.caller) is none { 1 } else { 0 }
+  claim @callers() + @room_for_callers == (old self).callers() + old @room_for_callers
 
   at = @position(call.caller)
-  if @entries[at].is_vacant() { @room -= 1 }
+  if @entries[at].is_vacant() { @room_for_callers -= 1 }
   @entries[at] = Entry { number: call.number, caller: call.caller, stage: pack(stage) }
 }
 
 // Makes a call's refusal final. One for lack of an entry would otherwise end with that lack.
 pub fn Ledger.uphold_refusal(edit self, call: CallId) {
-  proved require @stage_of(call) is :refused(_)
+  proved require @spec_stage(call) is :refused(_)
 
   claim not @may_start(call)
   claim every other: CallId { (old self).may_start(other) or not @may_start(other) }
-  claim every other: CallId { @stage_of(other) == (old self).stage_of(other) }
+  claim every other: CallId { @spec_stage(other) == (old self).spec_stage(other) }
   claim every caller: u32 { @latest(caller) == (old self).latest(caller) }
 
-  if @room == 0 and @entries[@position(call.caller)].is_vacant() { @turned_away.add(call) }
+  if @room_for_callers == 0 and @entries[@position(call.caller)].is_vacant() {
+    @turned_away.add(call)
+  }
 }
 
 // Returns where a caller's entry is, or the vacant one where it would go.
@@ -212,12 +221,13 @@ pub spec fn Ledger.callers(self) -> Int { @entries.count(entry => not entry.is_v
 // Whether a call's handler could still be started, now or once there's room for its caller.
 pub spec fn Ledger.may_start(self, call: CallId) -> Bool {
   if @latest(call.caller) is none { return not @turned_away.may_have(call) }
-  @stage_of(call) is :unseen | :arriving(_)
+  @spec_stage(call) is :unseen | :arriving(_)
 }
 
-pub spec fn Ledger.stage_of(self, call: CallId) -> Stage {
+// What `stage` has to return. It's worked out apart from that, so that it can check it.
+pub spec fn Ledger.spec_stage(self, call: CallId) -> Stage {
   match @latest(call.caller) {
-    none if @room == 0 => :refused(:too_many_callers)
+    none if @room_for_callers == 0 => :refused(:too_many_callers)
     none if @turned_away.may_have(call) =>
       :refused(:boot_too_low(@turned_away.highest_boot(call.caller)))
     none => :unseen

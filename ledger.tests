@@ -43,7 +43,7 @@ test "a call that was turned away stays refused when the ledger grows" {
   ledger.grow(2)
   expect ledger.stage(CallId { caller: 2, number: u64(each(3, 5)) }) == :refused(:boot_too_low(0))
   expect ledger.stage(CallId { caller: 2, number: 6 }) == :unseen
-  expect ledger.stage(CallId { caller: 3, number: 1 }) == :unseen and ledger.room == 2
+  expect ledger.stage(CallId { caller: 3, number: 1 }) == :unseen and ledger.room_for_callers == 2
 }
 
 type Few = u32 where it < 24
@@ -95,12 +95,12 @@ test "a ledger that grows as it fills keeps every caller's call and stage" (
     call = CallId { caller: u32(n) *% (stride | 1), number }
     ledger.record(call, stage)
     records.push((call, stage))
-    if ledger.room == 0 or added % 4 == 0 {
+    if ledger.room_for_callers == 0 or added % 4 == 0 {
       max_callers += 1 + added / 8
       ledger.grow(max_callers)
     }
 
-    expect ledger.room == max_callers - records.size
+    expect ledger.room_for_callers == max_callers - records.size
     expect records.all(((kept, its_stage)) => ledger.stage(kept) == its_stage)
   }
 }

@@ -10,11 +10,12 @@ import ./store { Slot, Store }
 // Where a call is kept. Only one that has been answered can be on the shelf.
 pub type Place = slot(Slot) | shelf(Unit)
 
-pub type State = arriving(Progress) | running | canceled | answered
+// What a place holds for its call.
+pub type Contents = partial_request(Progress) | running_job | canceled_job | answer
 
 // The slot's buffer holds the request, and later the answer. `shape` describes whichever it holds.
 // A record goes to the shelf with its answer, so moving restarts no wait.
-pub data Record { call: CallId, shape: Shape, state: State, silence: Silence? = none }
+pub data Record { call: CallId, shape: Shape, contents: Contents, silence: Silence? = none }
 
 pub fn Record.job(self, slot: Slot, server_boot: ServerBoot) -> Job {
   Job(@call, slot, server_boot)
@@ -22,14 +23,14 @@ pub fn Record.job(self, slot: Slot, server_boot: ServerBoot) -> Job {
 
 // Returns the record's job, unless it has been canceled or answered already.
 pub fn Record.cancel(edit self, slot: Slot, server_boot: ServerBoot) -> Job? {
-  if @state is not :running { return none }
-  @state = :canceled
+  if @contents is not :running_job { return none }
+  @contents = :canceled_job
   @job(slot, server_boot)
 }
 
-pub data Room { store: Store<Record>, shelf: Shelf<Record> }
+pub data Places { store: Store<Record>, shelf: Shelf<Record> }
 
-pub fn Room.get(self, place: Place) -> edit Record? {
+pub fn Places.get(self, place: Place) -> edit Record? {
   match place {
     :slot(slot) => @store.get(slot)
     :shelf(unit) => @shelf.get(unit)
@@ -38,12 +39,15 @@ pub fn Room.get(self, place: Place) -> edit Record? {
 
 // Frees a place whose caller has finished with it. A running job keeps its slot, and is canceled
 // instead.
-pub fn Room.release(edit self, held: Place?, boot: ServerBoot) -> Job? {
+pub fn Places.release(edit self, held: Place?, boot: ServerBoot) -> Job? {
   proved require if held is some(place) { @get(place) is not none }
 
   match try held {
     :slot(slot) => {
-      if @store.at(slot).state is :running | :canceled { return @store.at(slot).cancel(slot, boot) }
+      if @store.at(slot).contents is :running_job | :canceled_job {
+        return @store.at(slot).cancel(slot, boot)
+      }
+
       @store.remove(slot)
     }
     :shelf(unit) => @shelf.remove(unit)

@@ -340,7 +340,7 @@ fn Server.find_answer_or_report(
   send: fn(Address, [u8]),
 ) -> Place? {
   claim if result is some(place) {
-    @calls.stage(call) == :started(place) and @calls.state_of(place) is some(:answered)
+    @calls.stage(call) == :started(place) and @calls.contents_of(place) is some(:answer)
   }
 
   header = @header(call)
@@ -356,9 +356,9 @@ fn Server.find_answer_or_report(
     :arriving(_) | :started(_) => if stage.place() is some(place) {
       @peers.set(place, to)
       match @calls.hear_about(place) {
-        :arriving(progress) => @tell(header, :received(progress, round), to, send)
-        :running | :canceled => @tell(header, :working, to, send)
-        :answered => return place
+        :partial_request(progress) => @tell(header, :received(progress, round), to, send)
+        :running_job | :canceled_job => @tell(header, :working, to, send)
+        :answer => return place
       }
     }
   }
@@ -374,7 +374,8 @@ fn Server.send_answer(
   to: Address,
   send: fn(Address, [u8]),
 ) {
-  proved require @calls.stage(call) == :started(place) and @calls.state_of(place) is some(:answered)
+  proved require @calls.stage(call) == :started(place)
+    and @calls.contents_of(place) is some(:answer)
 
   header = @header(call)
   asks = @calls.crowding().affects(place)
