@@ -1,12 +1,13 @@
 // What one run of a server holds for its calls. Each change keeps the ledger in step with the store
 // and the shelf.
 //
-// Addresses and sending are left to server.stet. Nothing here is generic or takes a closure, so
-// what's proved here holds in every program.
+// The addresses, the sending and the Limits are left to server.stet, which passes in the limits
+// where they're needed. Nothing here is generic or takes a closure, so what's proved here holds in
+// every program.
 
 import ./job { Job, JobError, ServerBoot }
 import ./ledger { Ledger, Stage }
-import ./limits { LimitError, Limits }
+import ./limits { Limits }
 import ./packet { CallId }
 import ./pieces { Arrival, Piece, Progress, Shape }
 import ./places { Place, Record, Places, Shortage, Contents }
@@ -16,7 +17,6 @@ import ./store { Slot, Store }
 
 pub type Calls {
   pub readonly boot: ServerBoot,
-  pub readonly limits: Limits,
   ledger: Ledger,
   places: Places,
   // What a new call, or shelving, has left crowded since the last sweep began.
@@ -28,12 +28,6 @@ pub type Calls {
   claim every call in @started {
     @ledger.spec_stage(call) is :started(_) | :stopped | :forgotten
   }
-  claim @places.store.slots() == @limits.slots and @places.shelf.units() == @limits.shelf_units
-  // The callers that are remembered, and the room for more, add up to the limit.
-  claim @ledger.callers() + @ledger.room_for_callers == @limits.max_callers
-  // Every slot has room for the largest request, and for the largest answer.
-  claim @places.store.buffer_size >= @limits.max_request
-    and @places.store.buffer_size >= @limits.max_answer
   // The ledger and the records agree on which call holds each place, and on how far it has got.
   claim every caller: u32 {
     if @ledger.latest(caller) is some((number, stage)) and stage.place() is some(place) {
@@ -57,7 +51,9 @@ pub type Calls {
   claim every method {
     @boot == old @boot and every call: CallId { (old self).may_start(call) or not @may_start(call) }
   }
-  claim every method except [raise_max_callers, set_abandon_after] { @limits == old @limits }
+  // The places never change size, and the ledger only does when it's told to.
+  claim every method { @places.sizes() == (old @places).sizes() }
+  claim every method except [raise_max_callers] { @max_callers() == (old self).max_callers() }
   // Only a piece can start a call.
   claim every method except [add_piece] { @started == old @started }
   claim every method except [add_piece, shelve] {
@@ -70,16 +66,16 @@ pub type Calls {
   }
 
 pub fn Calls.new(boot: ServerBoot, limits: Limits) -> Calls {
-  claim result.started.is_empty() and result.free_slots() == limits.slots
+  claim result.is_for(limits) and result.started.is_empty() and result.free_slots() == limits.slots
   claim every call: CallId { result.kept_answer(call) is none }
 
   store = Store<Record>.new(limits.slots, max(limits.max_request, limits.max_answer))
   shelf = Shelf<Record>.new(limits.shelf_units)
-  Calls { boot, limits, ledger: Ledger.new(limits.max_callers), places: Places { store, shelf } }
+  Calls { boot, ledger: Ledger.new(limits.max_callers), places: Places { store, shelf } }
 }
 
 pub fn Calls.free_slots(self) -> Size {
-  claim if @is_settled() { result == @limits.slots }
+  claim if @is_settled() { result == @places.store.slots() }
 
   prove every slot: Slot {
     if @places.store.get(slot) is some(record) {
@@ -91,32 +87,18 @@ pub fn Calls.free_slots(self) -> Size {
 }
 
 pub fn Calls.free_units(self) -> Size {
-  claim if @is_settled() { result == @limits.shelf_units }
+  claim if @is_settled() { result == @places.shelf.units() }
 
   @places.shelf.free()
 }
 
 pub fn Calls.room_for_callers(self) -> u32 { @ledger.room_for_callers }
 
-// The same limit leaves the ledger as it is, which spares rebuilding it.
-pub fn Calls.raise_max_callers(edit self, max_callers: u32) fails LimitError {
-  claim fails == (max_callers < old @limits.max_callers)
-  claim if max_callers <= old @limits.max_callers { identical(self, old self) }
-  claim if succeeds { @limits == Limits { ..old @limits, max_callers } }
-  claim @holds_the_same(old self)
+pub fn Calls.raise_max_callers(edit self, max_callers: u32) {
+  proved require max_callers >= @max_callers()
+  claim @max_callers() == max_callers and @holds_the_same(old self)
 
-  if max_callers < @limits.max_callers { fail :below_present_limit }
-  if max_callers == @limits.max_callers { return }
   @ledger.grow(max_callers)
-  @limits.max_callers = max_callers
-}
-
-// Silence is counted whether or not there's a limit on it, so the next sweep has all that it needs.
-pub fn Calls.set_abandon_after(edit self, abandon_after: Duration?) {
-  claim @limits == Limits { ..old @limits, abandon_after }
-  claim @holds_the_same(old self)
-
-  @limits.abandon_after = abandon_after
 }
 
 pub fn Calls.shelf_reach(self) -> UnitCount { @places.shelf.reach }
@@ -129,19 +111,21 @@ pub fn Calls.stage(self, call: CallId) -> Stage {
 
 // The slots and the shelf are each crowded when over three quarters full, unless there's a slot for
 // every caller.
-pub fn Calls.crowding(self) -> Shortage {
-  if @limits.max_callers <= @limits.slots { return Shortage {} }
+pub fn Calls.crowding(self, limits: Limits) -> Shortage {
+  if limits.max_callers <= limits.slots { return Shortage {} }
   Shortage {
-    slots: @places.store.free() * 4 < @limits.slots,
-    shelf: @places.shelf.free() * 4 < @limits.shelf_units,
+    slots: @places.store.free() * 4 < limits.slots,
+    shelf: @places.shelf.free() * 4 < limits.shelf_units,
   }
 }
 
 // Gives a new call its slot, or refuses it. A refusal is recorded too, or a late copy of the
 // request could run after its caller was told that it hadn't. Returns a job that this cancels.
-pub fn Calls.admit(edit self, call: CallId, shape: Shape) -> Job? {
+pub fn Calls.admit(edit self, call: CallId, shape: Shape, limits: Limits) -> Job? {
+  proved require @is_for(limits)
+
   // A new call that fits isn't refused while there's a free slot.
-  claim if (old self).stage(call) is :unseen and shape.size <= @limits.max_request {
+  claim if (old self).stage(call) is :unseen and shape.size <= limits.max_request {
     (old self).free_slots() == 0 or @stage(call) is :arriving(_)
   }
 
@@ -149,20 +133,20 @@ pub fn Calls.admit(edit self, call: CallId, shape: Shape) -> Job? {
 
   if @ledger.stage(call) is not :unseen { return none }
 
-  unwanted = if shape.size > @limits.max_request {
+  unwanted = if shape.size > limits.max_request {
     @close(call, :refused(:too_large))
   } else {
     @seek_slot(call, shape)
   }
 
-  if @crowding().slots { @was_crowded.slots = true }
+  if @crowding(limits).slots { @was_crowded.slots = true }
   unwanted
 }
 
 // Releases the place that a new call's caller holds, and then gives the call a slot if one is free.
 // It's apart from `admit` since that makes both quicker to prove, in each importer's release too.
 fn Calls.seek_slot(edit self, call: CallId, shape: Shape) -> Job? {
-  proved require @ledger.spec_stage(call) is :unseen and shape.size <= @limits.max_request
+  proved require @ledger.spec_stage(call) is :unseen and shape.size <= @places.store.buffer_size
   claim (old self).free_slots() == 0 or @stage(call) is :arriving(_)
   claim every other: CallId { is_before(other, call) or @keeps(old self, other) }
 
@@ -273,8 +257,9 @@ pub fn Calls.is_canceled(self, job: Job) -> Bool fails JobError {
 }
 
 // Ends a job, and returns whether its caller still awaits it. If so, the answer is kept.
-pub fn Calls.answer(edit self, job: Job, answer: [u8]) -> Bool fails JobError {
-  claim succeeds == ((old self).is_running(job) and answer.size <= @limits.max_answer)
+pub fn Calls.answer(edit self, job: Job, answer: [u8], limits: Limits) -> Bool fails JobError {
+  proved require @is_for(limits)
+  claim succeeds == ((old self).is_running(job) and answer.size <= limits.max_answer)
   claim if succeeds {
     result == (old self).is_awaited(job.call())
   } else {
@@ -290,7 +275,7 @@ pub fn Calls.answer(edit self, job: Job, answer: [u8]) -> Bool fails JobError {
   }
 
   if not @is_running(job) { fail :not_running }
-  if answer.size > @limits.max_answer { fail :answer_too_large }
+  if answer.size > limits.max_answer { fail :answer_too_large }
   if not @is_awaited(job.call()) {
     @places.store.remove(job.slot)
     return false
@@ -321,11 +306,11 @@ pub fn Calls.stop(edit self, job: Job) -> Bool fails JobError {
 
 // Moves a slot's answer to the shelf, if it has one that's short enough and fits. Returns the
 // answer's first unit.
-pub fn Calls.shelve(edit self, slot: Slot) -> Unit? {
+pub fn Calls.shelve(edit self, slot: Slot, limits: Limits) -> Unit? {
   // Only the number of free units matters, and not where they lie.
   claim if (old @places.store).get(slot) is some(kept) and kept.contents is :answer {
     units = max(1, (kept.shape.size + 31) / 32)
-    if kept.shape.size <= @limits.max_shelved and units <= (old self).free_units() {
+    if kept.shape.size <= limits.max_shelved and units <= (old self).free_units() {
       @free_units() == (old self).free_units() - units
         and @free_slots() == (old self).free_slots() + 1
     } else {
@@ -354,13 +339,13 @@ pub fn Calls.shelve(edit self, slot: Slot) -> Unit? {
 
   record = try @places.store.get(slot)
   size = record.shape.size
-  if record.contents is not :answer or size > @limits.max_shelved { return none }
+  if record.contents is not :answer or size > limits.max_shelved { return none }
   if not @places.shelf.has_room_for(size) { return none }
 
   unit = @places.shelf.insert(record, @places.store.bytes(slot, size))
   @ledger.record(record.call, :started(:shelf(unit)))
   @places.store.remove(slot)
-  if @crowding().shelf { @was_crowded.shelf = true }
+  if @crowding(limits).shelf { @was_crowded.shelf = true }
   unit
 }
 
@@ -397,20 +382,26 @@ pub fn Calls.answer_in(self, place: Place, gathered: [u8]) -> ([u8], Shape) {
 }
 
 // Returns where room is short: what's crowded, or has been since the last sweep began.
-pub fn Calls.begin_sweep(edit self) -> Shortage {
+pub fn Calls.begin_sweep(edit self, limits: Limits) -> Shortage {
   earlier = replace(edit @was_crowded, Shortage {})
-  present = @crowding()
+  present = @crowding(limits)
   Shortage { slots: earlier.slots or present.slots, shelf: earlier.shelf or present.shelf }
 }
 
 // Takes a place back if its caller has been quiet for too long. Otherwise it returns the place's
 // call if it's time to ask for an acknowledgment.
-pub fn Calls.sweep(edit self, place: Place, now: MonotonicTime, shortage: Shortage) -> CallId? {
+pub fn Calls.sweep(
+  edit self,
+  place: Place,
+  now: MonotonicTime,
+  shortage: Shortage,
+  limits: Limits,
+) -> CallId? {
   claim every call: CallId {
     @keeps(old self, call)
       or ((old self).kept_answer(call) is not none
         and (old self).stage(call) == :started(place)
-        and (old self).is_overdue(place, now))
+        and (old self).is_overdue(place, now, limits))
   }
 
   edit record = try @places.get(place)
@@ -422,10 +413,10 @@ pub fn Calls.sweep(edit self, place: Place, now: MonotonicTime, shortage: Shorta
   call = record.call
   quiet_for = now - silence.since
   match record.contents {
-    :partial_request(_) => if quiet_for >= @limits.stall_after {
+    :partial_request(_) => if quiet_for >= limits.stall_after {
       _ = @close(call, :refused(:stalled))
     }
-    :answer => if @limits.abandon_after is some(limit) and quiet_for >= limit {
+    :answer => if limits.abandon_after is some(limit) and quiet_for >= limit {
       _ = @close(call, :forgotten)
     } else if shortage.affects(place) and silence.is_ask_due(now) {
       silence.back_off(now)
@@ -460,6 +451,16 @@ fn Calls.close(edit self, call: CallId, ending: Stage) -> Job? {
   @ledger.record(call, ending)
   unwanted
 }
+
+// Whether it has the room that these limits promise. Every slot fits the largest request, and the
+// largest answer.
+pub spec fn Calls.is_for(self, limits: Limits) -> Bool {
+  @places.sizes() == (limits.slots, limits.shelf_units, max(limits.max_request, limits.max_answer))
+    and @max_callers() == limits.max_callers
+}
+
+// The callers that are remembered, and the room for more.
+pub spec fn Calls.max_callers(self) -> Int { @ledger.callers() + @ledger.room_for_callers }
 
 // Whether this run of the server could still start a call's handler.
 pub spec fn Calls.may_start(self, call: CallId) -> Bool { @ledger.may_start(call) }
@@ -533,8 +534,8 @@ pub spec fn is_before(first: CallId, second: CallId) -> Bool {
 pub spec fn Calls.contents_of(self, place: Place) -> Contents? { @places.get(place)?.contents }
 
 // Whether there's a time after which answers are abandoned, and a place has been silent for it.
-spec fn Calls.is_overdue(self, place: Place, now: MonotonicTime) -> Bool {
-  @limits.abandon_after is some(limit)
+spec fn Calls.is_overdue(self, place: Place, now: MonotonicTime, limits: Limits) -> Bool {
+  limits.abandon_after is some(limit)
     and @places.get(place) is some(record)
     and record.silence is some(silence)
     and now - silence.since >= limit

@@ -56,6 +56,11 @@ pub fn Places.release(edit self, held: Place?, boot: ServerBoot) -> Job? {
   none
 }
 
+// How many slots and units there are, and how many bytes a slot holds.
+pub spec fn Places.sizes(self) -> (Int, Int, Int) {
+  (@store.slots(), @shelf.units(), @store.buffer_size)
+}
+
 // Which of the two kinds of place are short of room.
 pub data Shortage { slots: Bool = false, shelf: Bool = false }
 

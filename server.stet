@@ -33,7 +33,7 @@ pub unique type Server<Address: Copy + Owned> {
   // The seconds from the first sweep to the latest, which is never more than the true uptime.
   uptime: u32 = 0,
 }
-  claim @calls.boot == @boot and @calls.limits == @limits
+  claim @calls.boot == @boot and @calls.is_for(@limits)
   claim @peers.is_for(@limits.slots, @limits.shelf_units)
   claim every place: Place {
     if @calls.holds_started(place) { @peers.get(place) is not none }
@@ -42,6 +42,7 @@ pub unique type Server<Address: Copy + Owned> {
   claim every method {
     @boot == old @boot and every call: CallId { (old self).may_start(call) or not @may_start(call) }
   }
+  claim every method except [raise_max_callers, set_abandon_after] { @limits == old @limits }
   claim every method except [receive, take_piece] { @started() == (old self).started() }
   // A job can be answered until it has been, or is stopped.
   claim every method except [answer, stop] {
@@ -96,8 +97,12 @@ pub fn Server.raise_max_callers(edit self, max_callers: u32) fails LimitError {
   claim if succeeds { @limits == Limits { ..old @limits, max_callers } }
   claim @calls.holds_the_same(old @calls) and identical(@peers, old @peers)
 
+  if max_callers < @limits.max_callers { fail :below_present_limit }
+
+  // The same limit leaves the ledger as it is, which spares rebuilding it.
+  if max_callers == @limits.max_callers { return }
   @calls.raise_max_callers(max_callers)
-  @limits = @calls.limits
+  @limits.max_callers = max_callers
 }
 
 // Sets the time after which an answer is abandoned, or turns that off with none. The next sweep
@@ -106,8 +111,8 @@ pub fn Server.set_abandon_after(edit self, abandon_after: Duration?) {
   claim @limits == Limits { ..old @limits, abandon_after }
   claim @calls.holds_the_same(old @calls) and identical(@peers, old @peers)
 
-  @calls.set_abandon_after(abandon_after)
-  @limits = @calls.limits
+  // Silence is counted whether or not there's a limit on it, so the next sweep has all it needs.
+  @limits.abandon_after = abandon_after
 }
 
 // Takes in a packet, and returns what it gives you to do.
@@ -161,7 +166,7 @@ pub fn Server.receive(edit self, source: Address, bytes: [u8], send: fn(Address,
   var work = Work {}
   match packet.body {
     :request(piece) => {
-      work.cancel = @calls.admit(call, piece.shape)
+      work.cancel = @calls.admit(call, piece.shape, @limits)
       work.run = @take_piece(call, piece, source, send)
     }
     :probe(round) => @respond_to_probe(call, round, source, send)
@@ -192,7 +197,7 @@ pub fn Server.answer(edit self, job: Job, answer: [u8], send: fn(Address, [u8]))
     (succeeds and other == job) or @is_running(other) == (old self).is_running(other)
   }
 
-  if not @calls.answer(job, answer) { return }
+  if not @calls.answer(job, answer, @limits) { return }
   place = @shelve(job.slot)
 
   // Shelving leaves the answer as it was given.
@@ -227,7 +232,7 @@ pub fn Server.sweep(edit self, now: MonotonicTime, send: fn(Address, [u8])) {
   @first_sweep = first_sweep
   @uptime = u32((now - first_sweep).seconds().clamp(0, 0xffff_ffff))
 
-  shortage = @calls.begin_sweep()
+  shortage = @calls.begin_sweep(@limits)
   for slot in 0..@limits.slots { @sweep_place(:slot(slot), now, shortage, send) }
   for unit in 0..@calls.shelf_reach() { @sweep_place(:shelf(unit), now, shortage, send) }
 
@@ -246,14 +251,14 @@ fn Server.sweep_place(
     every call: CallId { @calls.keeps(old @calls, call) }
   }
 
-  if @calls.sweep(place, now, shortage) is some(call) and @peer_of(place) is some(peer) {
+  if @calls.sweep(place, now, shortage, @limits) is some(call) and @peer_of(place) is some(peer) {
     @tell(@header(call), :ask, peer, send)
   }
 }
 
 // Shelves a slot's answer if it can, along with its caller's address. Returns where they now are.
 fn Server.shelve(edit self, slot: Slot) -> Place {
-  unit = @calls.shelve(slot) else return :slot(slot)
+  unit = @calls.shelve(slot, @limits) else return :slot(slot)
   if @peers.get(:slot(slot)) is some(peer) { @peers.set(:shelf(unit), peer) }
   :shelf(unit)
 }
@@ -378,7 +383,7 @@ fn Server.send_answer(
     and @calls.contents_of(place) is some(:answer)
 
   header = @header(call)
-  asks = @calls.crowding().affects(place)
+  asks = @calls.crowding(@limits).affects(place)
   if place is :shelf(unit) { @calls.gather(unit, edit @gathered) }
   (answer, shape) = @calls.answer_in(place, @gathered)
 
