@@ -29,14 +29,7 @@ pub fn starts_twice(edit server: Server<Int>, first: [u8], steps: [Step], second
     // This is why: no step lets the call start again.
     invariant not server.may_start(job.call())
 
-    match step {
-      :receive(bytes) => _ = server.receive(0, bytes, (_, _) => {})
-      :answer(other, answer) => server.answer(other, answer, (_, _) => {}) catch _ {}
-      :stop(other) => server.stop(other, (_, _) => {}) catch _ {}
-      :sweep(now) => server.sweep(now, (_, _) => {})
-      :raise_max_callers(max_callers) => server.raise_max_callers(max_callers) catch _ {}
-      :set_abandon_after(time) => server.set_abandon_after(time)
-    }
+    _ = take_step(edit server, step, (_, _) => {})
   }
 
   server.receive(0, second, (_, _) => {}).run is some(again) and again.call() == job.call()
