@@ -100,7 +100,9 @@ pub fn Caller.start(
   if (@number & last_count) == last_count { fail :out_of_numbers }
 
   @number += 1
-  @call = Box.of(Exchange.begin(@header(), request, settings, now, send))
+  var call = Exchange(@header(), request, settings, now)
+  call.begin(send)
+  @call = Box.of(call)
 }
 
 // Takes in a packet, and returns the call's outcome if that ends it.

@@ -37,20 +37,20 @@ pub type Exchange {
 }
   claim every method { @follows(old self) }
 
-// Sends the request, or asks for the server's boot number if that's needed first.
-pub fn Exchange.begin(
+pub fn Exchange.new(
   header: Header,
   request: [u8],
   settings: Settings,
   now: MonotonicTime,
-  send: fn([u8]),
 ) -> Exchange {
-  proved require request.size <= max_request
+  require request.size <= max_request
 
-  timer = Timer(settings, now)
-  var call = Exchange { header, settings, request: copy request, started: now, timer }
-  if call.is_greeting() { call.probe(send) } else { call.send_missing(send) }
-  call
+  Exchange { header, settings, request: copy request, started: now, timer: Timer(settings, now) }
+}
+
+// Sends the request, or asks for the server's boot number if that's needed first.
+pub fn Exchange.begin(edit self, send: fn([u8])) {
+  if @is_greeting() { @probe(send) } else { @send_missing(send) }
 }
 
 pub fn Exchange.deadline(self) -> MonotonicTime { min(@timer.due, @cutoff() else @timer.due) }
