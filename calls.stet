@@ -398,10 +398,14 @@ pub fn Calls.sweep(
   limits: Limits,
 ) -> CallId? {
   claim every call: CallId {
-    @keeps(old self, call)
-      or ((old self).kept_answer(call) is not none
-        and (old self).stage(call) == :started(place)
-        and (old self).is_overdue(place, now, limits))
+    @keeps(old self, call) or (old self).overdue_place(call, now, limits) == place
+  }
+
+  // No answer in another place becomes overdue.
+  claim every call: CallId {
+    if @overdue_place(call, now, limits) is some(other) and other != place {
+      (old self).overdue_place(call, now, limits) == other
+    }
   }
 
   edit record = try @places.get(place)
@@ -533,12 +537,15 @@ pub spec fn is_before(first: CallId, second: CallId) -> Bool {
 // It's none for a place that's free.
 pub spec fn Calls.contents_of(self, place: Place) -> Contents? { @places.get(place)?.contents }
 
-// Whether there's a time after which answers are abandoned, and a place has been silent for it.
-spec fn Calls.is_overdue(self, place: Place, now: MonotonicTime, limits: Limits) -> Bool {
-  limits.abandon_after is some(limit)
-    and @places.get(place) is some(record)
-    and record.silence is some(silence)
-    and now - silence.since >= limit
+// Where a call's answer is kept, if there's a time after which answers are abandoned, and its
+// caller has been silent for it.
+pub spec fn Calls.overdue_place(self, call: CallId, now: MonotonicTime, limits: Limits) -> Place? {
+  opaque
+
+  :started(place) = @ledger.spec_stage(call) else return none
+  silence = try (try @places.get(place)).silence
+  is_overdue = limits.abandon_after is some(limit) and now - silence.since >= limit
+  if is_overdue and @kept_answer(call) is not none { place } else { none }
 }
 
 // Whether a place holds a running job, or its answer.

@@ -228,16 +228,40 @@ pub fn Server.sweep(edit self, now: MonotonicTime, send: fn(Address, [u8])) {
     every call: CallId { @calls.keeps(old @calls, call) }
   }
 
+  // Otherwise it only drops an answer that was overdue when it began.
+  claim @only_dropped_overdue(old @calls, now)
+
   first_sweep = @first_sweep else now
   @first_sweep = first_sweep
   @uptime = u32((now - first_sweep).seconds().clamp(0, 0xffff_ffff))
 
   shortage = @calls.begin_sweep(@limits)
-  for slot in 0..@limits.slots { @sweep_place(:slot(slot), now, shortage, send) }
-  for unit in 0..@calls.shelf_reach() { @sweep_place(:shelf(unit), now, shortage, send) }
+  for slot in 0..@limits.slots {
+    invariant @only_dropped_overdue(old @calls, now)
+    invariant every call: CallId {
+      if @newly_overdue(old @calls, call, now) is some(place) {
+        place is :slot(swept) and swept < slot
+      }
+    }
+
+    @sweep_place(:slot(slot), now, shortage, send)
+  }
+
+  for unit in 0..@calls.shelf_reach() {
+    invariant @only_dropped_overdue(old @calls, now)
+    invariant every call: CallId {
+      if @newly_overdue(old @calls, call, now) is some(:shelf(swept)) { swept < unit }
+    }
+
+    @sweep_place(:shelf(unit), now, shortage, send)
+  }
 
   // One pass is enough, since an answer that doesn't fit won't once others are shelved.
-  for slot in 0..@limits.slots { _ = @shelve(slot) }
+  for slot in 0..@limits.slots {
+    invariant @only_dropped_overdue(old @calls, now)
+
+    _ = @shelve(slot)
+  }
 }
 
 fn Server.sweep_place(
@@ -249,6 +273,14 @@ fn Server.sweep_place(
 ) {
   claim if @limits.abandon_after is none {
     every call: CallId { @calls.keeps(old @calls, call) }
+  }
+
+  claim every call: CallId {
+    @calls.keeps(old @calls, call) or (old @calls).overdue_place(call, now, @limits) == place
+  }
+
+  claim every call: CallId {
+    if @newly_overdue(old @calls, call, now) is some(other) { other == place }
   }
 
   if @calls.sweep(place, now, shortage, @limits) is some(call) and @peer_of(place) is some(peer) {
@@ -427,6 +459,20 @@ internal spec fn Server.started(self) -> [CallId] { @calls.started }
 internal spec fn Server.is_running(self, job: Job) -> Bool { @calls.is_running(job) }
 internal spec fn Server.is_awaited(self, call: CallId) -> Bool { @calls.is_awaited(call) }
 internal spec fn Server.kept_answer(self, call: CallId) -> [u8]? { @calls.kept_answer(call) }
+
+// Whether every call and answer has been kept, except the answers that were overdue.
+spec fn Server.only_dropped_overdue(self, before: Calls, now: MonotonicTime) -> Bool {
+  every call: CallId {
+    @calls.keeps(before, call) or before.overdue_place(call, now, @limits) is not none
+  }
+}
+
+// Where a call's answer is, if it has only become overdue since. One does at its first sweep if
+// `abandon_after` is zero, so it matters that a sweep visits each place just once.
+spec fn Server.newly_overdue(self, before: Calls, call: CallId, now: MonotonicTime) -> Place? {
+  place = @calls.overdue_place(call, now, @limits)
+  if place == before.overdue_place(call, now, @limits) { none } else { place }
+}
 
 // Whether a packet for this run of the server acknowledges a call, or is about its caller's next.
 internal spec fn releases(bytes: [u8], boot: ServerBoot, call: CallId) -> Bool {
