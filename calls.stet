@@ -144,7 +144,7 @@ pub fn Calls.admit(edit self, call: CallId, shape: Shape, limits: Limits) -> Job
 }
 
 // Releases the place that a new call's caller holds, and then gives the call a slot if one is free.
-// It's apart from `admit` since that makes both quicker to prove, in each importer's release too.
+// It's apart from `admit` since that makes both quicker to prove. See "Importers" in AGENTS.md.
 fn Calls.seek_slot(edit self, call: CallId, shape: Shape) -> Job? {
   proved require @ledger.spec_stage(call) is :unseen and shape.size <= @places.store.buffer_size
   claim (old self).free_slots() == 0 or @stage(call) is :arriving(_)
@@ -376,7 +376,7 @@ pub fn Calls.answer_in(self, place: Place, gathered: [u8]) -> ([u8], Shape) {
   shape = (@places.get(place) else never).shape
   match place {
     :slot(slot) => (@places.store.bytes(slot, shape.size), shape)
-    // That's all of it. Slicing shows its size to an importer's build, which then has no guard.
+    // That's all of it, but slicing shows its size without a claim. See "Importers" in AGENTS.md.
     :shelf(_) => (gathered[..shape.size], shape)
   }
 }

@@ -161,7 +161,7 @@ fn Exchange.take_piece(edit self, piece: Piece, now: MonotonicTime, send: fn([u8
   none
 }
 
-// This takes no closure, so that its guard is proved here and not in each importer's build.
+// Its guard needs a claim, so it can't take a closure. See "Importers" in AGENTS.md.
 fn Exchange.add_piece(edit self, piece: Piece) -> Arrival {
   proved require piece.fits()
   claim every message: List<u8> {

@@ -13,7 +13,7 @@ pub fn Peers.new(slots: SlotCount, units: UnitCount) -> Peers<Address> {
 
 pub fn Peers.get(self, place: Place) -> Address? { try (try @addresses.get(@position(place))) }
 
-// The place is always there. It's looked up so that an importer's build has no guard to prove.
+// The place is always there, but indexing it would be a guard. See "Importers" in AGENTS.md.
 pub fn Peers.set(edit self, place: Place, take address: Address) {
   if edit @addresses.get(@position(place)) is some(entry) { entry = address }
 }

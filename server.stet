@@ -295,7 +295,7 @@ fn Server.shelve(edit self, slot: Slot) -> Place {
   :shelf(unit)
 }
 
-// This is never none. It's optional so that an importer's build has no guard to prove.
+// This is never none, but unwrapping it would be a guard. See "Importers" in AGENTS.md.
 fn Server.peer_of(self, place: Place) -> Address? {
   proved require @peers.get(place) is not none
 

@@ -1,6 +1,5 @@
 #!/bin/sh
-# Adds the package to a new program, and releases that. A guard that's proved from claims can pass
-# here and still refuse an importer's release, if it's in code that's generic or takes a closure.
+# Adds the package to a new program, and releases that. "Importers" in AGENTS.md says why.
 #
 # It takes over a minute, so the gate leaves it out. Run `sh slow/importer.sh` from the package's top.
 set -e

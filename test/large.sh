@@ -1,5 +1,7 @@
 #!/bin/sh
-# Runs a million callers, and then a 64 MiB call, through an optimized build.
+# Runs the largest inputs through optimized builds: a million calls with a slot for each caller, a
+# million callers on three sizes of shelf, an answer that fills its shelf, a 64 MiB call, and a raise
+# from one million callers to three.
 set -e
 stet build bench/main.stet -o tmp/bench
 
