@@ -10,7 +10,7 @@ import ./ledger { Ledger, Stage }
 import ./limits { Limits }
 import ./packet { CallId }
 import ./pieces { Arrival, Piece, Progress, Shape }
-import ./places { Place, Record, Places, Shortage, Contents }
+import ./places { Contents, Place, Places, Record, Shortage }
 import ./shelf { Shelf, Unit, UnitCount }
 import ./silence { Silence }
 import ./store { Slot, Store }
@@ -421,12 +421,23 @@ pub fn Calls.sweep(
       _ = @close(call, :refused(:stalled))
     }
     :answer => if limits.abandon_after is some(limit) and quiet_for >= limit {
+      prove (old self).overdue_place(call, now, limits) == place
       _ = @close(call, :forgotten)
     } else if shortage.affects(place) and silence.is_ask_due(now) {
       silence.back_off(now)
       return call
     }
     :running_job | :canceled_job => {}
+  }
+
+  // These spare a long search, here and in each importer's release.
+  prove every other: CallId { other == call or @keeps(old self, other) }
+  prove every other: Place {
+    other == place or @places.get(other) == (old @places).get(other)
+  }
+
+  prove every other: CallId {
+    if @stage(other) is :started(_) { (old self).stage(other) == @stage(other) }
   }
 
   none
@@ -543,9 +554,9 @@ pub spec fn Calls.overdue_place(self, call: CallId, now: MonotonicTime, limits: 
   opaque
 
   :started(place) = @ledger.spec_stage(call) else return none
-  silence = try (try @places.get(place)).silence
-  is_overdue = limits.abandon_after is some(limit) and now - silence.since >= limit
-  if is_overdue and @kept_answer(call) is not none { place } else { none }
+  record = try @places.get(place)
+  is_overdue = now - (try record.silence).since >= try limits.abandon_after
+  if record.contents is :answer and is_overdue { place } else { none }
 }
 
 // Whether a place holds a running job, or its answer.

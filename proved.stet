@@ -45,14 +45,29 @@ pub fn starts_and_refuses(boot: ServerBoot, limits: Limits, steps: [Step], call:
     invariant has_started == server.started().has(call)
     invariant if has_refused { not has_started and not server.may_start(call) }
 
-    job = take_step(edit server, step, (_, packet) => if refuses(packet, call) {
-      has_refused = true
-    })
-
+    (job, sent_refusal) = watch_for_refusal(edit server, step, call)
     if job?.call() == call { has_started = true }
+    if sent_refusal { has_refused = true }
   }
 
   has_started and has_refused
+}
+
+// Returns the job that a step starts, and whether the step sends a refusal of this call.
+fn watch_for_refusal(edit server: Server<Int>, step: Step, call: CallId) -> (Job?, Bool) {
+  claim if result.1 {
+    not server.started().has(call) and not server.may_start(call)
+  }
+
+  var has_refused = false
+  job = take_step(edit server, step, (_, packet) => {
+    // A refusal is the last thing that a step sends.
+    invariant not has_refused
+
+    if refuses(packet, call) { has_refused = true }
+  })
+
+  (job, has_refused)
 }
 
 fn refuses(bytes: [u8], call: CallId) -> Bool {
