@@ -290,6 +290,8 @@ fn Server.sweep_place(
 
 // Shelves a slot's answer if it can, along with its caller's address. Returns where they now are.
 fn Server.shelve(edit self, slot: Slot) -> Place {
+  claim before Calls.shelve(_, _, limits) { limits == old @limits }
+
   unit = @calls.shelve(slot, @limits) else return :slot(slot)
   if @peers.get(:slot(slot)) is some(peer) { @peers.set(:shelf(unit), peer) }
   :shelf(unit)
