@@ -25,7 +25,6 @@ None.
 - A caller probes at once if the last piece that it's waiting for comes before the others. Once a probe has shown that pieces of an answer were lost, it goes back to its shortest wait, and each later retry in that call is two probes. Neither that news nor canceling puts off giving up.
 - A caller's patience only runs down while it's being ticked, so one that wakes from a long sleep tries again before it gives up, unless it had already made its last try, or its `time_limit` has passed.
 - Only a tick ends a call at its `time_limit`, so an answer that's passed to the caller before that tick still counts. A limit of zero or less lets the call start, and ends it at the first tick.
-- With `trusts_clock`, a call only goes ahead if no run of the server has responded to it yet, the server's boot number is higher than the one that the call named, and the uptime is more than twice the call's age plus two seconds.
 
 ### Jobs and refusals
 - A caller's new call, `give_up` or `acknowledge` cancels a job that it left running. A canceled job holds its slot until it ends, so that new call needs another. The job's answer is dropped.

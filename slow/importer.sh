@@ -12,6 +12,12 @@ stet new . tool empty
 stet add "$package" acme/once > added.txt 2>&1 || { cat added.txt; exit 1; }
 if grep -E 'panic|unproved|terminate' added.txt; then exit 1; fi
 
+# README.md's example prints just what it says.
+block() { sed -n "/^\`\`\`$1\$/,/^\`\`\`\$/p" "$package/README.md" | sed '1d;$d'; }
+block stet > src/main.stet
+stet run > printed.txt
+block text | diff - printed.txt
+
 # This program has its own type of address, and its closures may panic or call the other end.
 cat > src/main.stet <<'PROGRAM'
 import acme/once { Caller, Server, Settings }

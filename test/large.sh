@@ -1,7 +1,7 @@
 #!/bin/sh
 # Runs the largest inputs through optimized builds: a million calls with a slot for each caller, a
-# million callers on three sizes of shelf, an answer that fills its shelf, a 64 MiB call, and a raise
-# from one million callers to three.
+# million callers on three sizes of shelf, an answer that fills its shelf, a 64 MiB call, and a
+# raise from one million callers to three.
 set -e
 stet build bench/main.stet -o tmp/bench
 
