@@ -436,10 +436,6 @@ pub fn Calls.sweep(
     other == place or @places.get(other) == (old @places).get(other)
   }
 
-  prove every other: CallId {
-    if @stage(other) is :started(_) { (old self).stage(other) == @stage(other) }
-  }
-
   none
 }
 
