@@ -371,7 +371,7 @@ fn Server.serve_fetch(
 
 // Notes that a call's caller has been heard from, and returns where its answer is kept. If there's
 // none, it tells the caller how the call stands.
-fn Server.find_answer_or_report(
+inline fn Server.find_answer_or_report(
   edit self,
   call: CallId,
   round: Round,
